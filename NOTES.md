@@ -1,0 +1,37 @@
+# Notes
+
+## Open questions about the spec
+Each has the answer that the app gives today.
+
+- **When is a chime heard?** When its round ends, together with the others. If each rang as it was hung, it would pay to go last.
+- **Does a look show one chime, or all of a rival's?** One chime, since the spec speaks of spending a look "on it".
+- **May the quizmaster see the chimes' numbers?** No. The spec names only the owner and those who looked.
+- **Who wins?** Whoever's final guess is closest, above or below. Equally close guesses share a place.
+- **Can a whole number be negative?** No. Answers, chimes and guesses run from 0 to 999,999,999,999.
+
+## Rules that must always hold
+
+### Who may see what
+- Only a game's quizmaster and its players can see it. Staff and admins look after accounts, and see no more of a game than anyone else.
+- Someone who is signed in and has a game's code can see its question, who asked it and how many have joined.
+- Until guessing ends, a chime's number is seen only by its owner and by anyone who spent their look on it.
+- Until guessing ends, only the quizmaster sees the answer, and only its owner sees a final guess.
+- Once a round has ended, everyone in the game hears whose chime rang. Until then nobody does.
+- A chime rings exactly when the answer is at least its number.
+- When guessing ends, everyone in the game sees the answer, every chime and every guess.
+
+### Who may do what
+- Anyone who is signed in can ask a question, and is that game's quizmaster.
+- Nobody can change a question or its answer once it's asked, not even the quizmaster.
+- The quizmaster doesn't play in their own game.
+- Nobody is put in a game by someone else, and only the quizmaster can take someone else out.
+- Nobody joins or leaves once a game has started.
+- A game goes through three rounds, the final guesses and the reveal, in that order, and never goes back.
+- Only the quizmaster can start a game, call it off, or end a turn that someone has yet to take.
+- A player hangs at most one chime in each round, during that round, and nobody can move it.
+- A player looks at most once in a game, at one chime that a rival has hung.
+- A player makes at most one final guess, after the third round, and nobody can change it.
+
+## Other rules that a user would notice
+- A game has 2 to 10 players, besides its quizmaster.
+- A turn, which is a round or the final guessing, ends by itself when the last player has taken it.
