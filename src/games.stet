@@ -1,6 +1,7 @@
 // Asking a question, which makes a game, and listing someone's games.
-import server/backend { Tx, User }
+import server/backend { After, Tx, User }
 import server/private_rows { Private }
+import ../share/codes
 import ../share/game { Number, Question }
 import ./access
 import ./account
@@ -16,10 +17,28 @@ export query mine(user: User, db: State) -> List<ListedGame> {
   })
 }
 
-// Returns the new game's id.
-export mutation ask(edit db: State, edit tx: Tx, question: Question, answer: Number) -> Text {
-  id = tx.new_id()
-  db.games.insert(id, Game { quizmaster_id: tx.user_id, question, asked_at: tx.now })
-  db.answers.insert(id, Private(tx.user_id, answer))
-  id
+// Returns the new game's id. A transaction can't draw random numbers, so the code is drawn first.
+export mutation ask(_user: User, question: Question, answer: Number) -> After<NewGame, Text> {
+  After(NewGame { code: draw_code(), question, answer })
+}
+
+fn draw_code() -> Text {
+  var code = ""
+  for _ in 0..codes.length {
+    code.push_char(Char(codes.letters[Random.below(codes.letters.size)]))
+  }
+
+  code
+}
+
+data NewGame { code: Text, question: Question, answer: Number }
+
+NewGame is backend.Change {
+  fn save(self, _user: User, edit db: State, edit tx: Tx) -> Text {
+    id = tx.new_id()
+    game = Game { code: @code, quizmaster_id: tx.user_id, question: @question, asked_at: tx.now }
+    db.games.insert(id, game)
+    db.answers.insert(id, Private(tx.user_id, @answer))
+    id
+  }
 }

@@ -32,5 +32,21 @@ pub State is saved_state.Stored {
     answers_stay = answers.all_old_rows(before.answers, _ => false)
     kept_answers = tx.keeps_rule("nobody can change an answer", answers_stay)
     proved require kept_answers
+
+    seated_fairly = games.all_changes(before.games, (_, old_game, new_game) => {
+      game = new_game else return true
+      was = old_game else return game.player_ids.is_empty()
+      may_change_players(was, game.player_ids, tx.user_id)
+    })
+
+    kept_players = tx.keeps_rule("players join and leave by their own choice", seated_fairly)
+    proved require kept_players
   }
+}
+
+// The quizmaster may also take someone out, but may not play.
+fn may_change_players(was: Game, player_ids: [Text], user_id: Str) -> Bool {
+  is_quizmaster = user_id == was.quizmaster_id
+  player_ids.all(id => was.player_ids.has(id) or (id == user_id and not is_quizmaster))
+    and was.player_ids.all(id => player_ids.has(id) or id == user_id or is_quizmaster)
 }

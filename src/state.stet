@@ -13,12 +13,22 @@ import ./roles { Role }
 pub type UserName = Text
   where not it.is_blank() and it.char_count() <= 100, "Enter a name of up to 100 characters."
 
-pub data Game { quizmaster_id: Text, question: Question, asked_at: Moment }
+pub data Game {
+  code: Text,
+  quizmaster_id: Text,
+  question: Question,
+  asked_at: Moment,
+  player_ids: List<Text> = [],  // in the order that they joined
+}
 
-pub data GameIndexes { member: store.Index<Text> }
+pub data GameIndexes { code: store.Index<Text>, member: store.Index<Text> }
 
 pub GameIndexes is store.Indexes<Text, Game> {
-  fn add_keys(edit self, _id: Text, game: Game) { @member.add(game.quizmaster_id) }
+  fn add_keys(edit self, _id: Text, game: Game) {
+    @code.add_unique(game.code)
+    @member.add(game.quizmaster_id)
+    for id in game.player_ids { @member.add(id) }
+  }
 }
 
 // Each secret number is Private, so only access.stet can look inside it.

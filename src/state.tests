@@ -2,13 +2,19 @@
 // would notice if a rule were weakened or removed.
 
 fn quinns_game() -> Game {
-  Game { quizmaster_id: "quinn", question: "How many steps?", asked_at: Moment.epoch() }
+  Game {
+    code: "BCDFGHJK",
+    quizmaster_id: "quinn",
+    question: "How many steps?",
+    asked_at: Moment.epoch(),
+  }
 }
 
 // Returns whether the rules let `user_id` make this edit to a State that has Quinn's game as "g".
+// Ann and Bo are its players.
 fn is_allowed(user_id: Str, role: Int = 0, make_edit: fn(edit State)) -> Bool {
   var before = State {}
-  add_game(edit before, "g", quinns_game())
+  add_game(edit before, "g", Game { ..quinns_game(), code: "LMNPQRST", player_ids: ["ann", "bo"] })
   var after = copy before, tx = saved_state.fake_tx(user_id, Moment.epoch(), role)
   make_edit(edit after)
   saved_state.run_rules(before, after, edit tx)
@@ -43,4 +49,19 @@ test "nobody can change an answer" {
   (user_id, role) = (each("quinn", "ann", ""), each(0, Role.admin.rank()))
   expect not is_allowed(user_id, role: role, db => db.answers.put("g", secret("quinn", 85)))
   expect not is_allowed(user_id, role: role, db => db.answers.remove("g"))
+}
+
+fn seat(edit db: State, player_ids: List<Text>) {
+  edit_game(edit db, game => game.player_ids = player_ids)
+}
+
+test "players join and leave by their own choice, unless the quizmaster removes them" {
+  expect is_allowed("cy", db => seat(edit db, ["ann", "bo", "cy"]))
+  expect not is_allowed(each("quinn", "ann"), db => seat(edit db, ["ann", "bo", "cy"]))
+  expect not is_allowed("quinn", db => seat(edit db, ["ann", "bo", "quinn"]))
+  expect is_allowed(each("bo", "quinn"), db => seat(edit db, ["ann"]))
+  expect not is_allowed("ann", db => seat(edit db, ["ann"]))
+
+  with_ann = Game { ..quinns_game(), player_ids: ["ann"] }
+  expect not is_allowed("quinn", db => add_game(edit db, "h", with_ann))
 }

@@ -1,0 +1,16 @@
+// The codes that friends join a game with. One is saved as BCDFGHJK, and shown as BCDF-GHJK.
+
+// There are no vowels, so a code can't spell a word, or have a letter that looks like a digit.
+pub const letters = "BCDFGHJKLMNPQRSTVWXZ"
+pub const length = 8
+
+// Ignores case, spaces and dashes.
+pub fn normalize(typed: Str) -> Text { typed.upper_ascii().replace(" ", "").replace("-", "") }
+
+pub fn with_dash(code: Str) -> Text {
+  start = code.first_bytes(length / 2)
+  "{start}-{code[start.size..]}"
+}
+
+expect with_dash("BCDFGHJK") == "BCDF-GHJK"
+expect normalize(" bcdf-GHjk ") == "BCDFGHJK"
