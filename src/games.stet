@@ -7,13 +7,14 @@ import ./access
 import ./account
 import ./state { Game, State }
 
-pub data ListedGame { key id: Text, question: Text, quizmaster: Text }
+pub data ListedGame { key id: Text, question: Text, quizmaster: Text, asked_at: Moment }
 
 export query mine(user: User, db: State) -> List<ListedGame> {
   access.games_of(db, user).map(viewer => ListedGame {
     id: viewer.game_id,
     question: viewer.game.question,
     quizmaster: account.name_of(db, viewer.game.quizmaster_id),
+    asked_at: viewer.game.asked_at,
   })
 }
 

@@ -17,7 +17,10 @@ test "a newcomer asks a question, and is told what's wrong with an answer" with 
 
     tab.type("Answer", "84")
     tab.click("Seal the answer")
-    expect tab.texts(css("h3")) == ["How many steps?"]
+    expect tab.texts(css("h1")) == ["How many steps?"]
+    expect not tab.is_visible("The wind is 84.")
+    tab.click("Show")
+    expect tab.is_visible("The wind is 84.")
   })
 }
 

@@ -1,4 +1,5 @@
 // The game that most scenes play. Quinn asks, the answer is 84, and Ann, Bo and Cy join.
+import test_tabs { BrowserTab }
 import server/scenarios { TestClient }
 import ./account { joined }
 import ./board { Board }
@@ -30,3 +31,5 @@ pub fn Party.seen_by(self, person: TestClient) -> Board { person.send(Server.boa
 pub fn Party.id_of(self, name: Str) -> Text {
   @seen_by(@quinn).players.first_where(it => it.name == name)?.id else panic("not a player")
 }
+
+pub fn Party.open(self, person: TestClient) -> BrowserTab { person.open_tab("/games/{@id}") }

@@ -1,6 +1,7 @@
 import tasks
-import server/scenarios { anonymous }
-import ./account { joined, signed_in }
+import test_tabs { css, open_tab }
+import server/scenarios { anonymous, becomes_true, wait }
+import ./account { join_by_form, joined, signed_in }
 import ./helpers { gathered }
 import ./main { play }
 
@@ -49,5 +50,49 @@ test "nine people race for the last seven places, and exactly seven get in" {
     replies = tasks.map_index(latecomers.size, i => latecomers[i].post_call(joining))
     expect replies.count(reply => reply.contains("This game is full.")) == 2
     expect party.seen_by(party.quinn).players.size == 10
+  })
+}
+
+// ## Through the page
+
+test "a newcomer follows the copied link, signs up, and appears on the porch" with test_tabs {
+  play(() => {
+    party = gathered()
+    quinn = party.open(party.quinn)
+    quinn.click("Copy the link")
+    expect quinn.copied() is some(link) and link.ends_with("/join/{party.code}")
+
+    di = open_tab("/join/{party.code}")
+    join_by_form(di, "Di")
+    expect di.is_visible("Quinn asks") and di.is_visible("3 players have joined.")
+    di.click("Join the game")
+    expect di.texts(css(".player h3")) == ["Ann", "Bo", "Cy", "Di (you)"]
+    expect becomes_true(3s, () => quinn.texts(css(".player h3")) == ["Ann", "Bo", "Cy", "Di"])
+  })
+}
+
+test "a mistyped code is explained, and the one on the screen finds the game" with test_tabs {
+  play(() => {
+    party = gathered()
+    di = joined("Di").open_tab("/")
+    di.type("Game code", "WRONG")
+    di.click("Find the game")
+    expect di.is_visible("No game has that code. Check it with your quizmaster.")
+    di.type("Game code", party.open(party.ann).texts(css(".join-code"))[0])
+    di.click("Find the game")
+    expect di.is_visible("How many steps are there in my building?")
+  })
+}
+
+test "one player leaves, and another is removed while they watch" with test_tabs {
+  play(() => {
+    party = gathered()
+    (quinn, ann, bo) = (party.open(party.quinn), party.open(party.ann), party.open(party.bo))
+    expect not ann.is_visible("Remove Bo")
+    ann.click("Leave")
+    expect ann.is_visible("No games yet. Ask a question, or get a code from a friend.")
+    wait(2s)
+    quinn.click("Remove Bo")
+    expect becomes_true(3s, () => bo.is_visible("You aren't in this game."))
   })
 }

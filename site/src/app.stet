@@ -5,7 +5,9 @@ import site
 import ./layout { VisitorLayout }
 import ./account_screen
 import ./ask_screen
+import ./game_screen
 import ./home_screen
+import ./join_screen
 import ./people_screen
 import ./reset_screens
 import ./sign_in { SignInForm }

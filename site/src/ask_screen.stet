@@ -14,8 +14,8 @@ view AskScreen() at "/ask" in Shell {
     <form
       class="card"
       on.submit={
-        _ = await Server.games.ask(form)
-        router.push("/")
+        id = await Server.games.ask(form)
+        router.push("/games/{id}")
       }
     >
       <div>

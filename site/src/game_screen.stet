@@ -1,0 +1,44 @@
+// One game, which follows everyone's moves as they're made.
+import icons { Icon }
+import ../../src/board
+import ./layout { Shell }
+import ./lobby_panel { LobbyPanel }
+import ./porch { Porch }
+
+view GameScreen(id: Text) at "/games/{id}" in Shell {
+  live board = await Server.board.show(id)
+
+  <title>{@board.question}</title>
+  <main class="flow">
+    <header>
+      <div>
+        <p class="eyebrow">
+          if @board.is_quizmaster { "You ask" } else { "{@board.quizmaster} asks" }
+        </p>
+        <h1>{@board.question}</h1>
+      </div>
+    </header>
+    <div class="game">
+      <div class="stack">
+        <div class="card stack turn" tabindex="-1"><LobbyPanel board={@board}/></div>
+        if @board.answer is some(answer) { <SealedAnswer answer={answer}/> }
+      </div>
+      <Porch board={@board}/>
+    </div>
+  </main>
+}
+
+// The answer starts covered, since the players may be in the same room as the quizmaster's screen.
+view SealedAnswer(answer: Int) {
+  var is_shown = false
+
+  <div class="card row">
+    <Icon name={icons.lock}/>
+    <p>
+      if @is_shown { "The wind is {answer.with_commas()}." } else { "Your answer is sealed." }
+    </p>
+    <button class="small ghost end" on.click={@is_shown = not @is_shown}>
+      if @is_shown { "Hide" } else { "Show" }
+    </button>
+  </div>
+}

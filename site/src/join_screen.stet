@@ -1,0 +1,35 @@
+// Where a game's link or code leads.
+import router
+import ../../src/lobby
+import ./hero { Hero }
+import ./layout { Shell }
+
+view JoinScreen(code: Text) at "/join/{code}" in Shell {
+  live invitation = await Server.lobby.invitation(code)
+
+  <title>"Join a game"</title>
+  <main class="flow">
+    <Hero>
+      <p class="eyebrow">"{@invitation.quizmaster} asks"</p>
+      <h1>{@invitation.question}</h1>
+      <p>"{@invitation.player_count.with_noun("player has", "players have")} joined."</p>
+      match @invitation.admission {
+        :open => <JoinButton code={code}/>
+        :inside(id) => <a class="button primary" href="/games/{id}">"Go to the game"</a>
+        :closed(reason) => <p class="alert warning">{reason}</p>
+      }
+    </Hero>
+  </main>
+}
+
+pub view JoinButton(code: Str) {
+  <button class="primary" on.click={join(code)}>"Join the game"</button>
+}
+
+// This is outside the view, which goes as soon as its reader has joined.
+action join(code: Text) {
+  skip if running
+
+  id = await Server.lobby.join(code)
+  router.push("/games/{id}")
+}

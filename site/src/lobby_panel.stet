@@ -1,0 +1,21 @@
+// What to do while the players gather.
+import browser
+import icons { Icon }
+import widgets/toasts
+import ../../share/codes
+import ../../src/board { Board }
+
+pub view LobbyPanel(board: Board) {
+  <h2>"Gather your friends"</h2>
+  <p>"They can join with this code, or by the link."</p>
+  <p class="join-code">{codes.with_dash(board.code)}</p>
+  <button on.click={await copy_link(board.code)}><Icon name={icons.link}/>"Copy the link"</button>
+}
+
+fn copy_link(code: Str) {
+  if await Clipboard.write("{window.location.origin}/join/{code}") {
+    toasts.show("The link is copied.", kind: :success)
+  } else {
+    toasts.show("This browser wouldn't copy the link. Share the code instead.", kind: :warning)
+  }
+}

@@ -1,0 +1,39 @@
+.porch { display: flex; flex-direction: column; min-height: 20rem; padding-bottom: 1.5rem }
+.nobody { margin: auto; padding: 2rem; text-align: center }
+
+.players {
+  display: grid;
+  grid-template-columns: repeat(auto-fit, minmax(max(6.5rem, 19%), 1fr));
+  row-gap: 1.75rem;
+  margin: 0;
+  padding: 0;
+  list-style: none;
+  outline: none;
+}
+
+/* Each player brings a piece of the beam, so that a second row has one too. */
+.player {
+  display: flex;
+  flex-direction: column;
+  align-items: center;
+  min-width: 0;
+  margin: 0;
+  padding-inline: 0.4rem;
+  border-top: var(--beam);
+}
+
+h3 {
+  max-width: 100%;
+  margin: 0;
+  padding: 0.2rem 0.75rem;
+  overflow: hidden;
+  border: 1px solid var(--seat);
+  border-radius: 1rem;
+  background: #0b1224aa;
+  font: 600 0.9rem/1.4 var(--font-sans);
+  text-overflow: ellipsis;
+  white-space: nowrap;
+}
+
+h3.me { background: var(--seat); color: #0b1224 }
+h3 + button { margin-top: 0.5rem; color: inherit }

@@ -1,0 +1,47 @@
+// The porch, where each player's wind chime hangs from a beam.
+import router
+import ../../src/board { Board, Player }
+import ../../src/lobby
+import ./wind_chime { WindChime }
+
+pub view Porch(board: Board) {
+  <section class="porch sky dark" aria-label="The porch">
+    if board.players.is_empty() {
+      <p class="nobody">"The porch is empty. Each friend who joins gets a chime here."</p>
+    }
+    <ul class="players" tabindex="-1">
+      for seat, player in board.players {
+        <li class="player seat-{seat}">
+          <WindChime/>
+          <h3 class.me={player.is_me} title={player.name}>
+            {player.name}
+            if player.is_me { " (you)" }
+          </h3>
+          if player.may_remove { <RemoveButton game_id={board.id} player={player}/> }
+        </li>
+      }
+    </ul>
+  </section>
+}
+
+view RemoveButton(game_id: Str, player: Player) {
+  if player.is_me {
+    <button class="small ghost" on.click={leave(game_id, player.id)}>"Leave"</button>
+  } else {
+    <button
+      class="small ghost"
+      aria-label="Remove {player.name}"
+      on.click={await Server.lobby.remove(game_id, player.id)}
+    >
+      "Remove"
+    </button>
+  }
+}
+
+// This is outside the view, which goes as soon as the game is closed to its reader.
+action leave(game_id: Text, player_id: Text) {
+  skip if running
+
+  await Server.lobby.remove(game_id, player_id)
+  router.replace("/")
+}
