@@ -2,6 +2,7 @@
 // follows each `where`.
 
 pub const largest_number = 999_999_999_999
+pub const fewest_players = 2
 pub const most_players = 10
 
 // An answer, a chime's number or a final guess.

@@ -2,15 +2,17 @@
 // user themselves.
 import calls
 import server/backend { Tx, User }
-import server/private_rows
+import server/private_rows { Private }
 import ../share/codes
 import ../share/game { Number }
+import ../share/stage { Round }
 import ./state { Game, State }
 
 // A game, and someone who is in it. Only this module can make one, so a query can't skip the check.
 pub type Viewer { pub readonly id: Text, pub readonly game_id: Text, pub readonly game: Game }
 
 pub fn Viewer.is_quizmaster(self) -> Bool { @id == @game.quizmaster_id }
+pub fn Viewer.is_player(self) -> Bool { @game.player_ids.has(@id) }
 
 pub fn is_in(game: Game, user_id: Str) -> Bool {
   game.quizmaster_id == user_id or game.player_ids.has(user_id)
@@ -45,13 +47,47 @@ pub fn games_of(db: State, user: User) -> List<Viewer> {
 }
 
 // ## Secrets
-// Each of these gives none if the viewer may not see the number.
+// Each of these gives none if there's no such thing, or if the viewer may not know it yet.
 
 pub fn answer(db: State, viewer: Viewer) -> Number? {
-  claim (result is not none)
-    == (db.answers.has(viewer.game_id) and viewer.id == viewer.game.quizmaster_id)
+  spec may_see = viewer.id == viewer.game.quizmaster_id
+  claim result == if may_see { inside(db.answers.row(viewer.game_id)) } else { none }
 
   if not viewer.is_quizmaster() { return none }
-  sealed = try db.answers.get(viewer.game_id)
+  unseal(db.answers.get(viewer.game_id))
+}
+
+pub fn chime_number(db: State, viewer: Viewer, owner_id: Str, round: Round) -> Number? {
+  spec may_see = viewer.id == owner_id
+  claim result
+    == if may_see { inside(db.chimes.row((viewer.game_id, owner_id, round))) } else { none }
+
+  if viewer.id != owner_id { return none }
+  unseal(db.chimes.get((viewer.game_id, owner_id, round)))
+}
+
+pub fn has_rung(db: State, viewer: Viewer, owner_id: Str, round: Round) -> Bool? {
+  claim if viewer.game.stage.is_past(round)
+      and inside(db.answers.row(viewer.game_id)) is some(the_answer)
+      and inside(db.chimes.row((viewer.game_id, owner_id, round))) is some(its_number) {
+    result == some(the_answer >= its_number)
+  } else {
+    result is none
+  }
+
+  if not viewer.game.stage.is_past(round) { return none }
+  number = try unseal(db.chimes.get((viewer.game_id, owner_id, round)))
+  wind = try unseal(db.answers.get(viewer.game_id))
+  wind >= number
+}
+
+// main.stet lists the functions that may call this.
+fn unseal(row: Private<Number>?) -> Number? {
+  sealed = try row
   sealed.read(private_rows.read_as(sealed.owner))
+}
+
+// The number that a row holds, for the claims above.
+spec fn inside(row: Private<Number>?) -> Number? {
+  if row is some(sealed) { sealed.read(private_rows.read_as(sealed.owner)) } else { none }
 }

@@ -1,6 +1,7 @@
 // A game as one person sees it.
 import server/backend { User }
 import ../share/game { Number }
+import ../share/stage { Round, Stage, rounds }
 import ./access
 import ./access { Viewer }
 import ./account
@@ -14,10 +15,23 @@ pub data Board {
   quizmaster: Text,
   is_quizmaster: Bool,
   answer: Number?,
+  stage: Stage,
   players: List<Player>,
+  may_start: Bool,
 }
 
-pub data Player { key id: Text, name: Text, is_me: Bool, may_remove: Bool }
+pub data Player {
+  key id: Text,
+  name: Text,
+  is_me: Bool,
+  has_moved: Bool,      // in this turn
+  chimes: List<Chime>,  // one for each round
+  may_remove: Bool,
+}
+
+pub type ChimeStatus = not_hung | waiting | rang | silent
+
+pub data Chime { key round: Round, status: ChimeStatus, number: Number? }
 
 export query show(user: User, db: State, id: Text) -> Board {
   viewer = access.viewer(db, user, id)
@@ -29,7 +43,9 @@ export query show(user: User, db: State, id: Text) -> Board {
     quizmaster: account.name_of(db, game.quizmaster_id),
     is_quizmaster: viewer.is_quizmaster(),
     answer: access.answer(db, viewer),
+    stage: game.stage,
     players: game.player_ids.map(player_id => show_player(db, viewer, player_id)),
+    may_start: permissions.why_not_start(viewer) is none,
   }
 }
 
@@ -38,6 +54,24 @@ fn show_player(db: State, viewer: Viewer, id: Str) -> Player {
     id,
     name: account.name_of(db, id),
     is_me: id == viewer.id,
+    has_moved: db.has_moved(viewer.game_id, id, viewer.game.stage),
+    chimes: rounds.map(round => show_chime(db, viewer, id, round)),
     may_remove: permissions.why_not_remove(viewer, id) is none,
+  }
+}
+
+fn show_chime(db: State, viewer: Viewer, owner_id: Str, round: Round) -> Chime {
+  Chime {
+    round,
+    status: match access.has_rung(db, viewer, owner_id, round) {
+      some(true) => :rang
+      some(false) => :silent
+      none => if db.has_moved(viewer.game_id, owner_id, :round(round)) {
+        :waiting
+      } else {
+        :not_hung
+      }
+    },
+    number: access.chime_number(db, viewer, owner_id, round),
   }
 }

@@ -1,10 +1,14 @@
 // The game that most scenes play. Quinn asks, the answer is 84, and Ann, Bo and Cy join.
 import test_tabs { BrowserTab }
 import server/scenarios { TestClient }
+import ../share/game { Number }
+import ../share/stage { Round, rounds }
 import ./account { joined }
 import ./board { Board }
 import ./games
 import ./lobby
+import ./moves
+import ./turns
 
 pub data Party {
   id: Text,
@@ -33,3 +37,24 @@ pub fn Party.id_of(self, name: Str) -> Text {
 }
 
 pub fn Party.open(self, person: TestClient) -> BrowserTab { person.open_tab("/games/{@id}") }
+
+// Where Ann, Bo and Cy hang their chimes in each round. The last are just around the answer.
+const chimes: List<List<Number>> = [[50, 120, 30], [100, 70, 60], [83, 85, 84]]
+
+pub fn Party.play_round(self, round: Round) {
+  for seat, player in @players() {
+    player.send(Server.moves.hang(@id, round, chimes[round - 1][seat]))
+  }
+}
+
+// A game that has started, and has had that many rounds.
+pub fn after_rounds(count: Int) -> Party {
+  party = gathered()
+  party.quinn.send(Server.turns.start(party.id))
+  for round in rounds[..count] { party.play_round(round) }
+  party
+}
+
+pub fn Party.numbers_seen_by(self, person: TestClient) -> List<Number> {
+  @seen_by(person).players.flat_map(player => player.chimes.filter_map(chime => chime.number))
+}

@@ -18,7 +18,7 @@ import ./routes
 import ./state { database }
 
 // Only these can look at a saved number, and each has a claim about whom it answers.
-claim never uses private_rows.read_as except [access.answer]
+claim never uses private_rows.read_as except [access.answer, access.chime_number, access.has_rung]
 
 fn main() {
   system.private_file_modes()  // so that this machine's other users can't read what it saves

@@ -1,22 +1,43 @@
 // Who may do what. Each function returns why someone may not act, or none if they may. The board
 // asks these too, so the page offers only what the server would allow.
 import calls
-import ../share/game { most_players }
+import ../share/game { fewest_players, most_players }
+import ../share/stage { Round }
 import ./access { Viewer }
-import ./state { Game }
+import ./state { Game, State }
 
 pub fn enforce(refusal: Str?) {
   if refusal is some(reason) { fail calls.forbidden(reason) }
 }
 
 pub fn why_not_join(game: Game) -> Str? {
+  if game.stage is not :gathering { return "It's too late to join this game." }
   if game.player_ids.size >= most_players { return "This game is full." }
   none
 }
 
 pub fn why_not_remove(viewer: Viewer, player_id: Str) -> Str? {
+  if viewer.game.stage is not :gathering { return "Nobody can leave a game once it has started." }
   if player_id != viewer.id and not viewer.is_quizmaster() {
     return "Only the quizmaster can remove another player."
+  }
+
+  none
+}
+
+pub fn why_not_start(viewer: Viewer) -> Str? {
+  if not viewer.is_quizmaster() { return "Only the quizmaster can start the game." }
+  if viewer.game.stage is not :gathering { return "This game isn't waiting to start." }
+  if viewer.game.player_ids.size < fewest_players { return "A game needs at least two players." }
+  none
+}
+
+pub fn why_not_hang(db: State, viewer: Viewer, round: Round) -> Str? {
+  if not viewer.is_player() { return "The quizmaster doesn't play." }
+  if viewer.game.stage.is_past(round) { return "That round ended before your chime was hung." }
+  if viewer.game.stage != :round(round) { return "That round isn't being played." }
+  if db.has_moved(viewer.game_id, viewer.id, :round(round)) {
+    return "You've already hung a chime in this round."
   }
 
   none

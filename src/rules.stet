@@ -8,7 +8,8 @@ pub State is saved_state.Stored {
   staff_role = Role.staff.rank()  // The lowest rank for an export that takes `Staff`.
 
   fn rules(before: State, after: State, edit tx: saved_state.Tx) {
-    State { names, games, answers } = after
+    // A new table won't compile until it's listed here, which is the time to give it a rule.
+    State { names, answers, games: _, chimes: _ } = after
 
     only_own_name = names.all_changes(before.names, (member_id, _, _) => member_id == tx.user_id)
     tx.guard_rule(
@@ -16,37 +17,78 @@ pub State is saved_state.Stored {
       only_own_name or tx.role >= Role.staff.rank(),
     )
 
-    asked_fairly = games.all_changes(before.games, (id, old_game, new_game) => {
-      match (old_game, new_game) {
-        (none, some(game)) => game.quizmaster_id == tx.user_id and answers.has(id)
-        (some(was), some(game)) =>
-          game.quizmaster_id == was.quizmaster_id and game.question == was.question
-        (_, none) => false
-      }
-    })
-
-    kept_questions =
-      tx.keeps_rule("a question is asked with its answer, and stays as it was asked", asked_fairly)
+    kept_questions = tx.keeps_rule(
+      "a question is asked with its answer, and stays as it was asked",
+      questions_stay(before, after, tx),
+    )
     proved require kept_questions
 
     answers_stay = answers.all_old_rows(before.answers, _ => false)
     kept_answers = tx.keeps_rule("nobody can change an answer", answers_stay)
     proved require kept_answers
 
-    seated_fairly = games.all_changes(before.games, (_, old_game, new_game) => {
-      game = new_game else return true
-      was = old_game else return game.player_ids.is_empty()
-      may_change_players(was, game.player_ids, tx.user_id)
-    })
-
-    kept_players = tx.keeps_rule("players join and leave by their own choice", seated_fairly)
+    kept_players = tx.keeps_rule(
+      "players join and leave before the start, and only the quizmaster removes another",
+      players_choose(before, after, tx),
+    )
     proved require kept_players
+
+    kept_stages = tx.keeps_rule(
+      "a game moves on one stage at a time, when it's due",
+      stages_follow(before, after, tx),
+    )
+    proved require kept_stages
+
+    kept_chimes = tx.keeps_rule(
+      "a player hangs one chime in each round, and it stays there",
+      chimes_stay(before, after, tx),
+    )
+    proved require kept_chimes
   }
 }
 
-// The quizmaster may also take someone out, but may not play.
-fn may_change_players(was: Game, player_ids: [Text], user_id: Str) -> Bool {
-  is_quizmaster = user_id == was.quizmaster_id
-  player_ids.all(id => was.player_ids.has(id) or (id == user_id and not is_quizmaster))
-    and was.player_ids.all(id => player_ids.has(id) or id == user_id or is_quizmaster)
+fn questions_stay(before: State, after: State, tx: saved_state.Tx) -> Bool {
+  after.games.all_changes(before.games, (id, old_game, new_game) => {
+    game = new_game else return false
+    was = old_game else return game.quizmaster_id == tx.user_id and after.answers.has(id)
+    game.quizmaster_id == was.quizmaster_id and game.question == was.question
+  })
+}
+
+fn players_choose(before: State, after: State, tx: saved_state.Tx) -> Bool {
+  after.games.all_changes(before.games, (_, old_game, new_game) => {
+    players = new_game?.player_ids else return true
+    was = old_game else return players.is_empty()
+    if was.stage is not :gathering { return players == was.player_ids }
+
+    is_quizmaster = tx.user_id == was.quizmaster_id
+    players.all(id => was.player_ids.has(id) or (id == tx.user_id and not is_quizmaster))
+      and was.player_ids.all(id => players.has(id) or id == tx.user_id or is_quizmaster)
+  })
+}
+
+fn stages_follow(before: State, after: State, tx: saved_state.Tx) -> Bool {
+  after.games.all_changes(before.games, (id, old_game, new_game) => {
+    game = new_game else return true
+    was = old_game else return game.stage is :gathering
+    if game.stage == was.stage { return true }
+
+    is_due = tx.user_id == was.quizmaster_id or after.all_have_moved(id, was)
+    is_due and was.stage.next() == game.stage
+  })
+}
+
+fn chimes_stay(before: State, after: State, tx: saved_state.Tx) -> Bool {
+  after.chimes.all_changes(before.chimes, ((game_id, player_id, round), old_chime, _) => {
+    old_chime is none
+      and player_id == tx.user_id
+      and stage_for(before, game_id, player_id) is some(:round(current))
+      and current == round
+  })
+}
+
+// A game's stage, or none if that person isn't one of its players.
+fn stage_for(db: State, game_id: Str, player_id: Str) -> Stage? {
+  game = try db.games.get(game_id)
+  if game.player_ids.has(player_id) { game.stage } else { none }
 }

@@ -7,6 +7,7 @@ import server/private_rows { Private }
 import server/saved_state
 import server/store
 import ../share/game { Number, Question }
+import ../share/stage { Stage }
 import ./roles { Role }
 
 // A form shows the message that follows each `where`.
@@ -19,6 +20,7 @@ pub data Game {
   question: Question,
   asked_at: Moment,
   player_ids: List<Text> = [],  // in the order that they joined
+  stage: Stage = :gathering,
 }
 
 pub data GameIndexes { code: store.Index<Text>, member: store.Index<Text> }
@@ -37,9 +39,24 @@ pub type State {
   pub names: store.Table<Text, UserName> = store.Table(),
   pub games: store.Table<Text, Game, store.InMemory, GameIndexes> = store.Table(),  // by id
   pub answers: store.Table<Text, Private<Number>> = store.Table(),                  // by game
+
+  // By game, player and round. Whether a chime rang isn't saved, so it can't be saved wrongly.
+  pub chimes: store.Table<(Text, Text, Int), Private<Number>> = store.Table(),
 }
 
 pub State is store.Tables
+
+// Whether a player has made their move in the given turn. Everyone in the game may know that.
+pub fn State.has_moved(self, game_id: Str, player_id: Str, turn: Stage) -> Bool {
+  match turn {
+    :round(round) => @chimes.has((game_id, player_id, round))
+    else => false
+  }
+}
+
+pub fn State.all_have_moved(self, game_id: Str, game: Game) -> Bool {
+  game.stage.is_turn() and game.player_ids.all(id => @has_moved(game_id, id, game.stage))
+}
 
 pub const database = saved_state.Database<State>.new()
 

@@ -11,10 +11,22 @@ fn quinns_game() -> Game {
 }
 
 // Returns whether the rules let `user_id` make this edit to a State that has Quinn's game as "g".
-// Ann and Bo are its players.
-fn is_allowed(user_id: Str, role: Int = 0, make_edit: fn(edit State)) -> Bool {
+// Ann and Bo are its players, and Bo has hung a chime in round 1.
+fn is_allowed(
+  user_id: Str,
+  at: Stage = :gathering,
+  role: Int = 0,
+  make_edit: fn(edit State),
+) -> Bool {
   var before = State {}
-  add_game(edit before, "g", Game { ..quinns_game(), code: "LMNPQRST", player_ids: ["ann", "bo"] })
+  add_game(edit before, "g", Game {
+    ..quinns_game(),
+    code: "LMNPQRST",
+    player_ids: ["ann", "bo"],
+    stage: at,
+  })
+
+  before.chimes.put(("g", "bo", 1), secret("bo", 100))
   var after = copy before, tx = saved_state.fake_tx(user_id, Moment.epoch(), role)
   make_edit(edit after)
   saved_state.run_rules(before, after, edit tx)
@@ -64,4 +76,35 @@ test "players join and leave by their own choice, unless the quizmaster removes 
 
   with_ann = Game { ..quinns_game(), player_ids: ["ann"] }
   expect not is_allowed("quinn", db => add_game(edit db, "h", with_ann))
+}
+
+test "nobody joins or leaves once a game has started" {
+  expect not is_allowed("cy", at: :round(1), db => seat(edit db, ["ann", "bo", "cy"]))
+  expect not is_allowed(each("bo", "quinn"), at: :round(1), db => seat(edit db, ["ann"]))
+}
+
+fn move_to(edit db: State, next: Stage) { edit_game(edit db, game => game.stage = next) }
+
+fn hang(edit db: State, player_id: Str, round: Int) {
+  db.chimes.put(("g", player_id, round), secret(player_id, 50))
+}
+
+test "a game moves on one stage at a time, when it's due" {
+  expect is_allowed("quinn", db => move_to(edit db, :round(1)))
+  expect not is_allowed("ann", db => move_to(edit db, :round(1)))
+  expect not is_allowed("quinn", at: :round(2), db => move_to(edit db, each(:round(1), :revealed)))
+  expect not is_allowed("ann", at: :round(1), db => move_to(edit db, :round(2)))
+  expect is_allowed("ann", at: :round(1), db => {
+    hang(edit db, "ann", 1)
+    move_to(edit db, :round(2))
+  })
+}
+
+test "a player hangs one chime in each round, and it stays there" {
+  expect is_allowed("ann", at: :round(2), db => hang(edit db, "ann", 2))
+  expect not is_allowed("ann", at: :round(2), db => hang(edit db, "ann", each(1, 3)))
+  expect not is_allowed("bo", at: :round(2), db => hang(edit db, "ann", 2))
+  expect not is_allowed("quinn", at: :round(2), db => hang(edit db, "quinn", 2))
+  expect not is_allowed("bo", at: :round(1), db => hang(edit db, "bo", 1))
+  expect not is_allowed("bo", at: :round(1), db => db.chimes.remove(("g", "bo", 1)))
 }

@@ -1,0 +1,16 @@
+// What a player does in a game.
+import server/backend { Tx }
+import server/private_rows { Private }
+import ../share/game { Number }
+import ../share/stage { Round }
+import ./access
+import ./permissions { enforce }
+import ./state { State }
+import ./turns
+
+// The page says which round it showed, so that a chime that arrives late isn't hung in the next.
+export mutation hang(edit db: State, edit tx: Tx, id: Text, round: Round, number: Number) {
+  enforce(permissions.why_not_hang(db, access.actor(db, tx, id), round))
+  db.chimes.insert((id, tx.user_id, round), Private(tx.user_id, number))
+  turns.advance_if_all_have_moved(edit db, id)
+}

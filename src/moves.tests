@@ -1,0 +1,82 @@
+import tasks
+import server/scenarios { kill, start }
+import ./account { joined }
+import ./helpers { after_rounds, gathered }
+import ./main { play }
+
+with scenarios
+
+test "a chime rings at the answer and below it, and everyone hears the same" {
+  play(() => {
+    party = after_rounds(3)
+    for person in party.players() + [party.quinn] {
+      heard = party.seen_by(person).players.map(player => player.chimes.map(it => it.status))
+      expect heard == [[:rang, :silent, :rang], [:silent, :rang, :silent], [:rang, :rang, :rang]]
+    }
+  })
+}
+
+test "a player sees their own numbers, and the quizmaster sees none" {
+  play(() => {
+    party = after_rounds(3)
+    expect party.numbers_seen_by(party.bo) == [120, 70, 85]
+    expect party.numbers_seen_by(party.quinn).is_empty()
+  })
+}
+
+test "nobody hears a chime until the last one of its round is hung" {
+  play(() => {
+    party = after_rounds(0)
+    party.ann.send(Server.moves.hang(party.id, 1, 0))
+    party.bo.send(Server.moves.hang(party.id, 1, 999_999_999_999))
+    expect party.seen_by(party.ann).players.map(it => it.chimes[0].status)
+      == [:waiting, :waiting, :not_hung]
+    party.cy.send(Server.moves.hang(party.id, 1, 0))
+    expect party.seen_by(party.ann).players.map(it => it.chimes[0].status)
+      == [:rang, :silent, :rang]
+  })
+}
+
+test "a chime is refused if it's early, late, a second one, or not a player's" {
+  play(() => {
+    party = after_rounds(1)
+    (id, ann) = (party.id, party.ann)
+    expect ann.send(Server.moves.hang(id, 1, 5)) fails e
+      and e.message == "That round ended before your chime was hung."
+    expect ann.send(Server.moves.hang(id, 3, 5)) fails e
+      and e.message == "That round isn't being played."
+
+    hanging = Server.moves.hang(id, 2, 5)
+    ann.send(hanging)
+    expect ann.send(hanging) fails e and e.message == "You've already hung a chime in this round."
+    expect party.quinn.send(hanging) fails e and e.message == "The quizmaster doesn't play."
+    expect joined("Mal").send(hanging) fails e and e.kind is :not_found
+  })
+}
+
+test "when everyone hangs twice at once, each gets one chime and one round ends" {
+  play(() => {
+    party = after_rounds(0)
+    players = party.players()
+    simulate(only: [], () => {
+      replies = tasks.map_index(6, i => players[i % 3].post_call(Server.moves.hang(party.id, 1, i)))
+      expect replies.count(reply => reply.status() == 200) == 3
+      expect party.seen_by(party.quinn).stage == :round(2)
+    })
+  })
+}
+
+test "a round's last chime counts once, through crashes and a restart" {
+  play(() => {
+    party = after_rounds(1)
+    party.ann.send(Server.moves.hang(party.id, 2, 60))
+    party.bo.send(Server.moves.hang(party.id, 2, 70))
+    same_call = party.cy.with_header("idempotency-key", "last-chime")
+    _ = simulate(() => same_call.post_call(Server.moves.hang(party.id, 2, 90)))
+    kill()
+    start([])
+    same_call.send(Server.moves.hang(party.id, 2, 90))
+    expect party.seen_by(party.cy).stage == :round(3)
+    expect party.numbers_seen_by(party.cy) == [30, 90]
+  })
+}
