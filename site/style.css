@@ -26,6 +26,8 @@ h1, h2, p { overflow-wrap: anywhere }
 
 .eyebrow, .eyebrow + h1 { margin: 0 }
 
+.big-number { height: 3.25rem; font-size: 1.6rem; font-weight: 600 }
+
 .join-code {
   padding: 0.6rem;
   border-radius: var(--radius);

@@ -1,5 +1,6 @@
 import tasks
-import server/scenarios { kill, start }
+import test_tabs { css }
+import server/scenarios { becomes_true, kill, start, wait }
 import ./account { joined }
 import ./helpers { after_rounds, gathered }
 import ./main { play }
@@ -78,5 +79,50 @@ test "a round's last chime counts once, through crashes and a restart" {
     same_call.send(Server.moves.hang(party.id, 2, 90))
     expect party.seen_by(party.cy).stage == :round(3)
     expect party.numbers_seen_by(party.cy) == [30, 90]
+  })
+}
+
+// ## Through the page
+
+test "the quizmaster starts, and a player hangs a chime and sees who's left" with test_tabs {
+  play(() => {
+    party = gathered()
+    (quinn, ann) = (party.open(party.quinn), party.open(party.ann))
+    expect not ann.is_visible("Start with 3 players")
+    quinn.click("Start with 3 players")
+    wait(3s)
+    ann.type("Hang it at", "1200")
+    ann.click("Hang the chime")
+    expect ann.is_visible("Waiting for Bo and Cy.") and not ann.is_visible("Hang the chime")
+    expect ann.texts(css(".tag strong")) == ["1,200"]
+    expect becomes_true(3s, () => quinn.is_visible("Waiting for Bo and Cy."))
+    expect quinn.count(css(".tag strong")) == 0 and not quinn.is_visible("Hang the chime")
+  })
+}
+
+test "the porch shows whose chimes rang, and what a player can tell from theirs" with test_tabs {
+  play(() => {
+    party = after_rounds(2)
+    ann = party.open(party.ann)
+    expect ann.texts(css(".seat-0 .tag"))
+      == ["Round 1 Rang 50", "Round 2 Silent 100", "Round 3 Not hung"]
+    expect ann.texts(css(".seat-1 .outcome"))
+      == ["Round 1 Silent", "Round 2 Rang", "Round 3 Not hung"]
+    expect ann.texts(css("[aria-current=step]")) == ["Round 3"]
+    expect ann.is_visible("The wind is from 50 to 99.")
+  })
+}
+
+test "a round's last chime is hung once, whatever the network does" with test_tabs {
+  play(() => {
+    party = after_rounds(0)
+    for player in [party.bo, party.cy] { player.send(Server.moves.hang(party.id, 1, 10)) }
+    ann = party.open(party.ann)
+    ann.type("Hang it at", "50")
+    ann.set_network(each(:lost_request(1), :lost_reply(1), :repeat(5s)))
+    ann.click("Hang the chime")
+    wait(45s)
+    expect party.numbers_seen_by(party.ann) == [50]
+    expect ann.is_visible("Hang chime 2 of 3") and ann.value("Hang it at") == ""
   })
 }

@@ -32,7 +32,14 @@ view AskScreen() at "/ask" in Shell {
       <div>
         <label>
           "Answer"
-          <input name="answer" inputmode="numeric" autocomplete="off" data-never-store="" required/>
+          <input
+            name="answer"
+            class="big-number"
+            inputmode="numeric"
+            autocomplete="off"
+            data-never-store=""
+            required
+          />
         </label>
       </div>
       <p class="muted">

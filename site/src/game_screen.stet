@@ -1,9 +1,12 @@
 // One game, which follows everyone's moves as they're made.
 import icons { Icon }
+import ../../share/stage { Stage }
 import ../../src/board
 import ./layout { Shell }
 import ./lobby_panel { LobbyPanel }
 import ./porch { Porch }
+import ./turn_panel { TurnPanel }
+import ./words
 
 view GameScreen(id: Text) at "/games/{id}" in Shell {
   live board = await Server.board.show(id)
@@ -17,15 +20,33 @@ view GameScreen(id: Text) at "/games/{id}" in Shell {
         </p>
         <h1>{@board.question}</h1>
       </div>
+      if @board.stage.is_turn() { <Progress stage={@board.stage}/> }
     </header>
     <div class="game">
       <div class="stack">
-        <div class="card stack turn" tabindex="-1"><LobbyPanel board={@board}/></div>
+        <div class="card stack turn" tabindex="-1">
+          match @board.stage {
+            :gathering => <LobbyPanel board={@board}/>
+            else => <TurnPanel board={@board}/>
+          }
+        </div>
         if @board.answer is some(answer) { <SealedAnswer answer={answer}/> }
       </div>
       <Porch board={@board}/>
     </div>
   </main>
+}
+
+const turns: List<Stage> = [:round(1), :round(2), :round(3), :guessing]
+
+view Progress(stage: Stage) {
+  <ol class="progress" aria-label="Turns">
+    for i, turn in turns key i {
+      <li aria-current={if turn == stage { "step" }}>
+        {words.stage_name(turn)}
+      </li>
+    }
+  </ol>
 }
 
 // The answer starts covered, since the players may be in the same room as the quizmaster's screen.

@@ -4,12 +4,22 @@ import icons { Icon }
 import widgets/toasts
 import ../../share/codes
 import ../../src/board { Board }
+import ../../src/turns
 
 pub view LobbyPanel(board: Board) {
   <h2>"Gather your friends"</h2>
   <p>"They can join with this code, or by the link."</p>
   <p class="join-code">{codes.with_dash(board.code)}</p>
   <button on.click={await copy_link(board.code)}><Icon name={icons.link}/>"Copy the link"</button>
+  if board.may_start {
+    <button class="primary" on.click={await Server.turns.start(board.id)}>
+      "Start with {board.players.size} players"
+    </button>
+  } else if board.is_quizmaster {
+    <p class="muted">"You can start once two have joined."</p>
+  } else {
+    <p class="muted">"{board.quizmaster} will start the game when everyone's here."</p>
+  }
 }
 
 fn copy_link(code: Str) {

@@ -37,3 +37,9 @@ h3 {
 
 h3.me { background: var(--seat); color: #0b1224 }
 h3 + button { margin-top: 0.5rem; color: inherit }
+
+.tags { width: 100%; max-width: 8.5rem; margin: 0; padding: 0; list-style: none }
+
+[data-weather=clouding] { --sky-top: #1c2c4e; --sky-middle: #3b4468; --horizon: #6f5873 }
+[data-weather=looming] { --sky-top: #172238; --sky-middle: #2f3a52; --horizon: #4b5268 }
+[data-weather=storm] { --sky-top: #0d131f; --sky-middle: #1f2937; --horizon: #34494f }

@@ -1,11 +1,21 @@
 // The porch, where each player's wind chime hangs from a beam.
 import router
+import ../../share/stage { Stage }
 import ../../src/board { Board, Player }
 import ../../src/lobby
+import ./chime_tag { ChimeTag }
 import ./wind_chime { WindChime }
 
+// The sky darkens as the storm comes nearer.
+table weather(stage: Stage) -> Str {
+  :round(2) => "clouding"
+  :round(3) => "looming"
+  :guessing => "storm"
+  else      => "clear"
+}
+
 pub view Porch(board: Board) {
-  <section class="porch sky dark" aria-label="The porch">
+  <section class="porch sky dark" data-weather={weather(board.stage)} aria-label="The porch">
     if board.players.is_empty() {
       <p class="nobody">"The porch is empty. Each friend who joins gets a chime here."</p>
     }
@@ -17,6 +27,11 @@ pub view Porch(board: Board) {
             {player.name}
             if player.is_me { " (you)" }
           </h3>
+          if board.stage is not :gathering {
+            <ol class="tags">
+              for chime in player.chimes { <ChimeTag chime={chime}/> }
+            </ol>
+          }
           if player.may_remove { <RemoveButton game_id={board.id} player={player}/> }
         </li>
       }

@@ -1,0 +1,45 @@
+// What a player can work out about the wind, from the chimes whose numbers they know.
+import ../../share/game { Number, largest_number }
+import ../../src/board { Board }
+
+pub data Clue { number: Number, has_rung: Bool }
+
+// Both ends are included.
+pub data Bounds { low: Int = 0, high: Int = largest_number }
+
+pub fn on_board(board: Board) -> List<Clue> {
+  board.players.flat_map(player => player.chimes.filter_map(chime => {
+    if chime.status is not :rang | :silent { return none }
+    Clue { number: try chime.number, has_rung: chime.status is :rang }
+  }))
+}
+
+pub fn bounds(clues: [Clue]) -> Bounds {
+  // The bounds hold every wind that fits the clues, and no other.
+  claim every wind: Number {
+    (result.low <= wind <= result.high)
+      == (every clue in clues { clue.has_rung == (wind >= clue.number) })
+  }
+
+  var known = Bounds {}
+  for clue in clues {
+    if clue.has_rung {
+      known.low = max(known.low, clue.number)
+    } else {
+      known.high = min(known.high, clue.number - 1)
+    }
+  }
+
+  known
+}
+
+pub fn Bounds.sentence(self) -> Text {
+  (low, high) = (@low.with_commas(), @high.with_commas())
+  if @low == @high { return "The wind is exactly {low}." }
+  match (@low > 0, @high < largest_number) {
+    (true, true) => "The wind is from {low} to {high}."
+    (true, false) => "The wind is at least {low}."
+    (false, true) => "The wind is at most {high}."
+    (false, false) => "The wind could be anything."
+  }
+}

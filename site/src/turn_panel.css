@@ -1,0 +1,1 @@
+.known { padding: 0.75rem 1rem; border-radius: var(--radius); background: var(--muted) }

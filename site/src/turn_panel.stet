@@ -1,0 +1,61 @@
+// What to do during a turn.
+import ../../share/game { Number }
+import ../../share/stage { Round }
+import ../../src/board { Board }
+import ../../src/moves
+import ./clues
+import ./layout { Field }
+import ./words
+
+pub view TurnPanel(board: Board) {
+  live is_my_move = board.players.any(player => player.is_me and not player.has_moved)
+
+  match board.stage {
+    :round(round) if @is_my_move => <HangForm game_id={board.id} round={round} key={round}/>
+    else => <Waiting board={board}/>
+  }
+  if not board.is_quizmaster {
+    <div class="known">
+      <p class="eyebrow">"What you know"</p>
+      <strong>{clues.bounds(clues.on_board(board)).sentence()}</strong>
+    </div>
+  }
+}
+
+view HangForm(game_id: Str, round: Round) {
+  <h2>"Hang chime {round} of 3"</h2>
+  <p class="muted">"It rings if the answer is at least your number."</p>
+  <NumberForm
+    label="Hang it at"
+    verb="Hang the chime"
+    on.choose={await Server.moves.hang(game_id, round, value)}
+  />
+}
+
+view NumberForm(label: Str, verb: Str, on.choose: Number) {
+  fn choose(number: Number) { await on.choose(number) }
+
+  <form data-never-store="" on.submit={await choose(form)}>
+    <Field
+      label={label}
+      name="number"
+      class="big-number"
+      inputmode="numeric"
+      autocomplete="off"
+      required
+    />
+    <button class="primary">{verb}</button>
+  </form>
+}
+
+view Waiting(board: Board) {
+  live slow = board.players.filter(player => not player.has_moved).map(player => player.name)
+
+  <h2>"The wind is building"</h2>
+  <p role="status">"Waiting for {words.list(@slow)}."</p>
+  <progress
+    aria-label="Players who have moved"
+    value={board.players.size - @slow.size}
+    max={board.players.size}
+  ></progress>
+}

@@ -1,0 +1,19 @@
+// Phrases that several screens use.
+import ../../share/stage { Stage }
+
+pub fn stage_name(stage: Stage) -> Text {
+  match stage {
+    :gathering => "Gathering"
+    :round(round) => "Round {round}"
+    :guessing => "Final guess"
+    :revealed => "Finished"
+  }
+}
+
+pub fn list(names: [Text]) -> Text {
+  last = names.last() else return "nobody"
+  if names.size == 1 { last } else { "{names[..names.size - 1].join(", ")} and {last}" }
+}
+
+expect list([]) == "nobody" and list(["Ann"]) == "Ann"
+expect list(["Ann", "Bo", "Cy"]) == "Ann, Bo and Cy"
