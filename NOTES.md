@@ -35,3 +35,5 @@ Each has the answer that the app gives today.
 ## Other rules that a user would notice
 - A game has 2 to 10 players, besides its quizmaster.
 - A turn, which is a round or the final guessing, ends by itself when the last player has taken it.
+- A look can be spent in any turn, even on a chime that hasn't been heard yet. Everyone sees which chime it was spent on.
+- Someone who was removed before the start can join again if they still have the code.

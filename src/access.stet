@@ -6,7 +6,7 @@ import server/private_rows { Private }
 import ../share/codes
 import ../share/game { Number }
 import ../share/stage { Round }
-import ./state { Game, State }
+import ./state { Game, Look, State }
 
 // A game, and someone who is in it. Only this module can make one, so a query can't skip the check.
 pub type Viewer { pub readonly id: Text, pub readonly game_id: Text, pub readonly game: Game }
@@ -59,10 +59,14 @@ pub fn answer(db: State, viewer: Viewer) -> Number? {
 
 pub fn chime_number(db: State, viewer: Viewer, owner_id: Str, round: Round) -> Number? {
   spec may_see = viewer.id == owner_id
+    or (db.looks.row((viewer.game_id, viewer.id)) is some(spent)
+      and spent.owner_id == owner_id
+      and spent.round == round)
   claim result
     == if may_see { inside(db.chimes.row((viewer.game_id, owner_id, round))) } else { none }
 
-  if viewer.id != owner_id { return none }
+  has_looked = db.looks.get((viewer.game_id, viewer.id)) == Look { owner_id, round }
+  if viewer.id != owner_id and not has_looked { return none }
   unseal(db.chimes.get((viewer.game_id, owner_id, round)))
 }
 

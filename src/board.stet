@@ -26,12 +26,16 @@ pub data Player {
   is_me: Bool,
   has_moved: Bool,      // in this turn
   chimes: List<Chime>,  // one for each round
+  look: SpentLook?,
   may_remove: Bool,
 }
 
+// Everyone sees where a player looked, but not what they saw.
+pub data SpentLook { owner: Text, round: Round }
+
 pub type ChimeStatus = not_hung | waiting | rang | silent
 
-pub data Chime { key round: Round, status: ChimeStatus, number: Number? }
+pub data Chime { key round: Round, status: ChimeStatus, number: Number?, may_look: Bool }
 
 export query show(user: User, db: State, id: Text) -> Board {
   viewer = access.viewer(db, user, id)
@@ -56,6 +60,9 @@ fn show_player(db: State, viewer: Viewer, id: Str) -> Player {
     is_me: id == viewer.id,
     has_moved: db.has_moved(viewer.game_id, id, viewer.game.stage),
     chimes: rounds.map(round => show_chime(db, viewer, id, round)),
+    look: db.looks.get((viewer.game_id, id)).map(look => {
+      SpentLook { owner: account.name_of(db, look.owner_id), round: look.round }
+    }),
     may_remove: permissions.why_not_remove(viewer, id) is none,
   }
 }
@@ -73,5 +80,6 @@ fn show_chime(db: State, viewer: Viewer, owner_id: Str, round: Round) -> Chime {
       }
     },
     number: access.chime_number(db, viewer, owner_id, round),
+    may_look: permissions.why_not_look(db, viewer, owner_id, round) is none,
   }
 }

@@ -5,7 +5,7 @@ import ../share/game { Number }
 import ../share/stage { Round }
 import ./access
 import ./permissions { enforce }
-import ./state { State }
+import ./state { Look, State }
 import ./turns
 
 // The page says which round it showed, so that a chime that arrives late isn't hung in the next.
@@ -13,4 +13,10 @@ export mutation hang(edit db: State, edit tx: Tx, id: Text, round: Round, number
   enforce(permissions.why_not_hang(db, access.actor(db, tx, id), round))
   db.chimes.insert((id, tx.user_id, round), Private(tx.user_id, number))
   turns.advance_if_all_have_moved(edit db, id)
+}
+
+// The board then shows that chime's number to the caller.
+export mutation look(edit db: State, edit tx: Tx, id: Text, owner_id: Text, round: Round) {
+  enforce(permissions.why_not_look(db, access.actor(db, tx, id), owner_id, round))
+  db.looks.insert((id, tx.user_id), Look { owner_id, round })
 }

@@ -42,3 +42,12 @@ pub fn why_not_hang(db: State, viewer: Viewer, round: Round) -> Str? {
 
   none
 }
+
+pub fn why_not_look(db: State, viewer: Viewer, owner_id: Str, round: Round) -> Str? {
+  if not viewer.is_player() { return "The quizmaster doesn't play." }
+  if not viewer.game.stage.is_turn() { return "You can only look while the game is being played." }
+  if db.looks.has((viewer.game_id, viewer.id)) { return "You've already spent your look." }
+  if owner_id == viewer.id { return "That's your own chime." }
+  if not db.has_moved(viewer.game_id, owner_id, :round(round)) { return "There's no chime there." }
+  none
+}

@@ -9,7 +9,7 @@ pub State is saved_state.Stored {
 
   fn rules(before: State, after: State, edit tx: saved_state.Tx) {
     // A new table won't compile until it's listed here, which is the time to give it a rule.
-    State { names, answers, games: _, chimes: _ } = after
+    State { names, answers, games: _, chimes: _, looks: _ } = after
 
     only_own_name = names.all_changes(before.names, (member_id, _, _) => member_id == tx.user_id)
     tx.guard_rule(
@@ -44,6 +44,12 @@ pub State is saved_state.Stored {
       chimes_stay(before, after, tx),
     )
     proved require kept_chimes
+
+    kept_looks = tx.keeps_rule(
+      "a player looks once, at a chime that a rival has hung",
+      looks_stay(before, after, tx),
+    )
+    proved require kept_looks
   }
 }
 
@@ -84,6 +90,17 @@ fn chimes_stay(before: State, after: State, tx: saved_state.Tx) -> Bool {
       and player_id == tx.user_id
       and stage_for(before, game_id, player_id) is some(:round(current))
       and current == round
+  })
+}
+
+fn looks_stay(before: State, after: State, tx: saved_state.Tx) -> Bool {
+  after.looks.all_changes(before.looks, ((game_id, player_id), old_look, new_look) => {
+    old_look is none
+      and player_id == tx.user_id
+      and stage_for(before, game_id, player_id) is some(:round(_) | :guessing)
+      and new_look is some(look)
+      and look.owner_id != player_id
+      and before.chimes.has((game_id, look.owner_id, look.round))
   })
 }
 

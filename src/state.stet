@@ -7,7 +7,7 @@ import server/private_rows { Private }
 import server/saved_state
 import server/store
 import ../share/game { Number, Question }
-import ../share/stage { Stage }
+import ../share/stage { Round, Stage }
 import ./roles { Role }
 
 // A form shows the message that follows each `where`.
@@ -33,6 +33,9 @@ pub GameIndexes is store.Indexes<Text, Game> {
   }
 }
 
+// The chime that a player spent their look on.
+pub data Look { owner_id: Text, round: Round }
+
 // Each secret number is Private, so only access.stet can look inside it.
 pub type State {
   // By user id. Show these to others, and not email addresses.
@@ -42,6 +45,7 @@ pub type State {
 
   // By game, player and round. Whether a chime rang isn't saved, so it can't be saved wrongly.
   pub chimes: store.Table<(Text, Text, Int), Private<Number>> = store.Table(),
+  pub looks: store.Table<(Text, Text), Look> = store.Table(),  // by game and player
 }
 
 pub State is store.Tables

@@ -30,3 +30,16 @@
 small { position: absolute; inset: 0.1rem auto auto 0.3rem; color: inherit; font-size: 0.65rem }
 strong { font-size: 1.1rem; line-height: 1.3; overflow-wrap: anywhere }
 .secret { letter-spacing: 0.15em; opacity: 0.7 }
+
+button {
+  height: 1.6rem;
+  min-height: 0;
+  background: color-mix(in srgb, currentColor 12%, transparent);
+  color: inherit;
+  font-size: 0.8rem;
+}
+
+button:hover { background: color-mix(in srgb, currentColor 24%, transparent) }
+
+/* The whole tag takes the press, which makes it big enough for a thumb. */
+button::after { content: ""; position: absolute; inset: 0 }

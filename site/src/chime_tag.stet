@@ -9,7 +9,7 @@ table status_word(status: ChimeStatus) -> Str {
   :silent   => "Silent"
 }
 
-pub view ChimeTag(chime: Chime) {
+pub view ChimeTag(chime: Chime, owner: Str, on.look) {
   <li class="tag {chime.status.name}">
     <span class="outcome">
       <small><span class="sr-only">"Round "</span>"{chime.round} "</small>
@@ -18,6 +18,14 @@ pub view ChimeTag(chime: Chime) {
     </span>
     if chime.number is some(number) {
       <strong>{number.with_commas()}</strong>
+    } else if chime.may_look {
+      <button
+        class="small"
+        aria-label="Look at {owner}'s chime {chime.round}"
+        on.click={await on.look()}
+      >
+        <Icon name={icons.eye}/>"Look"
+      </button>
     } else if chime.status is not :not_hung {
       <span class="secret" role="img" aria-label="at a secret number">"•••"</span>
     }

@@ -40,6 +40,18 @@ h3 + button { margin-top: 0.5rem; color: inherit }
 
 .tags { width: 100%; max-width: 8.5rem; margin: 0; padding: 0; list-style: none }
 
+.looks {
+  display: flex;
+  flex-wrap: wrap;
+  justify-content: center;
+  gap: 0.25rem 1.5rem;
+  margin: 1.25rem 1rem 0;
+  padding: 0;
+  font-size: 0.875rem;
+}
+
+.looks li { display: flex; gap: 0.4rem; align-items: center; margin: 0; overflow-wrap: anywhere }
+
 [data-weather=clouding] { --sky-top: #1c2c4e; --sky-middle: #3b4468; --horizon: #6f5873 }
 [data-weather=looming] { --sky-top: #172238; --sky-middle: #2f3a52; --horizon: #4b5268 }
 [data-weather=storm] { --sky-top: #0d131f; --sky-middle: #1f2937; --horizon: #34494f }

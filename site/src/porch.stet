@@ -1,8 +1,11 @@
 // The porch, where each player's wind chime hangs from a beam.
+import icons { Icon }
 import router
-import ../../share/stage { Stage }
+import widgets/dialog
+import ../../share/stage { Round, Stage }
 import ../../src/board { Board, Player }
 import ../../src/lobby
+import ../../src/moves
 import ./chime_tag { ChimeTag }
 import ./wind_chime { WindChime }
 
@@ -29,14 +32,38 @@ pub view Porch(board: Board) {
           </h3>
           if board.stage is not :gathering {
             <ol class="tags">
-              for chime in player.chimes { <ChimeTag chime={chime}/> }
+              for chime in player.chimes {
+                <ChimeTag
+                  chime={chime}
+                  owner={player.name}
+                  on.look={await look(board.id, player, chime.round)}
+                />
+              }
             </ol>
           }
           if player.may_remove { <RemoveButton game_id={board.id} player={player}/> }
         </li>
       }
     </ul>
+    <Looks players={board.players}/>
   </section>
+}
+
+fn look(game_id: Text, owner: Player, round: Round) {
+  question = "Look at {owner.name}'s chime {round}?"
+  detail = "You only get one look. Everyone will know where you looked, but not what you saw."
+  if await dialog.confirm(question, detail: detail, accept: "Spend my look") {
+    await Server.moves.look(game_id, owner.id, round)
+  }
+}
+
+view Looks(players: [Player]) {
+  <ul class="looks" aria-live="polite">
+    for player in players {
+      look = player.look else continue
+      <li><Icon name={icons.eye}/>"{player.name} looked at {look.owner}'s chime {look.round}."</li>
+    }
+  </ul>
 }
 
 view RemoveButton(game_id: Str, player: Player) {

@@ -18,6 +18,9 @@ pub view TurnPanel(board: Board) {
     <div class="known">
       <p class="eyebrow">"What you know"</p>
       <strong>{clues.bounds(clues.on_board(board)).sentence()}</strong>
+      if board.players.any(player => player.chimes.any(chime => chime.may_look)) {
+        <p class="muted">"You still have your one look."</p>
+      }
     </div>
   }
 }
