@@ -50,15 +50,16 @@ pub fn games_of(db: State, user: User) -> List<Viewer> {
 // Each of these gives none if there's no such thing, or if the viewer may not know it yet.
 
 pub fn answer(db: State, viewer: Viewer) -> Number? {
-  spec may_see = viewer.id == viewer.game.quizmaster_id
+  spec may_see = viewer.id == viewer.game.quizmaster_id or viewer.game.stage is :revealed
   claim result == if may_see { inside(db.answers.row(viewer.game_id)) } else { none }
 
-  if not viewer.is_quizmaster() { return none }
+  if not (viewer.is_quizmaster() or viewer.sees_everything()) { return none }
   unseal(db.answers.get(viewer.game_id))
 }
 
 pub fn chime_number(db: State, viewer: Viewer, owner_id: Str, round: Round) -> Number? {
   spec may_see = viewer.id == owner_id
+    or viewer.game.stage is :revealed
     or (db.looks.row((viewer.game_id, viewer.id)) is some(spent)
       and spent.owner_id == owner_id
       and spent.round == round)
@@ -66,7 +67,7 @@ pub fn chime_number(db: State, viewer: Viewer, owner_id: Str, round: Round) -> N
     == if may_see { inside(db.chimes.row((viewer.game_id, owner_id, round))) } else { none }
 
   has_looked = db.looks.get((viewer.game_id, viewer.id)) == Look { owner_id, round }
-  if viewer.id != owner_id and not has_looked { return none }
+  if not (viewer.id == owner_id or has_looked or viewer.sees_everything()) { return none }
   unseal(db.chimes.get((viewer.game_id, owner_id, round)))
 }
 
@@ -84,6 +85,16 @@ pub fn has_rung(db: State, viewer: Viewer, owner_id: Str, round: Round) -> Bool?
   wind = try unseal(db.answers.get(viewer.game_id))
   wind >= number
 }
+
+pub fn guess(db: State, viewer: Viewer, owner_id: Str) -> Number? {
+  spec may_see = viewer.id == owner_id or viewer.game.stage is :revealed
+  claim result == if may_see { inside(db.guesses.row((viewer.game_id, owner_id))) } else { none }
+
+  if not (viewer.id == owner_id or viewer.sees_everything()) { return none }
+  unseal(db.guesses.get((viewer.game_id, owner_id)))
+}
+
+fn Viewer.sees_everything(self) -> Bool { @game.stage is :revealed }
 
 // main.stet lists the functions that may call this.
 fn unseal(row: Private<Number>?) -> Number? {

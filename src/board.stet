@@ -27,6 +27,7 @@ pub data Player {
   has_moved: Bool,      // in this turn
   chimes: List<Chime>,  // one for each round
   look: SpentLook?,
+  guess: Number?,
   may_remove: Bool,
 }
 
@@ -63,6 +64,7 @@ fn show_player(db: State, viewer: Viewer, id: Str) -> Player {
     look: db.looks.get((viewer.game_id, id)).map(look => {
       SpentLook { owner: account.name_of(db, look.owner_id), round: look.round }
     }),
+    guess: access.guess(db, viewer, id),
     may_remove: permissions.why_not_remove(viewer, id) is none,
   }
 }

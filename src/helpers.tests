@@ -58,3 +58,14 @@ pub fn after_rounds(count: Int) -> Party {
 pub fn Party.numbers_seen_by(self, person: TestClient) -> List<Number> {
   @seen_by(person).players.flat_map(player => player.chimes.filter_map(chime => chime.number))
 }
+
+// The final guesses are Ann's, Bo's and Cy's, for as many as there are.
+pub fn Party.guess(self, guesses: [Number]) {
+  for seat, number in guesses { @players()[seat].send(Server.moves.guess(@id, number)) }
+}
+
+pub fn finished(guesses: [Number]) -> Party {
+  party = after_rounds(3)
+  party.guess(guesses)
+  party
+}

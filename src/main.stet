@@ -18,7 +18,12 @@ import ./routes
 import ./state { database }
 
 // Only these can look at a saved number, and each has a claim about whom it answers.
-claim never uses private_rows.read_as except [access.answer, access.chime_number, access.has_rung]
+claim never uses private_rows.read_as except [
+  access.answer,
+  access.chime_number,
+  access.has_rung,
+  access.guess,
+]
 
 fn main() {
   system.private_file_modes()  // so that this machine's other users can't read what it saves

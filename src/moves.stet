@@ -20,3 +20,9 @@ export mutation look(edit db: State, edit tx: Tx, id: Text, owner_id: Text, roun
   enforce(permissions.why_not_look(db, access.actor(db, tx, id), owner_id, round))
   db.looks.insert((id, tx.user_id), Look { owner_id, round })
 }
+
+export mutation guess(edit db: State, edit tx: Tx, id: Text, number: Number) {
+  enforce(permissions.why_not_guess(db, access.actor(db, tx, id)))
+  db.guesses.insert((id, tx.user_id), Private(tx.user_id, number))
+  turns.advance_if_all_have_moved(edit db, id)
+}

@@ -2,7 +2,7 @@ import tasks
 import test_tabs { css }
 import server/scenarios { becomes_true, kill, start, wait }
 import ./account { joined }
-import ./helpers { after_rounds, gathered }
+import ./helpers { after_rounds, finished, gathered }
 import ./main { play }
 
 with scenarios
@@ -82,6 +82,39 @@ test "a round's last chime counts once, through crashes and a restart" {
   })
 }
 
+test "the guesses, the numbers and the answer stay secret until the last guess" {
+  play(() => {
+    party = after_rounds(3)
+    party.guess([90, 80])
+    expect party.seen_by(party.bo).players.map(it => it.guess) == [none, 80, none]
+    expect party.seen_by(party.quinn).players.all(it => it.guess is none)
+    expect party.seen_by(party.bo).answer is none and party.numbers_seen_by(party.bo).size == 3
+
+    party.cy.send(Server.moves.guess(party.id, 95))
+    for person in party.players() + [party.quinn] {
+      board = party.seen_by(person)
+      expect board.answer == 84 and board.players.filter_map(it => it.guess) == [90, 80, 95]
+      expect party.numbers_seen_by(person) == [50, 100, 83, 120, 70, 85, 30, 60, 84]
+    }
+  })
+}
+
+test "a guess is refused if it's early, late, a second one, or the quizmaster's" {
+  play(() => {
+    party = after_rounds(2)
+    (ann, guessing) = (party.ann, Server.moves.guess(party.id, 84))
+    expect ann.send(guessing) fails e and e.message == "It isn't time for final guesses."
+    party.play_round(3)
+    party.guess([90, 80])
+    expect ann.send(guessing) fails e and e.message == "You've already made your final guess."
+    expect party.quinn.send(guessing) fails e and e.message == "The quizmaster doesn't play."
+    party.cy.send(guessing)
+    expect ann.send(guessing) fails e and e.message == "Guessing has ended."
+    expect ann.send(Server.moves.look(party.id, party.id_of("Bo"), 1)) fails e
+      and e.kind is :forbidden
+  })
+}
+
 // ## Through the page
 
 test "the quizmaster starts, and a player hangs a chime and sees who's left" with test_tabs {
@@ -124,5 +157,29 @@ test "a round's last chime is hung once, whatever the network does" with test_ta
     wait(45s)
     expect party.numbers_seen_by(party.ann) == [50]
     expect ann.is_visible("Hang chime 2 of 3") and ann.value("Hang it at") == ""
+  })
+}
+
+test "the last guess brings everyone the answer and the standings" with test_tabs {
+  play(() => {
+    party = after_rounds(3)
+    party.guess([90, 80])
+    (bo, cy) = (party.open(party.bo), party.open(party.cy))
+    expect bo.is_visible("Your final guess is 80.") and bo.is_visible("Waiting for Cy.")
+    cy.type("Your final guess", "1200")
+    cy.click("Lock it in")
+    expect becomes_true(3s, () => bo.is_visible("Bo wins, off by 4."))
+    expect cy.texts(css(".answer")) == ["84"]
+    expect cy.texts(css("td")).join(" ")
+      == "1st Bo 80 4 under 2nd Ann 90 6 over 3rd Cy 1,200 1,116 over"
+  })
+}
+
+test "two exact guesses share the win" with test_tabs {
+  play(() => {
+    party = finished([84, 83, 84])
+    tab = party.open(party.quinn)
+    expect tab.is_visible("Ann and Cy share the win, exactly right.")
+    expect tab.texts(css("td")).join(" ") == "1st Ann 84 Exact 1st Cy 84 Exact 3rd Bo 83 1 under"
   })
 }

@@ -51,3 +51,14 @@ pub fn why_not_look(db: State, viewer: Viewer, owner_id: Str, round: Round) -> S
   if not db.has_moved(viewer.game_id, owner_id, :round(round)) { return "There's no chime there." }
   none
 }
+
+pub fn why_not_guess(db: State, viewer: Viewer) -> Str? {
+  if not viewer.is_player() { return "The quizmaster doesn't play." }
+  if viewer.game.stage is :revealed { return "Guessing has ended." }
+  if viewer.game.stage is not :guessing { return "It isn't time for final guesses." }
+  if db.has_moved(viewer.game_id, viewer.id, :guessing) {
+    return "You've already made your final guess."
+  }
+
+  none
+}

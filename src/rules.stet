@@ -9,7 +9,7 @@ pub State is saved_state.Stored {
 
   fn rules(before: State, after: State, edit tx: saved_state.Tx) {
     // A new table won't compile until it's listed here, which is the time to give it a rule.
-    State { names, answers, games: _, chimes: _, looks: _ } = after
+    State { names, answers, games: _, chimes: _, looks: _, guesses: _ } = after
 
     only_own_name = names.all_changes(before.names, (member_id, _, _) => member_id == tx.user_id)
     tx.guard_rule(
@@ -50,6 +50,12 @@ pub State is saved_state.Stored {
       looks_stay(before, after, tx),
     )
     proved require kept_looks
+
+    kept_guesses = tx.keeps_rule(
+      "a player makes one final guess, after the third round",
+      guesses_stay(before, after, tx),
+    )
+    proved require kept_guesses
   }
 }
 
@@ -101,6 +107,14 @@ fn looks_stay(before: State, after: State, tx: saved_state.Tx) -> Bool {
       and new_look is some(look)
       and look.owner_id != player_id
       and before.chimes.has((game_id, look.owner_id, look.round))
+  })
+}
+
+fn guesses_stay(before: State, after: State, tx: saved_state.Tx) -> Bool {
+  after.guesses.all_changes(before.guesses, ((game_id, player_id), old_guess, _) => {
+    old_guess is none
+      and player_id == tx.user_id
+      and stage_for(before, game_id, player_id) is some(:guessing)
   })
 }
 

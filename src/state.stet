@@ -45,7 +45,8 @@ pub type State {
 
   // By game, player and round. Whether a chime rang isn't saved, so it can't be saved wrongly.
   pub chimes: store.Table<(Text, Text, Int), Private<Number>> = store.Table(),
-  pub looks: store.Table<(Text, Text), Look> = store.Table(),  // by game and player
+  pub looks: store.Table<(Text, Text), Look> = store.Table(),               // by game and player
+  pub guesses: store.Table<(Text, Text), Private<Number>> = store.Table(),  // by game and player
 }
 
 pub State is store.Tables
@@ -54,6 +55,7 @@ pub State is store.Tables
 pub fn State.has_moved(self, game_id: Str, player_id: Str, turn: Stage) -> Bool {
   match turn {
     :round(round) => @chimes.has((game_id, player_id, round))
+    :guessing => @guesses.has((game_id, player_id))
     else => false
   }
 }

@@ -11,7 +11,7 @@ fn quinns_game() -> Game {
 }
 
 // Returns whether the rules let `user_id` make this edit to a State that has Quinn's game as "g".
-// Ann and Bo are its players, and Bo has hung a chime in round 1.
+// Ann and Bo are its players. Bo has a chime in round 1, a look and a guess, and Ann has none.
 fn is_allowed(
   user_id: Str,
   at: Stage = :gathering,
@@ -27,6 +27,8 @@ fn is_allowed(
   })
 
   before.chimes.put(("g", "bo", 1), secret("bo", 100))
+  look(edit before, "bo", "ann", 1)
+  guess(edit before, "bo", 70)
   var after = copy before, tx = saved_state.fake_tx(user_id, Moment.epoch(), role)
   make_edit(edit after)
   saved_state.run_rules(before, after, edit tx)
@@ -107,4 +109,28 @@ test "a player hangs one chime in each round, and it stays there" {
   expect not is_allowed("quinn", at: :round(2), db => hang(edit db, "quinn", 2))
   expect not is_allowed("bo", at: :round(1), db => hang(edit db, "bo", 1))
   expect not is_allowed("bo", at: :round(1), db => db.chimes.remove(("g", "bo", 1)))
+}
+
+fn look(edit db: State, player_id: Str, owner_id: Str, round: Round) {
+  db.looks.put(("g", player_id), Look { owner_id, round })
+}
+
+test "a player looks once, at a chime that a rival has hung" {
+  expect is_allowed("ann", at: each(:round(1), :guessing), db => look(edit db, "ann", "bo", 1))
+  expect not is_allowed("ann", at: :revealed, db => look(edit db, "ann", "bo", 1))
+  expect not is_allowed("ann", at: :round(2), db => look(edit db, "ann", "bo", 2))
+  expect not is_allowed("bo", at: :round(2), db => look(edit db, "ann", "bo", 1))
+  expect not is_allowed("quinn", at: :round(2), db => look(edit db, "quinn", "bo", 1))
+  expect not is_allowed("bo", at: :round(2), db => db.looks.remove(("g", "bo")))
+}
+
+fn guess(edit db: State, player_id: Str, number: Number) {
+  db.guesses.put(("g", player_id), secret(player_id, number))
+}
+
+test "a player makes one final guess, after the third round" {
+  expect is_allowed("ann", at: :guessing, db => guess(edit db, "ann", 84))
+  expect not is_allowed("ann", at: each(:round(3), :revealed), db => guess(edit db, "ann", 84))
+  expect not is_allowed("bo", at: :guessing, db => guess(edit db, each("ann", "bo"), 84))
+  expect not is_allowed("quinn", at: :guessing, db => guess(edit db, "quinn", 84))
 }

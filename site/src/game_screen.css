@@ -1,5 +1,8 @@
+header { gap: 0.75rem 2rem }
+header > div { flex: 1 1 28rem }
+
 .game { display: grid; grid-template-columns: minmax(0, 1fr); gap: 1rem; align-items: start }
-.turn { outline: none }
+.turn { --gap: 0.75rem; outline: none }
 
 .progress { display: flex; gap: 0.4rem; margin: 0; padding: 0; list-style: none }
 

@@ -1,10 +1,11 @@
 // One game, which follows everyone's moves as they're made.
 import icons { Icon }
 import ../../share/stage { Stage }
-import ../../src/board
+import ../../src/board { Board }
 import ./layout { Shell }
 import ./lobby_panel { LobbyPanel }
 import ./porch { Porch }
+import ./results { Results }
 import ./turn_panel { TurnPanel }
 import ./words
 
@@ -22,19 +23,28 @@ view GameScreen(id: Text) at "/games/{id}" in Shell {
       </div>
       if @board.stage.is_turn() { <Progress stage={@board.stage}/> }
     </header>
-    <div class="game">
-      <div class="stack">
-        <div class="card stack turn" tabindex="-1">
-          match @board.stage {
-            :gathering => <LobbyPanel board={@board}/>
-            else => <TurnPanel board={@board}/>
-          }
-        </div>
-        if @board.answer is some(answer) { <SealedAnswer answer={answer}/> }
-      </div>
-      <Porch board={@board}/>
-    </div>
+    if @board.stage is :revealed and @board.answer is some(answer) {
+      <Results board={@board} answer={answer}/>
+    } else {
+      <Playing board={@board}/>
+    }
   </main>
+}
+
+view Playing(board: Board) {
+  <div class="game">
+    <div class="stack">
+      <div class="card stack turn" tabindex="-1">
+        if board.stage is :gathering {
+          <LobbyPanel board={board}/>
+        } else {
+          <TurnPanel board={board}/>
+        }
+      </div>
+      if board.answer is some(answer) { <SealedAnswer answer={answer}/> }
+    </div>
+    <Porch board={board}/>
+  </div>
 }
 
 const turns: List<Stage> = [:round(1), :round(2), :round(3), :guessing]

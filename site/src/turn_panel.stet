@@ -12,6 +12,7 @@ pub view TurnPanel(board: Board) {
 
   match board.stage {
     :round(round) if @is_my_move => <HangForm game_id={board.id} round={round} key={round}/>
+    :guessing if @is_my_move => <GuessForm game_id={board.id}/>
     else => <Waiting board={board}/>
   }
   if not board.is_quizmaster {
@@ -32,6 +33,16 @@ view HangForm(game_id: Str, round: Round) {
     label="Hang it at"
     verb="Hang the chime"
     on.choose={await Server.moves.hang(game_id, round, value)}
+  />
+}
+
+view GuessForm(game_id: Str) {
+  <h2>"The storm is here"</h2>
+  <p class="muted">"The closest guess wins, whether it's over or under."</p>
+  <NumberForm
+    label="Your final guess"
+    verb="Lock it in"
+    on.choose={await Server.moves.guess(game_id, value)}
   />
 }
 
@@ -61,4 +72,7 @@ view Waiting(board: Board) {
     value={board.players.size - @slow.size}
     max={board.players.size}
   ></progress>
+  if board.players.first_where(player => player.is_me)?.guess is some(guess) {
+    <p class="muted">"Your final guess is {guess.with_commas()}."</p>
+  }
 }

@@ -10,6 +10,16 @@ pub fn stage_name(stage: Stage) -> Text {
   }
 }
 
+// A game has too few players to need a 21st.
+pub fn ordinal(place: Int) -> Text {
+  match place {
+    1 => "1st"
+    2 => "2nd"
+    3 => "3rd"
+    else => "{place}th"
+  }
+}
+
 pub fn list(names: [Text]) -> Text {
   last = names.last() else return "nobody"
   if names.size == 1 { last } else { "{names[..names.size - 1].join(", ")} and {last}" }

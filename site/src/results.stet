@@ -1,0 +1,77 @@
+// A finished game: the answer, who won, and how close everyone came.
+import fields
+import extra/data_table
+import ../../share/game { Number }
+import ../../share/scoring
+import ../../src/board { Board }
+import ./hero { Hero }
+import ./words
+
+data Standing { id: Text, seat: Int, place: Int, name: Text, guess: Int, miss: Int }
+
+Standing is fields.Fields
+
+// The players who guessed, closest first.
+fn rank(board: Board, answer: Number) -> List<Standing> {
+  guesses = board.players.filter_map(player => player.guess)
+  var standings = List<Standing>()
+  for seat, player in board.players {
+    guess = player.guess else continue
+    (place, miss) = (scoring.place(answer, guess, guesses), scoring.miss(answer, guess))
+    standings.push(Standing { id: player.id, seat, place, name: player.name, guess, miss })
+  }
+
+  standings.sorted_by(standing => standing.place)
+}
+
+fn verdict(standings: [Standing]) -> Text {
+  best = standings.first() else return "Nobody guessed."
+  winners = standings.filter(it => it.place == 1).map(it => it.name)
+  verb = if winners.size == 1 { "wins" } else { "share the win" }
+  margin = if best.miss == 0 { "exactly right" } else { "off by {best.miss.with_commas()}" }
+  "{words.list(winners)} {verb}, {margin}."
+}
+
+pub view Results(board: Board, answer: Number) {
+  live standings = rank(board, answer)
+  live absent = board.players.filter(player => player.guess is none).map(player => player.name)
+
+  <Hero>
+    <p class="eyebrow">"The wind was"</p>
+    <p class="answer">{answer.with_commas()}</p>
+    <h2 class="verdict">{verdict(@standings)}</h2>
+  </Hero>
+  <section>
+    <h2>"Final guesses"</h2>
+    <Standings standings={@standings} answer={answer}/>
+    if not @absent.is_empty() { <p class="muted">"{words.list(@absent)} didn't guess."</p> }
+  </section>
+}
+
+view Standings(standings: List<Standing>, answer: Number) {
+  live columns = [
+    data_table.column("place", "Place", sortable: false),
+    data_table.column("name", "Player", sortable: false),
+    data_table.column("guess", "Guess", sortable: false, numeric: true),
+    data_table.column("miss", "Off by", sortable: false, numeric: true),
+  ]
+  live table = data_table.table(standings, standing => standing.id, @columns)
+
+  <data_table.Table table={@table} label="Final guesses" cards={false}>
+    view cell(standing, field) {
+      match field {
+        "place" => <span class="badge" class.warning={standing.place == 1}>
+          {words.ordinal(standing.place)}
+        </span>
+        "name" => <span class="name seat-{standing.seat}">{standing.name}</span>
+        "guess" => "{standing.guess.with_commas()}"
+        else => "{describe_miss(standing, answer)}"
+      }
+    }
+  </data_table.Table>
+}
+
+fn describe_miss(standing: Standing, answer: Number) -> Text {
+  if standing.miss == 0 { return "Exact" }
+  "{standing.miss.with_commas()} {if standing.guess > answer { "over" } else { "under" }}"
+}
