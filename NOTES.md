@@ -27,7 +27,8 @@ Each has the answer that the app gives today.
 - Nobody is put in a game by someone else, and only the quizmaster can take someone else out.
 - Nobody joins or leaves once a game has started.
 - A game goes through three rounds, the final guesses and the reveal, in that order, and never goes back.
-- Only the quizmaster can start a game, call it off, or end a turn that someone has yet to take.
+- Only the quizmaster can start a game or call it off.
+- A turn that someone has yet to take is ended only by the quizmaster, or after 24 hours by a player who has taken it.
 - A player hangs at most one chime in each round, during that round, and nobody can move it.
 - A player looks at most once in a game, at one chime that a rival has hung.
 - A player makes at most one final guess, after the third round, and nobody can change it.
@@ -37,3 +38,5 @@ Each has the answer that the app gives today.
 - A turn, which is a round or the final guessing, ends by itself when the last player has taken it.
 - A look can be spent in any turn, even on a chime that hasn't been heard yet. Everyone sees which chime it was spent on.
 - Someone who was removed before the start can join again if they still have the code.
+- A turn can't be ended early until someone has taken it. Whoever misses a round plays on, and whoever misses the guessing has no place.
+- A game that's called off has no winner, and reveals nothing.

@@ -5,22 +5,23 @@ pub type Round = Int where 1 <= it <= 3
 
 pub const rounds: List<Round> = [1, 2, 3]
 
-pub type Stage = gathering | round(Round) | guessing | revealed
+pub type Stage = gathering | round(Round) | guessing | revealed | called_off
 
 pub fn Stage.next(self) -> Stage? {
   match self {
     :gathering => :round(1)
     :round(round) => if round < 3 { :round(round + 1) } else { :guessing }
     :guessing => :revealed
-    :revealed => none
+    :revealed | :called_off => none
   }
 }
 
 pub fn Stage.is_turn(self) -> Bool { self is :round(_) | :guessing }
+pub fn Stage.is_over(self) -> Bool { self is :revealed | :called_off }
 
 pub fn Stage.is_past(self, round: Round) -> Bool {
   match self {
-    :gathering => false
+    :gathering | :called_off => false
     :round(current) => current > round
     :guessing | :revealed => true
   }
@@ -31,5 +32,5 @@ pub proof fn a_game_has_three_rounds() {
   claim Stage.gathering.next() == some(:round(1))
   claim Stage.round(1).next() == some(:round(2)) and Stage.round(2).next() == some(:round(3))
   claim Stage.round(3).next() == some(:guessing) and Stage.guessing.next() == some(:revealed)
-  claim Stage.revealed.next() is none
+  claim Stage.revealed.next() is none and Stage.called_off.next() is none
 }

@@ -1,5 +1,5 @@
 // A game as one person sees it.
-import server/backend { User }
+import server/backend { Now, User }
 import ../share/game { Number }
 import ../share/stage { Round, Stage, rounds }
 import ./access
@@ -18,6 +18,8 @@ pub data Board {
   stage: Stage,
   players: List<Player>,
   may_start: Bool,
+  may_end_turn: Bool,
+  may_call_off: Bool,
 }
 
 pub data Player {
@@ -38,7 +40,7 @@ pub type ChimeStatus = not_hung | waiting | rang | silent
 
 pub data Chime { key round: Round, status: ChimeStatus, number: Number?, may_look: Bool }
 
-export query show(user: User, db: State, id: Text) -> Board {
+export query show(user: User, now: Now, db: State, id: Text) -> Board {
   viewer = access.viewer(db, user, id)
   game = viewer.game
   Board {
@@ -51,6 +53,8 @@ export query show(user: User, db: State, id: Text) -> Board {
     stage: game.stage,
     players: game.player_ids.map(player_id => show_player(db, viewer, player_id)),
     may_start: permissions.why_not_start(viewer) is none,
+    may_end_turn: permissions.why_not_end_turn(db, viewer, game.stage, now) is none,
+    may_call_off: permissions.why_not_call_off(viewer) is none,
   }
 }
 

@@ -37,7 +37,14 @@ data NewGame { code: Text, question: Question, answer: Number }
 NewGame is backend.Change {
   fn save(self, _user: User, edit db: State, edit tx: Tx) -> Text {
     id = tx.new_id()
-    game = Game { code: @code, quizmaster_id: tx.user_id, question: @question, asked_at: tx.now }
+    game = Game {
+      code: @code,
+      quizmaster_id: tx.user_id,
+      question: @question,
+      asked_at: tx.now,
+      stage_began: tx.now,
+    }
+
     db.games.insert(id, game)
     db.answers.insert(id, Private(tx.user_id, @answer))
     id

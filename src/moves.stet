@@ -12,7 +12,7 @@ import ./turns
 export mutation hang(edit db: State, edit tx: Tx, id: Text, round: Round, number: Number) {
   enforce(permissions.why_not_hang(db, access.actor(db, tx, id), round))
   db.chimes.insert((id, tx.user_id, round), Private(tx.user_id, number))
-  turns.advance_if_all_have_moved(edit db, id)
+  turns.advance_if_all_have_moved(edit db, tx, id)
 }
 
 // The board then shows that chime's number to the caller.
@@ -24,5 +24,5 @@ export mutation look(edit db: State, edit tx: Tx, id: Text, owner_id: Text, roun
 export mutation guess(edit db: State, edit tx: Tx, id: Text, number: Number) {
   enforce(permissions.why_not_guess(db, access.actor(db, tx, id)))
   db.guesses.insert((id, tx.user_id), Private(tx.user_id, number))
-  turns.advance_if_all_have_moved(edit db, id)
+  turns.advance_if_all_have_moved(edit db, tx, id)
 }

@@ -2,7 +2,7 @@
 // asks these too, so the page offers only what the server would allow.
 import calls
 import ../share/game { fewest_players, most_players }
-import ../share/stage { Round }
+import ../share/stage { Round, Stage }
 import ./access { Viewer }
 import ./state { Game, State }
 
@@ -29,6 +29,28 @@ pub fn why_not_start(viewer: Viewer) -> Str? {
   if not viewer.is_quizmaster() { return "Only the quizmaster can start the game." }
   if viewer.game.stage is not :gathering { return "This game isn't waiting to start." }
   if viewer.game.player_ids.size < fewest_players { return "A game needs at least two players." }
+  none
+}
+
+pub fn why_not_end_turn(db: State, viewer: Viewer, turn: Stage, now: Moment) -> Str? {
+  (id, game) = (viewer.game_id, viewer.game)
+  if game.stage != turn or not turn.is_turn() { return "That turn isn't being played any more." }
+  if not game.player_ids.any(player_id => db.has_moved(id, player_id, turn)) {
+    return "Nobody has taken this turn yet."
+  }
+
+  if viewer.is_quizmaster() { return none }
+  if not db.has_moved(id, viewer.id, turn) { return "Take your own turn first." }
+  if not game.has_stalled(now) {
+    return "Only the quizmaster can end a turn on its first day."
+  }
+
+  none
+}
+
+pub fn why_not_call_off(viewer: Viewer) -> Str? {
+  if not viewer.is_quizmaster() { return "Only the quizmaster can call the game off." }
+  if viewer.game.stage.is_over() { return "This game is already over." }
   none
 }
 

@@ -83,10 +83,14 @@ fn stages_follow(before: State, after: State, tx: saved_state.Tx) -> Bool {
   after.games.all_changes(before.games, (id, old_game, new_game) => {
     game = new_game else return true
     was = old_game else return game.stage is :gathering
-    if game.stage == was.stage { return true }
+    if game.stage == was.stage { return game.stage_began == was.stage_began }
 
-    is_due = tx.user_id == was.quizmaster_id or after.all_have_moved(id, was)
-    is_due and was.stage.next() == game.stage
+    is_quizmaster = tx.user_id == was.quizmaster_id
+    if game.stage is :called_off { return is_quizmaster and not was.stage.is_over() }
+
+    has_waited = was.has_stalled(tx.now) and before.has_moved(id, tx.user_id, was.stage)
+    is_due = is_quizmaster or has_waited or after.all_have_moved(id, was)
+    is_due and was.stage.next() == game.stage and game.stage_began == tx.now
   })
 }
 

@@ -21,7 +21,11 @@ pub data Game {
   asked_at: Moment,
   player_ids: List<Text> = [],  // in the order that they joined
   stage: Stage = :gathering,
+  stage_began: Moment,
 }
+
+// After a day, the players needn't wait for the quizmaster to end a turn.
+pub fn Game.has_stalled(self, now: Moment) -> Bool { now >= @stage_began + 24h }
 
 pub data GameIndexes { code: store.Index<Text>, member: store.Index<Text> }
 

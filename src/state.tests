@@ -7,6 +7,7 @@ fn quinns_game() -> Game {
     quizmaster_id: "quinn",
     question: "How many steps?",
     asked_at: Moment.epoch(),
+    stage_began: Moment.epoch(),
   }
 }
 
@@ -16,6 +17,7 @@ fn is_allowed(
   user_id: Str,
   at: Stage = :gathering,
   role: Int = 0,
+  waited: Duration = 0s,
   make_edit: fn(edit State),
 ) -> Bool {
   var before = State {}
@@ -29,7 +31,7 @@ fn is_allowed(
   before.chimes.put(("g", "bo", 1), secret("bo", 100))
   look(edit before, "bo", "ann", 1)
   guess(edit before, "bo", 70)
-  var after = copy before, tx = saved_state.fake_tx(user_id, Moment.epoch(), role)
+  var after = copy before, tx = saved_state.fake_tx(user_id, Moment.epoch() + waited, role)
   make_edit(edit after)
   saved_state.run_rules(before, after, edit tx)
   tx.broken_rule is none
@@ -100,6 +102,23 @@ test "a game moves on one stage at a time, when it's due" {
     hang(edit db, "ann", 1)
     move_to(edit db, :round(2))
   })
+}
+
+test "a player ends a turn early only after a day, and only if they've taken it" {
+  (user_id, waited) = (each("ann", "bo"), each(23h, 24h))
+  was_allowed = is_allowed(user_id, at: :round(1), waited: waited, db => {
+    move_to(edit db, :round(2))
+    edit_game(edit db, game => game.stage_began = Moment.epoch() + waited)
+  })
+
+  expect was_allowed == (user_id == "bo" and waited == 24h)
+}
+
+test "only the quizmaster calls a game off, and only before it's over" {
+  expect is_allowed("quinn", at: :guessing, db => move_to(edit db, :called_off))
+  expect not is_allowed("bo", at: :guessing, db => move_to(edit db, :called_off))
+  expect not is_allowed("quinn", at: :revealed, db => move_to(edit db, :called_off))
+  expect not is_allowed("quinn", at: :called_off, db => move_to(edit db, :revealed))
 }
 
 test "a player hangs one chime in each round, and it stays there" {

@@ -1,8 +1,10 @@
-import server/scenarios
+import test_tabs { css }
+import server/scenarios { becomes_true, wait }
 import ./account { joined }
 import ./helpers { after_rounds, gathered }
 import ./lobby
 import ./main { play }
+import ./moves
 
 with scenarios
 
@@ -33,5 +35,98 @@ test "nobody joins or leaves a game that has started" {
       expect person.send(Server.lobby.remove(party.id, party.id_of("Ann"))) fails e
         and e.message == "Nobody can leave a game once it has started."
     }
+  })
+}
+
+test "the quizmaster ends a round once someone has hung, and a straggler plays on" {
+  play(() => {
+    party = after_rounds(0)
+    ending = Server.turns.end_early(party.id, :round(1))
+    expect party.quinn.send(ending) fails e and e.message == "Nobody has taken this turn yet."
+    party.ann.send(Server.moves.hang(party.id, 1, 50))
+    party.quinn.send(ending)
+    party.play_round(2)
+    expect party.seen_by(party.bo).players[1].chimes.map(it => it.status)
+      == [:not_hung, :rang, :not_hung]
+  })
+}
+
+test "a player who has moved can end a turn a day after that turn began" {
+  play(() => {
+    party = after_rounds(0)
+    wait(2h)
+    party.play_round(1)
+    party.ann.send(Server.moves.hang(party.id, 2, 50))
+    ending = Server.turns.end_early(party.id, :round(2))
+    wait(23h)
+    expect party.ann.send(ending) fails e
+      and e.message == "Only the quizmaster can end a turn on its first day."
+    wait(1h)
+    expect party.bo.send(ending) fails e and e.message == "Take your own turn first."
+    expect party.seen_by(party.ann).may_end_turn
+    party.ann.send(ending)
+    expect party.seen_by(party.ann).stage == :round(3)
+  })
+}
+
+// ## Through the page
+
+test "a press from an earlier round doesn't end the next one" with test_tabs {
+  play(() => {
+    party = after_rounds(0)
+    for player in [party.ann, party.bo] { player.send(Server.moves.hang(party.id, 1, 50)) }
+    quinn = party.open(party.quinn)
+    quinn.click("Go on without them")
+    expect quinn.is_visible("Go on without Cy?")
+    party.cy.send(Server.moves.hang(party.id, 1, 60))
+    party.cy.send(Server.moves.hang(party.id, 2, 70))
+    wait(3s)
+    quinn.click("Go on")
+    expect quinn.has_text(css("body"), "That turn isn't being played any more.")
+    expect party.seen_by(party.quinn).stage == :round(2)
+  })
+}
+
+test "a chime that arrives after its round has ended is refused, and its owner is told"
+    with test_tabs {
+  play(() => {
+    party = after_rounds(0)
+    party.ann.send(Server.moves.hang(party.id, 1, 50))
+    bo = party.open(party.bo)
+    bo.type("Hang it at", "70")
+    bo.set_network(:late_request(5s))
+    bo.click("Hang the chime")
+    party.quinn.send(Server.turns.end_early(party.id, :round(1)))
+    expect becomes_true(
+      15s,
+      () => bo.has_text(css("body"), "That round ended before your chime was hung."),
+    )
+    wait(30s)  // The page has sent it more than once, and each copy has to arrive.
+    expect party.numbers_seen_by(party.bo).is_empty()
+  })
+}
+
+test "guessing ends without two players, who get no place" with test_tabs {
+  play(() => {
+    party = after_rounds(3)
+    party.guess([500])
+    expect not party.open(party.ann).is_visible("Go on without them")
+    quinn = party.open(party.quinn)
+    quinn.click("Go on without them")
+    quinn.click("Go on")
+    expect quinn.is_visible("Ann wins, off by 416.") and quinn.is_visible("Bo and Cy didn't guess.")
+  })
+}
+
+test "a game that's called off takes no more moves, and reveals nothing" with test_tabs {
+  play(() => {
+    party = after_rounds(1)
+    expect party.ann.send(Server.turns.call_off(party.id)) fails e and e.kind is :forbidden
+    quinn = party.open(party.quinn)
+    quinn.click("Call off the game")
+    quinn.click("Call it off")
+    expect quinn.is_visible("This game was called off. Its numbers stay secret.")
+    expect party.ann.send(Server.moves.hang(party.id, 2, 5)) fails e and e.kind is :forbidden
+    expect party.seen_by(party.ann).answer is none and party.numbers_seen_by(party.ann) == [50]
   })
 }

@@ -1,7 +1,9 @@
 // One game, which follows everyone's moves as they're made.
 import icons { Icon }
+import widgets/dialog
 import ../../share/stage { Stage }
 import ../../src/board { Board }
+import ../../src/turns
 import ./layout { Shell }
 import ./lobby_panel { LobbyPanel }
 import ./porch { Porch }
@@ -25,6 +27,8 @@ view GameScreen(id: Text) at "/games/{id}" in Shell {
     </header>
     if @board.stage is :revealed and @board.answer is some(answer) {
       <Results board={@board} answer={answer}/>
+    } else if @board.stage is :called_off {
+      <p class="empty">"This game was called off. Its numbers stay secret."</p>
     } else {
       <Playing board={@board}/>
     }
@@ -43,15 +47,32 @@ view Playing(board: Board) {
       </div>
       if board.answer is some(answer) { <SealedAnswer answer={answer}/> }
     </div>
-    <Porch board={board}/>
+    <div class="stack">
+      <Porch board={board}/>
+      if board.may_call_off {
+        <button class="small ghost danger call-off" on.click={await call_off(board.id)}>
+          "Call off the game"
+        </button>
+      }
+    </div>
   </div>
 }
 
-const turns: List<Stage> = [:round(1), :round(2), :round(3), :guessing]
+fn call_off(game_id: Text) {
+  is_sure = await dialog.confirm(
+    "Call off this game?",
+    detail: "It will end for everyone, with no winner and nothing revealed.",
+    accept: "Call it off",
+    is_destructive: true,
+  )
+  if is_sure { await Server.turns.call_off(game_id) }
+}
+
+const all_turns: List<Stage> = [:round(1), :round(2), :round(3), :guessing]
 
 view Progress(stage: Stage) {
   <ol class="progress" aria-label="Turns">
-    for i, turn in turns key i {
+    for i, turn in all_turns key i {
       <li aria-current={if turn == stage { "step" }}>
         {words.stage_name(turn)}
       </li>

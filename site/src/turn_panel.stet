@@ -1,8 +1,10 @@
 // What to do during a turn.
+import widgets/dialog
 import ../../share/game { Number }
-import ../../share/stage { Round }
+import ../../share/stage { Round, Stage }
 import ../../src/board { Board }
 import ../../src/moves
+import ../../src/turns
 import ./clues
 import ./layout { Field }
 import ./words
@@ -74,5 +76,20 @@ view Waiting(board: Board) {
   ></progress>
   if board.players.first_where(player => player.is_me)?.guess is some(guess) {
     <p class="muted">"Your final guess is {guess.with_commas()}."</p>
+  }
+  if board.may_end_turn {
+    <button on.click={await end_turn(board.id, board.stage, @slow)}>"Go on without them"</button>
+  }
+}
+
+fn end_turn(game_id: Text, turn: Stage, slow: List<Text>) {
+  detail = if turn is :guessing {
+    "The answer will be revealed, and they won't get a guess."
+  } else {
+    "They won't get a chime in this round, but can play the next turn."
+  }
+
+  if await dialog.confirm("Go on without {words.list(slow)}?", detail: detail, accept: "Go on") {
+    await Server.turns.end_early(game_id, turn)
   }
 }

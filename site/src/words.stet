@@ -7,6 +7,7 @@ pub fn stage_name(stage: Stage) -> Text {
     :round(round) => "Round {round}"
     :guessing => "Final guess"
     :revealed => "Finished"
+    :called_off => "Called off"
   }
 }
 
