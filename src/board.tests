@@ -1,12 +1,13 @@
-// What a look shows, and to whom.
 import tasks
-import test_tabs { css }
+import test_tabs { BrowserTab, css }
 import server/scenarios { becomes_true }
-import ./helpers { after_rounds }
+import ./helpers { after_rounds, finished }
 import ./main { play }
 import ./moves
 
 with scenarios
+
+// ## Looks
 
 test "a look shows one number, to the one who looked, for the rest of the game" {
   play(() => {
@@ -60,5 +61,44 @@ test "a player thinks twice, looks, and knows more than before" with test_tabs {
 
     expect becomes_true(3s, () => cy.is_visible("Ann looked at Bo's chime 2."))
     expect cy.texts(css(".tag strong")) == ["30", "60"]
+  })
+}
+
+// ## The chart
+
+test "the chart has every chime and guess, in its owner's lane" with test_tabs {
+  play(() => {
+    party = finished([90, 80, 95])
+    tab = party.open(party.cy)
+    expect tab.texts(css(".lane h3")) == ["Ann", "Bo", "Cy"]
+    expect tab.texts(css(".lane.seat-1 b")) == ["120", "70", "85", "80"]
+    expect tab.texts(css(".mark.rang b")) == ["50", "83", "70", "30", "60", "84"]
+    expect tab.texts(css(".mark.silent b")) == ["100", "120", "85"]
+    expect tab.texts(css(".mark.guess b")) == ["90", "80", "95"]
+    expect tab.is_visible("The wind, 84")
+  })
+}
+
+// How many pixels above the wind's line each mark is drawn.
+fn heights(tab: BrowserTab) -> List<F64> {
+  line = tab.bounding_boxes(css(".wind"))[0].y
+  tab.bounding_boxes(css(".mark .dot")).map(box => line - (box.y + box.height / 2.0))
+}
+
+test "each mark is drawn at its number's distance from the wind" with test_tabs {
+  set_time_limit(120s)
+  play(() => {
+    party = finished([90, 80, 95])
+    tab = party.open(party.cy)
+    drawn = heights(tab)
+    distances = [-34.0, 16.0, -1.0, 6.0, 36.0, -14.0, 1.0, -4.0, -54.0, -24.0, 0.0, 11.0]
+    pixels_per_step = drawn[4] / 36.0
+    expect pixels_per_step > 2.0
+    for i, distance in distances { expect (drawn[i] - distance * pixels_per_step).abs() < 1.0 }
+
+    // Bo's 85 then stands well clear of the wind.
+    tab.set_reduced_motion(true)
+    tab.click("Zoom in on the wind")
+    expect heights(tab)[6] > 20.0
   })
 }

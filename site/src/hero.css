@@ -9,7 +9,7 @@
 
 .words {
   display: grid;
-  flex: 1 1 20rem;
+  flex: 1 1 16rem;
   gap: 0.9rem;
   place-content: center start;
   justify-items: start;
@@ -18,7 +18,7 @@
 
 .words > :global(*) { margin: 0 }
 
-.chimes { display: flex }
+.chimes { display: flex; justify-content: center; min-width: 0 }
 .chimes > ::before { content: ""; display: block; width: 1px; margin: auto; background: #fff8 }
 .chimes > :nth-child(2)::before { height: min(5vw, 4rem) }
 .chimes > :nth-child(3)::before { height: min(2vw, 1.5rem) }

@@ -57,7 +57,7 @@ fn look(game_id: Text, owner: Player, round: Round) {
   }
 }
 
-view Looks(players: [Player]) {
+pub view Looks(players: [Player]) {
   <ul class="looks" aria-live="polite">
     for player in players {
       look = player.look else continue

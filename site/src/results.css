@@ -1,4 +1,11 @@
-.answer { color: #f0c668; font: 700 clamp(2.5rem, 9vw, 5rem) / 1 var(--font-heading) }
+.outcome {
+  display: grid;
+  grid-template-columns: repeat(auto-fit, minmax(min(24rem, 100%), 1fr));
+  gap: 1rem 1.5rem;
+}
+
+.answer { color: #f0c668; font: 700 clamp(3.5rem, 9vw, 5rem) / 1 var(--font-heading) }
+.answer.long { font-size: clamp(2rem, 4vw, 2.75rem) }
 .verdict { font-size: 1.35rem }
 
 .name::before {

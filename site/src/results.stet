@@ -4,6 +4,7 @@ import extra/data_table
 import ../../share/game { Number }
 import ../../share/scoring
 import ../../src/board { Board }
+import ./chart { Chart }
 import ./hero { Hero }
 import ./words
 
@@ -36,16 +37,18 @@ pub view Results(board: Board, answer: Number) {
   live standings = rank(board, answer)
   live absent = board.players.filter(player => player.guess is none).map(player => player.name)
 
-  <Hero>
-    <p class="eyebrow">"The wind was"</p>
-    <p class="answer">{answer.with_commas()}</p>
-    <h2 class="verdict">{verdict(@standings)}</h2>
-  </Hero>
-  <section>
-    <h2>"Final guesses"</h2>
-    <Standings standings={@standings} answer={answer}/>
-    if not @absent.is_empty() { <p class="muted">"{words.list(@absent)} didn't guess."</p> }
-  </section>
+  <div class="outcome">
+    <Hero seats={@standings.filter(it => it.place == 1).map(it => it.seat)}>
+      <p class="eyebrow">"The wind was"</p>
+      <p class="answer" class.long={answer >= 1_000_000}>{answer.with_commas()}</p>
+      <h2 class="verdict">{verdict(@standings)}</h2>
+    </Hero>
+    <div class="card stack">
+      <Standings standings={@standings} answer={answer}/>
+      if not @absent.is_empty() { <p class="muted">"{words.list(@absent)} didn't guess."</p> }
+    </div>
+  </div>
+  <Chart players={board.players} wind={answer}/>
 }
 
 view Standings(standings: List<Standing>, answer: Number) {

@@ -1,0 +1,72 @@
+// The chart of a finished game. Each chime hangs at the height of its number, and the wind rises
+// to the answer, so the chimes that it reaches are the ones that rang.
+import ../../share/game { Number }
+import ../../src/board { Player }
+import ./porch { Looks }
+import ./scale { Scale }
+
+pub view Chart(players: [Player], wind: Number) {
+  var is_zoomed = false
+  live numbers = players.flat_map(player => player.chimes.filter_map(chime => chime.number))
+    + players.filter_map(player => player.guess)
+  live scale = Scale(wind, @numbers, @is_zoomed)
+
+  <section>
+    <header>
+      <h2>"Every chime"</h2>
+      <div class="segmented" role="group" aria-label="Scale">
+        <button aria-pressed={not @is_zoomed} on.click={@is_zoomed = false}>"To scale"</button>
+        <button aria-pressed={@is_zoomed} on.click={@is_zoomed = true}>
+          "Zoom in on the wind"
+        </button>
+      </div>
+    </header>
+    <div class="chart sky dark" style.--label-width="{@scale.highest.with_commas().size}ch">
+      <div class="lanes">
+        for seat, player in players { <Lane seat={seat} player={player} scale={@scale}/> }
+      </div>
+      <ul class="legend">
+        <li><span class="wind-sample"></span>"The wind, {wind.with_commas()}"</li>
+        <li class="rang"><span class="dot"></span>"Rang"</li>
+        <li class="silent"><span class="dot"></span>"Silent"</li>
+        <li class="guess"><span class="dot"></span>"Final guess"</li>
+      </ul>
+      <Looks players={players}/>
+    </div>
+  </section>
+}
+
+view Lane(seat: Int, player: Player, scale: Scale) {
+  <div class="lane seat-{seat}" role="group" aria-label="{player.name}'s chimes">
+    <div class="plot">
+      <div class="wind" style.--height="{scale.height(scale.wind)}"></div>
+      for chime in player.chimes {
+        number = chime.number else continue
+        outcome = if chime.status is :rang { "rang" } else { "was silent" }
+        <div
+          class="mark {chime.status.name}"
+          role="img"
+          aria-label="Chime {chime.round} {outcome} at {number.with_commas()}"
+          style.--column="{chime.round}"
+          style.--height="{scale.height(number)}"
+        >
+          <span class="dot">"{chime.round}"</span>
+          <b>{number.with_commas()}</b>
+        </div>
+      }
+      if player.guess is some(guess) {
+        <div
+          class="mark guess"
+          class.over={guess > scale.wind}
+          role="img"
+          aria-label="Guessed {guess.with_commas()}"
+          style.--height="{scale.height(guess)}"
+        >
+          <span class="dot"></span>
+          <b>{guess.with_commas()}</b>
+        </div>
+      }
+    </div>
+    <h3 title={player.name}>{player.name}</h3>
+  </div>
+}
