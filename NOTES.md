@@ -40,3 +40,4 @@ Each has the answer that the app gives today.
 - Someone who was removed before the start can join again if they still have the code.
 - A turn can't be ended early until someone has taken it. Whoever misses a round plays on, and whoever misses the guessing has no place.
 - A game that's called off has no winner, and reveals nothing.
+- A browser plays no sound until its page has been clicked or typed in. Everything that's heard is also written.

@@ -1,6 +1,6 @@
 import tasks
 import test_tabs { BrowserTab, css }
-import server/scenarios { becomes_true }
+import server/scenarios { becomes_true, wait }
 import ./helpers { after_rounds, finished }
 import ./main { play }
 import ./moves
@@ -61,6 +61,51 @@ test "a player thinks twice, looks, and knows more than before" with test_tabs {
 
     expect becomes_true(3s, () => cy.is_visible("Ann looked at Bo's chime 2."))
     expect cy.texts(css(".tag strong")) == ["30", "60"]
+  })
+}
+
+// ## Gusts
+
+// The names under the chimes that swing in the next six seconds, in order.
+fn watch_chimes(tab: BrowserTab) -> List<Text> {
+  var seen = List<Text>()
+  for _ in 0..24 {
+    for seat, name in ["Ann", "Bo", "Cy"] {
+      if tab.count(css(".seat-{seat} .ringing")) > 0 and not seen.has(name) { seen.push(name) }
+    }
+
+    wait(250ms)
+  }
+
+  seen
+}
+
+test "a round's end swings the chimes that rang, and can be heard again" with test_tabs {
+  play(() => {
+    party = after_rounds(1)
+    tab = party.open(party.quinn)
+    expect tab.is_visible("Round 1: the wind rang for Ann and Cy.")
+    expect watch_chimes(tab).is_empty()
+
+    party.play_round(2)
+    expect watch_chimes(tab) == ["Bo", "Cy"]
+    expect tab.is_visible("Round 2: the wind rang for Bo and Cy.")
+    tab.click("Hear it again")
+    expect watch_chimes(tab) == ["Bo", "Cy"]
+  })
+}
+
+test "a gust plays with the sound on, which stays on after a reload" with test_tabs {
+  set_time_limit(120s)
+  play(() => {
+    party = after_rounds(1)
+    tab = party.open(party.ann)
+    tab.click("Turn the sound on")
+    tab.reload()
+    tab.click("Hear Bo's note")
+    tab.click("Hear it again")
+    expect watch_chimes(tab) == ["Ann", "Cy"]
+    expect tab.is_enabled("Turn the sound off") and tab.browser_messages().is_empty()
   })
 }
 

@@ -8,14 +8,22 @@ import ./layout { Shell }
 import ./lobby_panel { LobbyPanel }
 import ./porch { Porch }
 import ./results { Results }
+import ./sounds
 import ./turn_panel { TurnPanel }
 import ./words
 
 view GameScreen(id: Text) at "/games/{id}" in Shell {
   live board = await Server.board.show(id)
+  var was_revealed = @board.stage is :revealed
+
+  task sound_the_reveal {
+    restart on @board.stage
+
+    if @board.stage is :revealed and not @was_revealed { await sounds.peal(@board.players.size) }
+  }
 
   <title>{@board.question}</title>
-  <main class="flow">
+  <main class="flow" on.pointerup={sounds.wake()} on.keydown={sounds.wake()}>
     <header>
       <div>
         <p class="eyebrow">

@@ -6,6 +6,7 @@ import widgets/dialog
 import widgets/toasts
 import ../../src/account
 import ./sign_in { SignInAgain }
+import ./sounds { SoundButton }
 
 // Goes around every screen.
 pub view Layout(children: view()) {
@@ -42,6 +43,7 @@ pub view Shell(children: view()) in Layout {
         </a>
       </nav>
       <div class="row">
+        <SoundButton/>
         <a href="/account" class="account-link" aria-label="Your account"><Avatar name={@name}/></a>
         <button class="ghost wide-only" on.click={Server.sign_out("/")}>"Sign out"</button>
       </div>

@@ -1,4 +1,11 @@
-.porch { display: flex; flex-direction: column; min-height: 20rem; padding-bottom: 1.5rem }
+.porch {
+  position: relative;
+  display: flex;
+  flex-direction: column;
+  min-height: 20rem;
+  padding-bottom: 1rem;
+}
+
 .nobody { margin: auto; padding: 2rem; text-align: center }
 
 .players {
@@ -21,6 +28,8 @@
   padding-inline: 0.4rem;
   border-top: var(--beam);
 }
+
+.plain { width: auto; padding: 0; background: none }
 
 h3 {
   max-width: 100%;

@@ -7,6 +7,8 @@ import ../../src/board { Board, Player }
 import ../../src/lobby
 import ../../src/moves
 import ./chime_tag { ChimeTag }
+import ./gusts { GustReport, latest_gust }
+import ./sounds
 import ./wind_chime { WindChime }
 
 // The sky darkens as the storm comes nearer.
@@ -18,14 +20,19 @@ table weather(stage: Stage) -> Str {
 }
 
 pub view Porch(board: Board) {
+  live gust = latest_gust(board)
+
   <section class="porch sky dark" data-weather={weather(board.stage)} aria-label="The porch">
+    <GustReport gust={@gust}/>
     if board.players.is_empty() {
       <p class="nobody">"The porch is empty. Each friend who joins gets a chime here."</p>
     }
     <ul class="players" tabindex="-1">
       for seat, player in board.players {
         <li class="player seat-{seat}">
-          <WindChime/>
+          <button class="plain" aria-label="Hear {player.name}'s note" on.click={sounds.ring(seat)}>
+            <WindChime is_ringing={@gust.ringing_seat == seat}/>
+          </button>
           <h3 class.me={player.is_me} title={player.name}>
             {player.name}
             if player.is_me { " (you)" }

@@ -1,0 +1,31 @@
+.report {
+  display: flex;
+  gap: 0.5rem;
+  align-items: center;
+  justify-content: space-between;
+  min-height: 3rem;
+  padding: 0.4rem 0.5rem 0.4rem 1rem;
+  background: #0b122488;
+}
+
+p { margin: 0; font-size: 0.95rem }
+button { flex: none; color: inherit }
+
+.streaks { display: none; position: absolute; width: 100%; height: 100%; pointer-events: none }
+
+path {
+  fill: none;
+  stroke: #fff5;
+  stroke-dasharray: 90 600;
+  stroke-dashoffset: 90;
+  stroke-width: 0.8;
+  animation: blow 1.4s ease-in-out infinite;
+}
+
+@media (prefers-reduced-motion: no-preference) {
+  .streaks { display: block }
+}
+
+@keyframes blow {
+  to { stroke-dashoffset: -420 }
+}
