@@ -41,3 +41,4 @@ Each has the answer that the app gives today.
 - A turn can't be ended early until someone has taken it. Whoever misses a round plays on, and whoever misses the guessing has no place.
 - A game that's called off has no winner, and reveals nothing.
 - A browser plays no sound until its page has been clicked or typed in. Everything that's heard is also written.
+- When a game is over, the first of its people to ask the next question invites all the rest. If that one is called off, another can be asked.

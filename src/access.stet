@@ -39,6 +39,12 @@ pub fn invited_to(db: State, code: Str) -> (Text, Game) {
     else fail calls.not_found("No game has that code. Check it with your quizmaster.")
 }
 
+// Everyone in a game gets the code of the one that follows it.
+pub fn next_code(db: State, viewer: Viewer) -> Text? {
+  (_, next) = try db.games.find(it => it.follows, viewer.game_id)
+  next.code
+}
+
 // The user's games, newest first.
 pub fn games_of(db: State, user: User) -> List<Viewer> {
   db.games.all_with_key(it => it.member, user.id).reversed().map(row => {

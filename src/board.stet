@@ -17,6 +17,7 @@ pub data Board {
   answer: Number?,
   stage: Stage,
   players: List<Player>,
+  next_code: Text?,
   may_start: Bool,
   may_end_turn: Bool,
   may_call_off: Bool,
@@ -52,6 +53,7 @@ export query show(user: User, now: Now, db: State, id: Text) -> Board {
     answer: access.answer(db, viewer),
     stage: game.stage,
     players: game.player_ids.map(player_id => show_player(db, viewer, player_id)),
+    next_code: access.next_code(db, viewer),
     may_start: permissions.why_not_start(viewer) is none,
     may_end_turn: permissions.why_not_end_turn(db, viewer, game.stage, now) is none,
     may_call_off: permissions.why_not_call_off(viewer) is none,

@@ -5,6 +5,7 @@ import ../share/codes
 import ../share/game { Number, Question }
 import ./access
 import ./account
+import ./permissions { enforce }
 import ./state { Game, State }
 
 pub data ListedGame { key id: Text, question: Text, quizmaster: Text, asked_at: Moment }
@@ -19,8 +20,13 @@ export query mine(user: User, db: State) -> List<ListedGame> {
 }
 
 // Returns the new game's id. A transaction can't draw random numbers, so the code is drawn first.
-export mutation ask(_user: User, question: Question, answer: Number) -> After<NewGame, Text> {
-  After(NewGame { code: draw_code(), question, answer })
+export mutation ask(
+  _user: User,
+  follows: Text?,
+  question: Question,
+  answer: Number,
+) -> After<NewGame, Text> {
+  After(NewGame { code: draw_code(), follows, question, answer })
 }
 
 fn draw_code() -> Text {
@@ -32,10 +38,14 @@ fn draw_code() -> Text {
   code
 }
 
-data NewGame { code: Text, question: Question, answer: Number }
+data NewGame { code: Text, follows: Text?, question: Question, answer: Number }
 
 NewGame is backend.Change {
   fn save(self, _user: User, edit db: State, edit tx: Tx) -> Text {
+    if @follows is some(last_id) {
+      enforce(permissions.why_not_ask_next(db, access.actor(db, tx, last_id)))
+    }
+
     id = tx.new_id()
     game = Game {
       code: @code,
@@ -43,6 +53,7 @@ NewGame is backend.Change {
       question: @question,
       asked_at: tx.now,
       stage_began: tx.now,
+      follows: @follows,
     }
 
     db.games.insert(id, game)

@@ -1,7 +1,9 @@
 import test_tabs { css, open_tab }
-import server/scenarios { anonymous }
+import server/scenarios { anonymous, becomes_true, wait }
 import ./account { join_by_form, joined }
+import ./helpers { after_rounds, finished }
 import ./main { play }
+import ./turns
 
 with scenarios
 
@@ -26,8 +28,41 @@ test "a newcomer asks a question, and is told what's wrong with an answer" with 
 
 test "a game isn't listed for a stranger, and a visitor can't ask" {
   play(() => {
-    _ = joined("Quinn").send(Server.games.ask("How many steps?", 84))
+    _ = joined("Quinn").send(Server.games.ask(none, "How many steps?", 84))
     expect joined("Mal").send(Server.games.mine()).is_empty()
-    expect anonymous().send(Server.games.ask("How many?", 1)) fails e and e.kind is :signed_out
+    expect anonymous().send(Server.games.ask(none, "How many?", 1)) fails e
+      and e.kind is :signed_out
+  })
+}
+
+test "a player asks the next question, and the others join from the results" with test_tabs {
+  play(() => {
+    party = finished([90, 80, 95])
+    (quinn, bo) = (party.open(party.quinn), party.open(party.bo))
+    bo.click("Ask the next question")
+    bo.click("Give me an idea")
+    wait(1s)
+    bo.click("Give me an idea")
+    bo.type("Answer", "4021")
+    bo.click("Seal the answer")
+    expect becomes_true(3s, () => quinn.is_visible("How many photos are on my phone?"))
+    wait(1s)
+    quinn.click("Join the game")
+    expect quinn.is_visible("Bo asks") and quinn.texts(css(".player h3")) == ["Quinn (you)"]
+  })
+}
+
+test "a game that's over gets one next question, from one of its people" {
+  play(() => {
+    party = after_rounds(3)
+    asking = Server.games.ask(party.id, "How many mugs?", 12)
+    expect party.ann.send(asking) fails e and e.message == "That game isn't over yet."
+    party.guess([90, 80, 95])
+    expect joined("Mal").send(asking) fails e and e.kind is :not_found
+    anns_game = party.ann.send(asking)
+    expect party.bo.send(asking) fails e and e.message.contains("has just been asked")
+
+    party.ann.send(Server.turns.call_off(anns_game))
+    _ = party.bo.send(asking)
   })
 }

@@ -21,7 +21,7 @@ pub data Party {
 
 pub fn gathered() -> Party {
   quinn = joined("Quinn")
-  id = quinn.send(Server.games.ask("How many steps are there in my building?", 84))
+  id = quinn.send(Server.games.ask(none, "How many steps are there in my building?", 84))
   code = copy quinn.send(Server.board.show(id)).code
   party = Party { id, code, quinn, ann: joined("Ann"), bo: joined("Bo"), cy: joined("Cy") }
   for player in party.players() { _ = player.send(Server.lobby.join(code)) }

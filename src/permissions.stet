@@ -84,3 +84,12 @@ pub fn why_not_guess(db: State, viewer: Viewer) -> Str? {
 
   none
 }
+
+pub fn why_not_ask_next(db: State, viewer: Viewer) -> Str? {
+  if not viewer.game.stage.is_over() { return "That game isn't over yet." }
+  if access.next_code(db, viewer) is not none {
+    return "The next question has just been asked. Go back to the last game to join it."
+  }
+
+  none
+}

@@ -22,18 +22,24 @@ pub data Game {
   player_ids: List<Text> = [],  // in the order that they joined
   stage: Stage = :gathering,
   stage_began: Moment,
+  follows: Text? = none,  // the id of a game whose people are invited to this one
 }
 
 // After a day, the players needn't wait for the quizmaster to end a turn.
 pub fn Game.has_stalled(self, now: Moment) -> Bool { now >= @stage_began + 24h }
 
-pub data GameIndexes { code: store.Index<Text>, member: store.Index<Text> }
+pub data GameIndexes {
+  code: store.Index<Text>,
+  member: store.Index<Text>,
+  follows: store.Index<Text>,
+}
 
 pub GameIndexes is store.Indexes<Text, Game> {
   fn add_keys(edit self, _id: Text, game: Game) {
     @code.add_unique(game.code)
     @member.add(game.quizmaster_id)
     for id in game.player_ids { @member.add(id) }
+    if game.follows is some(id) and game.stage is not :called_off { @follows.add_unique(id) }
   }
 }
 

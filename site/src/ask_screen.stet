@@ -4,17 +4,39 @@ import router
 import ../../src/games
 import ./layout { Shell }
 
-view AskScreen() at "/ask" in Shell {
+const ideas: List<Text> = [
+  "How many steps are there in my apartment building?",
+  "How many photos are on my phone?",
+  "How many unread emails do I have?",
+  "How many mugs are in my kitchen?",
+  "How many pages are in the book by my bed?",
+  "How many days have I lived at my address?",
+  "How many songs are on my longest playlist?",
+  "How many socks do I own?",
+]
+
+view AskScreen(follows: Text? = none) at "/ask" in Shell {
+  var question = ""
+  var next_idea = 0
+
+  fn suggest() {
+    @question = ideas[@next_idea]
+    @next_idea = (@next_idea + 1) % ideas.size
+  }
+
   <title>"Ask a question"</title>
   <main class="flow narrow">
     <hgroup>
       <h1>"Ask a question"</h1>
       <p>"Pick something that you can count and your friends can't look up."</p>
     </hgroup>
+    if follows is some(last_id) {
+      <p>"Everyone from " <a href="/games/{last_id}">"the last game"</a> " will be invited."</p>
+    }
     <form
       class="card"
       on.submit={
-        id = await Server.games.ask(form)
+        id = await Server.games.ask(follows, form)
         router.push("/games/{id}")
       }
     >
@@ -23,12 +45,16 @@ view AskScreen() at "/ask" in Shell {
           "Question"
           <textarea
             name="question"
-            placeholder="How many steps are there in my apartment building?"
+            placeholder="How many…"
+            value={edit @question}
             required
             autofocus
           ></textarea>
         </label>
       </div>
+      <button type="button" class="small" on.click={suggest()}>
+        <Icon name={icons.lightbulb}/>"Give me an idea"
+      </button>
       <div>
         <label>
           "Answer"

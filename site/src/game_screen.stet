@@ -6,6 +6,7 @@ import ../../src/board { Board }
 import ../../src/turns
 import ./layout { Shell }
 import ./lobby_panel { LobbyPanel }
+import ./next_game { NextGame }
 import ./porch { Porch }
 import ./results { Results }
 import ./sounds
@@ -32,7 +33,11 @@ view GameScreen(id: Text) at "/games/{id}" in Shell {
         <h1>{@board.question}</h1>
       </div>
       if @board.stage.is_turn() { <Progress stage={@board.stage}/> }
+      if @board.stage.is_over() and @board.next_code is none {
+        <a class="button primary" href="/ask?follows={id}">"Ask the next question"</a>
+      }
     </header>
+    if @board.next_code is some(code) { <NextGame code={code}/> }
     if @board.stage is :revealed and @board.answer is some(answer) {
       <Results board={@board} answer={answer}/>
     } else if @board.stage is :called_off {

@@ -1,6 +1,6 @@
 // Where a game's link or code leads.
 import router
-import ../../src/lobby
+import ../../src/lobby { Admission }
 import ./hero { Hero }
 import ./layout { Shell }
 
@@ -13,17 +13,17 @@ view JoinScreen(code: Text) at "/join/{code}" in Shell {
       <p class="eyebrow">"{@invitation.quizmaster} asks"</p>
       <h1>{@invitation.question}</h1>
       <p>"{@invitation.player_count.with_noun("player has", "players have")} joined."</p>
-      match @invitation.admission {
-        :open => <JoinButton code={code}/>
-        :inside(id) => <a class="button primary" href="/games/{id}">"Go to the game"</a>
-        :closed(reason) => <p class="alert warning">{reason}</p>
-      }
+      <Entrance code={code} admission={@invitation.admission}/>
     </Hero>
   </main>
 }
 
-pub view JoinButton(code: Str) {
-  <button class="primary" on.click={join(code)}>"Join the game"</button>
+pub view Entrance(code: Str, admission: Admission) {
+  match admission {
+    :open => <button class="primary" on.click={join(code)}>"Join the game"</button>
+    :inside(id) => <a class="button primary" href="/games/{id}">"Go to the game"</a>
+    :closed(reason) => <p class="alert warning">{reason}</p>
+  }
 }
 
 // This is outside the view, which goes as soon as its reader has joined.
