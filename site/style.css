@@ -13,6 +13,7 @@
 
 h1 { font-size: clamp(1.5rem, 4vw, 2.25rem) }
 h1, h2, p { overflow-wrap: anywhere }
+main.flow section { border-color: var(--border) }
 .brand { font-family: var(--font-heading) }
 .account-link { text-decoration: none }
 
@@ -61,6 +62,9 @@ h1, h2, p { overflow-wrap: anywhere }
 .seat-7 { --hue: 335 }
 .seat-8 { --hue: 110 }
 .seat-9 { --hue: 210 }
+
+.welcome { display: flex; flex-wrap: wrap; gap: 1.5rem }
+.welcome > .sky { flex: 1 1 20rem }
 
 .sign-in { width: 100%; max-width: 24rem; margin-inline: auto }
 .signed-out { visibility: hidden }

@@ -3,20 +3,46 @@ import server/backend { After, Tx, User }
 import server/private_rows { Private }
 import ../share/codes
 import ../share/game { Number, Question }
+import ../share/stage { Stage }
 import ./access
+import ./access { Viewer }
 import ./account
 import ./permissions { enforce }
 import ./state { Game, State }
 
-pub data ListedGame { key id: Text, question: Text, quizmaster: Text, asked_at: Moment }
+pub data ListedGame {
+  key id: Text,
+  question: Text,
+  quizmaster: Text,
+  asked_at: Moment,
+  stage: Stage,
+  is_my_move: Bool,
+}
 
+const most_ended_games = 3
+
+// Every game of the user's that's under way, and then the last few to end.
 export query mine(user: User, db: State) -> List<ListedGame> {
-  access.games_of(db, user).map(viewer => ListedGame {
-    id: viewer.game_id,
-    question: viewer.game.question,
-    quizmaster: account.name_of(db, viewer.game.quizmaster_id),
-    asked_at: viewer.game.asked_at,
-  })
+  all_games = access.games_of(db, user)
+  under_way = all_games.filter(viewer => not viewer.game.stage.is_over())
+  ended = all_games.filter(viewer => viewer.game.stage.is_over())
+  var latest = ended.sorted_by(viewer => viewer.game.stage_began).reversed()
+  latest.truncate(most_ended_games)
+  (under_way + latest).map(viewer => describe(db, viewer))
+}
+
+fn describe(db: State, viewer: Viewer) -> ListedGame {
+  (id, game) = (viewer.game_id, viewer.game)
+  ListedGame {
+    id,
+    question: game.question,
+    quizmaster: account.name_of(db, game.quizmaster_id),
+    asked_at: game.asked_at,
+    stage: game.stage,
+    is_my_move: viewer.is_player()
+      and game.stage.is_turn()
+      and not db.has_moved(id, viewer.id, game.stage),
+  }
 }
 
 // Returns the new game's id. A transaction can't draw random numbers, so the code is drawn first.

@@ -3,6 +3,7 @@ import server/scenarios { anonymous, becomes_true, wait }
 import ./account { join_by_form, joined }
 import ./helpers { after_rounds, finished }
 import ./main { play }
+import ./moves
 import ./turns
 
 with scenarios
@@ -11,6 +12,7 @@ test "a newcomer asks a question, and is told what's wrong with an answer" with 
   play(() => {
     tab = open_tab("/")
     join_by_form(tab, "Quinn")
+    tab.click("Turn the sound off")
     tab.click("Ask")
     tab.type("Question", "How many steps?")
     tab.type("Answer", "-3")
@@ -64,5 +66,29 @@ test "a game that's over gets one next question, from one of its people" {
 
     party.ann.send(Server.turns.call_off(anns_game))
     _ = party.bo.send(asking)
+  })
+}
+
+test "the first screen says whose move it is" with test_tabs {
+  play(() => {
+    party = after_rounds(1)
+    party.ann.send(Server.moves.hang(party.id, 2, 60))
+    expect party.bo.open_tab("/").texts(css(".badge")) == ["Round 2", "Your move"]
+    for person in [party.ann, party.quinn] {
+      expect person.open_tab("/").texts(css(".badge")) == ["Round 2"]
+    }
+  })
+}
+
+test "the first screen lists games under way, and then the last three to end" with test_tabs {
+  play(() => {
+    quinn = joined("Quinn")
+    ids = ["A?", "B?", "C?", "D?", "E?", "F?"].map(it => quinn.send(Server.games.ask(none, it, 1)))
+    for i in [4, 1, 5, 2] {
+      wait(1m)
+      quinn.send(Server.turns.call_off(ids[i]))
+    }
+
+    expect quinn.open_tab("/").texts(css("h3")) == ["D?", "A?", "C?", "F?", "B?"]
   })
 }

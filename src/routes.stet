@@ -5,6 +5,7 @@ import ./account
 import ./account_mail
 import ./board
 import ./games
+import ./history
 import ./lobby
 import ./moves
 import ./people
@@ -24,6 +25,7 @@ pub fn add(edit router: backend.Router) {
   account.add_routes(edit router)
   board.add_routes(edit router)
   games.add_routes(edit router)
+  history.add_routes(edit router)
   lobby.add_routes(edit router)
   moves.add_routes(edit router)
   people.add_routes(edit router)

@@ -1,11 +1,14 @@
-// The page. Each screen is a view with an address. To add one, write it in a file of its own and
-// import that file here.
+// The page. Each screen is a view with an address, in one of the files that's imported here.
 import calls { CallError }
+import router
 import site
-import ./layout { VisitorLayout }
+import ./hero { Hero }
+import ./how_to_play { HowToPlay }
+import ./layout { Layout }
 import ./account_screen
 import ./ask_screen
 import ./game_screen
+import ./history_screen
 import ./home_screen
 import ./join_screen
 import ./people_screen
@@ -17,12 +20,32 @@ const config = site.Config {}
 
 // This takes a screen's place if there's no such address, or if a query that the screen awaits is
 // refused.
-view ErrorPage(error: CallError) at else in VisitorLayout {
-  // If a session has just ended, the layout is already offering a sign-in.
-  if error.kind is :signed_out and not Server.session_ended {
+view ErrorPage(error: CallError) at else in Layout {
+  <main class="flow">
+    // If a session has just ended, the layout is already offering a sign-in.
+    if error.kind is :signed_out and not Server.session_ended {
+      <Welcome/>
+    } else {
+      <Hero>
+        <h1>{error.message}</h1>
+        <a class="button primary" href="/">"Go to your games"</a>
+      </Hero>
+    }
+  </main>
+}
+
+view Welcome() {
+  <div class="welcome">
+    <Hero>
+      <h1>"Chimes Before the Storm"</h1>
+      <p>
+        "A number guessing game for friends. Everyone hears whose wind chime rang, but only you know where you hung yours."
+      </p>
+      if router.segments().first() == "join" {
+        <strong>"You're invited to a game. Sign in, or create an account, to see it."</strong>
+      }
+    </Hero>
     <SignInForm/>
-  } else {
-    <h1>{error.message}</h1>
-    <a href="/">"Go to your games"</a>
-  }
+  </div>
+  <HowToPlay/>
 }

@@ -4,6 +4,7 @@ import widgets/dialog
 import ../../share/stage { Stage }
 import ../../src/board { Board }
 import ../../src/turns
+import ./how_to_play { HowToPlay }
 import ./layout { Shell }
 import ./lobby_panel { LobbyPanel }
 import ./next_game { NextGame }
@@ -45,6 +46,7 @@ view GameScreen(id: Text) at "/games/{id}" in Shell {
     } else {
       <Playing board={@board}/>
     }
+    if @board.stage is :gathering { <HowToPlay/> }
   </main>
 }
 

@@ -1,3 +1,5 @@
+header { margin-top: 2rem }
+
 .games {
   display: grid;
   grid-template-columns: repeat(auto-fill, minmax(min(19rem, 100%), 1fr));

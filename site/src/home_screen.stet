@@ -5,7 +5,9 @@ import ../../share/codes
 import ../../src/games { ListedGame }
 import ../../src/lobby
 import ./hero { Hero }
+import ./how_to_play { HowToPlay }
 import ./layout { Shell }
+import ./words
 
 view HomeScreen() at "/" in Shell {
   live my_games = await Server.games.mine()
@@ -39,6 +41,7 @@ view HomeScreen() at "/" in Shell {
         for game in @my_games { <li><GameCard game={game}/></li> }
       </ul>
     }
+    <HowToPlay/>
   </main>
 }
 
@@ -50,6 +53,12 @@ fn find_game(code: Text) {
 
 view GameCard(game: ListedGame) {
   <a class="card stack" href="/games/{game.id}">
+    <div class="row">
+      <span class="badge" class.primary={not game.stage.is_over()}>
+        {words.stage_name(game.stage)}
+      </span>
+      if game.is_my_move { <span class="badge warning">"Your move"</span> }
+    </div>
     <h3>{game.question}</h3>
     <small class="muted">
       "Asked by {game.quizmaster}, " <RelativeTime at={game.asked_at} is_past={true}/>

@@ -2,6 +2,7 @@
 import router
 import ../../src/lobby { Admission }
 import ./hero { Hero }
+import ./how_to_play { HowToPlay }
 import ./layout { Shell }
 
 view JoinScreen(code: Text) at "/join/{code}" in Shell {
@@ -15,6 +16,7 @@ view JoinScreen(code: Text) at "/join/{code}" in Shell {
       <p>"{@invitation.player_count.with_noun("player has", "players have")} joined."</p>
       <Entrance code={code} admission={@invitation.admission}/>
     </Hero>
+    <HowToPlay/>
   </main>
 }
 

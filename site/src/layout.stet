@@ -28,6 +28,7 @@ pub view VisitorLayout(children: view()) in Layout { <main class="flow narrow">c
 // Goes around the screens that need an account.
 pub view Shell(children: view()) in Layout {
   live name = await Server.account.my_name()
+  live section = router.segments().join("/")
 
   task live { await Server.follow_changes() }
 
@@ -35,11 +36,14 @@ pub view Shell(children: view()) in Layout {
     <header>
       <a class="brand" href="/"><Icon name={icons.wind}/>"Chimes Before the Storm"</a>
       <nav>
-        <a href="/" aria-current={if router.segments().is_empty() { "page" }}>
+        <a href="/" aria-current={if @section == "" { "page" }}>
           <Icon name={icons.house}/>"Games"
         </a>
-        <a href="/ask" aria-current={if router.segments() == ["ask"] { "page" }}>
+        <a href="/ask" aria-current={if @section == "ask" { "page" }}>
           <Icon name={icons.plus}/>"Ask"
+        </a>
+        <a href="/history" aria-current={if @section == "history" { "page" }}>
+          <Icon name={icons.trophy}/>"History"
         </a>
       </nav>
       <div class="row">

@@ -63,15 +63,17 @@ view Standings(standings: List<Standing>, answer: Number) {
   <data_table.Table table={@table} label="Final guesses" cards={false}>
     view cell(standing, field) {
       match field {
-        "place" => <span class="badge" class.warning={standing.place == 1}>
-          {words.ordinal(standing.place)}
-        </span>
+        "place" => <Place place={standing.place}/>
         "name" => <span class="name seat-{standing.seat}">{standing.name}</span>
         "guess" => "{standing.guess.with_commas()}"
         else => "{describe_miss(standing, answer)}"
       }
     }
   </data_table.Table>
+}
+
+pub view Place(place: Int) {
+  <span class="badge" class.warning={place == 1}>{words.ordinal(place)}</span>
 }
 
 fn describe_miss(standing: Standing, answer: Number) -> Text {
