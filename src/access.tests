@@ -1,9 +1,17 @@
 import server/access_test { Customer }
-import server/scenarios { anonymous }
+import server/request_search
+import server/scenarios { TestClient, anonymous }
 import server/two_worlds
+import ../share/stage { rounds }
 import ./account { joined, signed_in }
+import ./board
+import ./games
+import ./helpers { after_rounds }
+import ./lobby
 import ./main { play }
+import ./moves
 import ./people { invited }
+import ./turns
 
 // This fails if a user can see or change what's another's, or use what's only for staff. It finds
 // each export by itself, so keep it when you replace the example. If the app is meant to share
@@ -34,6 +42,82 @@ test "only staff can tell what a member's email address is" with scenarios {
   })
 }
 
+test "no call tells a chime's number to anyone who hasn't looked at it" with scenarios {
+  set_time_limit(5m)
+  two_worlds.run(play, worlds => {
+    party = after_rounds(1)
+    (id, ann_id) = (party.id, party.id_of("Ann"))
+    party.bo.send(Server.moves.look(id, ann_id, 1))
+    for player in [party.bo, party.cy] { player.send(Server.moves.hang(id, 2, 70)) }
+    _ = worlds.secretly_either(
+      owner: party.ann,
+      outsiders: [party.bo, party.quinn, signed_in("admin")],
+      () => party.ann.post_call(Server.moves.hang(id, 2, 61)),
+      () => party.ann.post_call(Server.moves.hang(id, 2, 84)),
+    )
+    party.cy.send(Server.moves.look(id, ann_id, 2))
+  })
+}
+
+test "no call tells a final guess to anyone else while guessing goes on" with scenarios {
+  set_time_limit(5m)
+  two_worlds.run(play, worlds => {
+    party = after_rounds(3)
+    party.guess([90])
+    _ = worlds.secretly_either(
+      owner: party.bo,
+      outsiders: [party.ann, party.quinn, signed_in("admin")],
+      () => party.bo.post_call(Server.moves.guess(party.id, 84)),
+      () => party.bo.post_call(Server.moves.guess(party.id, 500)),
+    )
+  })
+}
+
+test "no call tells the answer to a player" with scenarios {
+  set_time_limit(5m)
+  two_worlds.run(play, worlds => {
+    (quinn, ann, bo) = (joined("Quinn"), joined("Ann"), joined("Bo"))
+    _ = worlds.secretly_either(
+      owner: quinn,
+      outsiders: [ann, signed_in("admin")],
+      () => quinn.post_call(Server.games.ask(none, "How many steps?", 84)),
+      () => quinn.post_call(Server.games.ask(none, "How many steps?", 5000)),
+    )
+    id = copy quinn.send(Server.games.mine())[0].id
+    seat(quinn, id, [ann, bo])
+    quinn.send(Server.turns.start(id))
+    hang_every_chime(id, [ann, bo])
+  })
+}
+
+test "no request breaks a rule or panics" (seed: request_search.Seed) with scenarios {
+  set_time_limit(15m)
+  request_search.run(play, seed, set_up_users)
+}
+
+fn seat(quizmaster: TestClient, id: Str, players: [TestClient]) {
+  code = copy quizmaster.send(Server.board.show(id)).code
+  for player in players { _ = player.send(Server.lobby.join(code)) }
+}
+
+fn hang_every_chime(id: Str, players: [TestClient]) {
+  for round in rounds {
+    for player in players { player.send(Server.moves.hang(id, round, round * 10)) }
+  }
+}
+
+// Leaves a game at each stage, so that every export has one to work on.
+fn set_up_games(name: Str, quizmaster: TestClient, players: [TestClient]) {
+  ids = List.filled_by(4, i => quizmaster.send(Server.games.ask(none, "{name} {i}?", 84)))
+  for id in ids { seat(quizmaster, id, players) }
+  for id in ids[1..] { quizmaster.send(Server.turns.start(id)) }
+  players[0].send(Server.moves.hang(ids[1], 1, 50))
+  for id in ids[2..] { hang_every_chime(id, players) }
+  rival_id = copy quizmaster.send(Server.board.show(ids[3])).players[1].id
+  players[0].send(Server.moves.look(ids[3], rival_id, 1))
+  for player in players { player.send(Server.moves.guess(ids[3], 80)) }
+}
+
 // List what a lower role may use after `except`, so that a route that's added later is refused too.
 const only_for_admins = """
   /_calls/people/* except /_calls/people/list /_calls/people/invite /_calls/people/withdraw
@@ -47,8 +131,10 @@ fn set_up_users(name: Str) -> Customer {
   expect signed_out.post("/_calls/sign_out", "").status() == 204
   ((clerk, _), (leaver, leaver_id)) =
     (invited("clerk-{name}", :staff), invited("left-{name}", :staff))
+  (ann, bo) = (joined("ann-{name}"), joined("bo-{name}"))
+  set_up_games(name, user, [ann, bo])
   Customer {
-    people: [user],
+    people: [user, ann, bo],
     staff: [copy admin, copy clerk],  // They may see every user's data.
     staff_only: ["/_calls/people/*"],
     refused: [(signed_out, "/_calls/account/my_name"), (clerk, only_for_admins)],

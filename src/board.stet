@@ -42,6 +42,11 @@ pub type ChimeStatus = not_hung | waiting | rang | silent
 pub data Chime { key round: Round, status: ChimeStatus, number: Number?, may_look: Bool }
 
 export query show(user: User, now: Now, db: State, id: Text) -> Board {
+  claim if succeeds {
+    db.games.row(id) is some(saved)
+      and (saved.quizmaster_id == user.id or saved.player_ids.has(user.id))
+  }
+
   viewer = access.viewer(db, user, id)
   game = viewer.game
   Board {
