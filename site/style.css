@@ -14,6 +14,7 @@
 h1 { font-size: clamp(1.5rem, 4vw, 2.25rem) }
 h1, h2, p { overflow-wrap: anywhere }
 main.flow section { border-color: var(--border) }
+main > form.card { max-width: none }
 .brand { font-family: var(--font-heading) }
 .account-link { text-decoration: none }
 

@@ -1,9 +1,12 @@
 import tasks
 import test_tabs { BrowserTab, css }
 import server/scenarios { becomes_true, wait }
-import ./helpers { after_rounds, finished }
+import ./account { joined }
+import ./helpers { after_rounds, finished, gathered }
+import ./lobby
 import ./main { play }
 import ./moves
+import ./turns
 
 with scenarios
 
@@ -145,5 +148,29 @@ test "each mark is drawn at its number's distance from the wind" with test_tabs 
     tab.set_reduced_motion(true)
     tab.click("Zoom in on the wind")
     expect heights(tab)[6] > 20.0
+  })
+}
+
+test "a long name and the largest number fit on a phone" with test_tabs {
+  set_time_limit(120s)
+  play(() => {
+    (party, di) = (gathered(), joined("Dionysia".repeat(5)))
+    _ = di.send(Server.lobby.join(party.code))
+    party.quinn.send(Server.turns.start(party.id))
+    for round in rounds {
+      party.play_round(round)
+      di.send(Server.moves.hang(party.id, round, 999_999_999_999))
+    }
+
+    tab = party.open(di)
+    tab.resize(360, 740)
+    expect not tab.overflows_horizontally(css("html"))
+    expect not tab.overflows_horizontally(css(".porch"))
+
+    party.guess([90, 80, 95])
+    tab.type("Your final guess", "84")
+    tab.click("Lock it in")
+    expect not tab.overflows_horizontally(css("html"))
+    expect tab.bounding_box(css("table")).width < 320.0
   })
 }

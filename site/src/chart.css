@@ -3,7 +3,7 @@
 
 /* A lane is wide enough for four of the longest label, side by side. */
 .lane {
-  flex: 1 1 max(10rem, 19%, 4 * (var(--label-width) + 1ch));
+  flex: 1 1 max(9.5rem, 4 * (var(--label-width) + 1ch));
   min-width: 0;
   border-top: var(--beam);
   box-shadow: 1px 0 #fff2;

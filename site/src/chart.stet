@@ -7,9 +7,7 @@ import ./scale { Scale }
 
 pub view Chart(players: [Player], wind: Number) {
   var is_zoomed = false
-  live numbers = players.flat_map(player => player.chimes.filter_map(chime => chime.number))
-    + players.filter_map(player => player.guess)
-  live scale = Scale(wind, @numbers, @is_zoomed)
+  live scale = Scale(wind, players.flat_map(numbers_of), @is_zoomed)
 
   <section>
     <header>
@@ -21,7 +19,7 @@ pub view Chart(players: [Player], wind: Number) {
         </button>
       </div>
     </header>
-    <div class="chart sky dark" style.--label-width="{@scale.highest.with_commas().size}ch">
+    <div class="chart sky dark">
       <div class="lanes">
         for seat, player in players { <Lane seat={seat} player={player} scale={@scale}/> }
       </div>
@@ -36,8 +34,21 @@ pub view Chart(players: [Player], wind: Number) {
   </section>
 }
 
+fn numbers_of(player: Player) -> List<Number> {
+  var numbers = player.chimes.filter_map(chime => chime.number)
+  if player.guess is some(guess) { numbers.push(guess) }
+  numbers
+}
+
 view Lane(seat: Int, player: Player, scale: Scale) {
-  <div class="lane seat-{seat}" role="group" aria-label="{player.name}'s chimes">
+  live longest_label = (numbers_of(player).max() else 0).with_commas()
+
+  <div
+    class="lane seat-{seat}"
+    style.--label-width="{@longest_label.size}ch"
+    role="group"
+    aria-label="{player.name}'s chimes"
+  >
     <div class="plot">
       <div class="wind" style.--height="{scale.height(scale.wind)}"></div>
       for chime in player.chimes {

@@ -28,7 +28,9 @@
 
 .outcome { display: flex; gap: 0.3rem; align-items: center; font-size: 0.8rem }
 small { position: absolute; inset: 0.1rem auto auto 0.3rem; color: inherit; font-size: 0.65rem }
-strong { font-size: 1.1rem; line-height: 1.3; overflow-wrap: anywhere }
+strong { font-size: 1.1rem; line-height: 1.3 }
+.long { font-size: 0.9rem }
+.longest { font-size: 0.68rem }
 .secret { letter-spacing: 0.15em; opacity: 0.7 }
 
 button {

@@ -17,7 +17,9 @@ pub view ChimeTag(chime: Chime, owner: Str, on.look) {
       "{status_word(chime.status)} "
     </span>
     if chime.number is some(number) {
-      <strong>{number.with_commas()}</strong>
+      <strong class.long={number >= 1_000_000} class.longest={number >= 1_000_000_000}>
+        {number.with_commas()}
+      </strong>
     } else if chime.may_look {
       <button
         class="small"

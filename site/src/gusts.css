@@ -4,6 +4,7 @@
   align-items: center;
   justify-content: space-between;
   min-height: 3rem;
+  margin: 0;
   padding: 0.4rem 0.5rem 0.4rem 1rem;
   background: #0b122488;
 }
@@ -11,7 +12,14 @@
 p { margin: 0; font-size: 0.95rem }
 button { flex: none; color: inherit }
 
-.streaks { display: none; position: absolute; width: 100%; height: 100%; pointer-events: none }
+.streaks {
+  position: absolute;
+  display: none;
+  width: 100%;
+  height: 100%;
+  margin: 0;
+  pointer-events: none;
+}
 
 path {
   fill: none;

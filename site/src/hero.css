@@ -9,7 +9,7 @@
 
 .words {
   display: grid;
-  flex: 1 1 16rem;
+  flex: 1 1 var(--words-width, 20rem);
   gap: 0.9rem;
   place-content: center start;
   justify-items: start;

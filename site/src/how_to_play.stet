@@ -20,7 +20,7 @@ pub view HowToPlay() {
       <div>
         <dt><Icon name={icons.eye}/>"Look once"</dt>
         <dd>
-          "Once in a game, you may see the number on one rival's chime. Listen well, and choose the one that tells most."
+          "Once in a game, you may see the number on one rival's chime. Listen well before you choose."
         </dd>
       </div>
       <div>

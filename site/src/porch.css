@@ -9,8 +9,8 @@
 .nobody { margin: auto; padding: 2rem; text-align: center }
 
 .players {
-  display: grid;
-  grid-template-columns: repeat(auto-fit, minmax(max(6.5rem, 19%), 1fr));
+  display: flex;
+  flex-wrap: wrap;
   row-gap: 1.75rem;
   margin: 0;
   padding: 0;
@@ -21,6 +21,7 @@
 /* Each player brings a piece of the beam, so that a second row has one too. */
 .player {
   display: flex;
+  flex: 1 1 6.5rem;
   flex-direction: column;
   align-items: center;
   min-width: 0;

@@ -1,4 +1,5 @@
 .outcome {
+  --words-width: 13rem;
   display: grid;
   grid-template-columns: repeat(auto-fit, minmax(min(24rem, 100%), 1fr));
   gap: 1rem 1.5rem;
@@ -7,6 +8,15 @@
 .answer { color: #f0c668; font: 700 clamp(3.5rem, 9vw, 5rem) / 1 var(--font-heading) }
 .answer.long { font-size: clamp(2rem, 4vw, 2.75rem) }
 .verdict { font-size: 1.35rem }
+
+.ranked {
+  display: grid;
+  grid-template-columns: 3rem minmax(4rem, 1fr);
+  align-items: center;
+  justify-items: start;
+}
+
+.name { max-width: 100%; overflow: hidden; text-overflow: ellipsis; white-space: nowrap }
 
 .name::before {
   content: "";

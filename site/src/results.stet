@@ -53,7 +53,6 @@ pub view Results(board: Board, answer: Number) {
 
 view Standings(standings: List<Standing>, answer: Number) {
   live columns = [
-    data_table.column("place", "Place", sortable: false),
     data_table.column("name", "Player", sortable: false),
     data_table.column("guess", "Guess", sortable: false, numeric: true),
     data_table.column("miss", "Off by", sortable: false, numeric: true),
@@ -63,13 +62,20 @@ view Standings(standings: List<Standing>, answer: Number) {
   <data_table.Table table={@table} label="Final guesses" cards={false}>
     view cell(standing, field) {
       match field {
-        "place" => <Place place={standing.place}/>
-        "name" => <span class="name seat-{standing.seat}">{standing.name}</span>
+        "name" => <RankedName standing={standing}/>
         "guess" => "{standing.guess.with_commas()}"
         else => "{describe_miss(standing, answer)}"
       }
     }
   </data_table.Table>
+}
+
+view RankedName(standing: Standing) {
+  <div class="ranked">
+    <Place place={standing.place}/>
+    " "
+    <span class="name seat-{standing.seat}" title={standing.name}>{standing.name}</span>
+  </div>
 }
 
 pub view Place(place: Int) {
