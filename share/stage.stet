@@ -34,3 +34,11 @@ pub proof fn a_game_has_three_rounds() {
   claim Stage.round(3).next() == some(:guessing) and Stage.guessing.next() == some(:revealed)
   claim Stage.revealed.next() is none and Stage.called_off.next() is none
 }
+
+// A round is past from the moment that the game moves on from it.
+pub proof fn a_round_is_past_once_it_ends(stage: Stage, round: Round) {
+  claim not Stage.gathering.is_past(round) and not Stage.called_off.is_past(round)
+  claim if stage.next() is some(next) {
+    next.is_past(round) == (stage == :round(round) or stage.is_past(round))
+  }
+}

@@ -1,4 +1,4 @@
-// Scenes run the real main on a simulated network, disk and clock. items.tests has examples.
+// Scenes run the real main on a simulated network, disk and clock.
 import server/scenarios
 import ./account { joined }  // so that stet eval has it
 import ./helpers             // and these
@@ -14,4 +14,8 @@ pub fn play(scene: fn()) {
   ]
 
   scenarios.run(main, settings: settings, scene)
+}
+
+test "the server starts with no settings and no data" with scenarios {
+  scenarios.run(main, () => { expect scenarios.anonymous().get("/healthz").status() == 200 })
 }

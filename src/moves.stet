@@ -10,6 +10,16 @@ import ./turns
 
 // The page says which round it showed, so that a chime that arrives late isn't hung in the next.
 export mutation hang(edit db: State, edit tx: Tx, id: Text, round: Round, number: Number) {
+  // The rules would all hold if every chime were refused, or hung at some other number.
+  claim succeeds
+    == ((old db).games.row(id) is some(game)
+      and game.stage == :round(round)
+      and game.player_ids.has(tx.user_id)
+      and not (old db).chimes.has((id, tx.user_id, round)))
+  claim if succeeds {
+    db.chimes.row((id, tx.user_id, round)) == some(Private(tx.user_id, number))
+  }
+
   enforce(permissions.why_not_hang(db, access.actor(db, tx, id), round))
   db.chimes.insert((id, tx.user_id, round), Private(tx.user_id, number))
   turns.advance_if_all_have_moved(edit db, tx, id)
@@ -22,6 +32,15 @@ export mutation look(edit db: State, edit tx: Tx, id: Text, owner_id: Text, roun
 }
 
 export mutation guess(edit db: State, edit tx: Tx, id: Text, number: Number) {
+  claim succeeds
+    == ((old db).games.row(id) is some(game)
+      and game.stage is :guessing
+      and game.player_ids.has(tx.user_id)
+      and not (old db).guesses.has((id, tx.user_id)))
+  claim if succeeds {
+    db.guesses.row((id, tx.user_id)) == some(Private(tx.user_id, number))
+  }
+
   enforce(permissions.why_not_guess(db, access.actor(db, tx, id)))
   db.guesses.insert((id, tx.user_id), Private(tx.user_id, number))
   turns.advance_if_all_have_moved(edit db, tx, id)

@@ -128,6 +128,7 @@ test "the quizmaster starts, and a player hangs a chime and sees who's left" wit
     ann.click("Hang the chime")
     expect ann.is_visible("Waiting for Bo and Cy.") and not ann.is_visible("Hang the chime")
     expect ann.texts(css(".tag strong")) == ["1,200"]
+    expect ann.is_visible("The wind could be anything.")
     expect becomes_true(3s, () => quinn.is_visible("Waiting for Bo and Cy."))
     expect quinn.count(css(".tag strong")) == 0 and not quinn.is_visible("Hang the chime")
   })

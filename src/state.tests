@@ -12,7 +12,8 @@ fn quinns_game() -> Game {
 }
 
 // Returns whether the rules let `user_id` make this edit to a State that has Quinn's game as "g".
-// Ann and Bo are its players. Bo has a chime in round 1, a look and a guess, and Ann has none.
+// Ann and Bo are its players. Bo has a chime in round 1, a look and a guess, and Ann has
+// a chime in round 3.
 fn is_allowed(
   user_id: Str,
   at: Stage = :gathering,
@@ -29,7 +30,8 @@ fn is_allowed(
   })
 
   before.chimes.put(("g", "bo", 1), secret("bo", 100))
-  look(edit before, "bo", "ann", 1)
+  before.chimes.put(("g", "ann", 3), secret("ann", 60))
+  look(edit before, "bo", "ann", 3)
   guess(edit before, "bo", 70)
   var after = copy before, tx = saved_state.fake_tx(user_id, Moment.epoch() + waited, role)
   make_edit(edit after)
@@ -138,6 +140,7 @@ test "a player looks once, at a chime that a rival has hung" {
   expect is_allowed("ann", at: each(:round(1), :guessing), db => look(edit db, "ann", "bo", 1))
   expect not is_allowed("ann", at: :revealed, db => look(edit db, "ann", "bo", 1))
   expect not is_allowed("ann", at: :round(2), db => look(edit db, "ann", "bo", 2))
+  expect not is_allowed("ann", at: :guessing, db => look(edit db, "ann", "ann", 3))
   expect not is_allowed("bo", at: :round(2), db => look(edit db, "ann", "bo", 1))
   expect not is_allowed("quinn", at: :round(2), db => look(edit db, "quinn", "bo", 1))
   expect not is_allowed("bo", at: :round(2), db => db.looks.remove(("g", "bo")))
