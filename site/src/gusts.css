@@ -27,7 +27,7 @@ path {
   stroke-dasharray: 90 600;
   stroke-dashoffset: 90;
   stroke-width: 0.8;
-  animation: blow 1.4s ease-in-out infinite;
+  animation: blow 1.4s ease-in-out 2;
 }
 
 @media (prefers-reduced-motion: no-preference) {
