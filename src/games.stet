@@ -52,6 +52,12 @@ export mutation ask(
   question: Question,
   answer: Number,
 ) -> After<NewGame, Text> {
+  // What was sent reaches `save` as it is, and `save` claims the rest.
+  claim succeeds
+    and result.value.answer == answer
+    and result.value.question == question
+    and result.value.follows == follows
+
   After(NewGame { code: draw_code(), follows, question, answer })
 }
 
@@ -68,6 +74,16 @@ data NewGame { code: Text, follows: Text?, question: Question, answer: Number }
 
 NewGame is backend.Change {
   fn save(self, _user: User, edit db: State, edit tx: Tx) -> Text {
+    claim if @follows is none { succeeds }
+    claim if succeeds {
+      not (old db).games.has(result)
+        and db.answers.row(result) == some(Private(tx.user_id, @answer))
+        and db.games.row(result) is some(asked)
+        and asked.quizmaster_id == tx.user_id
+        and asked.question == @question
+        and asked.follows == @follows
+    }
+
     if @follows is some(last_id) {
       enforce(permissions.why_not_ask_next(db, access.actor(db, tx, last_id)))
     }

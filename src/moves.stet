@@ -27,6 +27,20 @@ export mutation hang(edit db: State, edit tx: Tx, id: Text, round: Round, number
 
 // The board then shows that chime's number to the caller.
 export mutation look(edit db: State, edit tx: Tx, id: Text, owner_id: Text, round: Round) {
+  claim succeeds
+    == ((old db).games.row(id) is some(game)
+      and game.stage is :round(_) | :guessing
+      and game.player_ids.has(tx.user_id)
+      and not (old db).looks.has((id, tx.user_id))
+      and owner_id != tx.user_id
+      and (old db).chimes.has((id, owner_id, round)))
+  claim if succeeds {
+    db.looks.row((id, tx.user_id)) == some(Look { owner_id, round })
+  }
+
+  // It never costs the caller the look that they have in another game.
+  claim db.looks.differs_only_at(old db.looks, (id, tx.user_id))
+
   enforce(permissions.why_not_look(db, access.actor(db, tx, id), owner_id, round))
   db.looks.insert((id, tx.user_id), Look { owner_id, round })
 }
