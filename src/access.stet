@@ -108,7 +108,12 @@ fn unseal(row: Private<Number>?) -> Number? {
   sealed.read(private_rows.read_as(sealed.owner))
 }
 
-// The number that a row holds, for the claims above.
-spec fn inside(row: Private<Number>?) -> Number? {
+// The number that a row holds, for claims.
+pub spec fn inside(row: Private<Number>?) -> Number? {
   if row is some(sealed) { sealed.read(private_rows.read_as(sealed.owner)) } else { none }
+}
+
+// `inside` is written much as `unseal` is, so only this would notice the same mistake in both.
+pub proof fn a_row_holds_what_was_sealed(owner_id: Str, number: Number) {
+  claim inside(some(Private(owner_id, number))) == some(number)
 }

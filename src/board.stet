@@ -3,7 +3,7 @@ import server/backend { Now, User }
 import ../share/game { Number }
 import ../share/stage { Round, Stage, rounds }
 import ./access
-import ./access { Viewer }
+import ./access { Viewer, inside }
 import ./account
 import ./permissions
 import ./state { State }
@@ -42,10 +42,14 @@ pub type ChimeStatus = not_hung | waiting | rang | silent
 pub data Chime { key round: Round, status: ChimeStatus, number: Number?, may_look: Bool }
 
 export query show(user: User, now: Now, db: State, id: Text) -> Board {
-  claim if succeeds {
-    db.games.row(id) is some(saved)
-      and (saved.quizmaster_id == user.id or saved.player_ids.has(user.id))
-  }
+  claim succeeds
+    == (db.games.row(id) is some(saved)
+      and (saved.quizmaster_id == user.id or saved.player_ids.has(user.id)))
+  claim if succeeds { result.id == id and shows_the_game(db, result) }
+  claim if succeeds { rings_truly(db, result) }
+  claim if succeeds { shows_the_answer(db, result, user.id) }
+  claim if succeeds { shows_the_numbers(db, result, user.id) }
+  claim if succeeds { shows_the_guesses(db, result, user.id) }
 
   viewer = access.viewer(db, user, id)
   game = viewer.game
@@ -94,5 +98,58 @@ fn show_chime(db: State, viewer: Viewer, owner_id: Str, round: Round) -> Chime {
     },
     number: access.chime_number(db, viewer, owner_id, round),
     may_look: permissions.why_not_look(db, viewer, owner_id, round) is none,
+  }
+}
+
+// ## What a board has to show
+// secrecy.stet proves that the rest of it gives nothing away.
+
+// It has every player, each with three chimes, so the rules below leave none out.
+spec fn shows_the_game(db: State, board: Board) -> Bool {
+  db.games.row(board.id) is some(game)
+    and board.question == game.question
+    and board.stage == game.stage
+    and board.players.map(player => player.id) == game.player_ids
+    and every player in board.players { player.chimes.map(chime => chime.round) == [1, 2, 3] }
+}
+
+// Once its round has ended, a chime rings exactly when the answer is at least its number.
+spec fn rings_truly(db: State, board: Board) -> Bool {
+  answer = inside(db.answers.row(board.id)) else return true  // The rules give every game one.
+  every player in board.players {
+    every chime in player.chimes {
+      match inside(db.chimes.row((board.id, player.id, chime.round))) {
+        none => chime.status is :not_hung
+        some(_) if not board.stage.is_past(chime.round) => chime.status is :waiting
+        some(number) if answer >= number => chime.status is :rang
+        some(_) => chime.status is :silent
+      }
+    }
+  }
+}
+
+spec fn shows_the_answer(db: State, board: Board, user_id: Str) -> Bool {
+  is_quizmaster = db.games.row(board.id) is some(game) and game.quizmaster_id == user_id
+  may_see = is_quizmaster or board.stage is :revealed
+  board.answer == if may_see { inside(db.answers.row(board.id)) } else { none }
+}
+
+spec fn shows_the_numbers(db: State, board: Board, user_id: Str) -> Bool {
+  every player in board.players {
+    every chime in player.chimes {
+      has_looked = db.looks.row((board.id, user_id)) is some(look)
+        and look.owner_id == player.id
+        and look.round == chime.round
+      may_see = user_id == player.id or has_looked or board.stage is :revealed
+      number = inside(db.chimes.row((board.id, player.id, chime.round)))
+      chime.number == if may_see { number } else { none }
+    }
+  }
+}
+
+spec fn shows_the_guesses(db: State, board: Board, user_id: Str) -> Bool {
+  every player in board.players {
+    may_see = user_id == player.id or board.stage is :revealed
+    player.guess == if may_see { inside(db.guesses.row((board.id, player.id))) } else { none }
   }
 }
