@@ -34,7 +34,8 @@ spec fn sound_alike(first: State, second: State, id: Str, by: Stage) -> Bool {
   }
 }
 
-// Someone who hasn't looked at a rival's chime learns only which side of the answer it's on.
+// Anyone else who hasn't looked at a chime, even the quizmaster, learns nothing of its number until
+// its round has ended, and then only which side of the answer it's on.
 pub fn a_chime_keeps_its_number(
   user: User,
   now: Now,
@@ -51,7 +52,8 @@ pub fn a_chime_keeps_its_number(
   game = db.games.get(id) else return proof_only(true)
   has_looked = db.looks.get((id, user.id)) == Look { owner_id, round }
   if user.id == owner_id or has_looked or game.stage is :revealed { return proof_only(true) }
-  if (answer >= number) != (answer >= other_number) { return proof_only(true) }
+  rings_alike = (answer >= number) == (answer >= other_number)
+  if game.stage.is_past(round) and not rings_alike { return proof_only(true) }
 
   db.answers.put(id, Private(game.quizmaster_id, answer))
   db.chimes.put((id, owner_id, round), Private(owner_id, number))
@@ -63,7 +65,8 @@ pub fn a_chime_keeps_its_number(
   proof_only(identical(before, after))
 }
 
-// A player learns nothing about the answer but which chimes rang.
+// A player learns nothing about the answer but which chimes rang. The quizmaster is told it, but
+// the rest of their board depends on it no more than a player's does.
 pub fn the_answer_stays_secret(
   user: User,
   now: Now,
@@ -75,14 +78,20 @@ pub fn the_answer_stays_secret(
   claim result
 
   game = db.games.get(id) else return proof_only(true)
-  if user.id == game.quizmaster_id or game.stage is :revealed { return proof_only(true) }
+  if game.stage is :revealed { return proof_only(true) }
 
   db.answers.put(id, Private(game.quizmaster_id, answer))
   before = outcome(user, now, db, id)
   spec first = db
   db.answers.put(id, Private(game.quizmaster_id, other_answer))
   after = outcome(user, now, db, id)
-  proof_only(not sound_alike(first, db, id, game.stage) or identical(before, after))
+  spec look_alike = match (before, after) {
+    (:shown(one), :shown(other)) if user.id == game.quizmaster_id =>
+      identical(Board { ..one, answer: none }, Board { ..other, answer: none })
+    else => identical(before, after)
+  }
+
+  proof_only(not sound_alike(first, db, id, game.stage) or look_alike)
 }
 
 // Others learn only that a guess has been made.
