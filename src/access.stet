@@ -47,6 +47,19 @@ pub fn next_code(db: State, viewer: Viewer) -> Text? {
 
 // The user's games, newest first.
 pub fn games_of(db: State, user: User) -> List<Viewer> {
+  claim every found in result {
+    found.id == user.id
+      and db.games.row(found.game_id) is some(game)
+      and identical(game, found.game)
+      and (game.quizmaster_id == user.id or game.player_ids.has(user.id))
+  }
+  claim every id: Text {
+    if db.games.row(id) is some(game)
+        and (game.quizmaster_id == user.id or game.player_ids.has(user.id)) {
+      any found in result { found.game_id == id }
+    }
+  }
+
   db.games.all_with_key(it => it.member, user.id).reversed().map(row => {
     Viewer { id: user.id, game_id: row.key(), game: row.value() }
   })

@@ -36,6 +36,11 @@ pub data GameIndexes {
 
 pub GameIndexes is store.Indexes<Text, Game> {
   fn add_keys(edit self, _id: Text, game: Game) {
+    claim every id: Text {
+      @member.has(id)
+        == ((old @member).has(id) or id == game.quizmaster_id or game.player_ids.has(id))
+    }
+
     @code.add_unique(game.code)
     @member.add(game.quizmaster_id)
     for id in game.player_ids { @member.add(id) }
