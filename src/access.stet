@@ -53,6 +53,7 @@ pub fn games_of(db: State, user: User) -> List<Viewer> {
       and identical(game, found.game)
       and (game.quizmaster_id == user.id or game.player_ids.has(user.id))
   }
+
   claim every id: Text {
     if db.games.row(id) is some(game)
         and (game.quizmaster_id == user.id or game.player_ids.has(user.id)) {

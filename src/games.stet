@@ -70,9 +70,9 @@ fn draw_code() -> Text {
   code
 }
 
-data NewGame { code: Text, follows: Text?, question: Question, answer: Number }
+pub data NewGame { code: Text, follows: Text?, question: Question, answer: Number }
 
-NewGame is backend.Change {
+pub NewGame is backend.Change {
   fn save(self, _user: User, edit db: State, edit tx: Tx) -> Text {
     claim if @follows is none { succeeds }
     claim if succeeds {
