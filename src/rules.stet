@@ -33,6 +33,12 @@ pub State is saved_state.Stored {
     )
     proved require kept_players
 
+    kept_seats = tx.keeps_rule(
+      "a game has at most ten players, each in one seat, and starts with at least two",
+      seats_fit(before, after),
+    )
+    proved require kept_seats
+
     kept_stages = tx.keeps_rule(
       "a game moves on one stage at a time, when it's due",
       stages_follow(before, after, tx),
@@ -56,6 +62,9 @@ pub State is saved_state.Stored {
       guesses_stay(before, after, tx),
     )
     proved require kept_guesses
+
+    kept_turns = tx.keeps_rule("a turn ends with its last move", turns_end(before, after))
+    proved require kept_turns
   }
 }
 
@@ -77,6 +86,23 @@ fn players_choose(before: State, after: State, tx: saved_state.Tx) -> Bool {
     players.all(id => was.player_ids.has(id) or (id == tx.user_id and not is_quizmaster))
       and was.player_ids.all(id => players.has(id) or id == tx.user_id or is_quizmaster)
   })
+}
+
+// A proof starts from any rows at all, so this asks that players who did fit still do. A new game
+// has none.
+fn seats_fit(before: State, after: State) -> Bool {
+  after.games.all_changes(before.games, (_, old_game, new_game) => {
+    game = new_game else return true
+    was = old_game else return true
+    is_starting = was.stage is :gathering and game.stage is :round(_)
+    if is_starting and game.player_ids.size < fewest_players { return false }
+    all_fit(game.player_ids) or not all_fit(was.player_ids)
+  })
+}
+
+fn all_fit(player_ids: [Text]) -> Bool {
+  player_ids.size <= most_players
+    and player_ids.all(id => player_ids.count(other => other == id) <= 1)
 }
 
 fn stages_follow(before: State, after: State, tx: saved_state.Tx) -> Bool {
@@ -120,6 +146,19 @@ fn guesses_stay(before: State, after: State, tx: saved_state.Tx) -> Bool {
       and player_id == tx.user_id
       and stage_for(before, game_id, player_id) is some(:guessing)
   })
+}
+
+fn turns_end(before: State, after: State) -> Bool {
+  after.chimes.all_changes(before.chimes, ((id, _, _), _, _) => ends_if_done(before, after, id))
+    and after.guesses.all_changes(
+      before.guesses,
+      ((id, _), _, _) => ends_if_done(before, after, id),
+    )
+}
+
+fn ends_if_done(before: State, after: State, id: Str) -> Bool {
+  was = before.games.get(id) else return true
+  not after.all_have_moved(id, was) or after.games.get(id)?.stage == was.stage.next()
 }
 
 // A game's stage, or none if that person isn't one of its players.

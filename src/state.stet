@@ -6,7 +6,7 @@ import server/members
 import server/private_rows { Private }
 import server/saved_state
 import server/store
-import ../share/game { Number, Question }
+import ../share/game { Number, Question, fewest_players, most_players }
 import ../share/stage { Round, Stage }
 import ./roles { Role }
 

@@ -12,11 +12,12 @@ fn quinns_game() -> Game {
 }
 
 // Returns whether the rules let `user_id` make this edit to a State that has Quinn's game as "g".
-// Ann and Bo are its players. Bo has a chime in round 1, a look and a guess, and Ann has
-// a chime in round 3.
+// Its players are Ann and Bo, unless others are given. Bo has a chime in round 1, a look and a
+// guess, and Ann has a chime in round 3.
 fn is_allowed(
   user_id: Str,
   at: Stage = :gathering,
+  players: List<Text> = ["ann", "bo"],
   role: Int = 0,
   waited: Duration = 0s,
   make_edit: fn(edit State),
@@ -25,7 +26,7 @@ fn is_allowed(
   add_game(edit before, "g", Game {
     ..quinns_game(),
     code: "LMNPQRST",
-    player_ids: ["ann", "bo"],
+    player_ids: players,
     stage: at,
   })
 
@@ -89,7 +90,22 @@ test "nobody joins or leaves once a game has started" {
   expect not is_allowed(each("bo", "quinn"), at: :round(1), db => seat(edit db, ["ann"]))
 }
 
+test "nobody takes two seats, and there's no eleventh" {
+  expect not is_allowed(each("ann", "quinn"), db => seat(edit db, ["ann", "bo", "ann"]))
+  expect not is_allowed("cy", db => seat(edit db, ["ann", "bo", "cy", "cy"]))
+
+  seated = List.filled_by(each(9, 10), i => "friend{i}")
+  expect is_allowed("cy", players: seated, db => seat(edit db, seated + ["cy"]))
+    == (seated.size == 9)
+}
+
 fn move_to(edit db: State, next: Stage) { edit_game(edit db, game => game.stage = next) }
+
+test "a game with fewer than two players can be called off, but not started" {
+  players = List.filled_by(each(0, 1), i => "friend{i}")
+  expect not is_allowed("quinn", players: players, db => move_to(edit db, :round(1)))
+  expect is_allowed("quinn", players: players, db => move_to(edit db, :called_off))
+}
 
 fn hang(edit db: State, player_id: Str, round: Int) {
   db.chimes.put(("g", player_id, round), secret(player_id, 50))
@@ -151,8 +167,22 @@ fn guess(edit db: State, player_id: Str, number: Number) {
 }
 
 test "a player makes one final guess, after the third round" {
-  expect is_allowed("ann", at: :guessing, db => guess(edit db, "ann", 84))
+  trio: List<Text> = ["ann", "bo", "cy"]  // so that no guess here is the last
+  expect is_allowed("ann", at: :guessing, players: trio, db => guess(edit db, "ann", 84))
   expect not is_allowed("ann", at: each(:round(3), :revealed), db => guess(edit db, "ann", 84))
-  expect not is_allowed("bo", at: :guessing, db => guess(edit db, each("ann", "bo"), 84))
+  expect not is_allowed("bo", at: :guessing, players: trio, db => {
+    guess(edit db, each("ann", "bo"), 84)
+  })
+
   expect not is_allowed("quinn", at: :guessing, db => guess(edit db, "quinn", 84))
+}
+
+test "a turn ends with its last move" {
+  expect not is_allowed("ann", at: :round(1), db => hang(edit db, "ann", 1))
+  expect not is_allowed("bo", at: :round(3), db => hang(edit db, "bo", 3))
+  expect not is_allowed("ann", at: :guessing, db => guess(edit db, "ann", 84))
+  expect is_allowed("ann", at: :guessing, db => {
+    guess(edit db, "ann", 84)
+    move_to(edit db, :revealed)
+  })
 }
