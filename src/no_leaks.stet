@@ -38,7 +38,13 @@ spec fn agree(one: Private<Number>?, other: Private<Number>?, is_secret: Bool) -
 
 // Changing any secret to any number makes Twins. Without this, a slip above could leave so few of
 // them that the proofs below said nothing.
-pub fn change_secrets(db: State, id: Text, owner_id: Text, round: Round, other: Private<Number>) -> Twins {
+pub fn change_secrets(
+  db: State,
+  id: Text,
+  owner_id: Text,
+  round: Round,
+  other: Private<Number>,
+) -> Twins {
   var second = copy db
   if db.answers.has(id) { second.answers.put(id, other) }
   if db.chimes.has((id, owner_id, round)) { second.chimes.put((id, owner_id, round), other) }

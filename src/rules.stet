@@ -65,6 +65,11 @@ pub State is saved_state.Stored {
 
     kept_turns = tx.keeps_rule("a turn ends with its last move", turns_end(before, after))
     proved require kept_turns
+
+    // This leaves out the tests that break a rule on purpose.
+    if not tx.skips_proof {
+      proved require if before.is_valid() { after.is_valid() }
+    }
   }
 }
 
