@@ -35,6 +35,15 @@ fn enter(db: State, user_id: Str, game_id: Str) -> Viewer {
 
 // A code is an invitation to whoever has it. Returns the game with its id.
 pub fn invited_to(db: State, code: Str) -> (Text, Game) {
+  spec wanted = codes.normalize(code)
+  claim every id: Text {
+    (succeeds and result.0 == id) == (db.games.row(id) is some(game) and game.code == wanted)
+  }
+
+  claim if succeeds {
+    db.games.row(result.0) is some(game) and identical(game, result.1)
+  }
+
   db.games.find(it => it.code, codes.normalize(code))
     else fail calls.not_found("No game has that code. Check it with your quizmaster.")
 }

@@ -1,5 +1,6 @@
 // Gathering a game's players.
 import server/backend { Tx, User }
+import ../share/codes
 import ./access
 import ./account
 import ./permissions { enforce }
@@ -11,6 +12,15 @@ pub type Admission = open | inside(game_id: Text) | closed(reason: Text)
 pub data Invitation { question: Text, quizmaster: Text, player_count: Int, admission: Admission }
 
 export query invitation(user: User, db: State, code: Text) -> Invitation {
+  claim if succeeds {
+    any game_id: Text {
+      db.games.row(game_id) is some(saved)
+        and saved.code == codes.normalize(code)
+        and result.question == saved.question
+        and result.player_count == saved.player_ids.size
+    }
+  }
+
   (id, game) = access.invited_to(db, code)
   Invitation {
     question: game.question,
@@ -27,6 +37,23 @@ fn admission(user: User, id: Str, game: Game) -> Admission {
 
 // Returns the game's id. For someone who is in it already, nothing changes.
 export mutation join(edit db: State, edit tx: Tx, code: Text) -> Text {
+  // A code gets its caller into its own game and no other, if that has a place for them.
+  claim every game_id: Text {
+    if (old db).games.row(game_id) is some(was) and was.code == codes.normalize(code) {
+      succeeds
+        == (was.quizmaster_id == tx.user_id
+          or was.player_ids.has(tx.user_id)
+          or (was.stage is :gathering and was.player_ids.size < 10))
+    }
+  }
+
+  claim if succeeds {
+    db.games.differs_only_at(old db.games, result)
+      and db.games.row(result) is some(joined)
+      and joined.code == codes.normalize(code)
+      and (joined.quizmaster_id == tx.user_id or joined.player_ids.has(tx.user_id))
+  }
+
   (id, game) = access.invited_to(db, code)
   if access.is_in(game, tx.user_id) { return id }
   enforce(permissions.why_not_join(game))
@@ -36,6 +63,17 @@ export mutation join(edit db: State, edit tx: Tx, code: Text) -> Text {
 
 // A player leaves by removing themselves.
 export mutation remove(edit db: State, edit tx: Tx, id: Text, player_id: Text) {
+  claim succeeds
+    == ((old db).games.row(id) is some(was)
+      and was.stage is :gathering
+      and (was.quizmaster_id == tx.user_id
+        or (player_id == tx.user_id and was.player_ids.has(player_id))))
+  claim if succeeds and (old db).games.row(id) is some(was) {
+    db.games.row(id) is some(left) and every other: Text {
+      left.player_ids.has(other) == (was.player_ids.has(other) and other != player_id)
+    }
+  }
+
   enforce(permissions.why_not_remove(access.actor(db, tx, id), player_id))
   _ = db.games.update(id, game => game.player_ids.retain(other => other != player_id))
 }

@@ -37,6 +37,10 @@ pub data GameIndexes {
 
 pub GameIndexes is store.Indexes<Text, Game> {
   fn add_keys(edit self, _id: Text, game: Game) {
+    claim every code: Text {
+      @code.has(code) == ((old @code).has(code) or code == game.code)
+    }
+
     claim every id: Text {
       @member.has(id)
         == ((old @member).has(id) or id == game.quizmaster_id or game.player_ids.has(id))

@@ -6,6 +6,13 @@ import ./permissions { enforce }
 import ./state { State }
 
 export mutation start(edit db: State, edit tx: Tx, id: Text) {
+  claim succeeds
+    == ((old db).games.row(id) is some(game)
+      and game.quizmaster_id == tx.user_id
+      and game.stage is :gathering
+      and game.player_ids.size >= 2)
+  claim if succeeds { db.games.row(id)?.stage == some(:round(1)) }
+
   enforce(permissions.why_not_start(access.actor(db, tx, id)))
   advance(edit db, tx, id)
 }
@@ -13,12 +20,33 @@ export mutation start(edit db: State, edit tx: Tx, id: Text) {
 // Goes on without the players who haven't moved. The page says which turn it showed, so that a
 // press that crosses with the last move doesn't end the next turn too.
 export mutation end_early(edit db: State, edit tx: Tx, id: Text, turn: Stage) {
+  claim succeeds
+    == ((old db).games.row(id) is some(game)
+      and game.stage == turn
+      and (any player_id in game.player_ids { has_taken(old db, id, player_id, turn) })
+      and (game.quizmaster_id == tx.user_id
+        or (game.player_ids.has(tx.user_id)
+          and has_taken(old db, id, tx.user_id, turn)
+          and tx.now >= game.stage_began + 24h)))
+  claim if succeeds { db.games.row(id)?.stage == turn.next() }
+
   enforce(permissions.why_not_end_turn(db, access.actor(db, tx, id), turn, tx.now))
   advance(edit db, tx, id)
 }
 
+spec fn has_taken(db: State, id: Str, player_id: Str, turn: Stage) -> Bool {
+  (turn is :round(round) and db.chimes.has((id, player_id, round)))
+    or (turn is :guessing and db.guesses.has((id, player_id)))
+}
+
 // Guessing never ends in a game that's called off, so its secrets are never revealed.
 export mutation call_off(edit db: State, edit tx: Tx, id: Text) {
+  claim succeeds
+    == ((old db).games.row(id) is some(game)
+      and game.quizmaster_id == tx.user_id
+      and game.stage is not :revealed | :called_off)
+  claim if succeeds { db.games.row(id)?.stage == some(:called_off) }
+
   enforce(permissions.why_not_call_off(access.actor(db, tx, id)))
   begin(edit db, tx, id, :called_off)
 }
