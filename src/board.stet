@@ -50,6 +50,7 @@ export query show(user: User, now: Now, db: State, id: Text) -> Board {
   claim if succeeds { shows_the_answer(db, result, user.id) }
   claim if succeeds { shows_the_numbers(db, result, user.id) }
   claim if succeeds { shows_the_guesses(db, result, user.id) }
+  claim if succeeds { shows_the_next_code(db, result) }
 
   viewer = access.viewer(db, user, id)
   game = viewer.game
@@ -107,6 +108,7 @@ fn show_chime(db: State, viewer: Viewer, owner_id: Str, round: Round) -> Chime {
 // It has every player, each with three chimes, so the rules below leave none out.
 spec fn shows_the_game(db: State, board: Board) -> Bool {
   db.games.row(board.id) is some(game)
+    and board.code == game.code
     and board.question == game.question
     and board.stage == game.stage
     and board.players.map(player => player.id) == game.player_ids
@@ -151,5 +153,17 @@ spec fn shows_the_guesses(db: State, board: Board, user_id: Str) -> Bool {
   every player in board.players {
     may_see = user_id == player.id or board.stage is :revealed
     player.guess == if may_see { inside(db.guesses.row((board.id, player.id))) } else { none }
+  }
+}
+
+// A code lets its holder in, so the only other one on a board is that of its next question.
+spec fn shows_the_next_code(db: State, board: Board) -> Bool {
+  every code: Text {
+    (board.next_code == some(code)) == (any id: Text {
+      db.games.row(id) is some(next)
+        and next.code == code
+        and next.follows == some(board.id)
+        and next.stage is not :called_off
+    })
   }
 }

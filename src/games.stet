@@ -74,7 +74,8 @@ pub data NewGame { code: Text, follows: Text?, question: Question, answer: Numbe
 
 pub NewGame is backend.Change {
   fn save(self, _user: User, edit db: State, edit tx: Tx) -> Text {
-    claim if @follows is none { succeeds }
+    claim succeeds
+      == (@follows is none or (@follows is some(last) and may_follow(old db, last, tx.user_id)))
     claim if succeeds {
       not (old db).games.has(result)
         and db.answers.row(result) == some(Private(tx.user_id, @answer))
@@ -102,4 +103,16 @@ pub NewGame is backend.Change {
     db.answers.insert(id, Private(tx.user_id, @answer))
     id
   }
+}
+
+// Anyone in a game that's over may ask its next question, unless one stands already.
+spec fn may_follow(db: State, last_id: Text, user_id: Str) -> Bool {
+  db.games.row(last_id) is some(last)
+    and last.stage is :revealed | :called_off
+    and (last.quizmaster_id == user_id or last.player_ids.has(user_id))
+    and every id: Text {
+      if db.games.row(id) is some(next) and next.follows == some(last_id) {
+        next.stage is :called_off
+      }
+    }
 }

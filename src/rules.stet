@@ -77,7 +77,10 @@ fn questions_stay(before: State, after: State, tx: saved_state.Tx) -> Bool {
   after.games.all_changes(before.games, (id, old_game, new_game) => {
     game = new_game else return false
     was = old_game else return game.quizmaster_id == tx.user_id and after.answers.has(id)
-    game.quizmaster_id == was.quizmaster_id and game.question == was.question
+    game.quizmaster_id == was.quizmaster_id
+      and game.question == was.question
+      and game.code == was.code
+      and game.follows == was.follows
   })
 }
 

@@ -46,6 +46,11 @@ pub GameIndexes is store.Indexes<Text, Game> {
         == ((old @member).has(id) or id == game.quizmaster_id or game.player_ids.has(id))
     }
 
+    claim every id: Text {
+      @follows.has(id)
+        == ((old @follows).has(id) or (game.follows == some(id) and game.stage is not :called_off))
+    }
+
     @code.add_unique(game.code)
     @member.add(game.quizmaster_id)
     for id in game.player_ids { @member.add(id) }

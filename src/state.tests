@@ -61,6 +61,8 @@ test "a question is asked with its answer, and stays as it was asked" {
   expect not is_allowed("quinn", db => db.games.put("h", quinns_game()))
   expect not is_allowed("quinn", db => edit_game(edit db, game => game.question = "How tall?"))
   expect not is_allowed("cy", db => edit_game(edit db, game => game.quizmaster_id = "cy"))
+  expect not is_allowed("quinn", db => edit_game(edit db, game => game.code = "ZZZZZZZZ"))
+  expect not is_allowed("quinn", db => edit_game(edit db, game => game.follows = "h"))
   expect not is_allowed("quinn", db => db.games.remove("g"))
 }
 
