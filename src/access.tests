@@ -6,7 +6,7 @@ import ../share/stage { rounds }
 import ./account { joined, signed_in }
 import ./board
 import ./games
-import ./helpers { after_rounds }
+import ./helpers { after_rounds, finished }
 import ./lobby
 import ./main { play }
 import ./moves
@@ -25,8 +25,8 @@ test "each route keeps users apart" with scenarios {
   ])
 }
 
-// The test above lets a `:shared` route send anything. Each of the next four plays a scene twice,
-// changing only a secret, and fails if any route then sends an outsider something different.
+// The test above lets a `:shared` route send anything. The tests that follow play a scene twice,
+// changing only a secret, and fail if any route then sends an outsider something different.
 test "only staff can tell what a member's email address is" with scenarios {
   set_time_limit(5m)
   two_worlds.run(play, worlds => {
@@ -85,6 +85,108 @@ test "no call tells the answer to a player" with scenarios {
     seat(quinn, id, [ann, bo])
     quinn.send(Server.turns.start(id))
     hang_every_chime(id, [ann, bo])
+  })
+}
+
+test "no call tells the quizmaster or a rival whether a chime will ring" with scenarios {
+  set_time_limit(5m)
+  two_worlds.run(
+    play,
+    worlds => {
+      party = after_rounds(1)
+      party.bo.send(Server.moves.look(party.id, party.id_of("Ann"), 1))
+      _ = worlds.secretly_either(
+        owner: party.ann,
+        outsiders: [party.bo, party.quinn],
+        () => party.ann.post_call(Server.moves.hang(party.id, 2, 84)),
+        () => party.ann.post_call(Server.moves.hang(party.id, 2, 85)),
+      )
+    },
+    except: ["POST /_calls/turns/end_early"],  // That ends the round, and so is meant to tell.
+  )
+}
+
+// What becomes of a game while it still has secrets.
+type Fate = called_off | called_off_and_followed
+
+// The next game is played to its reveal, which must show nothing of the one that was called off.
+fn meet(fate: Fate, id: Str, quizmaster: TestClient, asker: TestClient, other: TestClient) {
+  quizmaster.send(Server.turns.call_off(id))
+  if fate is :called_off { return }
+
+  next_id = asker.send(Server.games.ask(id, "How many mugs?", 12))
+  seat(asker, next_id, [quizmaster, other])
+  asker.send(Server.turns.start(next_id))
+  hang_every_chime(next_id, [quizmaster, other])
+  for player in [quizmaster, other] { player.send(Server.moves.guess(next_id, 15)) }
+}
+
+test "no call tells a chime's number once its game is called off" with scenarios {
+  set_time_limit(5m)
+  fate = each(Fate.called_off, :called_off_and_followed)
+  two_worlds.run(play, worlds => {
+    party = after_rounds(1)
+    _ = worlds.secretly_either(
+      owner: party.ann,
+      outsiders: [party.bo, party.quinn],
+      () => party.ann.post_call(Server.moves.hang(party.id, 2, 84)),
+      () => party.ann.post_call(Server.moves.hang(party.id, 2, 85)),
+    )
+    meet(fate, party.id, party.quinn, party.bo, party.ann)
+  })
+}
+
+test "no call tells a final guess once its game is called off" with scenarios {
+  set_time_limit(5m)
+  fate = each(Fate.called_off, :called_off_and_followed)
+  two_worlds.run(play, worlds => {
+    party = after_rounds(3)
+    party.guess([90])
+    _ = worlds.secretly_either(
+      owner: party.bo,
+      outsiders: [party.ann, party.quinn],
+      () => party.bo.post_call(Server.moves.guess(party.id, 84)),
+      () => party.bo.post_call(Server.moves.guess(party.id, 500)),
+    )
+    meet(fate, party.id, party.quinn, party.ann, party.bo)
+  })
+}
+
+test "no call tells the answer once its game is called off" with scenarios {
+  set_time_limit(5m)
+  fate = each(Fate.called_off, :called_off_and_followed)
+  two_worlds.run(play, worlds => {
+    (quinn, ann, bo) = (joined("Quinn"), joined("Ann"), joined("Bo"))
+    _ = worlds.secretly_either(
+      owner: quinn,
+      outsiders: [ann, bo],
+      () => quinn.post_call(Server.games.ask(none, "How many steps?", 84)),
+      () => quinn.post_call(Server.games.ask(none, "How many steps?", 5000)),
+    )
+    id = copy quinn.send(Server.games.mine())[0].id
+    seat(quinn, id, [ann, bo])
+    quinn.send(Server.turns.start(id))
+    hang_every_chime(id, [ann, bo])
+    ann.send(Server.moves.guess(id, 84))
+    meet(fate, id, quinn, ann, bo)
+  })
+}
+
+// Quinn, who knew the last answer, joins the next game. Cy is invited, and stays out.
+test "no call tells the next question's answer to the last game's people" with scenarios {
+  set_time_limit(5m)
+  two_worlds.run(play, worlds => {
+    party = finished([90, 80, 95])
+    _ = worlds.secretly_either(
+      owner: party.bo,
+      outsiders: [party.quinn, party.cy],
+      () => party.bo.post_call(Server.games.ask(party.id, "How many mugs?", 84)),
+      () => party.bo.post_call(Server.games.ask(party.id, "How many mugs?", 5000)),
+    )
+    id = copy party.bo.send(Server.games.mine())[0].id
+    seat(party.bo, id, [party.quinn, party.ann])
+    party.bo.send(Server.turns.start(id))
+    hang_every_chime(id, [party.quinn, party.ann])
   })
 }
 
