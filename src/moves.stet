@@ -2,7 +2,7 @@
 import server/backend { Tx }
 import server/private_rows { Private }
 import ../share/game { Number }
-import ../share/stage { Round }
+import ../share/stage { Round, Stage }
 import ./access
 import ./permissions { enforce }
 import ./state { Look, State }
@@ -18,6 +18,17 @@ export mutation hang(edit db: State, edit tx: Tx, id: Text, round: Round, number
       and not (old db).chimes.has((id, tx.user_id, round)))
   claim if succeeds {
     db.chimes.row((id, tx.user_id, round)) == some(Private(tx.user_id, number))
+  }
+
+  // The rules share `all_have_moved` with the code, so they wouldn't notice if it ended a turn
+  // early.
+  claim if succeeds and db.games.row(id) is some(game) {
+    was_last = every player_id in game.player_ids { db.chimes.has((id, player_id, round)) }
+    if was_last {
+      Stage.round(round).next() == some(game.stage)
+    } else {
+      game.stage == :round(round)
+    }
   }
 
   enforce(permissions.why_not_hang(db, access.actor(db, tx, id), round))
@@ -53,6 +64,11 @@ export mutation guess(edit db: State, edit tx: Tx, id: Text, number: Number) {
       and not (old db).guesses.has((id, tx.user_id)))
   claim if succeeds {
     db.guesses.row((id, tx.user_id)) == some(Private(tx.user_id, number))
+  }
+
+  claim if succeeds and db.games.row(id) is some(game) {
+    was_last = every player_id in game.player_ids { db.guesses.has((id, player_id)) }
+    if was_last { game.stage is :revealed } else { game.stage is :guessing }
   }
 
   enforce(permissions.why_not_guess(db, access.actor(db, tx, id)))
