@@ -8,6 +8,16 @@ pub data Clue { number: Number, has_rung: Bool }
 pub data Bounds { low: Int = 0, high: Int = largest_number }
 
 pub fn on_board(board: Board) -> List<Clue> {
+  // Each chime that has been heard and shows its number is a clue, and nothing else is.
+  claim every clue: Clue {
+    result.has(clue) == (any player in board.players {
+      any chime in player.chimes {
+        chime.number == some(clue.number)
+          and if clue.has_rung { chime.status is :rang } else { chime.status is :silent }
+      }
+    })
+  }
+
   board.players.flat_map(player => player.chimes.filter_map(chime => {
     if chime.status is not :rang | :silent { return none }
     Clue { number: try chime.number, has_rung: chime.status is :rang }

@@ -14,6 +14,15 @@ Standing is fields.Fields
 
 // The players who guessed, closest first.
 fn rank(board: Board, answer: Number) -> List<Standing> {
+  claim every player in board.players {
+    if player.guess is some(guess) {
+      any it in result { it.id == player.id and it.guess == guess }
+    }
+  }
+
+  claim every standing in result { is_fair(standing, board, answer) }
+  claim every i in 1..result.size { result[i - 1].place <= result[i].place }
+
   guesses = board.players.filter_map(player => player.guess)
   var standings = List<Standing>()
   for seat, player in board.players {
@@ -23,6 +32,21 @@ fn rank(board: Board, answer: Number) -> List<Standing> {
   }
 
   standings.sorted_by(standing => standing.place)
+}
+
+// It has a player's own name and guess, and is first exactly when nobody came closer.
+spec fn is_fair(standing: Standing, board: Board, answer: Number) -> Bool {
+  player = board.players.get(standing.seat) else return false
+  is_closest = every rival in board.players {
+    if rival.guess is some(guess) { standing.miss <= (guess - answer).abs() }
+  }
+
+  standing.id == player.id
+    and standing.name == player.name
+    and player.guess is some(own)
+    and standing.guess == own
+    and standing.miss == (own - answer).abs()
+    and (standing.place == 1) == is_closest
 }
 
 fn verdict(standings: [Standing]) -> Text {
