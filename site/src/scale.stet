@@ -37,3 +37,15 @@ test "zooming keeps neighbors of the wind apart, beside the wildest chime" {
   expect zoomed.height(84) - zoomed.height(83) > 0.02
   expect zoomed.height(85) - zoomed.height(84) > 0.02
 }
+
+test "every number is on the chart, and above the wind exactly when it's greater" (
+  wind: Number,
+  numbers: List<Number>,
+  is_zoomed: Bool,
+) {
+  scale = Scale(wind, numbers, is_zoomed)
+  for number in numbers {
+    expect 0.0 <= scale.height(number) <= 1.0
+    expect (scale.height(number) > scale.height(wind)) == (number > wind)
+  }
+}
