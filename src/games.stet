@@ -31,6 +31,23 @@ export query mine(user: User, db: State) -> List<ListedGame> {
   (under_way + latest).map(viewer => describe(db, viewer))
 }
 
+// Nothing calls this. As a claim on `mine`, it would keep no_leaks.stet from seeing that code.
+pub fn lists_own_games(user: User, db: State) -> ProofOnly<Bool> fails nothing {
+  claim result
+
+  own = access.games_of(db, user)
+  listed = mine(user, db) catch _ { return proof_only(false) }
+  spec has_no_others = every game in listed {
+    any viewer in own { viewer.game_id == game.id }
+  }
+
+  spec has_all_under_way = every viewer in own {
+    viewer.game.stage is :revealed | :called_off or any game in listed { game.id == viewer.game_id }
+  }
+
+  proof_only(has_no_others and has_all_under_way)
+}
+
 fn describe(db: State, viewer: Viewer) -> ListedGame {
   (id, game) = (viewer.game_id, viewer.game)
   ListedGame {
