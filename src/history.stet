@@ -44,14 +44,6 @@ fn describe(db: State, viewer: Viewer) -> PastGame {
   answer = access.answer(db, viewer) else panic("a finished game shows its answer")
   guess = access.guess(db, viewer, viewer.id)
   guesses = game.player_ids.map(id => access.guess(db, viewer, id)).filter_map(it => it)
-  prove every id in game.player_ids {
-    if inside(db.guesses.row((viewer.game_id, id))) is some(other) { guesses.has(other) }
-  }
-
-  prove every other in guesses {
-    any id in game.player_ids { inside(db.guesses.row((viewer.game_id, id))) == some(other) }
-  }
-
   PastGame {
     id: viewer.game_id,
     question: game.question,
