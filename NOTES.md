@@ -25,21 +25,21 @@ Each has the answer that the app gives today.
 - Nobody can change a question or its answer once it's asked, not even the quizmaster.
 - The quizmaster doesn't play in their own game.
 - Nobody is put in a game by someone else, and only the quizmaster can take someone else out.
+- A game is played by 2 to 10 players, besides its quizmaster, and nobody has two seats.
 - Nobody joins or leaves once a game has started.
 - A game goes through three rounds, the final guesses and the reveal, in that order, and never goes back.
 - Only the quizmaster can start a game or call it off.
+- A turn, which is a round or the final guessing, ends by itself when the last player has taken it.
 - A turn that someone has yet to take is ended only by the quizmaster, or after 24 hours by a player who has taken it.
 - A player hangs at most one chime in each round, during that round, and nobody can move it.
 - A player looks at most once in a game, at one chime that a rival has hung.
 - A player makes at most one final guess, after the third round, and nobody can change it.
 
 ## Other rules that a user would notice
-- A game has 2 to 10 players, besides its quizmaster.
-- A turn, which is a round or the final guessing, ends by itself when the last player has taken it.
 - A look can be spent in any turn, even on a chime that hasn't been heard yet. Everyone sees which chime it was spent on.
 - Someone who was removed before the start can join again if they still have the code.
 - A turn can't be ended early until someone has taken it. Whoever misses a round plays on, and whoever misses the guessing has no place.
-- A game that's called off has no winner, and reveals nothing.
+- A game that's called off has no winner, and reveals nothing. It no longer shows which chimes rang.
 - A browser plays no sound until its page has been clicked or typed in. Everything that's heard is also written.
 - When a game is over, the first of its people to ask the next question invites all the rest. If that one is called off, another can be asked.
 - The first screen lists every game that's under way, and the last three to end. History keeps each one that wasn't called off, and a shared win counts as a win.

@@ -14,26 +14,56 @@ It's written in Stet. Its tests and `stet run --watch` need Node 22.15 or later,
 It needs no settings. Create an account with the code that's printed. To try a game alone, use three browser profiles.
 
 ## What's proved
-The proofs are about calls that return, and take Stet's store and sign-in on trust.
+The proofs are about calls that return, and take Stet's store and sign-in on trust. They say nothing of how long a reply takes. A call that's accepted can still fail to be saved, as on a full disk.
+
+### What's saved
+These hold for every mutation, including any that's added later. They're about this build's changes, so rows that another build saved aren't checked.
 
 | Rule | Where |
 |-|-|
-| Nobody can change a question or its answer, or move a chime, a look or a guess | src/rules.stet, for every mutation |
+| Nobody can change a question, its answer or its code, or move a chime, a look or a guess | src/rules.stet |
 | A player gets one chime in each round, one look at a rival's chime, and one guess after the third round. Nobody moves for someone else | The same |
 | The quizmaster can't join their own game, nobody joins or leaves after the start, and a game never skips a stage or goes back, though it can be called off | The same |
-| A chime or a guess is accepted exactly when it's that player's to make, and is saved with the number that was sent | src/moves.stet |
-| Once its round has ended, a chime rings exactly when the answer is at least its number | src/access.stet, for the function that decides. Putting that on the screen is only tested |
-| Only a game's own people get its board, which is the query behind its screen | src/board.stet |
-| Until guessing ends, the board tells nothing of a chime's number but which side of the answer it's on, except to its owner and those who looked | src/secrecy.stet |
-| Until then it also tells a player nothing of the answer but which chimes rang, and tells nobody what another has guessed | The same |
-| A guess takes first place exactly when none is closer | share/scoring.stet. Collecting the guesses is only tested |
-| The range under "What you know" holds just the answers that fit the player's clues | site/src/clues.stet. Collecting the clues and wording the range are only tested |
+| A game has at most ten players, nobody has two seats, and it starts with at least two | src/rules.stet and valid.stet |
+| A turn ends with its last move, so a game never waits when nobody is left to move | The same |
+
+### What each call does
+| Rule | Where |
+|-|-|
+| Anyone who is signed in can ask a question, and it's sealed with the answer that they sent. A next question is accepted exactly when its asker was in a game that's over, and no other stands | src/games.stet |
+| A code finds its own game and no other, and lets a newcomer in exactly when that's gathering and has room. Before the start, a player can leave and the quizmaster can remove one | src/access.stet and lobby.stet. Tidying up a typed code is only tested |
+| Starting, ending a turn early and calling a game off are accepted exactly when NOTES.md allows them, and lead to the right stage | src/turns.stet |
+| A chime, a look or a guess is accepted exactly when it's that player's to make, and is saved as it was sent. A chime or a guess ends its turn exactly when it's the last | src/moves.stet |
+
+### What people are sent
+A game's board is the query behind its screen.
+
+| Rule | Where |
+|-|-|
+| All of a game's own people get its board, and nobody else does | src/board.stet |
+| On every board, a chime whose round has ended rang exactly when the answer is at least its number. Before that, or once the game is called off, it's only shown as hung | The same |
+| A board shows a chime's number to its owner and those who looked, a guess to its owner, the answer to the quizmaster, and all of them to everyone at the reveal. It has the next question's code, if there is one | The same |
+| Until guessing ends, the board tells anyone else, even the quizmaster, nothing of a chime's number before its round ends, and then only which side of the answer it's on | src/secrecy.stet |
+| Until then it also tells a player nothing of the answer but which chimes rang, and tells nobody what another has guessed. In a game that's called off, guessing never ends | The same |
+| A game's secrets make no difference to another game's board, the list of games or an invitation, or to what any of the game's nine mutations replies, refuses or saves | src/no_leaks.stet. It leaves out the routes for accounts, and any new route until that's added there |
+| The list of games has each of its reader's that's under way, and nobody else's | src/games.stet. Which ended ones it has is only tested |
+| The history has just its reader's revealed games, each with its answer and their guess, and counts a win exactly when nobody came closer | src/history.stet. The other places are only tested |
+
+### What the page works out
+| Rule | Where |
+|-|-|
+| The standings have everyone who guessed, in order of place, and a guess is first exactly when none is closer | site/src/results.stet and share/scoring.stet. The other places are only tested |
+| The range under "What you know" holds just the answers that fit the heard chimes whose numbers the player sees | site/src/clues.stet. Wording the range is only tested |
+
+## What's checked as it runs
+That only staff can set someone else's name is checked at each change, and tested, but not proved. The other named rules in src/rules.stet are checked at each change as well as proved.
 
 ## What's only tested
-- That no other query, mutation or refusal gives away a secret. src/access.tests plays a game twice with different secrets, and compares what the others are sent.
-- Who may end a turn early, the limits on players, the next question, and the history.
+- That the routes for accounts give away no secret. src/access.tests plays a game twice with different secrets, and compares what every route sends the others: during a round, after it, while guessing, once the game is called off, and across a next question. It can't make a password reset succeed, so that's left out.
+- That a game's code is hard to guess.
+- The rest of a board: its names, who has moved, where each player looked, and which buttons it offers.
 - Moves that are made at once, screens that are out of date, lost replies, crashes and restarts.
-- What the screens show, including where the chart draws each chime. The sound is only tested to play without an error.
+- That the page sends what was typed or pressed, and what the screens show, including where the chart draws each chime. The sound is only tested to play without an error.
 
 Nothing stops a quizmaster from telling someone the answer, or from joining with a second account. Whoever runs the server can read its files.
 
