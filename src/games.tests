@@ -77,6 +77,27 @@ test "a game that's over gets one next question, from one of its people" {
   })
 }
 
+test "a next question is called off and asked again, and the others are still invited"
+    with test_tabs {
+  play(() => {
+    party = finished([90, 80, 95])
+    mistake = party.bo.send(Server.games.ask(party.id, "How many mugs?", 21))
+    (quinn, bo) = (party.open(party.quinn), party.open(party.bo))
+    bo.visit("/games/{mistake}")
+    bo.click("Call off the game")
+    bo.click("Call it off")
+    wait(1s)
+    bo.click("Ask the next question")
+    bo.type("Question", "How many mugs, really?")
+    bo.type("Answer", "12")
+    bo.click("Seal the answer")
+    expect becomes_true(3s, () => quinn.is_visible("How many mugs, really?"))
+    wait(1s)
+    quinn.click("Join the game")
+    expect quinn.texts(css("h1")) == ["How many mugs, really?"]
+  })
+}
+
 test "the first screen says whose move it is" with test_tabs {
   play(() => {
     party = after_rounds(1)
