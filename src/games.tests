@@ -5,6 +5,8 @@ import ./helpers { after_rounds, finished }
 import ./main { play }
 import ./moves
 import ./turns
+import ./board
+import ./lobby
 
 with scenarios
 
@@ -95,6 +97,37 @@ test "a next question is called off and asked again, and the others are still in
     wait(1s)
     quinn.click("Join the game")
     expect quinn.texts(css("h1")) == ["How many mugs, really?"]
+  })
+}
+
+// A next question that's called off. `seat` picks who asks it, and at which ended game.
+data FalseStart { seat: u8, is_joined: Bool }
+
+test "however often a next question is called off, all its people have the same one" (
+  false_starts: [FalseStart; 4],
+) {
+  set_time_limit(120s)
+  play(() => {
+    (party, newcomer) = (finished([90, 80, 95]), joined("Di"))
+    var seats = (party.players() + [party.quinn]).map(person => (person, party.id))
+    for false_start in false_starts {
+      (asker, last_id) = copy seats[Int(false_start.seat) % seats.size]
+      id = asker.send(Server.games.ask(last_id, "How many mugs?", 12))
+      code = copy asker.send(Server.board.show(id)).code
+      for (person, ended_id) in seats {
+        expect person.send(Server.board.show(ended_id)).next_code == code
+        expect person.send(Server.games.ask(ended_id, "How many hats?", 3)) fails e
+          and e.message.contains("has just been asked")
+      }
+
+      seats.push((asker, id))
+      if false_start.is_joined {
+        _ = newcomer.send(Server.lobby.join(code))
+        seats.push((newcomer, id))
+      }
+
+      asker.send(Server.turns.call_off(id))
+    }
   })
 }
 
