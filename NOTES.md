@@ -41,5 +41,5 @@ Each has the answer that the app gives today.
 - A turn can't be ended early until someone has taken it. Whoever misses a round plays on, and whoever misses the guessing has no place.
 - A game that's called off has no winner, and reveals nothing. It no longer shows which chimes rang.
 - A browser plays no sound until its page has been clicked or typed in. Everything that's heard is also written.
-- When a game is over, the first of its people to ask the next question invites all the rest. If that one is called off, another can be asked.
+- When a game is over, the first of its people to ask the next question invites all the rest. If that one is called off, another can be asked from either game, and invites the people of both.
 - The first screen lists every game that's under way, and the last three to end. History keeps each one that wasn't called off, and a shared win counts as a win.

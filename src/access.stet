@@ -48,9 +48,15 @@ pub fn invited_to(db: State, code: Str) -> (Text, Game) {
     else fail calls.not_found("No game has that code. Check it with your quizmaster.")
 }
 
-// Everyone in a game gets the code of the one that follows it.
+// The game that the viewer's next question follows. One that's called off gives up its place, so
+// its people share a next question with those who were invited to it.
+pub fn Viewer.followed_id(self) -> Text {
+  if @game.stage is :called_off and @game.follows is some(id) { id } else { @game_id }
+}
+
+// Everyone in a game gets the code of its next question.
 pub fn next_code(db: State, viewer: Viewer) -> Text? {
-  (_, next) = try db.games.find(it => it.follows, viewer.game_id)
+  (_, next) = try db.games.find(it => it.follows, viewer.followed_id())
   next.code
 }
 

@@ -162,8 +162,18 @@ spec fn shows_the_next_code(db: State, board: Board) -> Bool {
     (board.next_code == some(code)) == (any id: Text {
       db.games.row(id) is some(next)
         and next.code == code
-        and next.follows == some(board.id)
+        and next.follows == some(leads_on_from(db, board.id))
         and next.stage is not :called_off
     })
+  }
+}
+
+// A next question follows the game that it's asked from, or replaces that if it was a next question
+// itself and was called off.
+pub spec fn leads_on_from(db: State, id: Text) -> Text {
+  game = db.games.row(id) else return id
+  match (game.stage, game.follows) {
+    (:called_off, some(earlier_id)) => earlier_id
+    else => id
   }
 }

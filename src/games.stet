@@ -7,6 +7,7 @@ import ../share/stage { Stage }
 import ./access
 import ./access { Viewer }
 import ./account
+import ./board
 import ./permissions { enforce }
 import ./state { Game, State }
 
@@ -99,11 +100,17 @@ pub NewGame is backend.Change {
         and db.games.row(result) is some(asked)
         and asked.quizmaster_id == tx.user_id
         and asked.question == @question
-        and asked.follows == @follows
+        and match @follows {
+          none => asked.follows is none
+          some(last_id) => asked.follows == some(board.leads_on_from(old db, last_id))
+        }
     }
 
+    var follows: Text? = none
     if @follows is some(last_id) {
-      enforce(permissions.why_not_ask_next(db, access.actor(db, tx, last_id)))
+      asker = access.actor(db, tx, last_id)
+      enforce(permissions.why_not_ask_next(db, asker))
+      follows = asker.followed_id()
     }
 
     id = tx.new_id()
@@ -113,7 +120,7 @@ pub NewGame is backend.Change {
       question: @question,
       asked_at: tx.now,
       stage_began: tx.now,
-      follows: @follows,
+      follows,
     }
 
     db.games.insert(id, game)
@@ -128,7 +135,7 @@ spec fn may_follow(db: State, last_id: Text, user_id: Str) -> Bool {
     and last.stage is :revealed | :called_off
     and (last.quizmaster_id == user_id or last.player_ids.has(user_id))
     and every id: Text {
-      if db.games.row(id) is some(next) and next.follows == some(last_id) {
+      if db.games.row(id) is some(next) and next.follows == some(board.leads_on_from(db, last_id)) {
         next.stage is :called_off
       }
     }
