@@ -71,6 +71,23 @@ test "a player who has moved can end a turn a day after that turn began" {
 
 // ## Through the page
 
+test "a start that crosses with a removed player's return doesn't shut them in" with test_tabs {
+  play(() => {
+    party = gathered()
+    quinn = party.open(party.quinn)
+    quinn.click("Remove Cy")
+    wait(2s)
+    quinn.set_network(:lost_request(1))
+    quinn.click("Start with 2 players")
+    _ = party.cy.send(Server.lobby.join(party.code))
+    wait(10s)
+    expect party.seen_by(party.quinn).stage == :gathering
+    expect quinn.has_text(css("body"), "Someone has just joined or left.")
+    quinn.click("Start with 3 players")
+    expect party.seen_by(party.quinn).stage == :round(1)
+  })
+}
+
 test "a press from an earlier round doesn't end the next one" with test_tabs {
   play(() => {
     party = after_rounds(0)
