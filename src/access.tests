@@ -6,7 +6,7 @@ import ../share/stage { rounds }
 import ./account { joined, signed_in }
 import ./board
 import ./games
-import ./helpers { after_rounds, finished }
+import ./helpers { after_rounds, finished, start_game }
 import ./lobby
 import ./main { play }
 import ./moves
@@ -83,7 +83,7 @@ test "no call tells the answer to a player" with scenarios {
     )
     id = copy quinn.send(Server.games.mine())[0].id
     seat(quinn, id, [ann, bo])
-    quinn.send(Server.turns.start(id))
+    start_game(quinn, id)
     hang_every_chime(id, [ann, bo])
   })
 }
@@ -116,7 +116,7 @@ fn meet(fate: Fate, id: Str, quizmaster: TestClient, asker: TestClient, other: T
 
   next_id = asker.send(Server.games.ask(id, "How many mugs?", 12))
   seat(asker, next_id, [quizmaster, other])
-  asker.send(Server.turns.start(next_id))
+  start_game(asker, next_id)
   hang_every_chime(next_id, [quizmaster, other])
   for player in [quizmaster, other] { player.send(Server.moves.guess(next_id, 15)) }
 }
@@ -165,7 +165,7 @@ test "no call tells the answer once its game is called off" with scenarios {
     )
     id = copy quinn.send(Server.games.mine())[0].id
     seat(quinn, id, [ann, bo])
-    quinn.send(Server.turns.start(id))
+    start_game(quinn, id)
     hang_every_chime(id, [ann, bo])
     ann.send(Server.moves.guess(id, 84))
     meet(fate, id, quinn, ann, bo)
@@ -185,7 +185,7 @@ test "no call tells the next question's answer to the last game's people" with s
     )
     id = copy party.bo.send(Server.games.mine())[0].id
     seat(party.bo, id, [party.quinn, party.ann])
-    party.bo.send(Server.turns.start(id))
+    start_game(party.bo, id)
     hang_every_chime(id, [party.quinn, party.ann])
   })
 }
@@ -210,7 +210,7 @@ fn hang_every_chime(id: Str, players: [TestClient]) {
 fn set_up_games(name: Str, quizmaster: TestClient, players: [TestClient]) {
   ids = List.filled_by(4, i => quizmaster.send(Server.games.ask(none, "{name} {i}?", 84)))
   for id in ids { seat(quizmaster, id, players) }
-  for id in ids[1..] { quizmaster.send(Server.turns.start(id)) }
+  for id in ids[1..] { start_game(quizmaster, id) }
   players[0].send(Server.moves.hang(ids[1], 1, 50))
   for id in ids[2..] { hang_every_chime(id, players) }
   rival_id = copy quizmaster.send(Server.board.show(ids[3])).players[1].id

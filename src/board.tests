@@ -2,11 +2,10 @@ import tasks
 import test_tabs { BrowserTab, css }
 import server/scenarios { becomes_true, wait }
 import ./account { joined }
-import ./helpers { after_rounds, finished, gathered }
+import ./helpers { after_rounds, finished, gathered, start_game }
 import ./lobby
 import ./main { play }
 import ./moves
-import ./turns
 
 with scenarios
 
@@ -156,7 +155,7 @@ test "a long name and the largest number fit on a phone" with test_tabs {
   play(() => {
     (party, di) = (gathered(), joined("Dionysia".repeat(5)))
     _ = di.send(Server.lobby.join(party.code))
-    party.quinn.send(Server.turns.start(party.id))
+    start_game(party.quinn, party.id)
     for round in rounds {
       party.play_round(round)
       di.send(Server.moves.hang(party.id, round, 999_999_999_999))

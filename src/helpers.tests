@@ -52,10 +52,16 @@ pub fn Party.play_round(self, round: Round) {
   }
 }
 
+// Starts a game with whoever has joined it.
+pub fn start_game(quizmaster: TestClient, id: Str) {
+  player_ids = quizmaster.send(Server.board.show(id)).players.map(player => player.id)
+  quizmaster.send(Server.turns.start(id, player_ids))
+}
+
 // A game that has started, and has had that many rounds.
 pub fn after_rounds(count: Int) -> Party {
   party = gathered()
-  party.quinn.send(Server.turns.start(party.id))
+  start_game(party.quinn, party.id)
   for round in rounds[..count] { party.play_round(round) }
   party
 }

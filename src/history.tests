@@ -4,11 +4,10 @@ import ../share/game { Number }
 import ../share/stage { rounds }
 import ./board
 import ./games
-import ./helpers { after_rounds, finished }
+import ./helpers { after_rounds, finished, start_game }
 import ./lobby
 import ./main { play }
 import ./moves
-import ./turns
 
 with scenarios
 
@@ -18,7 +17,7 @@ fn play_game(quizmaster: TestClient, question: Str, guessers: [(TestClient, Numb
   id = quizmaster.send(Server.games.ask(none, question, 12))
   code = copy quizmaster.send(Server.board.show(id)).code
   for (player, _) in guessers { _ = player.send(Server.lobby.join(code)) }
-  quizmaster.send(Server.turns.start(id))
+  start_game(quizmaster, id)
   for round in rounds {
     for (player, _) in guessers { player.send(Server.moves.hang(id, round, 10)) }
   }

@@ -143,10 +143,11 @@ pub fn by_removing(twins: Twins, caller: Tx, id: Text, player_id: Text) -> Prove
   twins.change_alike(caller, (db, tx) => lobby.remove(edit db, edit tx, id, player_id))
 }
 
-pub fn by_starting(twins: Twins, caller: Tx, id: Text) -> Proved fails nothing {
+pub fn by_starting(twins: Twins, caller: Tx, id: Text, player_ids: List<Text>) -> Proved
+    fails nothing {
   claim result
 
-  twins.change_alike(caller, (db, tx) => turns.start(edit db, edit tx, id))
+  twins.change_alike(caller, (db, tx) => turns.start(edit db, edit tx, id, player_ids))
 }
 
 pub fn by_ending_a_turn(twins: Twins, caller: Tx, id: Text, turn: Stage) -> Proved fails nothing {

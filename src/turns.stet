@@ -5,13 +5,19 @@ import ./access
 import ./permissions { enforce }
 import ./state { State }
 
-export mutation start(edit db: State, edit tx: Tx, id: Text) {
+// The page says whom it showed, since nobody can leave or be removed afterward.
+export mutation start(edit db: State, edit tx: Tx, id: Text, player_ids: List<Text>) {
   claim succeeds
     == ((old db).games.row(id) is some(game)
       and game.quizmaster_id == tx.user_id
       and game.stage is :gathering
-      and game.player_ids.size >= 2)
-  claim if succeeds { db.games.row(id)?.stage == some(:round(1)) }
+      and game.player_ids == player_ids
+      and player_ids.size >= 2)
+
+  // Nobody is shut in or left out without the quizmaster's knowing.
+  claim if succeeds {
+    db.games.row(id) is some(begun) and begun.stage == :round(1) and begun.player_ids == player_ids
+  }
 
   enforce(permissions.why_not_start(access.actor(db, tx, id)))
   advance(edit db, tx, id)

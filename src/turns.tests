@@ -11,14 +11,16 @@ with scenarios
 test "only the quizmaster starts a game, and only with two players or more" {
   play(() => {
     party = gathered()
-    starting = Server.turns.start(party.id)
+    ids = ["Ann", "Bo"].map(name => party.id_of(name))
+    starting = Server.turns.start(party.id, ids)
     expect party.ann.send(starting) fails e
       and e.message == "Only the quizmaster can start the game."
     for name in ["Bo", "Cy"] {
       party.quinn.send(Server.lobby.remove(party.id, party.id_of(name)))
     }
 
-    expect party.quinn.send(starting) fails e and e.message == "A game needs at least two players."
+    expect party.quinn.send(Server.turns.start(party.id, ids[..1])) fails e
+      and e.message == "A game needs at least two players."
 
     _ = party.bo.send(Server.lobby.join(party.code))
     party.quinn.send(starting)

@@ -12,7 +12,8 @@ pub view LobbyPanel(board: Board) {
   <p class="join-code">{codes.with_dash(board.code)}</p>
   <button on.click={await copy_link(board.code)}><Icon name={icons.link}/>"Copy the link"</button>
   if board.may_start {
-    <button class="primary" on.click={await Server.turns.start(board.id)}>
+    player_ids = board.players.map(player => player.id)
+    <button class="primary" on.click={await Server.turns.start(board.id, player_ids)}>
       "Start with {board.players.size} players"
     </button>
   } else if board.is_quizmaster {
