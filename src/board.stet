@@ -64,7 +64,7 @@ export query show(user: User, now: Now, db: State, id: Text) -> Board {
     stage: game.stage,
     players: game.player_ids.map(player_id => show_player(db, viewer, player_id)),
     next_code: access.next_code(db, viewer),
-    may_start: permissions.why_not_start(viewer) is none,
+    may_start: permissions.why_not_start(viewer, game.player_ids) is none,
     may_end_turn: permissions.why_not_end_turn(db, viewer, game.stage, now) is none,
     may_call_off: permissions.why_not_call_off(viewer) is none,
   }

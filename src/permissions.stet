@@ -25,10 +25,14 @@ pub fn why_not_remove(viewer: Viewer, player_id: Str) -> Str? {
   none
 }
 
-pub fn why_not_start(viewer: Viewer) -> Str? {
+pub fn why_not_start(viewer: Viewer, player_ids: [Text]) -> Str? {
   if not viewer.is_quizmaster() { return "Only the quizmaster can start the game." }
   if viewer.game.stage is not :gathering { return "This game isn't waiting to start." }
-  if viewer.game.player_ids.size < fewest_players { return "A game needs at least two players." }
+  if viewer.game.player_ids != player_ids {
+    return "Someone has just joined or left. See who's here, and start again."
+  }
+
+  if player_ids.size < fewest_players { return "A game needs at least two players." }
   none
 }
 

@@ -19,7 +19,7 @@ export mutation start(edit db: State, edit tx: Tx, id: Text, player_ids: List<Te
     db.games.row(id) is some(begun) and begun.stage == :round(1) and begun.player_ids == player_ids
   }
 
-  enforce(permissions.why_not_start(access.actor(db, tx, id)))
+  enforce(permissions.why_not_start(access.actor(db, tx, id), player_ids))
   advance(edit db, tx, id)
 }
 
