@@ -173,3 +173,13 @@ test "a long name and the largest number fit on a phone" with test_tabs {
     expect tab.bounding_box(css("table")).width < 320.0
   })
 }
+
+test "two friends with one first name can be told apart on a phone" with test_tabs {
+  set_time_limit(120s)
+  play(() => {
+    party = gathered(["Quinn", "Alexandra Johnson", "Alexandra Jackson", "Cy"])
+    tab = party.open(party.quinn)
+    tab.resize(390, 800)
+    expect not tab.overflows_horizontally(css(".player h3"))
+  })
+}

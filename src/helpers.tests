@@ -3,7 +3,7 @@ import test_tabs { BrowserTab }
 import server/scenarios { TestClient }
 import ../share/game { Number }
 import ../share/stage { Round, rounds }
-import ./account { joined }
+import ./account { joined_as }
 import ./board { Board }
 import ./games
 import ./lobby
@@ -19,11 +19,15 @@ pub data Party {
   cy: TestClient,
 }
 
-pub fn gathered() -> Party {
-  quinn = joined("Quinn")
-  id = quinn.send(Server.games.ask(none, "How many steps are there in my building?", 84))
+pub fn gathered(
+  names: [Str] = ["Quinn", "Ann", "Bo", "Cy"],
+  question: Str = "How many steps are there in my building?",
+) -> Party {
+  quinn = joined_as("Quinn", names[0])
+  id = quinn.send(Server.games.ask(none, question, 84))
   code = copy quinn.send(Server.board.show(id)).code
-  party = Party { id, code, quinn, ann: joined("Ann"), bo: joined("Bo"), cy: joined("Cy") }
+  (ann, bo, cy) = (joined_as("Ann", names[1]), joined_as("Bo", names[2]), joined_as("Cy", names[3]))
+  party = Party { id, code, quinn, ann, bo, cy }
   for player in party.players() { _ = player.send(Server.lobby.join(code)) }
   party
 }
