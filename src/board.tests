@@ -6,6 +6,7 @@ import ./helpers { after_rounds, finished, gathered, start_game }
 import ./lobby
 import ./main { play }
 import ./moves
+import ./games
 
 with scenarios
 
@@ -181,5 +182,43 @@ test "two friends with one first name can be told apart on a phone" with test_ta
     tab = party.open(party.quinn)
     tab.resize(390, 800)
     expect not tab.overflows_horizontally(css(".player h3"))
+  })
+}
+
+// Whether all that people have written can be read, with no mouse and no scrolling sideways.
+fn shows_words_whole(tab: BrowserTab) -> Bool {
+  not tab.overflows_horizontally(css("html"))
+    and not tab.overflows_horizontally(css("main :is(h1, h2, h3, p, a, strong, td, .name, .card)"))
+}
+
+test "no screen cuts off a name or a question, up to the longest" with test_tabs {
+  set_time_limit(5m)
+  (name, question) = each(
+    (
+      "Christopher Featherstonehaugh",
+      "How many views has https://example.com/a_film_of_my_cat_on_the_sofa?",
+    ),
+    ("W".repeat(100), "W".repeat(200)),
+  )
+  width = each(360, 1000)
+  play(() => {
+    party = gathered([name, name, "Bo", name], question)
+    tab = party.open(party.bo)
+    tab.resize(width, 800)
+    expect shows_words_whole(tab)
+
+    start_game(party.quinn, party.id)
+    for round in rounds { party.play_round(round) }
+    party.ann.send(Server.moves.look(party.id, party.seen_by(party.ann).players[2].id, 1))
+    party.guess([84, 80])
+    tab.reload()
+    expect shows_words_whole(tab)
+
+    party.cy.send(Server.moves.guess(party.id, 999_999_999_999))
+    _ = party.ann.send(Server.games.ask(party.id, question, 12))
+    for address in ["/games/{party.id}", "/join/{party.code}", "/", "/history"] {
+      tab.visit(address)
+      expect shows_words_whole(tab)
+    }
   })
 }
