@@ -12,7 +12,7 @@
 }
 
 h1 { font-size: clamp(1.5rem, 4vw, 2.25rem) }
-h1, h2, p { overflow-wrap: anywhere }
+h1, h2, p, aside strong { overflow-wrap: anywhere }
 main.flow section { border-color: var(--border) }
 main > form.card { max-width: none }
 .brand { font-family: var(--font-heading) }

@@ -65,12 +65,10 @@
 h3 {
   margin: 0;
   padding: 0.5rem;
-  overflow: hidden;
   color: var(--seat);
   font-size: 1rem;
   text-align: center;
-  text-overflow: ellipsis;
-  white-space: nowrap;
+  overflow-wrap: anywhere;
 }
 
 .legend {

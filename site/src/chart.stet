@@ -78,6 +78,6 @@ view Lane(seat: Int, player: Player, scale: Scale) {
         </div>
       }
     </div>
-    <h3 title={player.name}>{player.name}</h3>
+    <h3>{player.name}</h3>
   </div>
 }

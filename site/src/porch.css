@@ -24,7 +24,7 @@
   flex: 1 1 6.5rem;
   flex-direction: column;
   align-items: center;
-  min-width: 0;
+  max-width: 100%;
   margin: 0;
   padding-inline: 0.4rem;
   border-top: var(--beam);
@@ -35,15 +35,17 @@
 h3 {
   max-width: 100%;
   margin: 0;
-  padding: 0.2rem 0.75rem;
-  overflow: hidden;
+  padding: 0.2rem 0.5rem;
   border: 1px solid var(--seat);
   border-radius: 1rem;
   background: #0b1224aa;
   font: 600 0.9rem/1.4 var(--font-sans);
-  text-overflow: ellipsis;
-  white-space: nowrap;
+  text-align: center;
+  overflow-wrap: break-word;
 }
+
+/* A row's tags stay level, however many lines each name takes. */
+h3:has(+ .tags) { flex-grow: 1; align-content: center }
 
 h3.me { background: var(--seat); color: #0b1224 }
 h3 + button { margin-top: 0.5rem; color: inherit }

@@ -33,7 +33,7 @@ pub view Porch(board: Board) {
           <button class="plain" aria-label="Hear {player.name}'s note" on.click={sounds.ring(seat)}>
             <WindChime is_ringing={@gust.ringing_seat == seat}/>
           </button>
-          <h3 class.me={player.is_me} title={player.name}>
+          <h3 class.me={player.is_me}>
             {player.name}
             if player.is_me { " (you)" }
           </h3>

@@ -16,11 +16,11 @@
   justify-items: start;
 }
 
-.name { max-width: 100%; overflow: hidden; text-overflow: ellipsis; white-space: nowrap }
+.name { display: flex; align-items: center; overflow-wrap: anywhere; white-space: normal }
 
 .name::before {
   content: "";
-  display: inline-block;
+  flex: none;
   width: 0.75rem;
   height: 0.75rem;
   margin-inline-end: 0.5rem;

@@ -98,7 +98,7 @@ view RankedName(standing: Standing) {
   <div class="ranked">
     <Place place={standing.place}/>
     " "
-    <span class="name seat-{standing.seat}" title={standing.name}>{standing.name}</span>
+    <span class="name seat-{standing.seat}">{standing.name}</span>
   </div>
 }
 
