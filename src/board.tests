@@ -112,6 +112,18 @@ test "a gust plays with the sound on, which stays on after a reload" with test_t
   })
 }
 
+fn can_play_sound(tab: BrowserTab) -> Bool { tab.count(css("[data-sound=awake]")) == 1 }
+
+test "someone who comes back to a game from the first screen can hear it" with test_tabs {
+  set_time_limit(120s)
+  play(() => {
+    tab = after_rounds(1).quinn.open_tab("/")
+    expect not can_play_sound(tab)
+    tab.click(css(".games a"))
+    expect can_play_sound(tab)
+  })
+}
+
 // ## The chart
 
 test "the chart has every chime and guess, in its owner's lane" with test_tabs {

@@ -98,6 +98,8 @@ fn noise() -> AudioBuffer {
 pub view SoundButton() {
   <button
     class="ghost icon"
+    // A test can't listen, so it reads this.
+    data-sound={if @audio is none { "asleep" } else { "awake" }}
     aria-label={if @muted.value { "Turn the sound on" } else { "Turn the sound off" }}
     on.click={
       @muted.set(not @muted.value)
