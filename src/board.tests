@@ -124,6 +124,18 @@ test "someone who comes back to a game from the first screen can hear it" with t
   })
 }
 
+test "any click or key, on any screen, lets the sound play" with test_tabs {
+  set_time_limit(5m)
+  (screen, is_key) = (each(0..5), each(false, true))
+  play(() => {
+    party = gathered()
+    address = ["/", "/ask", "/history", "/join/{party.code}", "/games/{party.id}"][screen]
+    tab = party.ann.open_tab(address)
+    if is_key { tab.press("a") } else { tab.click(css("h1")) }
+    expect can_play_sound(tab)
+  })
+}
+
 // ## The chart
 
 test "the chart has every chime and guess, in its owner's lane" with test_tabs {
