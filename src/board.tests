@@ -109,6 +109,8 @@ test "a gust plays with the sound on, which stays on after a reload" with test_t
     tab.click("Hear it again")
     expect watch_chimes(tab) == ["Ann", "Cy"]
     expect tab.is_enabled("Turn the sound off") and tab.browser_messages().is_empty()
+    tab.click("Turn the sound off")
+    expect tab.is_enabled("Turn the sound on")
   })
 }
 

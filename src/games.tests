@@ -1,7 +1,7 @@
 import test_tabs { css, open_tab }
 import server/scenarios { anonymous, becomes_true, wait }
 import ./account { join_by_form, joined }
-import ./helpers { after_rounds, finished }
+import ./helpers { after_rounds, finished, muted }
 import ./main { play }
 import ./moves
 import ./turns
@@ -12,9 +12,8 @@ with scenarios
 
 test "a newcomer asks a question, and is told what's wrong with an answer" with test_tabs {
   play(() => {
-    tab = open_tab("/")
+    tab = muted(open_tab("/"))
     join_by_form(tab, "Quinn")
-    tab.click("Turn the sound off")
     tab.click("Ask")
     tab.type("Question", "How many steps?")
     tab.type("Answer", "-3")

@@ -40,12 +40,13 @@ pub fn Party.id_of(self, name: Str) -> Text {
   @seen_by(@quinn).players.first_where(it => it.name == name)?.id else panic("not a player")
 }
 
-// The sound is off, since a test that has it on needs Chromium, which is slower.
-pub fn Party.open(self, person: TestClient) -> BrowserTab {
-  tab = person.open_tab("/games/{@id}")
+// A test that presses anything with the sound on needs Chromium, which is slower.
+pub fn muted(tab: BrowserTab) -> BrowserTab {
   tab.store(:device, "muted", "true")
   tab
 }
+
+pub fn Party.open(self, person: TestClient) -> BrowserTab { muted(person.open_tab("/games/{@id}")) }
 
 // Where Ann, Bo and Cy hang their chimes in each round. The last are just around the answer.
 const chimes: List<List<Number>> = [[50, 120, 30], [100, 70, 60], [83, 85, 84]]

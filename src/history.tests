@@ -4,7 +4,7 @@ import ../share/game { Number }
 import ../share/stage { rounds }
 import ./board
 import ./games
-import ./helpers { after_rounds, finished, start_game }
+import ./helpers { after_rounds, finished, muted, start_game }
 import ./lobby
 import ./main { play }
 import ./moves
@@ -34,7 +34,7 @@ test "the history adds up someone's games, and leads back to each" with test_tab
     play_game(bo, "Keys?", [(ann, 12), (cy, 13)])
     play_game(cy, "Pens?", [(ann, 14), (bo, 20)])
 
-    tab = ann.open_tab("/history")
+    tab = muted(ann.open_tab("/history"))
     expect tab.texts(css(".stats dt")) == ["Played", "Won", "Exactly right", "Asked"]
     expect tab.texts(css(".stats dd")) == ["4", "3", "1", "1"]
     expect tab.texts(css("td:nth-last-child(5)")) == ["Cy", "Bo", "Bo", "Ann", "Quinn"]

@@ -2,7 +2,7 @@ import tasks
 import test_tabs { css, open_tab }
 import server/scenarios { anonymous, becomes_true, wait }
 import ./account { join_by_form, joined, signed_in }
-import ./helpers { gathered }
+import ./helpers { gathered, muted }
 import ./main { play }
 
 with scenarios
@@ -62,7 +62,7 @@ test "a newcomer follows the copied link, signs up, and appears on the porch" wi
     quinn.click("Copy the link")
     expect quinn.copied() is some(link) and link.ends_with("/join/{party.code}")
 
-    di = open_tab("/join/{party.code}")
+    di = muted(open_tab("/join/{party.code}"))
     join_by_form(di, "Di")
     expect di.is_visible("Quinn asks") and di.is_visible("3 players have joined.")
     di.click("Join the game")
@@ -74,7 +74,7 @@ test "a newcomer follows the copied link, signs up, and appears on the porch" wi
 test "a mistyped code is explained, and the one on the screen finds the game" with test_tabs {
   play(() => {
     party = gathered()
-    di = joined("Di").open_tab("/")
+    di = muted(joined("Di").open_tab("/"))
     di.type("Game code", "WRONG")
     di.click("Find the game")
     expect di.is_visible("No game has that code. Check it with your quizmaster.")

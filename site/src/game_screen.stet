@@ -25,7 +25,7 @@ view GameScreen(id: Text) at "/games/{id}" in Shell {
   }
 
   <title>{@board.question}</title>
-  <main class="flow" on.pointerup={sounds.wake()} on.keydown={sounds.wake()}>
+  <main class="flow">
     <header>
       <div>
         <p class="eyebrow">

@@ -32,6 +32,13 @@ pub view Shell(children: view()) in Layout {
 
   task live { await Server.follow_changes() }
 
+  task wake_the_sound {
+    loop {
+      await Window.wait_for(["pointerup", "keydown"])
+      sounds.wake()
+    }
+  }
+
   <div class="shell">
     <header>
       <a class="brand" href="/"><Icon name={icons.wind}/>"Chimes Before the Storm"</a>

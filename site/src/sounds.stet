@@ -13,7 +13,7 @@ const overtones = [1.0, 2.76, 5.4]
 live muted = storage.slot("muted", false, area: :device)
 var audio: AudioContext? = none
 
-// A browser allows sound only after a click or a key press, so a game's screen calls this at each.
+// A browser allows sound only after a click or a key press, so the layout calls this at each.
 pub action wake() {
   overlap if running
 
