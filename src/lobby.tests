@@ -84,6 +84,17 @@ test "a mistyped code is explained, and the one on the screen finds the game" wi
   })
 }
 
+test "a code that's pasted with a no-break space or a typeset dash finds its game" with test_tabs {
+  play(() => {
+    party = gathered()
+    (start, end) = (party.code[..4], party.code[4..])
+    di = muted(joined("Di").open_tab("/"))
+    di.type("Game code", each("\u{a0}{start}-{end}", "{start}–{end}", "{start}-{end}\t"))
+    di.click("Find the game")
+    expect di.address() == "/join/{party.code}"
+  })
+}
+
 test "one player leaves, and another is removed while they watch" with test_tabs {
   play(() => {
     party = gathered()
