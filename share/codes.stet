@@ -14,3 +14,13 @@ pub fn with_dash(code: Str) -> Text {
 
 expect with_dash("BCDFGHJK") == "BCDF-GHJK"
 expect normalize(" bcdf-GHjk ") == "BCDFGHJK"
+
+test "a code is found among any spaces and marks" (marks: [Char; 9]) {
+  var pasted = ""
+  for i, mark in marks {
+    if mark is not 'a'..='z' | 'A'..='Z' { pasted.push_char(mark) }
+    if i < length { pasted.push_char(Char("bcdfGHJK"[i])) }
+  }
+
+  expect normalize(pasted) == "BCDFGHJK"
+}
