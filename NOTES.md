@@ -36,6 +36,7 @@ Each has the answer that the app gives today.
 - A player makes at most one final guess, after the third round, and nobody can change it.
 
 ## Other rules that a user would notice
+- A typed code may be in either case, and anything in it but the letters A to Z is ignored.
 - A game starts only with the players whom its quizmaster was shown. If someone has just joined or left, they have to press again.
 - A look can be spent in any turn, even on a chime that hasn't been heard yet. Everyone sees which chime it was spent on.
 - Someone who was removed before the start can join again if they still have the code.

@@ -4,8 +4,15 @@
 pub const letters = "BCDFGHJKLMNPQRSTVWXZ"
 pub const length = 8
 
-// Ignores case, spaces and dashes.
-pub fn normalize(typed: Str) -> Text { typed.upper_ascii().replace(" ", "").replace("-", "") }
+// Keeps just the letters, since a pasted code may bring any kind of space or dash.
+pub fn normalize(typed: Str) -> Text {
+  var code = ""
+  for byte in typed.upper_ascii().bytes {
+    if byte is 'A'..='Z' { code.push(byte) }
+  }
+
+  code
+}
 
 pub fn with_dash(code: Str) -> Text {
   start = code.first_bytes(length / 2)
