@@ -216,6 +216,8 @@ fn set_up_games(name: Str, quizmaster: TestClient, players: [TestClient]) {
   rival_id = copy quizmaster.send(Server.board.show(ids[3])).players[1].id
   players[0].send(Server.moves.look(ids[3], rival_id, 1))
   for player in players { player.send(Server.moves.guess(ids[3], 80)) }
+  next_id = quizmaster.send(Server.games.ask(ids[3], "{name} 4?", 84))
+  quizmaster.send(Server.turns.call_off(next_id))
 }
 
 // List what a lower role may use after `except`, so that a route that's added later is refused too.
