@@ -8,6 +8,12 @@ Each has the answer that the app gives today.
 - **May the quizmaster see the chimes' numbers?** No. The spec names only the owner and those who looked.
 - **Who wins?** Whoever's final guess is closest, above or below. Equally close guesses share a place.
 - **Can a whole number be negative?** No. Answers, chimes and guesses run from 0 to 999,999,999,999.
+- **May someone who was removed join again?** Yes, as often as they like while they have the code. So a quizmaster can keep someone out only by asking afresh, with a new code. Removing could bar them instead, though a slip of the finger would then be final.
+- **May two players have the same name?** Yes, and nobody can change theirs. Only their colors differ, so "Sam wins" doesn't say which, and someone with the code can pose as a friend. The second could be numbered.
+- **May one person have two accounts?** Yes, even as quinn@ and quinn+2@ at one host. A quizmaster can then play knowing the answer, and a player can have more chimes and looks. Joining by invitation only would stop that.
+- **Is there a limit on asking, or on trying codes?** No. One account can save over a thousand games a second, which are never removed, and can try as many codes. That matters if strangers can reach the server.
+- **Should a game that's called off still show which chimes rang?** It doesn't, so someone who was away when a round ended never hears it.
+- **What if a next question is never started?** It stands until its quizmaster calls it off. The others can ask afresh, but have to pass its code round themselves.
 
 ## Rules that must always hold
 
@@ -39,9 +45,8 @@ Each has the answer that the app gives today.
 - A typed code may be in either case, and anything in it but the letters A to Z is ignored.
 - A game starts only with the players whom its quizmaster was shown. If someone has just joined or left, they have to press again.
 - A look can be spent in any turn, even on a chime that hasn't been heard yet. Everyone sees which chime it was spent on.
-- Someone who was removed before the start can join again if they still have the code.
 - A turn can't be ended early until someone has taken it. Whoever misses a round plays on, and whoever misses the guessing has no place.
-- A game that's called off has no winner, and reveals nothing. It no longer shows which chimes rang.
-- A browser plays no sound until its page has been clicked or typed in. Everything that's heard is also written.
+- A game that's called off has no winner, and reveals nothing.
+- A browser plays no sound until its page has been clicked or typed in. Everything that's heard is also written, but for a peal of every player's note at the reveal, which means nothing.
 - When a game is over, the first of its people to ask the next question invites all the rest. If that one is called off, another can be asked from either game, and invites the people of both.
 - The first screen lists every game that's under way, and the last three to end. History keeps each one that wasn't called off, and a shared win counts as a win.

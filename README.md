@@ -32,7 +32,7 @@ These hold for every mutation, including any that's added later. They're about t
 |-|-|
 | Anyone who is signed in can ask a question, and it's sealed with the answer that they sent. A next question is accepted exactly when its asker was in a game that's over, and no other stands | src/games.stet |
 | A code finds its own game and no other, and lets a newcomer in exactly when that's gathering and has room. Before the start, a player can leave and the quizmaster can remove one | src/access.stet and lobby.stet. Tidying up a typed code is only tested |
-| Starting, ending a turn early and calling a game off are accepted exactly when NOTES.md allows them, and lead to the right stage | src/turns.stet |
+| Starting, ending a turn early and calling a game off are accepted exactly when NOTES.md allows them, and lead to the right stage. A game starts with just the players that the page sent | src/turns.stet |
 | A chime, a look or a guess is accepted exactly when it's that player's to make, and is saved as it was sent. A chime or a guess ends its turn exactly when it's the last | src/moves.stet |
 
 ### What people are sent
@@ -61,9 +61,10 @@ That only staff can set someone else's name is checked at each change, and teste
 ## What's only tested
 - That the routes for accounts give away no secret. src/access.tests plays a game twice with different secrets, and compares what every route sends the others: during a round, after it, while guessing, once the game is called off, and across a next question. It can't make a password reset succeed, so that's left out.
 - That a game's code is hard to guess.
-- The rest of a board: its names, who has moved, where each player looked, and which buttons it offers.
+- The rest of a board: its names, who has moved, where each player looked, and which buttons it offers. Likewise whether an invitation offers a place, and whose move the first screen says it is.
+- That a group still has just one next question after several have been called off.
 - Moves that are made at once, screens that are out of date, lost replies, crashes and restarts.
-- That the page sends what was typed or pressed, and what the screens show, including where the chart draws each chime. The sound is only tested to play without an error.
+- That the page sends what was typed or pressed, and what the screens show, including where the chart draws each chime. The sound is only tested to wake at a press, and to play without an error.
 
 Nothing stops a quizmaster from telling someone the answer, or from joining with a second account. Whoever runs the server can read its files.
 
