@@ -3,26 +3,18 @@
 ## Open questions about the spec
 Each has the answer that the app gives today.
 
-- **When is a chime heard?** When its round ends, together with the others. If each rang as it was hung, it would pay to go last.
-- **Does a look show one chime, or all of a rival's?** One chime, since the spec speaks of spending a look "on it".
-- **May the quizmaster see the chimes' numbers?** No. The spec names only the owner and those who looked.
-- **Who wins?** Whoever's final guess is closest, above or below. Equally close guesses share a place.
-- **Can a whole number be negative?** No. Answers, chimes and guesses run from 0 to 999,999,999,999.
 - **May someone who was removed join again?** Yes, as often as they like while they have the code. So a quizmaster can keep someone out only by asking afresh, with a new code. Removing could bar them instead, though a slip of the finger would then be final.
 - **May two players have the same name?** Yes, and nobody can change theirs. Only their colors differ, so "Sam wins" doesn't say which, and someone with the code can pose as a friend. The second could be numbered.
-- **May one person have two accounts?** Yes, even as quinn@ and quinn+2@ at one host. A quizmaster can then play knowing the answer, and a player can have more chimes and looks. Joining by invitation only would stop that.
 - **Is there a limit on asking, or on trying codes?** No. One account can save over a thousand games a second, which are never removed, and can try as many codes. That matters if strangers can reach the server.
-- **Should a game that's called off still show which chimes rang?** It doesn't, so someone who was away when a round ended never hears it.
-- **What if a next question is never started?** It stands until its quizmaster calls it off. The others can ask afresh, but have to pass its code round themselves.
 
 ## Rules that must always hold
 
 ### Who may see what
 - Only a game's quizmaster and its players can see it. Staff and admins look after accounts, and see no more of a game than anyone else.
 - Someone who is signed in and has a game's code can see its question, who asked it and how many have joined.
-- Until guessing ends, a chime's number is seen only by its owner and by anyone who spent their look on it.
+- Until guessing ends, a chime's number is seen only by its owner and by anyone who spent their look on it, so never by the quizmaster.
 - Until guessing ends, only the quizmaster sees the answer, and only its owner sees a final guess.
-- Once a round has ended, everyone in the game hears whose chime rang. Until then nobody does.
+- Once a round has ended, everyone in the game hears whose chime rang, all together. Until then nobody does, so it doesn't pay to go last.
 - A chime rings exactly when the answer is at least its number.
 - When guessing ends, everyone in the game sees the answer, every chime and every guess.
 
@@ -38,15 +30,19 @@ Each has the answer that the app gives today.
 - A turn, which is a round or the final guessing, ends by itself when the last player has taken it.
 - A turn that someone has yet to take is ended only by the quizmaster, or after 24 hours by a player who has taken it.
 - A player hangs at most one chime in each round, during that round, and nobody can move it.
-- A player looks at most once in a game, at one chime that a rival has hung.
+- A player looks at most once in a game, at one chime that a rival has hung, and sees none of their others.
 - A player makes at most one final guess, after the third round, and nobody can change it.
 
 ## Other rules that a user would notice
+- Answers, chimes and guesses run from 0 to 999,999,999,999, so none is negative.
+- Whoever's final guess is closest wins, above or below. Equally close guesses share a place.
+- One person may have two accounts, even as quinn@ and quinn+2@ at one host. Each counts as a person of its own.
 - A typed code may be in either case, and anything in it but the letters A to Z is ignored.
 - A game starts only with the players whom its quizmaster was shown. If someone has just joined or left, they have to press again.
 - A look can be spent in any turn, even on a chime that hasn't been heard yet. Everyone sees which chime it was spent on.
 - A turn can't be ended early until someone has taken it. Whoever misses a round plays on, and whoever misses the guessing has no place.
-- A game that's called off has no winner, and reveals nothing.
+- A game that's called off has no winner and reveals nothing. It no longer shows which chimes rang.
 - A browser plays no sound until its page has been clicked or typed in. Everything that's heard is also written, but for a peal of every player's note at the reveal, which means nothing.
 - When a game is over, the first of its people to ask the next question invites all the rest. If that one is called off, another can be asked from either game, and invites the people of both.
+- A next question that's never started stands until its quizmaster calls it off. The others can ask afresh, but have to pass that code round themselves.
 - The first screen lists every game that's under way, and the last three to end. History keeps each one that wasn't called off, and a shared win counts as a win.
