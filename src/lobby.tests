@@ -1,9 +1,11 @@
 import tasks
 import test_tabs { css, open_tab }
-import server/scenarios { anonymous, becomes_true, wait }
+import server/scenarios { anonymous, becomes_true, kill, start, wait }
 import ./account { join_by_form, joined, signed_in }
-import ./helpers { gathered, muted }
+import ./games
+import ./helpers { gathered, muted, start_game }
 import ./main { play }
+import ./board
 
 with scenarios
 
@@ -50,6 +52,43 @@ test "nine people race for the last seven places, and exactly seven get in" {
     replies = tasks.map_index(latecomers.size, i => latecomers[i].post_call(joining))
     expect replies.count(reply => reply.contains("This game is full.")) == 2
     expect party.seen_by(party.quinn).players.size == 10
+  })
+}
+
+// ## Bars
+
+const removed = "The quizmaster removed you from this game."
+
+test "a removed player is kept out of that one game, even after a restart" with test_tabs {
+  play(() => {
+    party = gathered()
+    party.quinn.send(Server.lobby.remove(party.id, party.id_of("Cy")))
+    expect party.cy.send(Server.lobby.join(party.code)) fails e and e.message == removed
+    kill()
+    start([])
+    expect party.cy.send(Server.lobby.join(party.code)) fails e and e.message == removed
+    cy = party.cy.open_tab("/join/{party.code}")
+    expect cy.is_visible(removed) and not cy.is_visible("Join the game")
+
+    start_game(party.quinn, party.id)
+    expect party.seen_by(party.quinn).players.map(it => it.name) == ["Ann", "Bo"]
+    expect party.cy.send(Server.lobby.invitation(party.code)).admission == :closed(removed)
+
+    other_id = party.quinn.send(Server.games.ask(none, "How many mugs?", 12))
+    other_code = copy party.quinn.send(Server.board.show(other_id)).code
+    expect party.cy.send(Server.lobby.join(other_code)) == other_id
+  })
+}
+
+test "leaving just before the quizmaster's press doesn't escape the bar" with test_tabs {
+  play(() => {
+    party = gathered()
+    (quinn, cy_id) = (party.open(party.quinn), party.id_of("Cy"))
+    quinn.set_network(:lost_request(1))
+    quinn.click("Remove Cy")
+    party.cy.send(Server.lobby.remove(party.id, cy_id))
+    wait(10s)
+    expect party.cy.send(Server.lobby.join(party.code)) fails e and e.message == removed
   })
 }
 
