@@ -33,6 +33,12 @@ pub State is saved_state.Stored {
     )
     proved require kept_players
 
+    kept_bars = tx.keeps_rule(
+      "whoever the quizmaster removes is barred and has no seat, until the quizmaster lifts that",
+      bars_hold(before, after, tx),
+    )
+    proved require kept_bars
+
     kept_seats = tx.keeps_rule(
       "a game has at most ten players, each in one seat, and starts with at least two",
       seats_fit(before, after),
@@ -95,6 +101,21 @@ fn players_choose(before: State, after: State, tx: saved_state.Tx) -> Bool {
       and was.player_ids.all(id => players.has(id) or id == tx.user_id or is_quizmaster)
   })
 }
+
+fn bars_hold(before: State, after: State, tx: saved_state.Tx) -> Bool {
+  after.games.all_changes(before.games, (_, old_game, new_game) => {
+    game = new_game else return true
+    was = old_game else return game.barred_ids.is_empty()
+    may_bar = tx.user_id == was.quizmaster_id and was.stage is :gathering
+    (may_bar or game.barred_ids == was.barred_ids)
+      and was.player_ids.all(id => {
+        game.player_ids.has(id) or id == tx.user_id or game.barred_ids.has(id)
+      })
+      and (game.keeps_barred_out() or not was.keeps_barred_out())
+  })
+}
+
+fn Game.keeps_barred_out(self) -> Bool { @barred_ids.all(id => not @player_ids.has(id)) }
 
 // A proof starts from any rows at all, so this asks that players who did fit still do. A new game
 // has none.

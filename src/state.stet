@@ -23,7 +23,8 @@ pub data Game {
   player_ids: List<Text> = [],  // in the order that they joined
   stage: Stage = :gathering,
   stage_began: Moment,
-  follows: Text? = none,  // the id of a game whose people are invited to this one
+  follows: Text? = none,        // the id of a game whose people are invited to this one
+  barred_ids: List<Text> = [],  // in the order that the quizmaster removed them
 }
 
 // After a day, the players needn't wait for the quizmaster to end a turn.

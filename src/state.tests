@@ -18,6 +18,7 @@ fn is_allowed(
   user_id: Str,
   at: Stage = :gathering,
   players: List<Text> = ["ann", "bo"],
+  barred: List<Text> = [],
   role: Int = 0,
   waited: Duration = 0s,
   make_edit: fn(edit State),
@@ -27,6 +28,7 @@ fn is_allowed(
     ..quinns_game(),
     code: "LMNPQRST",
     player_ids: players,
+    barred_ids: barred,
     stage: at,
   })
 
@@ -72,15 +74,19 @@ test "nobody can change an answer" {
   expect not is_allowed(user_id, role: role, db => db.answers.remove("g"))
 }
 
-fn seat(edit db: State, player_ids: List<Text>) {
-  edit_game(edit db, game => game.player_ids = player_ids)
+fn seat(edit db: State, player_ids: List<Text>, barred: List<Text> = []) {
+  edit_game(edit db, game => {
+    game.player_ids = player_ids
+    game.barred_ids = barred
+  })
 }
 
 test "players join and leave by their own choice, unless the quizmaster removes them" {
   expect is_allowed("cy", db => seat(edit db, ["ann", "bo", "cy"]))
   expect not is_allowed(each("quinn", "ann"), db => seat(edit db, ["ann", "bo", "cy"]))
   expect not is_allowed("quinn", db => seat(edit db, ["ann", "bo", "quinn"]))
-  expect is_allowed(each("bo", "quinn"), db => seat(edit db, ["ann"]))
+  expect is_allowed("bo", db => seat(edit db, ["ann"]))
+  expect is_allowed("quinn", db => seat(edit db, ["ann"], barred: ["bo"]))
   expect not is_allowed("ann", db => seat(edit db, ["ann"]))
 
   with_ann = Game { ..quinns_game(), player_ids: ["ann"] }
@@ -90,6 +96,24 @@ test "players join and leave by their own choice, unless the quizmaster removes 
 test "nobody joins or leaves once a game has started" {
   expect not is_allowed("cy", at: :round(1), db => seat(edit db, ["ann", "bo", "cy"]))
   expect not is_allowed(each("bo", "quinn"), at: :round(1), db => seat(edit db, ["ann"]))
+}
+
+test "whoever the quizmaster removes is barred, and has no seat" {
+  expect not is_allowed("quinn", db => seat(edit db, ["ann"]))
+  expect not is_allowed("quinn", db => seat(edit db, ["ann", "bo"], barred: ["bo"]))
+  expect not is_allowed("cy", barred: ["cy"], db => {
+    seat(edit db, ["ann", "bo", "cy"], barred: ["cy"])
+  })
+}
+
+test "only the quizmaster sets or lifts a bar, and only before the start" {
+  (user_id, at) = (each("quinn", "ann", "cy"), each(Stage.gathering, :round(1), :called_off))
+  may = user_id == "quinn" and at is :gathering
+  expect is_allowed(user_id, at: at, db => seat(edit db, ["ann", "bo"], barred: ["cy"])) == may
+  expect is_allowed(user_id, at: at, barred: ["cy"], db => seat(edit db, ["ann", "bo"])) == may
+
+  with_a_bar = Game { ..quinns_game(), barred_ids: ["cy"] }
+  expect not is_allowed("quinn", db => add_game(edit db, "h", with_a_bar))
 }
 
 test "nobody takes two seats, and there's no eleventh" {

@@ -18,6 +18,7 @@ spec fn is_well_seated(game: Game) -> Bool {
   ids.size <= 10
     and (ids.size >= 2 or game.stage is :gathering | :called_off)
     and not ids.has(game.quizmaster_id)
+    and (every id in game.barred_ids { not ids.has(id) })
     and every id in ids { ids.count(other => other == id) <= 1 }
 }
 
