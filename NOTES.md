@@ -3,7 +3,6 @@
 ## Open questions about the spec
 Each has the answer that the app gives today.
 
-- **May someone who was removed join again?** Yes, as often as they like while they have the code. So a quizmaster can keep someone out only by asking afresh, with a new code. Removing could bar them instead, though a slip of the finger would then be final.
 - **May two players have the same name?** Yes, and nobody can change theirs. Only their colors differ, so "Sam wins" doesn't say which, and someone with the code can pose as a friend. The second could be numbered.
 - **Is there a limit on asking, or on trying codes?** No. One account can save over a thousand games a second, which are never removed, and can try as many codes. That matters if strangers can reach the server.
 
@@ -23,6 +22,8 @@ Each has the answer that the app gives today.
 - Nobody can change a question or its answer once it's asked, not even the quizmaster.
 - The quizmaster doesn't play in their own game.
 - Nobody is put in a game by someone else, and only the quizmaster can take someone else out.
+- Someone whom the quizmaster removes is barred from that one game, even if they left just before the press. Leaving by oneself bars nobody.
+- Someone who is barred from a game has no seat in it, and only its quizmaster can set or lift a bar.
 - A game is played by 2 to 10 players, besides its quizmaster, and nobody has two seats.
 - Nobody joins or leaves once a game has started.
 - A game goes through three rounds, the final guesses and the reveal, in that order, and never goes back.
@@ -38,6 +39,7 @@ Each has the answer that the app gives today.
 - Whoever's final guess is closest wins, above or below. Equally close guesses share a place.
 - One person may have two accounts, even as quinn@ and quinn+2@ at one host. Each counts as a person of its own.
 - A typed code may be in either case, and anything in it but the letters A to Z is ignored.
+- A game's code, link and invitation tell someone who is barred that they were removed, even once it has started. Only someone who has joined a game can be barred from it.
 - A game starts only with the players whom its quizmaster was shown. If someone has just joined or left, they have to press again.
 - A look can be spent in any turn, even on a chime that hasn't been heard yet. Everyone sees which chime it was spent on.
 - A turn can't be ended early until someone has taken it. Whoever misses a round plays on, and whoever misses the guessing has no place.

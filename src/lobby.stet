@@ -32,7 +32,7 @@ export query invitation(user: User, db: State, code: Text) -> Invitation {
 
 fn admission(user: User, id: Str, game: Game) -> Admission {
   if access.is_in(game, user.id) { return :inside(id) }
-  if permissions.why_not_join(game) is some(reason) { :closed(reason) } else { :open }
+  if permissions.why_not_join(game, user.id) is some(reason) { :closed(reason) } else { :open }
 }
 
 // Returns the game's id. For someone who is in it already, nothing changes.
@@ -43,7 +43,9 @@ export mutation join(edit db: State, edit tx: Tx, code: Text) -> Text {
       succeeds
         == (was.quizmaster_id == tx.user_id
           or was.player_ids.has(tx.user_id)
-          or (was.stage is :gathering and was.player_ids.size < 10))
+          or (was.stage is :gathering
+            and was.player_ids.size < 10
+            and not was.barred_ids.has(tx.user_id)))
     }
   }
 
@@ -56,12 +58,13 @@ export mutation join(edit db: State, edit tx: Tx, code: Text) -> Text {
 
   (id, game) = access.invited_to(db, code)
   if access.is_in(game, tx.user_id) { return id }
-  enforce(permissions.why_not_join(game))
+  enforce(permissions.why_not_join(game, tx.user_id))
   _ = db.games.update(id, saved => saved.player_ids.push(tx.user_id))
   id
 }
 
-// A player leaves by removing themselves.
+// A player leaves by removing themselves. One whom the quizmaster removes is barred, even if they
+// have just left. Any other id is ignored, or a quizmaster could save whatever text they liked.
 export mutation remove(edit db: State, edit tx: Tx, id: Text, player_id: Text) {
   claim succeeds
     == ((old db).games.row(id) is some(was)
@@ -74,6 +77,29 @@ export mutation remove(edit db: State, edit tx: Tx, id: Text, player_id: Text) {
     }
   }
 
+  claim if succeeds and (old db).games.row(id) is some(was) {
+    is_put_out = player_id != tx.user_id and has_joined(was, player_id)
+    db.games.row(id) is some(left) and every other: Text {
+      has_joined(left, other) == has_joined(was, other)
+        and left.barred_ids.has(other)
+          == (was.barred_ids.has(other) or (other == player_id and is_put_out))
+    }
+  }
+
   enforce(permissions.why_not_remove(access.actor(db, tx, id), player_id))
-  _ = db.games.update(id, game => game.player_ids.retain(other => other != player_id))
+  _ = db.games.update(id, game => {
+    if game.player_ids.has(player_id) { add_once(edit game.former_ids, player_id) }
+    game.player_ids.retain(other => other != player_id)
+    if player_id != tx.user_id and game.former_ids.has(player_id) {
+      add_once(edit game.barred_ids, player_id)
+    }
+  })
+}
+
+fn add_once(edit ids: List<Text>, id: Str) {
+  if not ids.has(id) { ids.push(id) }
+}
+
+spec fn has_joined(game: Game, user_id: Str) -> Bool {
+  game.player_ids.has(user_id) or game.former_ids.has(user_id)
 }

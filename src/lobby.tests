@@ -3,7 +3,7 @@ import test_tabs { css, open_tab }
 import server/scenarios { anonymous, becomes_true, kill, start, wait }
 import ./account { join_by_form, joined, signed_in }
 import ./games
-import ./helpers { gathered, muted, start_game }
+import ./helpers { finished, gathered, muted, start_game }
 import ./main { play }
 import ./board
 
@@ -89,6 +89,19 @@ test "leaving just before the quizmaster's press doesn't escape the bar" with te
     party.cy.send(Server.lobby.remove(party.id, cy_id))
     wait(10s)
     expect party.cy.send(Server.lobby.join(party.code)) fails e and e.message == removed
+  })
+}
+
+test "the next question's invitation tells someone who was removed from it" with test_tabs {
+  play(() => {
+    party = finished([90, 80, 95])
+    id = party.bo.send(Server.games.ask(party.id, "How many mugs?", 12))
+    cy = party.open(party.cy)
+    cy.click("Join the game")
+    cy.back()
+    party.bo.send(Server.lobby.remove(id, party.id_of("Cy")))
+    expect becomes_true(5s, () => cy.is_visible(removed))
+    expect not cy.is_visible("Join the game")
   })
 }
 

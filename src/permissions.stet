@@ -10,7 +10,8 @@ pub fn enforce(refusal: Str?) {
   if refusal is some(reason) { fail calls.forbidden(reason) }
 }
 
-pub fn why_not_join(game: Game) -> Str? {
+pub fn why_not_join(game: Game, user_id: Str) -> Str? {
+  if game.barred_ids.has(user_id) { return "The quizmaster removed you from this game." }
   if game.stage is not :gathering { return "It's too late to join this game." }
   if game.player_ids.size >= most_players { return "This game is full." }
   none

@@ -25,6 +25,7 @@ pub data Game {
   stage_began: Moment,
   follows: Text? = none,        // the id of a game whose people are invited to this one
   barred_ids: List<Text> = [],  // in the order that the quizmaster removed them
+  former_ids: List<Text> = [],  // whoever has ever left or been removed, even if they came back
 }
 
 // After a day, the players needn't wait for the quizmaster to end a turn.

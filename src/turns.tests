@@ -15,10 +15,8 @@ test "only the quizmaster starts a game, and only with two players or more" {
     starting = Server.turns.start(party.id, ids)
     expect party.ann.send(starting) fails e
       and e.message == "Only the quizmaster can start the game."
-    for name in ["Bo", "Cy"] {
-      party.quinn.send(Server.lobby.remove(party.id, party.id_of(name)))
-    }
-
+    party.bo.send(Server.lobby.remove(party.id, party.id_of("Bo")))
+    party.quinn.send(Server.lobby.remove(party.id, party.id_of("Cy")))
     expect party.quinn.send(Server.turns.start(party.id, ids[..1])) fails e
       and e.message == "A game needs at least two players."
 
@@ -73,11 +71,11 @@ test "a player who has moved can end a turn a day after that turn began" {
 
 // ## Through the page
 
-test "a start that crosses with a removed player's return doesn't shut them in" with test_tabs {
+test "a start that crosses with a player's return doesn't shut them in" with test_tabs {
   play(() => {
     party = gathered()
     quinn = party.open(party.quinn)
-    quinn.click("Remove Cy")
+    party.cy.send(Server.lobby.remove(party.id, party.id_of("Cy")))
     wait(2s)
     quinn.set_network(:lost_request(1))
     quinn.click("Start with 2 players")
