@@ -11,6 +11,7 @@ Each has the answer that the app gives today.
 ### Who may see what
 - Only a game's quizmaster and its players can see it. Staff and admins look after accounts, and see no more of a game than anyone else.
 - Someone who is signed in and has a game's code can see its question, who asked it and how many have joined.
+- Until the start, the quizmaster alone sees who is barred. After that, nobody does.
 - Until guessing ends, a chime's number is seen only by its owner and by anyone who spent their look on it, so never by the quizmaster.
 - Until guessing ends, only the quizmaster sees the answer, and only its owner sees a final guess.
 - Once a round has ended, everyone in the game hears whose chime rang, all together. Until then nobody does, so it doesn't pay to go last.
@@ -24,6 +25,7 @@ Each has the answer that the app gives today.
 - Nobody is put in a game by someone else, and only the quizmaster can take someone else out.
 - Someone whom the quizmaster removes is barred from that one game, even if they left just before the press. Leaving by oneself bars nobody.
 - Someone who is barred from a game has no seat in it, and only its quizmaster can set or lift a bar.
+- A bar can be lifted until the start. That seats nobody: the person may then join by themselves, if there's room.
 - A game is played by 2 to 10 players, besides its quizmaster, and nobody has two seats.
 - Nobody joins or leaves once a game has started.
 - A game goes through three rounds, the final guesses and the reveal, in that order, and never goes back.

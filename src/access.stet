@@ -60,6 +60,15 @@ pub fn next_code(db: State, viewer: Viewer) -> Text? {
   next.code
 }
 
+// Only the quizmaster sees who is barred, and only until the start.
+pub fn barred_ids(viewer: Viewer) -> List<Text> {
+  if viewer.is_quizmaster() and viewer.game.stage is :gathering {
+    viewer.game.barred_ids
+  } else {
+    []
+  }
+}
+
 // The user's games, newest first.
 pub fn games_of(db: State, user: User) -> List<Viewer> {
   claim every found in result {

@@ -210,6 +210,10 @@ fn hang_every_chime(id: Str, players: [TestClient]) {
 fn set_up_games(name: Str, quizmaster: TestClient, players: [TestClient]) {
   ids = List.filled_by(4, i => quizmaster.send(Server.games.ask(none, "{name} {i}?", 84)))
   for id in ids { seat(quizmaster, id, players) }
+  first_id = copy quizmaster.send(Server.board.show(ids[0])).players[0].id
+  quizmaster.send(Server.lobby.remove(ids[0], first_id))
+  quizmaster.send(Server.lobby.lift_bar(ids[0], first_id))
+  seat(quizmaster, ids[0], players)
   for id in ids[1..] { start_game(quizmaster, id) }
   players[0].send(Server.moves.hang(ids[1], 1, 50))
   for id in ids[2..] { hang_every_chime(id, players) }

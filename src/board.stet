@@ -17,6 +17,7 @@ pub data Board {
   answer: Number?,
   stage: Stage,
   players: List<Player>,
+  barred: List<BarredPerson>,
   next_code: Text?,
   may_start: Bool,
   may_end_turn: Bool,
@@ -33,6 +34,8 @@ pub data Player {
   guess: Number?,
   may_remove: Bool,
 }
+
+pub data BarredPerson { key id: Text, name: Text }
 
 // Everyone sees where a player looked, but not what they saw.
 pub data SpentLook { owner: Text, round: Round }
@@ -51,6 +54,7 @@ export query show(user: User, now: Now, db: State, id: Text) -> Board {
   claim if succeeds { shows_the_numbers(db, result, user.id) }
   claim if succeeds { shows_the_guesses(db, result, user.id) }
   claim if succeeds { shows_the_next_code(db, result) }
+  claim if succeeds { shows_the_bars(db, result, user.id) }
 
   viewer = access.viewer(db, user, id)
   game = viewer.game
@@ -63,6 +67,9 @@ export query show(user: User, now: Now, db: State, id: Text) -> Board {
     answer: access.answer(db, viewer),
     stage: game.stage,
     players: game.player_ids.map(player_id => show_player(db, viewer, player_id)),
+    barred: access.barred_ids(viewer).map(person_id => {
+      BarredPerson { id: person_id, name: account.name_of(db, person_id) }
+    }),
     next_code: access.next_code(db, viewer),
     may_start: permissions.why_not_start(viewer, game.player_ids) is none,
     may_end_turn: permissions.why_not_end_turn(db, viewer, game.stage, now) is none,
@@ -154,6 +161,12 @@ spec fn shows_the_guesses(db: State, board: Board, user_id: Str) -> Bool {
     may_see = user_id == player.id or board.stage is :revealed
     player.guess == if may_see { inside(db.guesses.row((board.id, player.id))) } else { none }
   }
+}
+
+spec fn shows_the_bars(db: State, board: Board, user_id: Str) -> Bool {
+  game = db.games.row(board.id) else return false
+  if game.quizmaster_id != user_id or game.stage is not :gathering { return board.barred.is_empty() }
+  board.barred.map(person => person.id) == game.barred_ids
 }
 
 // A code lets its holder in, so the only other one on a board is that of its next question.

@@ -103,3 +103,19 @@ fn add_once(edit ids: List<Text>, id: Str) {
 spec fn has_joined(game: Game, user_id: Str) -> Bool {
   game.player_ids.has(user_id) or game.former_ids.has(user_id)
 }
+
+// This seats nobody. They can join again if they like.
+export mutation lift_bar(edit db: State, edit tx: Tx, id: Text, person_id: Text) {
+  claim succeeds
+    == ((old db).games.row(id) is some(was)
+      and was.stage is :gathering
+      and was.quizmaster_id == tx.user_id)
+  claim if succeeds and (old db).games.row(id) is some(was) {
+    db.games.row(id) is some(game) and game.player_ids == was.player_ids and every other: Text {
+      game.barred_ids.has(other) == (was.barred_ids.has(other) and other != person_id)
+    }
+  }
+
+  enforce(permissions.why_not_lift_bar(access.actor(db, tx, id)))
+  _ = db.games.update(id, game => game.barred_ids.retain(other => other != person_id))
+}

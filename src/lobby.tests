@@ -5,6 +5,7 @@ import ./account { join_by_form, joined, signed_in }
 import ./games
 import ./helpers { finished, gathered, muted, start_game }
 import ./main { play }
+import ./people { invited }
 import ./board
 
 with scenarios
@@ -102,6 +103,74 @@ test "the next question's invitation tells someone who was removed from it" with
     party.bo.send(Server.lobby.remove(id, party.id_of("Cy")))
     expect becomes_true(5s, () => cy.is_visible(removed))
     expect not cy.is_visible("Join the game")
+  })
+}
+
+test "only the quizmaster sees a bar or lifts it, which seats nobody" with test_tabs {
+  play(() => {
+    party = gathered()
+    lifting = Server.lobby.lift_bar(party.id, party.id_of("Cy"))
+    quinn = party.open(party.quinn)
+    quinn.click("Remove Cy")
+    expect quinn.texts(css(".barred .name")) == ["Cy"]
+    expect party.seen_by(party.ann).barred.is_empty()
+    expect not party.open(party.ann).is_visible("Removed")
+    expect party.ann.send(lifting) fails e
+      and e.message == "Only the quizmaster can let someone back."
+    expect party.cy.send(lifting) fails e and e.kind is :not_found
+
+    cy = muted(party.cy.open_tab("/join/{party.code}"))
+    wait(1s)
+    quinn.click("Let Cy back")
+    expect not quinn.is_visible("Removed") and quinn.texts(css(".player h3")) == ["Ann", "Bo"]
+    expect becomes_true(5s, () => cy.is_visible("Join the game"))
+    wait(1s)
+    cy.click("Join the game")
+
+    party.bo.send(Server.lobby.remove(party.id, party.id_of("Bo")))
+    _ = party.bo.send(Server.lobby.join(party.code))
+    expect party.seen_by(party.quinn).players.map(it => it.name) == ["Ann", "Cy", "Bo"]
+  })
+}
+
+test "once a game has started, its bars aren't shown or lifted" {
+  play(() => {
+    party = gathered()
+    cy_id = party.id_of("Cy")
+    party.quinn.send(Server.lobby.remove(party.id, cy_id))
+    start_game(party.quinn, party.id)
+    expect party.seen_by(party.quinn).barred.is_empty()
+    expect party.quinn.send(Server.lobby.lift_bar(party.id, cy_id)) fails e
+      and e.message == "It's too late to let anyone back."
+  })
+}
+
+test "a person is barred just once, and not if they've never joined" {
+  play(() => {
+    party = gathered()
+    (cy_id, (_, stranger_id)) = (party.id_of("Cy"), invited("di"))
+    for id in [cy_id, stranger_id, "made up", cy_id] {
+      party.quinn.send(Server.lobby.remove(party.id, id))
+    }
+
+    expect party.seen_by(party.quinn).barred.map(it => it.id) == [cy_id]
+  })
+}
+
+test "a join that crosses with a removal never leaves a barred player seated" {
+  play(() => {
+    party = gathered()
+    removing = Server.lobby.remove(party.id, party.id_of("Cy"))
+    party.cy.send(removing)
+    simulate(only: [], () => {
+      _ = tasks.all(
+        () => party.cy.post_call(Server.lobby.join(party.code)),
+        () => party.quinn.post_call(removing),
+      )
+      board = party.seen_by(party.quinn)
+      expect board.players.map(it => it.name) == ["Ann", "Bo"]
+      expect board.barred.map(it => it.name) == ["Cy"]
+    })
   })
 }
 

@@ -26,6 +26,12 @@ pub fn why_not_remove(viewer: Viewer, player_id: Str) -> Str? {
   none
 }
 
+pub fn why_not_lift_bar(viewer: Viewer) -> Str? {
+  if not viewer.is_quizmaster() { return "Only the quizmaster can let someone back." }
+  if viewer.game.stage is not :gathering { return "It's too late to let anyone back." }
+  none
+}
+
 pub fn why_not_start(viewer: Viewer, player_ids: [Text]) -> Str? {
   if not viewer.is_quizmaster() { return "Only the quizmaster can start the game." }
   if viewer.game.stage is not :gathering { return "This game isn't waiting to start." }

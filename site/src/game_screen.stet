@@ -6,7 +6,7 @@ import ../../src/board { Board }
 import ../../src/turns
 import ./how_to_play { HowToPlay }
 import ./layout { Shell }
-import ./lobby_panel { LobbyPanel }
+import ./lobby_panel { BarredList, LobbyPanel }
 import ./next_game { NextGame }
 import ./porch { Porch }
 import ./results { Results }
@@ -60,6 +60,7 @@ view Playing(board: Board) {
           <TurnPanel board={board}/>
         }
       </div>
+      if not board.barred.is_empty() { <BarredList game_id={board.id} barred={board.barred}/> }
       if board.answer is some(answer) { <SealedAnswer answer={answer}/> }
     </div>
     <div class="stack">

@@ -3,7 +3,8 @@ import browser
 import icons { Icon }
 import widgets/toasts
 import ../../share/codes
-import ../../src/board { Board }
+import ../../src/board { BarredPerson, Board }
+import ../../src/lobby
 import ../../src/turns
 
 pub view LobbyPanel(board: Board) {
@@ -21,6 +22,27 @@ pub view LobbyPanel(board: Board) {
   } else {
     <p class="muted">"{board.quizmaster} will start the game when everyone's here."</p>
   }
+}
+
+pub view BarredList(game_id: Str, barred: [BarredPerson]) {
+  <div class="card stack barred">
+    <h2>"Removed"</h2>
+    <p class="muted">"They can't join unless you let them back. Only you see this list."</p>
+    <ul class="list">
+      for person in barred {
+        <li>
+          <span class="name">{person.name}</span>
+          <button
+            class="small"
+            aria-label="Let {person.name} back"
+            on.click={await Server.lobby.lift_bar(game_id, person.id)}
+          >
+            "Let back"
+          </button>
+        </li>
+      }
+    </ul>
+  </div>
 }
 
 fn copy_link(code: Str) {
