@@ -165,7 +165,10 @@ spec fn shows_the_guesses(db: State, board: Board, user_id: Str) -> Bool {
 
 spec fn shows_the_bars(db: State, board: Board, user_id: Str) -> Bool {
   game = db.games.row(board.id) else return false
-  if game.quizmaster_id != user_id or game.stage is not :gathering { return board.barred.is_empty() }
+  if game.quizmaster_id != user_id or game.stage is not :gathering {
+    return board.barred.is_empty()
+  }
+
   board.barred.map(person => person.id) == game.barred_ids
 }
 

@@ -1,7 +1,7 @@
 import tasks
 import test_tabs { BrowserTab, css }
 import server/scenarios { becomes_true, wait }
-import ./account { joined }
+import ./account { joined, joined_as }
 import ./helpers { after_rounds, finished, gathered, start_game }
 import ./lobby
 import ./main { play }
@@ -64,6 +64,61 @@ test "a player thinks twice, looks, and knows more than before" with test_tabs {
 
     expect becomes_true(3s, () => cy.is_visible("Ann looked at Bo's chime 2."))
     expect cy.texts(css(".tag strong")) == ["30", "60"]
+  })
+}
+
+// ## Names
+
+test "namesakes are numbered in the order that they joined, after the quizmaster" {
+  play(() => {
+    (party, di) = (gathered(["Quinn", "Sam", "sam", "Quinn"]), joined_as("Di", "Sam"))
+    _ = di.send(Server.lobby.join(party.code))
+    for person in party.players() + [party.quinn, di] {
+      board = party.seen_by(person)
+      expect board.quizmaster == "Quinn"
+      expect board.players.map(it => it.name) == ["Sam", "sam (2)", "Quinn (2)", "Sam (3)"]
+    }
+
+    expect di.send(Server.account.my_name()) == "Sam"
+    party.ann.send(Server.lobby.remove(party.id, party.id_of("Sam")))
+    expect party.seen_by(di).players.map(it => it.name) == ["sam", "Quinn (2)", "Sam (2)"]
+  })
+}
+
+test "a number that's part of someone's own name is skipped" {
+  play(() => {
+    party = gathered(["Quinn", "Sam", "Sam (2)", "Sam"])
+    expect party.seen_by(party.bo).players.map(it => it.name) == ["Sam", "Sam (2)", "Sam (3)"]
+  })
+}
+
+test "the looks and the results say which Sam" with test_tabs {
+  play(() => {
+    party = gathered(["Sam", "Sam", "Sam", "Sam"])
+    start_game(party.quinn, party.id)
+    for round in rounds { party.play_round(round) }
+    party.ann.send(Server.moves.look(party.id, party.seen_by(party.ann).players[2].id, 1))
+    party.guess([90, 80])
+    tab = party.open(party.ann)
+    expect tab.is_visible("Sam asks") and tab.is_visible("Waiting for Sam (4).")
+    expect tab.is_visible("Sam (2) looked at Sam (4)'s chime 1.")
+
+    party.cy.send(Server.moves.guess(party.id, 95))
+    expect becomes_true(3s, () => tab.is_visible("Sam (3) wins, off by 4."))
+    expect tab.texts(css(".ranked .name")) == ["Sam (3)", "Sam (2)", "Sam (4)"]
+    expect tab.texts(css(".lane h3")) == ["Sam (2)", "Sam (3)", "Sam (4)"]
+  })
+}
+
+test "namesakes who are barred are told apart too, and change nobody else's name" {
+  play(() => {
+    party = gathered(["Quinn", "Sam", "Sam", "Sam"])
+    for player in party.seen_by(party.quinn).players[..2] {
+      party.quinn.send(Server.lobby.remove(party.id, player.id))
+    }
+
+    expect party.seen_by(party.quinn).barred.map(it => it.name) == ["Sam (2)", "Sam (3)"]
+    for person in [party.quinn, party.cy] { expect party.seen_by(person).players[0].name == "Sam" }
   })
 }
 
