@@ -55,6 +55,8 @@ export query show(user: User, now: Now, db: State, id: Text) -> Board {
   claim if succeeds { shows_the_guesses(db, result, user.id) }
   claim if succeeds { shows_the_next_code(db, result) }
   claim if succeeds { shows_the_bars(db, result, user.id) }
+  claim if succeeds { tells_people_apart(db, result) }
+  claim if succeeds { names_each_look(db, result) }
 
   viewer = access.viewer(db, user, id)
   game = viewer.game
@@ -170,6 +172,35 @@ spec fn shows_the_bars(db: State, board: Board, user_id: Str) -> Bool {
   }
 
   board.barred.map(person => person.id) == game.barred_ids
+}
+
+// No two people are shown under the same name, whatever their accounts are called.
+spec fn tells_people_apart(db: State, board: Board) -> Bool {
+  game = db.games.row(board.id) else return false
+  (every one in board.players {
+    are_apart(one.id, one.name, game.quizmaster_id, board.quizmaster)
+      and (every other in board.players { are_apart(one.id, one.name, other.id, other.name) })
+      and (every other in board.barred { are_apart(one.id, one.name, other.id, other.name) })
+  })
+    and every one in board.barred {
+      are_apart(one.id, one.name, game.quizmaster_id, board.quizmaster)
+        and every other in board.barred { are_apart(one.id, one.name, other.id, other.name) }
+    }
+}
+
+spec fn are_apart(id: Str, name: Str, other_id: Str, other_name: Str) -> Bool {
+  id == other_id or name.trim().lower_ascii() != other_name.trim().lower_ascii()
+}
+
+// A look calls a chime's owner what the rest of the board does.
+spec fn names_each_look(db: State, board: Board) -> Bool {
+  every player in board.players {
+    every owner in board.players {
+      if db.looks.row((board.id, player.id)) is some(look) and look.owner_id == owner.id {
+        player.look is some(shown) and shown.owner == owner.name
+      }
+    }
+  }
 }
 
 // A code lets its holder in, so the only other one on a board is that of its next question.

@@ -143,7 +143,8 @@ pub fn by_removing(twins: Twins, caller: Tx, id: Text, player_id: Text) -> Prove
   twins.change_alike(caller, (db, tx) => lobby.remove(edit db, edit tx, id, player_id))
 }
 
-pub fn by_lifting_a_bar(twins: Twins, caller: Tx, id: Text, person_id: Text) -> Proved fails nothing {
+pub fn by_lifting_a_bar(twins: Twins, caller: Tx, id: Text, person_id: Text) -> Proved
+    fails nothing {
   claim result
 
   twins.change_alike(caller, (db, tx) => lobby.lift_bar(edit db, edit tx, id, person_id))
