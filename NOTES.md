@@ -3,7 +3,7 @@
 ## Open questions about the spec
 Each has the answer that the app gives today.
 
-- **May two players have the same name?** Yes, and nobody can change theirs. Only their colors differ, so "Sam wins" doesn't say which, and someone with the code can pose as a friend. The second could be numbered.
+- **Do names that only look alike match?** No. Only the case of A to Z and spaces at the ends are ignored. So "Émile" and "émile" aren't numbered, and someone can still pose as a friend with a Cyrillic "а", an invisible character or a doubled space inside the name.
 - **Is there a limit on asking, or on trying codes?** No. One account can save over a thousand games a second, which are never removed, and can try as many codes. That matters if strangers can reach the server.
 
 ## Rules that must always hold
@@ -17,6 +17,7 @@ Each has the answer that the app gives today.
 - Once a round has ended, everyone in the game hears whose chime rang, all together. Until then nobody does, so it doesn't pay to go last.
 - A chime rings exactly when the answer is at least its number.
 - When guessing ends, everyone in the game sees the answer, every chime and every guess.
+- No two people in a game are shown under the same name, and everyone in it sees the same names, wherever it names a person.
 
 ### Who may do what
 - Anyone who is signed in can ask a question, and is that game's quizmaster.
@@ -42,6 +43,8 @@ Each has the answer that the app gives today.
 - One person may have two accounts, even as quinn@ and quinn+2@ at one host. Each counts as a person of its own.
 - A typed code may be in either case, and anything in it but the letters A to Z is ignored.
 - A game's code, link and invitation tell someone who is barred that they were removed, even once it has started. Only someone who has joined a game can be barred from it.
+- A game names its quizmaster and then its seated players, in the order that they joined. Anyone whose name matches one already shown gets " (2)" after it, or the lowest higher number that makes it unique. So a number can change when someone leaves. An account's own name doesn't change.
+- Names match if they differ only in the case of A to Z or in spaces at the ends, which a numbered name loses. In the quizmaster's list, those who are barred are numbered after the players.
 - A game starts only with the players whom its quizmaster was shown. If someone has just joined or left, they have to press again.
 - A look can be spent in any turn, even on a chime that hasn't been heard yet. Everyone sees which chime it was spent on.
 - A turn can't be ended early until someone has taken it. Whoever misses a round plays on, and whoever misses the guessing has no place.

@@ -6,6 +6,7 @@ import server/private_rows { Private }
 import server/store
 import ../share/game { Number }
 import ../share/stage { Round, Stage }
+import ./access { Viewer, chime_number, has_rung }
 import ./board
 import ./games
 import ./lobby
@@ -72,7 +73,23 @@ pub fn by_another_board(twins: Twins, user: User, now: Now, id: Text) -> Proved 
   claim result
 
   if id == twins.game_id { return proof_only(true) }
+  prove hear_alike(twins.first, twins.second, id)
   twins.read_alike(db => board.show(user, now, db, id))
+}
+
+// Whether a game's people are told the same of its chimes by both stores.
+spec fn hear_alike(first: State, second: State, id: Str) -> Bool {
+  every viewer: Viewer {
+    every owner_id: Text {
+      every round: Round {
+        if viewer.game_id == id {
+          has_rung(first, viewer, owner_id, round) == has_rung(second, viewer, owner_id, round)
+            and chime_number(first, viewer, owner_id, round)
+              == chime_number(second, viewer, owner_id, round)
+        }
+      }
+    }
+  }
 }
 
 pub fn by_the_list_of_games(twins: Twins, user: User) -> Proved fails nothing {
