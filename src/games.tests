@@ -1,5 +1,8 @@
+import tasks
 import test_tabs { css, open_tab }
-import server/scenarios { anonymous, becomes_true, wait }
+import server/scenarios {
+  anonymous, becomes_true, checkpoint, kill, move_clock, start, stored_rows, wait,
+}
 import ./account { join_by_form, joined }
 import ./helpers { after_rounds, finished, muted }
 import ./main { play }
@@ -129,6 +132,71 @@ test "however often a next question is called off, all its people have the same 
     }
   })
 }
+
+// ## The limit on asking
+
+const too_many =
+  "You've asked 100 questions in the last 24 hours, which is the limit. Try again later."
+
+fn set_clock(to: Moment) { move_clock(Duration.from_ms(to.ms() - checkpoint().at)) }
+
+test "an account asks 100 questions in 24 hours, even across a restart" {
+  set_time_limit(120s)
+  play(() => {
+    (quinn, ann) = (joined("Quinn"), joined("Ann"))
+    asking = Server.games.ask(none, "How many steps?", 84)
+    _ = quinn.send(asking)
+    noon = quinn.send(Server.games.mine())[0].asked_at
+    set_clock(noon + 1h)
+    ids = List.filled_by(99, _ => quinn.send(asking))
+    for id in ids[..5] { quinn.send(Server.turns.call_off(id)) }
+
+    set_clock(noon + 24h - 1m)
+    expect quinn.send(asking) fails e and e.message == too_many
+    kill()
+    start([])
+    expect quinn.send(asking) fails e and e.message == too_many
+    expect quinn.send(Server.games.ask(ids[0], "How many mugs?", 12)) fails e
+      and e.message == too_many
+    _ = ann.send(asking)
+
+    set_clock(noon + 24h)
+    _ = quinn.send(asking)
+    expect quinn.send(asking) fails e and e.message == too_many
+  })
+}
+
+test "of 110 questions that are sent at once, exactly 100 are kept" {
+  set_time_limit(120s)
+  play(() => {
+    quinn = joined("Quinn")
+    replies = tasks.map_index(
+      110,
+      max_tasks: 20,
+      _ => quinn.post_call(Server.games.ask(none, "How many?", 1)),
+    )
+    expect replies.count(reply => reply.contains(too_many)) == 10
+    expect quinn.send(Server.games.mine()).size == 100
+  })
+}
+
+test "a question that's over the limit saves nothing, and stays in the form" with test_tabs {
+  set_time_limit(120s)
+  play(() => {
+    quinn = joined("Quinn")
+    for _ in 0..100 { _ = quinn.send(Server.games.ask(none, "How many?", 1)) }
+    tab = muted(quinn.open_tab("/ask"))
+    saved = stored_rows()
+    tab.type("Question", "How many steps?")
+    tab.type("Answer", "84")
+    tab.click("Seal the answer")
+    expect tab.is_visible(too_many)
+    expect tab.value("Question") == "How many steps?" and tab.value("Answer") == "84"
+    expect stored_rows() == saved
+  })
+}
+
+// ## The first screen
 
 test "the first screen says whose move it is" with test_tabs {
   play(() => {
