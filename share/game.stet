@@ -4,6 +4,7 @@
 pub const largest_number = 999_999_999_999
 pub const fewest_players = 2
 pub const most_players = 10
+pub const most_daily_questions = 100
 
 // An answer, a chime's number or a final guess.
 pub type Number = Int

@@ -1,5 +1,7 @@
+import calls { CallError }
 import tasks
 import test_tabs { css, open_tab }
+import server/saved_state
 import server/scenarios {
   anonymous, becomes_true, checkpoint, kill, move_clock, start, stored_rows, wait,
 }
@@ -164,6 +166,38 @@ test "an account asks 100 questions in 24 hours, even across a restart" {
     _ = quinn.send(asking)
     expect quinn.send(asking) fails e and e.message == too_many
   })
+}
+
+// After a pause, one account asks several questions. If they're next questions, each follows the
+// last one that it asked, which it calls off first.
+data Burst { pause: u8, asker: u8, size: u8, are_next: Bool }
+
+const pauses: List<Duration> = [1ms, 12h, 24h - 1ms, 24h]
+const askers: List<Text> = ["quinn", "quinn2"]
+
+test "a question is refused exactly when its asker has had 100 in 24 hours" (bursts: [Burst; 6]) {
+  set_time_limit(120s)
+  var db = State {}, now = Moment.epoch() + 48h
+  var accepted = List<(Text, Moment, Text)>()
+  for burst in bursts {
+    now += pauses[Int(burst.pause) % pauses.size]
+    asker = askers[Int(burst.asker) % askers.size]
+    var tx = saved_state.fake_tx(asker, now)
+    for _ in 0..=Int(burst.size) % 110 {
+      follows = if burst.are_next { accepted.last_where(it => it.0 == asker)?.2 } else { none }
+      if follows is some(id) { _ = db.games.update(id, game => game.stage = :called_off) }
+
+      asking = NewGame { code: draw_code(), follows, question: "How many?", answer: 1 }
+      if accepted.count(it => it.0 == asker and now - it.1 < 24h) < 100 {
+        accepted.push((asker, now, asking.save(backend.fake_user(asker), edit db, edit tx)))
+      } else {
+        expect asking.save(backend.fake_user(asker), edit db, edit tx) fails CallError(e)
+          and e.message == too_many
+      }
+    }
+  }
+
+  expect db.games.size() == accepted.size
 }
 
 test "of 110 questions that are sent at once, exactly 100 are kept" {

@@ -23,6 +23,12 @@ pub State is saved_state.Stored {
     )
     proved require kept_questions
 
+    kept_pace = tx.keeps_rule(
+      "an account asks at most 100 questions in any 24 hours",
+      asking_is_limited(before, after, tx),
+    )
+    proved require kept_pace
+
     answers_stay = answers.all_old_rows(before.answers, _ => false)
     kept_answers = tx.keeps_rule("nobody can change an answer", answers_stay)
     proved require kept_answers
@@ -85,8 +91,16 @@ fn questions_stay(before: State, after: State, tx: saved_state.Tx) -> Bool {
     was = old_game else return game.quizmaster_id == tx.user_id and after.answers.has(id)
     game.quizmaster_id == was.quizmaster_id
       and game.question == was.question
+      and game.asked_at == was.asked_at
       and game.code == was.code
       and game.follows == was.follows
+  })
+}
+
+fn asking_is_limited(before: State, after: State, tx: saved_state.Tx) -> Bool {
+  has_room = before.count_daily_questions(tx.user_id, tx.now) < most_daily_questions
+  after.games.all_changes(before.games, (_, old_game, new_game) => {
+    old_game is not none or (has_room and new_game?.asked_at == some(tx.now))
   })
 }
 

@@ -7,7 +7,7 @@ import server/members
 import server/private_rows { Private }
 import server/saved_state
 import server/store
-import ../share/game { Number, Question, fewest_players, most_players }
+import ../share/game { Number, Question, fewest_players, most_daily_questions, most_players }
 import ../share/stage { Round, Stage }
 import ./roles { Role }
 
@@ -35,6 +35,7 @@ pub data GameIndexes {
   code: store.Index<Text>,
   member: store.Index<Text>,
   follows: store.Index<Text>,
+  asked: store.Index<(Text, Moment)>,  // by whom, and when
 }
 
 pub GameIndexes is store.Indexes<Text, Game> {
@@ -54,6 +55,7 @@ pub GameIndexes is store.Indexes<Text, Game> {
     }
 
     @code.add_unique(game.code)
+    @asked.add((game.quizmaster_id, game.asked_at))
     @member.add(game.quizmaster_id)
     for id in game.player_ids { @member.add(id) }
     if game.follows is some(id) and game.stage is not :called_off { @follows.add_unique(id) }
@@ -89,6 +91,12 @@ pub fn State.has_moved(self, game_id: Str, player_id: Str, turn: Stage) -> Bool 
 
 pub fn State.all_have_moved(self, game_id: Str, game: Game) -> Bool {
   game.stage.is_turn() and game.player_ids.all(id => @has_moved(game_id, id, game.stage))
+}
+
+// How many questions someone has asked in the last 24 hours. No game is ever removed, so this has
+// those that were called off too.
+pub fn State.count_daily_questions(self, user_id: Str, now: Moment) -> Int {
+  @games.all_by(it => it.asked).under(user_id).after((user_id, now - 24h)).count()
 }
 
 pub const database = saved_state.Database<State>.new()

@@ -65,7 +65,23 @@ test "a question is asked with its answer, and stays as it was asked" {
   expect not is_allowed("cy", db => edit_game(edit db, game => game.quizmaster_id = "cy"))
   expect not is_allowed("quinn", db => edit_game(edit db, game => game.code = "ZZZZZZZZ"))
   expect not is_allowed("quinn", db => edit_game(edit db, game => game.follows = "h"))
+  expect not is_allowed("quinn", db => edit_game(edit db, game => game.asked_at += 1h))
   expect not is_allowed("quinn", db => db.games.remove("g"))
+}
+
+test "a question is dated when it's asked, and there's no 101st in 24 hours" {
+  expect not is_allowed("quinn", waited: 1h, db => add_game(edit db, "h", quinns_game()))
+
+  (earlier, waited) = (each(99, 100), each(23h, 24h))
+  var before = State {}
+  for i in 0..earlier {
+    add_game(edit before, "{i}", Game { ..quinns_game(), code: "{i}" })
+  }
+
+  var after = copy before, tx = saved_state.fake_tx("quinn", Moment.epoch() + waited)
+  add_game(edit after, "h", Game { ..quinns_game(), asked_at: tx.now })
+  saved_state.run_rules(before, after, edit tx)
+  expect (tx.broken_rule is none) == (earlier == 99 or waited == 24h)
 }
 
 test "nobody can change an answer" {
