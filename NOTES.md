@@ -4,7 +4,7 @@
 Each has the answer that the app gives today.
 
 - **Do names that only look alike match?** No. Only the case of A to Z and spaces at the ends are ignored. So "Émile" and "émile" aren't numbered, and someone can still pose as a friend with a Cyrillic "а", an invisible character or a doubled space inside the name.
-- **Is there a limit on asking, or on trying codes?** No. One account can save over a thousand games a second, which are never removed, and can try as many codes. That matters if strangers can reach the server.
+- **Is there a limit on trying codes?** No. One account can try over a thousand a second. That matters if strangers can reach the server.
 
 ## Rules that must always hold
 
@@ -21,6 +21,7 @@ Each has the answer that the app gives today.
 
 ### Who may do what
 - Anyone who is signed in can ask a question, and is that game's quizmaster.
+- An account asks at most 100 questions in any 24 hours, counting next questions and those called off. One asked exactly 24 hours ago no longer counts, and a restart forgets none.
 - Nobody can change a question or its answer once it's asked, not even the quizmaster.
 - The quizmaster doesn't play in their own game.
 - Nobody is put in a game by someone else, and only the quizmaster can take someone else out.

@@ -93,7 +93,8 @@ pub data NewGame { code: Text, follows: Text?, question: Question, answer: Numbe
 pub NewGame is backend.Change {
   fn save(self, _user: User, edit db: State, edit tx: Tx) -> Text {
     claim succeeds
-      == (@follows is none or (@follows is some(last) and may_follow(old db, last, tx.user_id)))
+      == ((old db).count_daily_questions(tx.user_id, tx.now) < 100
+        and (@follows is none or (@follows is some(last) and may_follow(old db, last, tx.user_id))))
     claim if succeeds {
       not (old db).games.has(result)
         and db.answers.row(result) == some(Private(tx.user_id, @answer))
@@ -113,6 +114,7 @@ pub NewGame is backend.Change {
       follows = asker.followed_id()
     }
 
+    enforce(permissions.why_not_ask(db, tx.user_id, tx.now))
     id = tx.new_id()
     game = Game {
       code: @code,

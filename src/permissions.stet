@@ -1,7 +1,7 @@
 // Who may do what. Each function returns why someone may not act, or none if they may. The board
 // asks these too, so the page offers only what the server would allow.
 import calls
-import ../share/game { fewest_players, most_players }
+import ../share/game { fewest_players, most_daily_questions, most_players }
 import ../share/stage { Round, Stage }
 import ./access { Viewer }
 import ./state { Game, State }
@@ -91,6 +91,14 @@ pub fn why_not_guess(db: State, viewer: Viewer) -> Str? {
   if viewer.game.stage is not :guessing { return "It isn't time for final guesses." }
   if db.has_moved(viewer.game_id, viewer.id, :guessing) {
     return "You've already made your final guess."
+  }
+
+  none
+}
+
+pub fn why_not_ask(db: State, user_id: Str, now: Moment) -> Str? {
+  if db.count_daily_questions(user_id, now) >= most_daily_questions {
+    return "You've asked 100 questions in the last 24 hours, which is the limit. Try again later."
   }
 
   none
