@@ -54,6 +54,61 @@ test "someone who guesses at codes has to wait, while they and everyone else pla
   })
 }
 
+// After a pause of none or three minutes, someone sends one kind of code several times.
+data Burst { has_paused: Bool, is_by_mal: Bool, way: Way, kind: CodeKind, size: u8 }
+
+// Ann is in the game whose code is right, and Mal is a stranger to it.
+type CodeKind = right | same_mistake | guesses
+
+test "a try is answered exactly when it's of one's own game, or one has guesses left" (
+  bursts: [Burst; 8],
+) {
+  set_time_limit(5m)
+  play(() => {
+    (party, mal) = (after_rounds(0), joined("Mal"))
+    var minute = 0, wrong_answers = List<(Bool, Int)>()
+    for burst in bursts {
+      if burst.has_paused {
+        wait(3m)
+        minute += 3
+      }
+
+      person = if burst.is_by_mal { mal } else { party.ann }
+      for i in 0..=Int(burst.size) % 70 {
+        code = match burst.kind {
+          :right => party.code
+          :same_mistake => "OOPS"
+          :guesses => made_up_code(i)
+        }
+
+        reply = send_code(person, burst.way, code)
+        recent = wrong_answers.count(it => it.0 == burst.is_by_mal and minute - it.1 < 5)
+        if burst.kind is :right and not burst.is_by_mal {
+          expect reply == ""
+        } else if recent >= 60 {
+          expect reply == must_wait
+        } else if burst.kind is :right {
+          expect reply
+            == if burst.way is :looking { "" } else { "It's too late to join this game." }
+        } else {
+          expect reply == no_game
+          wrong_answers.push((burst.is_by_mal, minute))
+        }
+      }
+    }
+  })
+}
+
+test "guesses that are sent at once get no more answers" {
+  set_time_limit(120s)
+  play(() => {
+    mal = joined("Mal")
+    replies =
+      tasks.map_index(200, max_tasks: 20, i => send_code(mal, Way.all[i % 2], made_up_code(i)))
+    expect replies.count(it => it == no_game) == 60 and replies.count(it => it == must_wait) == 140
+  })
+}
+
 // Each is different, and has vowels, so no game has it.
 fn made_up_code(n: Int) -> Text {
   var code = "AEIOU"
