@@ -4,13 +4,13 @@
 Each has the answer that the app gives today.
 
 - **Do names that only look alike match?** No. Only the case of A to Z and spaces at the ends are ignored. So "Émile" and "émile" aren't numbered, and someone can still pose as a friend with a Cyrillic "а", an invisible character or a doubled space inside the name.
-- **Is there a limit on trying codes?** No. One account can try over a thousand a second. That matters if strangers can reach the server.
 
 ## Rules that must always hold
 
 ### Who may see what
 - Only a game's quizmaster and its players can see it. Staff and admins look after accounts, and see no more of a game than anyone else.
-- Someone who is signed in and has a game's code can see its question, who asked it and how many have joined.
+- Someone who is signed in and has a game's code can see its question, who asked it and how many have joined, unless they have to wait.
+- An account gets at most 60 wrong codes answered in any five minutes, by all the ways that take a code. It's then told to wait, and the right code of a game that it isn't in gets the same reply as a wrong one. Games that it's in play on.
 - Until the start, the quizmaster alone sees who is barred. After that, nobody does.
 - Until guessing ends, a chime's number is seen only by its owner and by anyone who spent their look on it, so never by the quizmaster.
 - Until guessing ends, only the quizmaster sees the answer, and only its owner sees a final guess.
@@ -22,6 +22,7 @@ Each has the answer that the app gives today.
 ### Who may do what
 - Anyone who is signed in can ask a question, and is that game's quizmaster.
 - An account asks at most 100 questions in any 24 hours, counting next questions and those called off. One asked exactly 24 hours ago no longer counts, and a restart forgets none.
+- Nothing that one account asks or tries uses up another's allowance.
 - Nobody can change a question or its answer once it's asked, not even the quizmaster.
 - The quizmaster doesn't play in their own game.
 - Nobody is put in a game by someone else, and only the quizmaster can take someone else out.
@@ -43,6 +44,7 @@ Each has the answer that the app gives today.
 - Whoever's final guess is closest wins, above or below. Equally close guesses share a place.
 - One person may have two accounts, even as quinn@ and quinn+2@ at one host. Each counts as a person of its own.
 - A typed code may be in either case, and anything in it but the letters A to Z is ignored.
+- A right code doesn't count toward the limit on tries, and nor does one that's told to wait. A restart forgets the count. Someone who has to wait can't join a next question either, and its invitation says so.
 - A game's code, link and invitation tell someone who is barred that they were removed, even once it has started. Only someone who has joined a game can be barred from it.
 - A game names its quizmaster and then its seated players, in the order that they joined. Anyone whose name matches one already shown gets " (2)" after it, or the lowest higher number that makes it unique. So a number can change when someone leaves. An account's own name doesn't change.
 - Names match if they differ only in the case of A to Z or in spaces at the ends, which a numbered name loses. In the quizmaster's list, those who are barred are numbered after the players.

@@ -6,6 +6,7 @@ import server/private_rows { Private }
 import ../share/codes
 import ../share/game { Number }
 import ../share/stage { Round }
+import ./code_tries { TriedCode }
 import ./state { Game, Look, State }
 
 // A game, and someone who is in it. Only this module can make one, so a query can't skip the check.
@@ -34,8 +35,8 @@ fn enter(db: State, user_id: Str, game_id: Str) -> Viewer {
 }
 
 // A code is an invitation to whoever has it. Returns the game with its id.
-pub fn invited_to(db: State, code: Str) -> (Text, Game) {
-  spec wanted = codes.normalize(code)
+pub fn invited_to(db: State, code: TriedCode) -> (Text, Game) {
+  spec wanted = codes.normalize(code.typed)
   claim every id: Text {
     (succeeds and result.0 == id) == (db.games.row(id) is some(game) and game.code == wanted)
   }
@@ -44,7 +45,7 @@ pub fn invited_to(db: State, code: Str) -> (Text, Game) {
     db.games.row(result.0) is some(game) and identical(game, result.1)
   }
 
-  db.games.find(it => it.code, codes.normalize(code))
+  db.games.find(it => it.code, codes.normalize(code.typed))
     else fail calls.not_found("No game has that code. Check it with your quizmaster.")
 }
 

@@ -109,6 +109,58 @@ test "guesses that are sent at once get no more answers" {
   })
 }
 
+// ## Through the page
+
+test "ten mistyped codes and links, and minutes at an invitation, don't meet the limit"
+    with test_tabs {
+  set_time_limit(120s)
+  play(() => {
+    (party, di) = (gathered(), joined("Di"))
+    (lost, waiting) = (muted(di.open_tab("/")), di.open_tab("/join/{party.code}"))
+    for i in 0..10 {
+      lost.visit("/")
+      lost.type("Game code", made_up_code(i))
+      lost.click("Find the game")
+      expect lost.is_visible(no_game)
+      lost.visit("/join/{made_up_code(i)}")
+      expect lost.is_visible(no_game)
+    }
+
+    // Both tabs stay open while others save changes.
+    for _ in 0..70 {
+      _ = party.quinn.send(Server.games.ask(none, "How many mugs?", 12))
+      wait(2s)
+    }
+
+    waiting.click("Join the game")
+    expect waiting.address() == "/games/{party.id}"
+  })
+}
+
+test "each screen that takes a code says to wait, and the next question comes back" with test_tabs {
+  set_time_limit(120s)
+  play(() => {
+    party = finished([90, 80, 95])
+    _ = party.bo.send(Server.games.ask(party.id, "How many mugs?", 12))
+    code = copy party.seen_by(party.cy).next_code else panic("it was just asked")
+    for i in 0..60 {
+      expect send_code(party.cy, :looking, made_up_code(i)) == no_game
+    }
+
+    tab = muted(party.cy.open_tab("/"))
+    tab.type("Game code", code)
+    tab.click("Find the game")
+    expect tab.is_visible(must_wait) and tab.value("Game code") == code
+    tab.visit("/join/{code}")
+    expect tab.is_visible(must_wait)
+    tab.visit("/games/{party.id}")
+    expect tab.is_visible("Bo wins, off by 4.")
+    expect tab.is_visible("The next question has been asked. {must_wait}")
+
+    expect becomes_true(6m, () => tab.is_visible("Join the game"))
+  })
+}
+
 // Each is different, and has vowels, so no game has it.
 fn made_up_code(n: Int) -> Text {
   var code = "AEIOU"

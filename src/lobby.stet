@@ -1,21 +1,28 @@
 // Gathering a game's players.
-import server/backend { Tx, User }
+import server/backend { After, Request, Tx, User }
 import ../share/codes
 import ./access
 import ./account
+import ./code_tries
+import ./code_tries { TriedCode }
 import ./permissions { enforce }
-import ./state { Game, State }
+import ./state { Game, State, database }
 
 // Where someone stands who has a game's code.
 pub type Admission = open | inside(game_id: Text) | closed(reason: Text)
 
 pub data Invitation { question: Text, quizmaster: Text, player_count: Int, admission: Admission }
 
-export query invitation(user: User, db: State, code: Text) -> Invitation {
+export query invitation(request: Request, user: User, code: Text) -> Invitation {
+  tried = code_tries.count(user, code)
+  database.read(request, db => show_invitation(user, db, tried))
+}
+
+pub fn show_invitation(user: User, db: State, code: TriedCode) -> Invitation {
   claim if succeeds {
     any game_id: Text {
       db.games.row(game_id) is some(saved)
-        and saved.code == codes.normalize(code)
+        and saved.code == codes.normalize(code.typed)
         and result.question == saved.question
         and result.player_count == saved.player_ids.size
     }
@@ -35,32 +42,43 @@ fn admission(user: User, id: Str, game: Game) -> Admission {
   if permissions.why_not_join(game, user.id) is some(reason) { :closed(reason) } else { :open }
 }
 
-// Returns the game's id. For someone who is in it already, nothing changes.
-export mutation join(edit db: State, edit tx: Tx, code: Text) -> Text {
-  // A code gets its caller into its own game and no other, if that has a place for them.
-  claim every game_id: Text {
-    if (old db).games.row(game_id) is some(was) and was.code == codes.normalize(code) {
-      succeeds
-        == (was.quizmaster_id == tx.user_id
-          or was.player_ids.has(tx.user_id)
-          or (was.stage is :gathering
-            and was.player_ids.size < 10
-            and not was.barred_ids.has(tx.user_id)))
+// Returns the game's id. For someone who is in it already, nothing changes. A transaction can't
+// count a try, so that's done first.
+export mutation join(user: User, code: Text) -> After<Joining, Text> {
+  claim if succeeds { result.value.code.typed == code }
+
+  After(Joining { code: code_tries.count(user, code) })
+}
+
+pub data Joining { code: TriedCode }
+
+pub Joining is backend.Change {
+  fn save(self, _user: User, edit db: State, edit tx: Tx) -> Text {
+    // A code gets its caller into its own game and no other, if that has a place for them.
+    claim every game_id: Text {
+      if (old db).games.row(game_id) is some(was) and was.code == codes.normalize(@code.typed) {
+        succeeds
+          == (was.quizmaster_id == tx.user_id
+            or was.player_ids.has(tx.user_id)
+            or (was.stage is :gathering
+              and was.player_ids.size < 10
+              and not was.barred_ids.has(tx.user_id)))
+      }
     }
-  }
 
-  claim if succeeds {
-    db.games.differs_only_at(old db.games, result)
-      and db.games.row(result) is some(joined)
-      and joined.code == codes.normalize(code)
-      and (joined.quizmaster_id == tx.user_id or joined.player_ids.has(tx.user_id))
-  }
+    claim if succeeds {
+      db.games.differs_only_at(old db.games, result)
+        and db.games.row(result) is some(joined)
+        and joined.code == codes.normalize(@code.typed)
+        and (joined.quizmaster_id == tx.user_id or joined.player_ids.has(tx.user_id))
+    }
 
-  (id, game) = access.invited_to(db, code)
-  if access.is_in(game, tx.user_id) { return id }
-  enforce(permissions.why_not_join(game, tx.user_id))
-  _ = db.games.update(id, saved => saved.player_ids.push(tx.user_id))
-  id
+    (id, game) = access.invited_to(db, @code)
+    if access.is_in(game, tx.user_id) { return id }
+    enforce(permissions.why_not_join(game, tx.user_id))
+    _ = db.games.update(id, saved => saved.player_ids.push(tx.user_id))
+    id
+  }
 }
 
 // A player leaves by removing themselves. One whom the quizmaster removes is barred, even if they

@@ -189,6 +189,8 @@ test "a newcomer follows the copied link, signs up, and appears on the porch" wi
     di.click("Join the game")
     expect di.texts(css(".player h3")) == ["Ann", "Bo", "Cy", "Di (you)"]
     expect becomes_true(3s, () => quinn.texts(css(".player h3")) == ["Ann", "Bo", "Cy", "Di"])
+    start_game(party.quinn, party.id)
+    expect becomes_true(3s, () => di.is_visible("Hang chime 1 of 3"))
   })
 }
 

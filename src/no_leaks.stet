@@ -8,6 +8,7 @@ import ../share/game { Number }
 import ../share/stage { Round, Stage }
 import ./access { Viewer, chime_number, has_rung }
 import ./board
+import ./code_tries { TriedCode }
 import ./games
 import ./lobby
 import ./moves
@@ -98,10 +99,10 @@ pub fn by_the_list_of_games(twins: Twins, user: User) -> Proved fails nothing {
   twins.read_alike(db => games.mine(user, db))
 }
 
-pub fn by_an_invitation(twins: Twins, user: User, code: Text) -> Proved fails nothing {
+pub fn by_an_invitation(twins: Twins, user: User, code: TriedCode) -> Proved fails nothing {
   claim result
 
-  twins.read_alike(db => lobby.invitation(user, db, code))
+  twins.read_alike(db => lobby.show_invitation(user, db, code))
 }
 
 // ## Mutations
@@ -148,10 +149,11 @@ pub fn by_asking(twins: Twins, caller: Tx, user: User, asked: games.NewGame) -> 
   twins.change_alike(caller, (db, tx) => asked.save(user, edit db, edit tx))
 }
 
-pub fn by_joining(twins: Twins, caller: Tx, code: Text) -> Proved fails nothing {
+pub fn by_joining(twins: Twins, caller: Tx, user: User, joining: lobby.Joining) -> Proved
+    fails nothing {
   claim result
 
-  twins.change_alike(caller, (db, tx) => lobby.join(edit db, edit tx, code))
+  twins.change_alike(caller, (db, tx) => joining.save(user, edit db, edit tx))
 }
 
 pub fn by_removing(twins: Twins, caller: Tx, id: Text, player_id: Text) -> Proved fails nothing {

@@ -8,6 +8,8 @@ import ./layout { Shell }
 view JoinScreen(code: Text) at "/join/{code}" in Shell {
   live invitation = await Server.lobby.invitation(code)
 
+  task live { await Server.follow_changes() }
+
   <title>"Join a game"</title>
   <main class="flow">
     <Hero>

@@ -30,7 +30,13 @@ pub view Shell(children: view()) in Layout {
   live name = await Server.account.my_name()
   live section = router.segments().join("/")
 
-  task live { await Server.follow_changes() }
+  // A link's screen follows changes by itself, so that this ends if its code is refused. Otherwise
+  // a mistyped link would be tried again every two seconds, and use up its reader's tries.
+  task live {
+    run while not @section.starts_with("join/")
+
+    await Server.follow_changes()
+  }
 
   task wake_the_sound {
     loop {

@@ -13,5 +13,7 @@ pub view NextGame(code: Str) {
       </div>
       <div class="end"><Entrance code={code} admission={invitation.admission}/></div>
     </aside>
+  } else if @invitation.failure is some(refusal) {
+    <p class="alert warning">"The next question has been asked. {refusal.message}"</p>
   }
 }
