@@ -33,6 +33,7 @@ Each has the answer that the app gives today.
 - Nobody joins or leaves once a game has started.
 - A game goes through three rounds, the final guesses and the reveal, in that order, and never goes back.
 - Only the quizmaster can start a game or call it off.
+- Whatever is done in a game, such as starting it, ending a turn early, calling it off or removing a player, changes no other game.
 - A turn, which is a round or the final guessing, ends by itself when the last player has taken it.
 - A turn that someone has yet to take is ended only by the quizmaster, or after 24 hours by a player who has taken it.
 - A player hangs at most one chime in each round, during that round, and nobody can move it.

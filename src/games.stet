@@ -97,6 +97,7 @@ pub NewGame is backend.Change {
         and (@follows is none or (@follows is some(last) and may_follow(old db, last, tx.user_id))))
     claim if succeeds {
       not (old db).games.has(result)
+        and db.differs_only_in_game(old db, result)
         and db.answers.row(result) == some(Private(tx.user_id, @answer))
         and db.games.row(result) is some(asked)
         and asked.quizmaster_id == tx.user_id

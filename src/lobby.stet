@@ -67,7 +67,7 @@ pub Joining is backend.Change {
     }
 
     claim if succeeds {
-      db.games.differs_only_at(old db.games, result)
+      db.differs_only_in_game(old db, result)
         and db.games.row(result) is some(joined)
         and joined.code == codes.normalize(@code.typed)
         and (joined.quizmaster_id == tx.user_id or joined.player_ids.has(tx.user_id))
@@ -84,6 +84,7 @@ pub Joining is backend.Change {
 // A player leaves by removing themselves. One whom the quizmaster removes is barred, even if they
 // have just left. Any other id is ignored, or a quizmaster could save whatever text they liked.
 export mutation remove(edit db: State, edit tx: Tx, id: Text, player_id: Text) {
+  claim db.differs_only_in_game(old db, id)
   claim succeeds
     == ((old db).games.row(id) is some(was)
       and was.stage is :gathering
@@ -124,6 +125,7 @@ spec fn has_joined(game: Game, user_id: Str) -> Bool {
 
 // This seats nobody. They can join again if they like.
 export mutation lift_bar(edit db: State, edit tx: Tx, id: Text, person_id: Text) {
+  claim db.differs_only_in_game(old db, id)
   claim succeeds
     == ((old db).games.row(id) is some(was)
       and was.stage is :gathering

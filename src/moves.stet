@@ -10,6 +10,8 @@ import ./turns
 
 // The page says which round it showed, so that a chime that arrives late isn't hung in the next.
 export mutation hang(edit db: State, edit tx: Tx, id: Text, round: Round, number: Number) {
+  claim db.differs_only_in_game(old db, id)
+
   // The rules would all hold if every chime were refused, or hung at some other number.
   claim succeeds
     == ((old db).games.row(id) is some(game)
@@ -38,6 +40,7 @@ export mutation hang(edit db: State, edit tx: Tx, id: Text, round: Round, number
 
 // The board then shows that chime's number to the caller.
 export mutation look(edit db: State, edit tx: Tx, id: Text, owner_id: Text, round: Round) {
+  claim db.differs_only_in_game(old db, id)
   claim succeeds
     == ((old db).games.row(id) is some(game)
       and game.stage is :round(_) | :guessing
@@ -57,6 +60,7 @@ export mutation look(edit db: State, edit tx: Tx, id: Text, owner_id: Text, roun
 }
 
 export mutation guess(edit db: State, edit tx: Tx, id: Text, number: Number) {
+  claim db.differs_only_in_game(old db, id)
   claim succeeds
     == ((old db).games.row(id) is some(game)
       and game.stage is :guessing

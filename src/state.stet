@@ -93,6 +93,24 @@ pub fn State.all_have_moved(self, game_id: Str, game: Game) -> Bool {
   game.stage.is_turn() and game.player_ids.all(id => @has_moved(game_id, id, game.stage))
 }
 
+// Whether nothing has changed but that one game, with its answer and its moves.
+pub spec fn State.differs_only_in_game(self, was: State, id: Text) -> Bool {
+  // A new table won't compile until it's listed here.
+  State { names, games, answers, chimes, looks, guesses } = self
+  identical(names, was.names)
+    and (every key: Text { key == id or identical(games.row(key), was.games.row(key)) })
+    and (every key: Text {
+      key == id or identical(answers.row(key), was.answers.row(key))
+    })
+    and (every key: (Text, Text, Int) {
+      key.0 == id or identical(chimes.row(key), was.chimes.row(key))
+    })
+    and (every key: (Text, Text) { key.0 == id or identical(looks.row(key), was.looks.row(key)) })
+    and (every key: (Text, Text) {
+      key.0 == id or identical(guesses.row(key), was.guesses.row(key))
+    })
+}
+
 // How many questions someone has asked in the last 24 hours. No game is ever removed, so this has
 // those that were called off too.
 pub fn State.count_daily_questions(self, user_id: Str, now: Moment) -> Int {

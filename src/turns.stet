@@ -7,6 +7,7 @@ import ./state { State }
 
 // The page says whom it showed, since nobody can leave or be removed afterward.
 export mutation start(edit db: State, edit tx: Tx, id: Text, player_ids: List<Text>) {
+  claim db.differs_only_in_game(old db, id)
   claim succeeds
     == ((old db).games.row(id) is some(game)
       and game.quizmaster_id == tx.user_id
@@ -26,6 +27,7 @@ export mutation start(edit db: State, edit tx: Tx, id: Text, player_ids: List<Te
 // Goes on without the players who haven't moved. The page says which turn it showed, so that a
 // press that crosses with the last move doesn't end the next turn too.
 export mutation end_early(edit db: State, edit tx: Tx, id: Text, turn: Stage) {
+  claim db.differs_only_in_game(old db, id)
   claim succeeds
     == ((old db).games.row(id) is some(game)
       and game.stage == turn
@@ -47,6 +49,7 @@ spec fn has_taken(db: State, id: Str, player_id: Str, turn: Stage) -> Bool {
 
 // Guessing never ends in a game that's called off, so its secrets are never revealed.
 export mutation call_off(edit db: State, edit tx: Tx, id: Text) {
+  claim db.differs_only_in_game(old db, id)
   claim succeeds
     == ((old db).games.row(id) is some(game)
       and game.quizmaster_id == tx.user_id

@@ -1,10 +1,12 @@
 import test_tabs { css }
 import server/scenarios { becomes_true, wait }
 import ./account { joined }
-import ./helpers { after_rounds, gathered }
+import ./helpers { after_rounds, gathered, start_game }
 import ./lobby
 import ./main { play }
 import ./moves
+import ./games
+import ./board
 
 with scenarios
 
@@ -66,6 +68,27 @@ test "a player who has moved can end a turn a day after that turn began" {
     expect party.seen_by(party.ann).may_end_turn
     party.ann.send(ending)
     expect party.seen_by(party.ann).stage == :round(3)
+  })
+}
+
+test "what a quizmaster does in one game leaves their other game as it was" {
+  play(() => {
+    party = gathered()
+    (quinn, id) = (party.quinn, party.id)
+    other_id = quinn.send(Server.games.ask(none, "How many mugs?", 12))
+    showing = Server.board.show(other_id)
+    for player in party.players() { _ = player.send(Server.lobby.join(quinn.send(showing).code)) }
+    before = quinn.send(showing)
+
+    quinn.send(Server.lobby.remove(id, party.id_of("Cy")))
+    expect quinn.send(showing) == before
+    start_game(quinn, id)
+    expect quinn.send(showing) == before
+    party.ann.send(Server.moves.hang(id, 1, 50))
+    quinn.send(Server.turns.end_early(id, :round(1)))
+    expect quinn.send(showing) == before
+    quinn.send(Server.turns.call_off(id))
+    expect quinn.send(showing) == before
   })
 }
 
