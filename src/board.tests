@@ -283,7 +283,13 @@ test "no screen cuts off a name or a question, up to the longest" with test_tabs
   )
   width = each(360, 1000)
   play(() => {
-    party = gathered([name, name, "Bo", name], question)
+    (party, di) = (gathered([name, name, "Bo", name], question), joined_as("Di", name))
+    _ = di.send(Server.lobby.join(party.code))
+    party.quinn.send(Server.lobby.remove(party.id, party.seen_by(di).players[3].id))
+    quinn = party.open(party.quinn)
+    quinn.resize(width, 800)
+    expect quinn.texts(css(".barred .name")) == ["{name} (4)"] and shows_words_whole(quinn)
+
     tab = party.open(party.bo)
     tab.resize(width, 800)
     expect shows_words_whole(tab)

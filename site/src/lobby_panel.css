@@ -1,3 +1,2 @@
 .barred { --gap: 0.5rem }
-.name { min-width: 0; overflow-wrap: anywhere }
-.barred button { flex: none }
+.name { flex: 1 1 0; min-width: 0; overflow-wrap: anywhere }
