@@ -66,12 +66,15 @@ export query show(user: User, now: Now, db: State, id: Text) -> Board {
     id,
     code: game.code,
     question: game.question,
-    quizmaster: names.of(game.quizmaster_id),
+    quizmaster: names.name_of(game.quizmaster_id),
     is_quizmaster: viewer.is_quizmaster(),
     answer: access.answer(db, viewer),
     stage: game.stage,
     players: game.player_ids.map(player_id => show_player(db, viewer, names, player_id)),
-    barred: barred_ids.map(person_id => BarredPerson { id: person_id, name: names.of(person_id) }),
+    barred: barred_ids.map(person_id => BarredPerson {
+      id: person_id,
+      name: names.name_of(person_id),
+    }),
     next_code: access.next_code(db, viewer),
     may_start: permissions.why_not_start(viewer, game.player_ids) is none,
     may_end_turn: permissions.why_not_end_turn(db, viewer, game.stage, now) is none,
@@ -82,12 +85,12 @@ export query show(user: User, now: Now, db: State, id: Text) -> Board {
 fn show_player(db: State, viewer: Viewer, names: ShownNames, id: Str) -> Player {
   Player {
     id,
-    name: names.of(id),
+    name: names.name_of(id),
     is_me: id == viewer.id,
     has_moved: db.has_moved(viewer.game_id, id, viewer.game.stage),
     chimes: rounds.map(round => show_chime(db, viewer, id, round)),
     look: db.looks.get((viewer.game_id, id)).map(look => {
-      SpentLook { owner: names.of(look.owner_id), round: look.round }
+      SpentLook { owner: names.name_of(look.owner_id), round: look.round }
     }),
     guess: access.guess(db, viewer, id),
     may_remove: permissions.why_not_remove(viewer, id) is none,

@@ -33,7 +33,7 @@ fn tell_apart(own_names: OwnNames, ids: [Text]) -> ShownNames {
   ShownNames { by_id }
 }
 
-pub fn ShownNames.of(self, id: Str) -> Text {
+pub fn ShownNames.name_of(self, id: Str) -> Text {
   @by_id.get(id) else panic("a board names only its own people")
 }
 

@@ -3,7 +3,7 @@ fn shown(names: [Str]) -> List<Text> {
   var own_names = OwnNames()
   for i, name in names { own_names.put(ids[i], name) }
   shown_names = tell_apart(own_names, ids)
-  ids.map(id => shown_names.of(id))
+  ids.map(id => shown_names.name_of(id))
 }
 
 expect shown(["Sam", "Sam", "Sam (2)"]) == ["Sam", "Sam (2)", "Sam (2) (2)"]
