@@ -1,5 +1,6 @@
 // Gathering a game's players.
 import server/backend { After, Request, Tx, User }
+import server/private_rows
 import ../share/codes
 import ./access
 import ./account
@@ -14,6 +15,8 @@ pub type Admission = open | inside(game_id: Text) | closed(reason: Text)
 pub data Invitation { question: Text, quizmaster: Text, player_count: Int, admission: Admission }
 
 export query invitation(request: Request, user: User, code: Text) -> Invitation {
+  claim never uses private_rows.read_as
+
   tried = code_tries.count(user, code)
   database.read(request, db => show_invitation(user, db, tried))
 }
@@ -45,6 +48,7 @@ fn admission(user: User, id: Str, game: Game) -> Admission {
 // Returns the game's id. For someone who is in it already, nothing changes. A transaction can't
 // count a try, so that's done first.
 export mutation join(user: User, code: Text) -> After<Joining, Text> {
+  claim never uses private_rows.read_as
   claim if succeeds { result.value.code.typed == code }
 
   After(Joining { code: code_tries.count(user, code) })

@@ -99,6 +99,7 @@ pub fn by_the_list_of_games(twins: Twins, user: User) -> Proved fails nothing {
   twins.read_alike(db => games.mine(user, db))
 }
 
+// Counting a try comes first, and uses a port. lobby.stet claims that it opens no secret.
 pub fn by_an_invitation(twins: Twins, user: User, code: TriedCode) -> Proved fails nothing {
   claim result
 
