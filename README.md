@@ -4,6 +4,11 @@ A number guessing game for a quizmaster and 2 to 10 friends, in one room or over
 
 The quizmaster asks a question and seals its answer, which becomes the wind. Friends join by a link or a code. In each of three rounds they hang a chime at a secret number, and then everyone hears whose rang, each on its own note. Each player gets one look at a rival's number. The closest final guess wins, a chart shows every chime, and anyone can ask the next question. NOTES.md has the rules in full.
 
+## Limits
+Each account has its own allowance, and is told when it has met one.
+- **100 questions in any 24 hours,** counting next questions and those that were called off. A restart keeps this count.
+- **60 wrong codes in any five minutes,** whether they're typed, opened as a link or sent to join. It then has to wait before trying any code but those of its own games, which play on. A restart forgets this count.
+
 ## Starting it
 It's written in Stet. Its tests and `stet run --watch` need Node 22.15 or later, and a few tests need Chromium.
 
@@ -25,13 +30,17 @@ These hold for every mutation, including any that's added later. They're about t
 | A player gets one chime in each round, one look at a rival's chime, and one guess after the third round. Nobody moves for someone else | The same |
 | The quizmaster can't join their own game, nobody joins or leaves after the start, and a game never skips a stage or goes back, though it can be called off | The same |
 | A game has at most ten players, nobody has two seats, and it starts with at least two | src/rules.stet and valid.stet |
-| A turn ends with its last move, so a game never waits when nobody is left to move | The same |
+| A player whom the quizmaster takes out is barred, and nobody who is barred has a seat. Only the quizmaster sets or lifts a bar, and only before the start | The same |
+| No question is saved once its asker's count for the last 24 hours has reached 100 | src/rules.stet. Counting them is only tested |
+| A turn ends with its last move, so a game never waits when nobody is left to move | src/rules.stet and valid.stet |
 
 ### What each call does
 | Rule | Where |
 |-|-|
-| Anyone who is signed in can ask a question, and it's sealed with the answer that they sent. A next question is accepted exactly when its asker was in a game that's over, and no other stands | src/games.stet |
-| A code finds its own game and no other, and lets a newcomer in exactly when that's gathering and has room. Before the start, a player can leave and the quizmaster can remove one | src/access.stet and lobby.stet. Tidying up a typed code is only tested |
+| Anyone who is signed in and under the limit can ask a question, and it's sealed with the answer that they sent. Their next question is accepted exactly when they were in a game that's over, and no other stands | src/games.stet |
+| Once its try is allowed, a code finds its own game and no other, and lets a newcomer in exactly when that's gathering, has room and hasn't barred them | src/access.stet and lobby.stet. Tidying up a typed code, and which tries are allowed, are only tested |
+| Before the start, a player can leave, which bars nobody. The quizmaster can remove one, which bars just that person, even if they've left already, and can lift a bar, which seats nobody | src/lobby.stet |
+| Each of the game's ten mutations changes only the one game | src/games.stet, lobby.stet, turns.stet and moves.stet |
 | Starting, ending a turn early and calling a game off are accepted exactly when NOTES.md allows them, and lead to the right stage. A game starts with just the players that the page sent | src/turns.stet |
 | A chime, a look or a guess is accepted exactly when it's that player's to make, and is saved as it was sent. A chime or a guess ends its turn exactly when it's the last | src/moves.stet |
 
@@ -43,9 +52,11 @@ A game's board is the query behind its screen.
 | All of a game's own people get its board, and nobody else does | src/board.stet |
 | On every board, a chime whose round has ended rang exactly when the answer is at least its number. Before that, or once the game is called off, it's only shown as hung | The same |
 | A board shows a chime's number to its owner and those who looked, a guess to its owner, the answer to the quizmaster, and all of them to everyone at the reveal. It has the next question's code, if there is one | The same |
+| A board lists who is barred to the quizmaster until the start, and otherwise lists nobody | The same |
+| No two people on a board have names that match, and a look calls a chime's owner what the rest of that board does | src/board.stet and namesakes.stet. Who gets which number, and that all of a game's boards agree, are only tested |
 | Until guessing ends, the board tells anyone else, even the quizmaster, nothing of a chime's number before its round ends, and then only which side of the answer it's on | src/secrecy.stet |
 | Until then it also tells a player nothing of the answer but which chimes rang, and tells nobody what another has guessed. In a game that's called off, guessing never ends | The same |
-| A game's secrets make no difference to another game's board, the list of games or an invitation, or to what any of the game's nine mutations replies, refuses or saves | src/no_leaks.stet. It leaves out the routes for accounts, and any new route until that's added there |
+| A game's secrets make no difference to another game's board, the list of games or an invitation, or to what any of the game's ten mutations replies, refuses or saves | src/no_leaks.stet. It leaves out the routes for accounts, and any new route until that's added there |
 | The list of games has each of its reader's that's under way, and nobody else's | src/games.stet. Which ended ones it has is only tested |
 | The history has just its reader's revealed games, each with its answer and their guess, and counts a win exactly when nobody came closer | src/history.stet. The other places are only tested |
 
@@ -60,8 +71,9 @@ That only staff can set someone else's name is checked at each change, and teste
 
 ## What's only tested
 - That the routes for accounts give away no secret. src/access.tests plays a game twice with different secrets, and compares what every route sends the others: during a round, after it, while guessing, once the game is called off, and across a next question. It can't make a password reset succeed, so that's left out.
-- That a game's code is hard to guess.
-- The rest of a board: its names, who has moved, where each player looked, and which buttons it offers. Likewise whether an invitation offers a place, and whose move the first screen says it is.
+- That a game's code is hard to guess, and the limit on wrong ones. The compiler does see to it that a code has been through that limit before src/access.stet looks it up.
+- That one account's questions and tries leave another's allowance alone.
+- The rest of a board: whose name is whose, who has moved, where each player looked, and which buttons it offers. Likewise whether an invitation offers a place, and whose move the first screen says it is.
 - That a group still has just one next question after several have been called off.
 - Moves that are made at once, screens that are out of date, lost replies, crashes and restarts.
 - That the page sends what was typed or pressed, and what the screens show, including where the chart draws each chime. The sound is only tested to wake at a press, and to play without an error.
