@@ -7,6 +7,7 @@ import ./lobby
 import ./main { play }
 import ./moves
 import ./games
+import ./turns
 
 with scenarios
 
@@ -64,6 +65,41 @@ test "a player thinks twice, looks, and knows more than before" with test_tabs {
 
     expect becomes_true(3s, () => cy.is_visible("Ann looked at Bo's chime 2."))
     expect cy.texts(css(".tag strong")) == ["30", "60"]
+  })
+}
+
+// Whether all of it is on a screen of 800 pixels, clear of the bars at the top and the bottom.
+fn is_in_view(tab: BrowserTab, target: Str) -> Bool {
+  box = tab.bounding_box(target)
+  bars = tab.bounding_boxes(css(".shell > header, .shell nav"))
+  0.0 <= box.y and box.y + box.height <= 800.0 and not bars.any(bar => bar.overlaps(box))
+}
+
+test "on a phone, one press brings the Look buttons into view, and spends nothing" with test_tabs {
+  set_time_limit(120s)
+
+  // With ten players the porch has four rows, and only the last player has hung a chime.
+  more = each(0, 7)
+  play(() => {
+    party = gathered()
+    friends = List.filled_by(more, i => joined("friend{i}"))
+    for friend in friends { _ = friend.send(Server.lobby.join(party.code)) }
+    start_game(party.quinn, party.id)
+    if friends.last() is some(last) {
+      last.send(Server.moves.hang(party.id, 1, 50))
+      party.quinn.send(Server.turns.end_early(party.id, :round(1)))
+    } else {
+      party.play_round(1)
+    }
+
+    tab = party.open(party.ann)
+    tab.resize(390, 800)
+    owners: List<Text> = if more == 0 { ["Bo", "Cy"] } else { ["friend6"] }
+    buttons = owners.map(name => Text("Look at {name}'s chime 1"))
+    expect not buttons.any(button => is_in_view(tab, button))
+    tab.click("You still have your one look.")
+    expect buttons.all(button => is_in_view(tab, button))
+    expect party.seen_by(party.ann).players[0].look is none and tab.count(css("dialog")) == 0
   })
 }
 

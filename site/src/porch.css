@@ -28,6 +28,7 @@
   margin: 0;
   padding-inline: 0.4rem;
   border-top: var(--beam);
+  outline: none;
 }
 
 .plain { width: auto; padding: 0; background: none }

@@ -19,8 +19,21 @@ table weather(stage: Stage) -> Str {
   else      => "clear"
 }
 
+// The seat of the first player who has a Look button.
+pub fn first_to_look_at(board: Board) -> Int? {
+  board.players.find_where(player => player.chimes.any(chime => chime.may_look))
+}
+
+// On a phone the porch is off the screen. The focus goes to the player and not to a button, so that
+// a second press of Enter does nothing.
+pub fn show_look_buttons() {
+  Window.focus("look-here")
+  Window.scroll_to("look-here")
+}
+
 pub view Porch(board: Board) {
   live gust = latest_gust(board)
+  live look_seat = first_to_look_at(board)
 
   <section class="porch sky dark" data-weather={weather(board.stage)} aria-label="The porch">
     <GustReport gust={@gust}/>
@@ -29,7 +42,7 @@ pub view Porch(board: Board) {
     }
     <ul class="players" tabindex="-1">
       for seat, player in board.players {
-        <li class="player seat-{seat}">
+        <li class="player seat-{seat}" id={if @look_seat == seat { "look-here" }} tabindex="-1">
           <button class="plain" aria-label="Hear {player.name}'s note" on.click={sounds.ring(seat)}>
             <WindChime is_ringing={@gust.ringing_seat == seat}/>
           </button>

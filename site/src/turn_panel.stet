@@ -7,6 +7,7 @@ import ../../src/moves
 import ../../src/turns
 import ./clues
 import ./layout { Field }
+import ./porch
 import ./words
 
 pub view TurnPanel(board: Board) {
@@ -21,8 +22,12 @@ pub view TurnPanel(board: Board) {
     <div class="known">
       <p class="eyebrow">"What you know"</p>
       <strong>{clues.bounds(clues.on_board(board)).sentence()}</strong>
-      if board.players.any(player => player.chimes.any(chime => chime.may_look)) {
-        <p class="muted">"You still have your one look."</p>
+      if porch.first_to_look_at(board) is not none {
+        <p>
+          <button class="link" on.click={porch.show_look_buttons()}>
+            "You still have your one look."
+          </button>
+        </p>
       }
     </div>
   }
