@@ -27,6 +27,9 @@ pub fn Stage.is_past(self, round: Round) -> Bool {
   }
 }
 
+// A match is only called off before its start. After that, it's ended.
+pub type MatchStage = gathering | playing | ended | called_off
+
 // The rules and the mutations both use `next`, so only this would notice a mistake in it.
 pub proof fn a_game_has_three_rounds() {
   claim Stage.gathering.next() == some(:round(1))

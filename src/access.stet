@@ -7,6 +7,7 @@ import ../share/codes
 import ../share/game { Number }
 import ../share/stage { Round }
 import ./code_tries { TriedCode }
+import ./match_state { Match }
 import ./state { Game, Look, State }
 
 // A game, and someone who is in it. Only this module can make one, so a query can't skip the check.
@@ -45,9 +46,10 @@ pub fn invited_to(db: State, code: TriedCode) -> (Text, Game) {
     db.games.row(result.0) is some(game) and identical(game, result.1)
   }
 
-  db.games.find(it => it.code, codes.normalize(code.typed))
-    else fail calls.not_found("No game has that code. Check it with your quizmaster.")
+  db.games.find(it => it.code, codes.normalize(code.typed)) else fail calls.not_found(wrong_code)
 }
+
+pub const wrong_code = "No game has that code. Check it with your quizmaster."
 
 // The game that the viewer's next question follows. One that's called off gives up its place, so
 // its people share a next question with those who were invited to it.
@@ -89,6 +91,54 @@ pub fn games_of(db: State, user: User) -> List<Viewer> {
   db.games.all_with_key(it => it.member, user.id).reversed().map(row => {
     Viewer { id: user.id, game_id: row.key(), game: row.value() }
   })
+}
+
+// ## Matches
+
+// A match, and someone who is in it. Only this module can make one.
+pub type Member {
+  pub readonly id: Text,
+  pub readonly match_id: Text,
+  pub readonly the_match: Match,
+}
+
+pub fn Member.is_host(self) -> Bool { @the_match.host_id() == @id }
+
+pub fn match_viewer(db: State, user: User, match_id: Str) -> Member {
+  enter_match(db, user.id, match_id)
+}
+
+pub fn match_actor(db: State, tx: Tx, match_id: Str) -> Member {
+  enter_match(db, tx.user_id, match_id)
+}
+
+// A stranger can't tell whether the match exists.
+fn enter_match(db: State, user_id: Str, match_id: Str) -> Member {
+  if db.matches.get(match_id) is some(the_match) and the_match.member_ids.has(user_id) {
+    return Member { id: user_id, match_id, the_match }
+  }
+
+  fail calls.not_found("You aren't in this match.")
+}
+
+// The match that has this code, with its id.
+pub fn invited_to_match(db: State, code: TriedCode) -> (Text, Match)? {
+  spec wanted = codes.normalize(code.typed)
+  claim every id: Text {
+    (result is some(found) and found.0 == id)
+      == (db.matches.row(id) is some(the_match) and the_match.code == wanted)
+  }
+
+  claim if result is some(found) {
+    db.matches.row(found.0) is some(the_match) and identical(the_match, found.1)
+  }
+
+  db.matches.find(it => it.code, codes.normalize(code.typed))
+}
+
+// Only the host sees who is barred, and only until the start.
+pub fn Member.barred_ids(self) -> List<Text> {
+  if @is_host() and @the_match.stage is :gathering { @the_match.barred_ids } else { [] }
 }
 
 // ## Secrets

@@ -9,9 +9,12 @@ import ./games
 import ./helpers { after_rounds, finished, start_game }
 import ./lobby
 import ./main { play }
+import ./match_helpers { start_match }
 import ./moves
 import ./people { invited }
 import ./turns
+import ./match_lobby
+import ./scoreboard
 
 // This fails if a user can see or change what's another's, or use what's only for staff. It finds
 // each export by itself. A game's code is meant to work for whoever has it.
@@ -22,6 +25,7 @@ test "each route keeps users apart" with scenarios {
     :shared("/_calls/reset/*"),
     :shared_input("POST /_calls/lobby/invitation", "code"),
     :shared_input("POST /_calls/lobby/join", "code"),
+    :shared_input("POST /_calls/match_lobby/join", "code"),
   ])
 }
 
@@ -224,6 +228,23 @@ fn set_up_games(name: Str, quizmaster: TestClient, players: [TestClient]) {
   quizmaster.send(Server.turns.call_off(next_id))
 }
 
+// Leaves a match at each stage, likewise.
+fn set_up_matches(host: TestClient, others: [TestClient]) {
+  ids = List.filled_by(3, _ => host.send(Server.match_lobby.open(2)))
+  for id in ids { enroll(host, id, others) }
+  last_id = copy host.send(Server.scoreboard.show(ids[0])).members[2].id
+  host.send(Server.match_lobby.remove(ids[0], last_id))
+  host.send(Server.match_lobby.lift_bar(ids[0], last_id))
+  enroll(host, ids[0], others)
+  host.send(Server.match_lobby.call_off(ids[1]))
+  start_match(host, ids[2])
+}
+
+fn enroll(host: TestClient, id: Str, others: [TestClient]) {
+  code = copy host.send(Server.scoreboard.show(id)).code
+  for person in others { _ = person.send(Server.match_lobby.join(code)) }
+}
+
 // List what a lower role may use after `except`, so that a route that's added later is refused too.
 const only_for_admins = """
   /_calls/people/* except /_calls/people/list /_calls/people/invite /_calls/people/withdraw
@@ -239,6 +260,7 @@ fn set_up_users(name: Str) -> Customer {
     (invited("clerk-{name}", :staff), invited("left-{name}", :staff))
   (ann, bo) = (joined("ann-{name}"), joined("bo-{name}"))
   set_up_games(name, user, [ann, bo])
+  set_up_matches(user, [ann, bo])
   Customer {
     people: [user, ann, bo],
     staff: [copy admin, copy clerk],  // They may see every user's data.

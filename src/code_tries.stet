@@ -1,4 +1,4 @@
-// Keeps anyone from guessing at games' codes.
+// Keeps anyone from guessing at the codes of games and matches.
 import calls
 import server/backend { User }
 import server/rate
@@ -36,6 +36,11 @@ pub fn count(user: User, typed: Str) -> TriedCode {
 type Whose = own | others | wrong
 
 fn whose_code(db: State, user_id: Str, typed: Str) -> Whose {
-  (_, game) = db.games.find(it => it.code, codes.normalize(typed)) else return :wrong
+  code = codes.normalize(typed)
+  if db.matches.find(it => it.code, code) is some((_, the_match)) {
+    return if the_match.member_ids.has(user_id) { :own } else { :others }
+  }
+
+  (_, game) = db.games.find(it => it.code, code) else return :wrong
   if access.is_in(game, user_id) { :own } else { :others }
 }

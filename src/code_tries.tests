@@ -7,8 +7,11 @@ import ./games
 import ./helpers { after_rounds, finished, gathered, muted }
 import ./lobby
 import ./main { play }
+import ./match_helpers { gathered_match }
 import ./moves
 import ./board
+import ./scoreboard
+import ./match_lobby
 
 with scenarios
 
@@ -106,6 +109,25 @@ test "guesses that are sent at once get no more answers" {
     replies =
       tasks.map_index(200, max_tasks: 20, i => send_code(mal, Way.all[i % 2], made_up_code(i)))
     expect replies.count(it => it == no_game) == 60 and replies.count(it => it == must_wait) == 140
+  })
+}
+
+test "a match's code is under the same limit, and one's own match plays on" {
+  set_time_limit(120s)
+  play(() => {
+    (evening, di) = (gathered_match(), joined("Di"))
+    other_code = copy di.send(Server.scoreboard.show(di.send(Server.match_lobby.open(1)))).code
+    for i in 0..60 {
+      expect evening.cy.send(Server.match_lobby.join(made_up_code(i))) fails e
+        and e.message == no_game
+    }
+
+    for way in Way.all { expect send_code(evening.cy, way, other_code) == must_wait }
+    expect evening.cy.post_call(Server.lobby.invitation(other_code)).body
+      == evening.cy.post_call(Server.lobby.invitation("OOPS")).body
+    expect evening.cy.post_call(Server.match_lobby.join(other_code)).body
+      == evening.cy.post_call(Server.match_lobby.join("OOPS")).body
+    expect evening.cy.send(Server.lobby.invitation(evening.code)).admission == :inside(evening.id)
   })
 }
 

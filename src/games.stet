@@ -79,7 +79,7 @@ export mutation ask(
   After(NewGame { code: draw_code(), follows, question, answer })
 }
 
-fn draw_code() -> Text {
+pub fn draw_code() -> Text {
   var code = ""
   for _ in 0..codes.length {
     code.push_char(Char(codes.letters[Random.below(codes.letters.size)]))

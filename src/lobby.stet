@@ -1,4 +1,4 @@
-// Gathering a game's players.
+// Gathering a game's players, and the invitation that a game's or a match's code leads to.
 import server/backend { After, Request, Tx, User }
 import server/private_rows
 import ../share/codes
@@ -6,13 +6,18 @@ import ./access
 import ./account
 import ./code_tries
 import ./code_tries { TriedCode }
+import ./match_state { Match }
+import ./namesakes { ShownNames }
 import ./permissions { enforce }
 import ./state { Game, State, database }
 
-// Where someone stands who has a game's code.
-pub type Admission = open | inside(game_id: Text) | closed(reason: Text)
+// Where someone stands who has a code.
+pub type Admission = open | inside(id: Text) | closed(reason: Text)
 
-pub data Invitation { question: Text, quizmaster: Text, player_count: Int, admission: Admission }
+pub type Occasion = a_game(question: Text) | a_match(questions_each: Int)
+
+// A game's host is its quizmaster, and its head count is of the players.
+pub data Invitation { occasion: Occasion, host: Text, head_count: Int, admission: Admission }
 
 export query invitation(request: Request, user: User, code: Text) -> Invitation {
   claim never uses private_rows.read_as
@@ -22,20 +27,39 @@ export query invitation(request: Request, user: User, code: Text) -> Invitation 
 }
 
 pub fn show_invitation(user: User, db: State, code: TriedCode) -> Invitation {
-  claim if succeeds {
+  claim if succeeds and result.occasion is :a_game(question) {
     any game_id: Text {
       db.games.row(game_id) is some(saved)
         and saved.code == codes.normalize(code.typed)
-        and result.question == saved.question
-        and result.player_count == saved.player_ids.size
+        and question == saved.question
+        and result.head_count == saved.player_ids.size
+    }
+  }
+
+  claim if succeeds and result.occasion is :a_match(questions_each) {
+    any match_id: Text {
+      db.matches.row(match_id) is some(saved)
+        and saved.code == codes.normalize(code.typed)
+        and questions_each == saved.questions_each
+        and result.head_count == saved.member_ids.size
+    }
+  }
+
+  if access.invited_to_match(db, code) is some((match_id, the_match)) {
+    return Invitation {
+      occasion: :a_match(the_match.questions_each),
+      host: ShownNames.in_match(db.names, the_match, [])
+        .name_of(the_match.host_id() else the_match.opener_id),
+      head_count: the_match.member_ids.size,
+      admission: match_admission(user, match_id, the_match),
     }
   }
 
   (id, game) = access.invited_to(db, code)
   Invitation {
-    question: game.question,
-    quizmaster: account.name_of(db, game.quizmaster_id),
-    player_count: game.player_ids.size,
+    occasion: :a_game(game.question),
+    host: account.name_of(db, game.quizmaster_id),
+    head_count: game.player_ids.size,
     admission: admission(user, id, game),
   }
 }
@@ -43,6 +67,12 @@ pub fn show_invitation(user: User, db: State, code: TriedCode) -> Invitation {
 fn admission(user: User, id: Str, game: Game) -> Admission {
   if access.is_in(game, user.id) { return :inside(id) }
   if permissions.why_not_join(game, user.id) is some(reason) { :closed(reason) } else { :open }
+}
+
+fn match_admission(user: User, id: Str, the_match: Match) -> Admission {
+  if the_match.member_ids.has(user.id) { return :inside(id) }
+  reason = permissions.why_not_join_match(the_match, user.id) else return :open
+  :closed(reason)
 }
 
 // Returns the game's id. For someone who is in it already, nothing changes. A transaction can't
@@ -119,7 +149,7 @@ export mutation remove(edit db: State, edit tx: Tx, id: Text, player_id: Text) {
   })
 }
 
-fn add_once(edit ids: List<Text>, id: Str) {
+pub fn add_once(edit ids: List<Text>, id: Str) {
   if not ids.has(id) { ids.push(id) }
 }
 

@@ -1,5 +1,6 @@
-// Telling apart the people in a game who have the same name.
+// Telling apart the people in a game or a match who have the same name.
 import server/store
+import ./match_state { Match }
 import ./state { Game, UserName }
 
 // The name that each person is shown under, by id. No two of them match.
@@ -17,6 +18,14 @@ type OwnNames = store.Table<Text, UserName>
 // The barred come last, so the quizmaster sees the same names for the players as they do.
 pub fn ShownNames.new(own_names: OwnNames, game: Game, barred_ids: [Text]) -> ShownNames {
   tell_apart(own_names, [game.quizmaster_id] + game.player_ids + barred_ids)
+}
+
+pub fn ShownNames.in_match(
+  own_names: OwnNames,
+  the_match: Match,
+  barred_ids: [Text],
+) -> ShownNames {
+  tell_apart(own_names, the_match.member_ids + barred_ids)
 }
 
 // Of those whose names match, whoever comes first in `ids` keeps theirs.

@@ -21,10 +21,11 @@ pub type Twins { first: State, second: State, game_id: Text }
 // Whether two stores are the same, but for the numbers in that game's answer, chimes and guesses.
 spec fn differ_in_secrets(first: State, second: State, id: Str) -> Bool {
   // A new table won't compile until it's listed here.
-  State { names, games: all_games, looks, answers, chimes, guesses } = first
+  State { names, games: all_games, looks, answers, chimes, guesses, matches } = first
   identical(names, second.names)
     and identical(all_games, second.games)
     and identical(looks, second.looks)
+    and identical(matches, second.matches)
     and (every key: Text { agree(answers.row(key), second.answers.row(key), key == id) })
     and (every key: (Text, Text, Int) {
       agree(chimes.row(key), second.chimes.row(key), key.0 == id)

@@ -1,9 +1,12 @@
 // Who may do what. Each function returns why someone may not act, or none if they may. The board
 // asks these too, so the page offers only what the server would allow.
 import calls
-import ../share/game { fewest_players, most_daily_questions, most_players }
+import ../share/game {
+  fewest_members, fewest_players, most_daily_questions, most_members, most_players,
+}
 import ../share/stage { Round, Stage }
-import ./access { Viewer }
+import ./access { Member, Viewer }
+import ./match_state { Match }
 import ./state { Game, State }
 
 pub fn enforce(refusal: Str?) {
@@ -110,5 +113,46 @@ pub fn why_not_ask_next(db: State, viewer: Viewer) -> Str? {
     return "The next question has just been asked. Go back to the last game to join it."
   }
 
+  none
+}
+
+// ## Matches
+
+pub fn why_not_join_match(the_match: Match, user_id: Str) -> Str? {
+  if the_match.barred_ids.has(user_id) { return "The host removed you from this match." }
+  if the_match.stage is not :gathering { return "It's too late to join this match." }
+  if the_match.member_ids.size >= most_members { return "This match is full." }
+  none
+}
+
+pub fn why_not_remove_member(member: Member, person_id: Str) -> Str? {
+  if member.the_match.stage is not :gathering { return not_gathering }
+  if member.is_host() and person_id == member.id {
+    return "The host can't leave before the start, but can call the match off."
+  }
+
+  if person_id != member.id and not member.is_host() {
+    return "Only the host can remove another member."
+  }
+
+  none
+}
+
+const not_gathering = "This match isn't waiting to start."
+
+// For lifting a bar, calling off and starting.
+pub fn why_not_manage_gathering(member: Member) -> Str? {
+  if not member.is_host() { return "Only the host can do that." }
+  if member.the_match.stage is not :gathering { return not_gathering }
+  none
+}
+
+pub fn why_not_start_match(member: Member, member_ids: [Text]) -> Str? {
+  if why_not_manage_gathering(member) is some(reason) { return reason }
+  if member.the_match.member_ids != member_ids {
+    return "Someone has just joined or left. See who's here, and start again."
+  }
+
+  if member_ids.size < fewest_members { return "A match needs at least three members." }
   none
 }

@@ -7,9 +7,11 @@ import ./board
 import ./games
 import ./history
 import ./lobby
+import ./match_lobby
 import ./moves
 import ./people
 import ./reset
+import ./scoreboard
 import ./state { database }
 import ./turns
 
@@ -27,9 +29,11 @@ pub fn add(edit router: backend.Router) {
   games.add_routes(edit router)
   history.add_routes(edit router)
   lobby.add_routes(edit router)
+  match_lobby.add_routes(edit router)
   moves.add_routes(edit router)
   people.add_routes(edit router)
   reset.add_routes(edit router)
+  scoreboard.add_routes(edit router)
   turns.add_routes(edit router)
   backend.add_sign_out(edit router, database)
   router.background(() => account_mail.send_codes(database))

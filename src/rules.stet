@@ -9,7 +9,7 @@ pub State is saved_state.Stored {
 
   fn rules(before: State, after: State, edit tx: saved_state.Tx) {
     // A new table won't compile until it's listed here, which is the time to give it a rule.
-    State { names, answers, games: _, chimes: _, looks: _, guesses: _ } = after
+    State { names, answers, games: _, chimes: _, looks: _, guesses: _, matches: _ } = after
 
     only_own_name = names.all_changes(before.names, (member_id, _, _) => member_id == tx.user_id)
     tx.guard_rule(
@@ -78,6 +78,31 @@ pub State is saved_state.Stored {
     kept_turns = tx.keeps_rule("a turn ends with its last move", turns_end(before, after))
     proved require kept_turns
 
+    kept_matches = tx.keeps_rule(
+      "a match begins with just its host, and stays as it was opened",
+      matches_stay(before, after, tx),
+    )
+    proved require kept_matches
+
+    kept_members = tx.keeps_rule(
+      "members join a match by themselves and before the start, and only its host removes or bars",
+      members_choose(before, after, tx),
+    )
+    proved require kept_members
+
+    kept_match_stages = tx.keeps_rule(
+      "a match is started or called off by its host, and never goes back",
+      match_stages_follow(before, after, tx),
+    )
+    proved require kept_match_stages
+
+    // Each table's index refuses a code that it has already. By chance, the other could have it.
+    tx.guard_rule(
+      "no game has the same code as a match",
+      codes_differ(before, after),
+      message: "That didn't work. Try again.",
+    )
+
     // This leaves out the tests that break a rule on purpose.
     if not tx.skips_proof {
       proved require if before.is_valid() { after.is_valid() }
@@ -102,6 +127,9 @@ fn asking_is_limited(before: State, after: State, tx: saved_state.Tx) -> Bool {
   after.games.all_changes(before.games, (_, old_game, new_game) => {
     old_game is not none or (has_room and new_game?.asked_at == some(tx.now))
   })
+    and after.matches.all_changes(before.matches, (_, old_match, new_match) => {
+      old_match is not none or (has_room and new_match?.opened_at == some(tx.now))
+    })
 }
 
 fn players_choose(before: State, after: State, tx: saved_state.Tx) -> Bool {

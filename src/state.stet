@@ -1,14 +1,19 @@
 // What the server saves. Rows are held in memory, and each change is synced to a log on disk before
 // the reply is sent. rules.stet has the rules that every change follows.
 part rules
+part match_rules
 part valid
 
 import server/members
 import server/private_rows { Private }
 import server/saved_state
 import server/store
-import ../share/game { Number, Question, fewest_players, most_daily_questions, most_players }
+import ../share/game {
+  Number, Question, fewest_members, fewest_players, most_daily_questions, most_members,
+  most_players,
+}
 import ../share/stage { Round, Stage }
+import ./match_state { Match, MatchIndexes }
 import ./roles { Role }
 
 // A form shows the message that follows each `where`.
@@ -76,6 +81,8 @@ pub type State {
   pub chimes: store.Table<(Text, Text, Int), Private<Number>> = store.Table(),
   pub looks: store.Table<(Text, Text), Look> = store.Table(),               // by game and player
   pub guesses: store.Table<(Text, Text), Private<Number>> = store.Table(),  // by game and player
+
+  pub matches: store.Table<Text, Match, store.InMemory, MatchIndexes> = store.Table(),  // by id
 }
 
 pub State is store.Tables
@@ -96,8 +103,9 @@ pub fn State.all_have_moved(self, game_id: Str, game: Game) -> Bool {
 // Whether nothing has changed but that one game, with its answer and its moves.
 pub spec fn State.differs_only_in_game(self, was: State, id: Text) -> Bool {
   // A new table won't compile until it's listed here.
-  State { names, games, answers, chimes, looks, guesses } = self
+  State { names, games, answers, chimes, looks, guesses, matches } = self
   identical(names, was.names)
+    and identical(matches, was.matches)
     and (every key: Text { key == id or identical(games.row(key), was.games.row(key)) })
     and (every key: Text {
       key == id or identical(answers.row(key), was.answers.row(key))
@@ -111,10 +119,19 @@ pub spec fn State.differs_only_in_game(self, was: State, id: Text) -> Bool {
     })
 }
 
-// How many questions someone has asked in the last 24 hours. No game is ever removed, so this has
-// those that were called off too.
+// Whether nothing has changed but that one match. Even its games are as they were.
+pub spec fn State.differs_only_in_match(self, was: State, id: Text) -> Bool {
+  identical(self, State { ..was, matches: @matches }) and every key: Text {
+    key == id or identical(@matches.row(key), was.matches.row(key))
+  }
+}
+
+// How many questions someone has asked in the last 24 hours, with one for each match that they've
+// opened. No game or match is ever removed, so this has those that were called off too.
 pub fn State.count_daily_questions(self, user_id: Str, now: Moment) -> Int {
-  @games.all_by(it => it.asked).under(user_id).after((user_id, now - 24h)).count()
+  asked = @games.all_by(it => it.asked).under(user_id).after((user_id, now - 24h)).count()
+  opened = @matches.all_by(it => it.opened).under(user_id).after((user_id, now - 24h)).count()
+  asked + opened
 }
 
 pub const database = saved_state.Database<State>.new()

@@ -1,5 +1,6 @@
 // These tests break each rule in rules.stet on purpose. The mutations never do, so nothing else
 // would notice if a rule were weakened or removed.
+import ../share/stage { MatchStage }
 
 fn quinns_game() -> Game {
   Game {
@@ -227,4 +228,78 @@ test "a turn ends with its last move" {
     guess(edit db, "ann", 84)
     move_to(edit db, :revealed)
   })
+}
+
+// ## Matches
+
+fn quinns_match(stage: MatchStage = :gathering) -> Match {
+  Match {
+    code: "VWXZVWXZ",
+    opener_id: "quinn",
+    opened_at: Moment.epoch(),
+    questions_each: 1,
+    member_ids: ["quinn", "ann", "bo"],
+    stage,
+  }
+}
+
+// Whether the rules let `user_id` make this edit to a State that has that match as "m".
+fn may_edit(user_id: Str, was: Match, waited: Duration = 0s, make_edit: fn(edit State)) -> Bool {
+  var before = State {}
+  before.matches.put("m", was)
+  var after = copy before, tx = saved_state.fake_tx(user_id, Moment.epoch() + waited)
+  make_edit(edit after)
+  saved_state.run_rules(before, after, edit tx)
+  tx.broken_rule is none
+}
+
+fn may_change(user_id: Str, was: Match, waited: Duration = 0s, change: fn(edit Match)) -> Bool {
+  may_edit(user_id, was, waited: waited, db => _ = db.matches.update("m", change))
+}
+
+test "a match begins with just its host, and stays as it was opened" {
+  alone = Match { ..quinns_match(), member_ids: ["quinn"] }
+  expect is_allowed("quinn", db => db.matches.put("m", alone))
+  expect not is_allowed("ann", db => db.matches.put("m", alone))
+  expect not is_allowed("quinn", waited: 1h, db => db.matches.put("m", alone))
+  expect not is_allowed("quinn", db => db.matches.put("m", quinns_match()))
+  expect not is_allowed("quinn", db => db.matches.put("m", Match { ..alone, stage: :playing }))
+  expect not may_change("quinn", quinns_match(), it => it.questions_each = 2)
+  expect not may_change("quinn", quinns_match(), it => it.code = "ZZZZZZZZ")
+  expect not may_edit("quinn", quinns_match(), db => db.matches.remove("m"))
+}
+
+test "no game has the same code as a match" {
+  clashing = Match { ..quinns_match(), code: "LMNPQRST", member_ids: ["quinn"] }
+  expect not is_allowed("quinn", db => db.matches.put("m", clashing))
+  expect may_edit("quinn", clashing, db => add_game(edit db, "h", quinns_game()))
+  expect not may_edit("quinn", clashing, db => {
+    add_game(edit db, "h", Game { ..quinns_game(), code: "LMNPQRST" })
+  })
+}
+
+test "members join by themselves before the start, and only the host removes or bars" {
+  (user_id, stage) = (each("quinn", "ann", "cy"), each(MatchStage.gathering, :playing))
+  (was, is_open) = (quinns_match(stage), stage is :gathering)
+  expect may_change(user_id, was, it => it.member_ids.push("cy")) == (is_open and user_id == "cy")
+  expect may_change(user_id, was, it => it.member_ids = ["quinn", "bo"])
+    == (is_open and user_id == "ann")
+  expect may_change(user_id, was, it => {
+    it.member_ids = ["quinn", "bo"]
+    it.barred_ids = ["ann"]
+  }) == (is_open and user_id == "quinn")
+
+  expect not may_change("cy", Match { ..was, barred_ids: ["cy"] }, it => it.member_ids.push("cy"))
+  full = Match { ..was, member_ids: List.filled_by(11, i => "friend{i}") }
+  expect not may_change("cy", full, it => it.member_ids.push("cy"))
+}
+
+test "a match is started or called off by its host, and never goes back" {
+  next = each(MatchStage.playing, :called_off)
+  expect may_change("quinn", quinns_match(), it => it.stage = next)
+  expect not may_change("ann", quinns_match(), it => it.stage = next)
+  expect not may_change("quinn", quinns_match(next), it => it.stage = :gathering)
+
+  pair = Match { ..quinns_match(), member_ids: ["quinn", "ann"] }
+  expect may_change("quinn", pair, it => it.stage = next) == (next is :called_off)
 }

@@ -5,13 +5,13 @@ import ./join_screen { Entrance }
 pub view NextGame(code: Str) {
   live invitation = Server.lobby.invitation(code)
 
-  if @invitation is some(invitation) {
+  if @invitation is some(invitation) and invitation.occasion is :a_game(question) {
     <aside class="card row" aria-label="The next game">
       <div>
-        <p class="eyebrow">"Next, {invitation.quizmaster} asks"</p>
-        <strong>{invitation.question}</strong>
+        <p class="eyebrow">"Next, {invitation.host} asks"</p>
+        <strong>{question}</strong>
       </div>
-      <div class="end"><Entrance code={code} admission={invitation.admission}/></div>
+      <div class="end"><Entrance code={code} invitation={invitation}/></div>
     </aside>
   } else if @invitation.failure is some(refusal) {
     <p class="alert warning">"The next question has been asked. {refusal.message}"</p>

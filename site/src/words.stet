@@ -11,6 +11,10 @@ pub fn stage_name(stage: Stage) -> Text {
   }
 }
 
+pub fn match_name(questions_each: Int) -> Text {
+  "A match of {questions_each.with_noun("question", "questions")} each"
+}
+
 // A game has too few players to need a 21st.
 pub fn ordinal(place: Int) -> Text {
   match place {

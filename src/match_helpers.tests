@@ -1,0 +1,45 @@
+// The match that most scenes play. Quinn opens it, and Ann, Bo and Cy join in that order.
+import server/scenarios { TestClient }
+import ../share/game { QuestionsEach }
+import ./account { joined_as }
+import ./match_lobby
+import ./scoreboard { Scoreboard }
+
+pub data Evening {
+  id: Text,
+  code: Text,
+  quinn: TestClient,
+  ann: TestClient,
+  bo: TestClient,
+  cy: TestClient,
+}
+
+pub fn gathered_match(
+  questions_each: QuestionsEach = 1,
+  names: [Str] = ["Quinn", "Ann", "Bo", "Cy"],
+) -> Evening {
+  quinn = joined_as("Quinn", names[0])
+  id = quinn.send(Server.match_lobby.open(questions_each))
+  code = copy quinn.send(Server.scoreboard.show(id)).code
+  (ann, bo, cy) = (joined_as("Ann", names[1]), joined_as("Bo", names[2]), joined_as("Cy", names[3]))
+  for person in [ann, bo, cy] { _ = person.send(Server.match_lobby.join(code)) }
+  Evening { id, code, quinn, ann, bo, cy }
+}
+
+pub fn Evening.everyone(self) -> List<TestClient> { [@quinn, @ann, @bo, @cy] }
+
+pub fn Evening.seen_by(self, person: TestClient) -> Scoreboard {
+  person.send(Server.scoreboard.show(@id))
+}
+
+pub fn Evening.names(self) -> List<Text> { @seen_by(@quinn).members.map(it => it.name) }
+
+pub fn Evening.id_of(self, name: Str) -> Text {
+  @seen_by(@quinn).members.first_where(it => it.name == name)?.id else panic("not a member")
+}
+
+// Starts a match with whoever has joined it.
+pub fn start_match(host: TestClient, id: Str) {
+  member_ids = host.send(Server.scoreboard.show(id)).members.map(it => it.id)
+  host.send(Server.match_lobby.start(id, member_ids))
+}

@@ -1,0 +1,127 @@
+import tasks
+import server/scenarios { kill, start, wait }
+import ./account { joined, signed_in }
+import ./lobby { Invitation }
+import ./main { play }
+import ./match_helpers { gathered_match, start_match }
+
+with scenarios
+
+test "friends join a match by its code, once each, and its invitation says little" {
+  play(() => {
+    evening = gathered_match(2)
+    for person in [evening.quinn, evening.ann] {
+      expect person.send(Server.match_lobby.join(evening.code.lower_ascii())) == evening.id
+    }
+
+    expect evening.names() == ["Quinn", "Ann", "Bo", "Cy"]
+    expect joined("Di").send(Server.lobby.invitation(evening.code))
+      == Invitation { occasion: :a_match(2), host: "Quinn", head_count: 4, admission: :open }
+  })
+}
+
+test "a match starts with three or more, and with just those whom its host was shown" {
+  play(() => {
+    evening = gathered_match()
+    ids = evening.seen_by(evening.quinn).members.map(it => it.id)
+    expect evening.ann.send(Server.match_lobby.start(evening.id, ids)) fails e
+      and e.message == "Only the host can do that."
+
+    evening.bo.send(Server.match_lobby.remove(evening.id, ids[2]))
+    expect evening.quinn.send(Server.match_lobby.start(evening.id, ids)) fails e
+      and e.message.starts_with("Someone has just joined or left.")
+
+    evening.cy.send(Server.match_lobby.remove(evening.id, ids[3]))
+    expect start_match(evening.quinn, evening.id) fails e
+      and e.message == "A match needs at least three members."
+
+    _ = evening.cy.send(Server.match_lobby.join(evening.code))
+    start_match(evening.quinn, evening.id)
+    expect evening.seen_by(evening.cy).stage == :playing
+    expect evening.bo.send(Server.match_lobby.join(evening.code)) fails e
+      and e.message == "It's too late to join this match."
+
+    // A press of Leave that crosses with the start doesn't put anyone out for good.
+    expect evening.cy.send(Server.match_lobby.remove(evening.id, ids[3])) fails e
+      and e.message == "This match isn't waiting to start."
+  })
+}
+
+test "nine people race for a match's last seven places, so there's no twelfth member" {
+  play(() => {
+    evening = gathered_match()
+    latecomers = List.filled_by(9, i => joined("friend{i}"))
+    joining = Server.match_lobby.join(evening.code)
+    replies = tasks.map_index(latecomers.size, i => latecomers[i].post_call(joining))
+    expect replies.count(reply => reply.contains("This match is full.")) == 2
+    expect evening.names().size == 11
+  })
+}
+
+test "someone whom the host removed is barred until the host lifts that" {
+  has_just_left = each(false, true)
+  play(() => {
+    evening = gathered_match()
+    (id, cy_id) = (evening.id, evening.id_of("Cy"))
+    (removing, joining) =
+      (Server.match_lobby.remove(id, cy_id), Server.match_lobby.join(evening.code))
+    expect evening.ann.send(removing) fails e
+      and e.message == "Only the host can remove another member."
+    if has_just_left { evening.cy.send(removing) }
+    evening.quinn.send(removing)
+    evening.quinn.send(Server.match_lobby.remove(id, "nobody"))
+    kill()
+    start([])
+    expect evening.cy.send(joining) fails e and e.message == "The host removed you from this match."
+    expect evening.seen_by(evening.cy) fails e and e.kind is :not_found
+    expect evening.seen_by(evening.quinn).barred.map(it => it.name) == ["Cy"]
+    expect evening.seen_by(evening.ann).barred.is_empty()
+
+    lifting = Server.match_lobby.lift_bar(id, cy_id)
+    expect evening.ann.send(lifting) fails e and e.kind is :forbidden
+    evening.quinn.send(lifting)
+    expect evening.names() == ["Quinn", "Ann", "Bo"]
+    expect evening.cy.send(joining) == id
+  })
+}
+
+test "the host can't leave a gathering, and only the host can call it off" {
+  play(() => {
+    evening = gathered_match()
+    expect evening.quinn.send(Server.match_lobby.remove(evening.id, evening.id_of("Quinn"))) fails e
+      and e.kind is :forbidden
+    expect evening.ann.send(Server.match_lobby.call_off(evening.id)) fails e
+      and e.kind is :forbidden
+    evening.quinn.send(Server.match_lobby.call_off(evening.id))
+    expect evening.seen_by(evening.ann).stage == :called_off
+    expect start_match(evening.quinn, evening.id) fails e and e.kind is :forbidden
+  })
+}
+
+test "neither a stranger nor an admin sees a match, or gets in once it has started" {
+  play(() => {
+    evening = gathered_match()
+    start_match(evening.quinn, evening.id)
+    for outsider in [joined("Mal"), signed_in("admin")] {
+      expect outsider.send(Server.match_lobby.join(evening.code)) fails e and e.kind is :forbidden
+      expect outsider.send(Server.lobby.join(evening.code)) fails e and e.kind is :not_found
+      expect evening.seen_by(outsider) fails e and e.message == "You aren't in this match."
+    }
+  })
+}
+
+test "opening a match counts as one of the day's 100 questions" {
+  set_time_limit(120s)
+  play(() => {
+    ann = joined("Ann")
+    (opening, asking) = (Server.match_lobby.open(1), Server.games.ask(none, "How many?", 1))
+    ann.send(Server.match_lobby.call_off(ann.send(opening)))
+    wait(1h)
+    for _ in 0..99 { _ = ann.send(asking) }
+    expect ann.send(opening) fails e and e.message.contains("100 questions")
+    expect ann.send(asking) fails e and e.message.contains("100 questions")
+    wait(23h)
+    _ = ann.send(opening)
+    expect ann.send(asking) fails e and e.message.contains("100 questions")
+  })
+}

@@ -1,0 +1,60 @@
+// The rules about saved matches, which rules.stet runs after every change.
+part of state
+
+fn matches_stay(before: State, after: State, tx: saved_state.Tx) -> Bool {
+  after.matches.all_changes(before.matches, (_, old_match, new_match) => {
+    the_match = new_match else return false
+    was = old_match
+      else return the_match.opener_id == tx.user_id
+        and the_match.member_ids == [tx.user_id]
+        and the_match.barred_ids.is_empty()
+        and the_match.stage is :gathering
+
+    the_match.code == was.code
+      and the_match.opener_id == was.opener_id
+      and the_match.opened_at == was.opened_at
+      and the_match.questions_each == was.questions_each
+  })
+}
+
+fn members_choose(before: State, after: State, tx: saved_state.Tx) -> Bool {
+  after.matches.all_changes(before.matches, (_, old_match, new_match) => {
+    the_match = new_match else return true
+    was = old_match else return true
+    (ids, barred_ids) = (the_match.member_ids, the_match.barred_ids)
+    if was.stage is not :gathering {
+      return ids == was.member_ids and barred_ids == was.barred_ids
+    }
+
+    may_join = was.member_ids.size < most_members and not was.barred_ids.has(tx.user_id)
+    (was.host_id() == tx.user_id or barred_ids == was.barred_ids)
+      and ids.all(id => was.member_ids.has(id) or (id == tx.user_id and may_join))
+      and was.member_ids.all(id => ids.has(id) or id == tx.user_id or barred_ids.has(id))
+  })
+}
+
+fn match_stages_follow(before: State, after: State, tx: saved_state.Tx) -> Bool {
+  after.matches.all_changes(before.matches, (_, old_match, new_match) => {
+    the_match = new_match else return true
+    was = old_match else return true
+    is_host = was.host_id() == tx.user_id
+    match (was.stage, the_match.stage) {
+      (:gathering, :playing) => is_host and the_match.member_ids.size >= fewest_members
+      (:gathering, :called_off) => is_host
+      else => the_match.stage == was.stage
+    }
+  })
+}
+
+fn codes_differ(before: State, after: State) -> Bool {
+  after.games.all_new_values(
+    before.games,
+    game => game.code,
+    code => { after.matches.count_by(it => it.code, code) == 0 },
+  )
+    and after.matches.all_new_values(
+      before.matches,
+      the_match => the_match.code,
+      code => { after.games.count_by(it => it.code, code) == 0 },
+    )
+}

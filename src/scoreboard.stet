@@ -1,0 +1,51 @@
+// A match as one of its members sees it.
+import server/backend { User }
+import ../share/stage { MatchStage }
+import ./access
+import ./board { BarredPerson }
+import ./namesakes { ShownNames }
+import ./permissions
+import ./state { State }
+
+pub data Scoreboard {
+  id: Text,
+  code: Text,
+  questions_each: Int,
+  stage: MatchStage,
+  is_host: Bool,
+  members: List<ShownMember>,  // in the order that they joined
+  barred: List<BarredPerson>,
+  may_start: Bool,
+  may_call_off: Bool,
+}
+
+pub data ShownMember { key id: Text, name: Text, is_me: Bool, is_host: Bool, may_remove: Bool }
+
+export query show(user: User, db: State, id: Text) -> Scoreboard {
+  claim succeeds == (db.matches.row(id) is some(saved) and saved.member_ids.has(user.id))
+
+  member = access.match_viewer(db, user, id)
+  the_match = member.the_match
+  barred_ids = member.barred_ids()
+  names = ShownNames.in_match(db.names, the_match, barred_ids)
+  Scoreboard {
+    id,
+    code: the_match.code,
+    questions_each: the_match.questions_each,
+    stage: the_match.stage,
+    is_host: member.is_host(),
+    members: the_match.member_ids.map(person_id => ShownMember {
+      id: person_id,
+      name: names.name_of(person_id),
+      is_me: person_id == member.id,
+      is_host: the_match.host_id() == person_id,
+      may_remove: permissions.why_not_remove_member(member, person_id) is none,
+    }),
+    barred: barred_ids.map(person_id => BarredPerson {
+      id: person_id,
+      name: names.name_of(person_id),
+    }),
+    may_start: permissions.why_not_start_match(member, the_match.member_ids) is none,
+    may_call_off: permissions.why_not_manage_gathering(member) is none,
+  }
+}
