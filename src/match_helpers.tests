@@ -1,7 +1,9 @@
 // The match that most scenes play. Quinn opens it, and Ann, Bo and Cy join in that order.
+import test_tabs { BrowserTab }
 import server/scenarios { TestClient }
 import ../share/game { QuestionsEach }
 import ./account { joined_as }
+import ./helpers { muted }
 import ./match_lobby
 import ./scoreboard { Scoreboard }
 
@@ -36,6 +38,10 @@ pub fn Evening.names(self) -> List<Text> { @seen_by(@quinn).members.map(it => it
 
 pub fn Evening.id_of(self, name: Str) -> Text {
   @seen_by(@quinn).members.first_where(it => it.name == name)?.id else panic("not a member")
+}
+
+pub fn Evening.open(self, person: TestClient) -> BrowserTab {
+  muted(person.open_tab("/matches/{@id}"))
 }
 
 // Starts a match with whoever has joined it.

@@ -1,6 +1,8 @@
 import tasks
-import server/scenarios { kill, start, wait }
+import test_tabs { css }
+import server/scenarios { becomes_true, kill, start, wait }
 import ./account { joined, signed_in }
+import ./helpers { muted }
 import ./lobby { Invitation }
 import ./main { play }
 import ./match_helpers { gathered_match, start_match }
@@ -123,5 +125,59 @@ test "opening a match counts as one of the day's 100 questions" {
     wait(23h)
     _ = ann.send(opening)
     expect ann.send(asking) fails e and e.message.contains("100 questions")
+  })
+}
+
+// ## Through the page
+
+test "a host opens a match, and friends join by the usual box or by the link" with test_tabs {
+  play(() => {
+    quinn = muted(joined("Quinn").open_tab("/"))
+    quinn.click("Open a match")
+    quinn.type("Questions each", "2")
+    quinn.click("Open the match")
+    expect quinn.is_visible("You can start once two friends have joined.")
+    code = copy quinn.texts(css(".join-code"))[0]
+
+    ann = muted(joined("Ann").open_tab("/"))
+    ann.type("Game code", code)
+    ann.click("Find the game")
+    expect ann.is_visible("Quinn hosts") and ann.texts(css("h1")) == ["A match of 2 questions each"]
+    expect ann.has_text(css(".hero"), "1 member has joined.")
+    wait(1s)
+    ann.click("Join the match")
+    expect ann.address() == quinn.address()
+
+    bo = muted(joined("Bo").open_tab("/join/{code}"))
+    bo.click("Join the match")
+    expect bo.texts(css(".members .name")) == ["Quinn", "Ann", "Bo (you)"]
+    expect becomes_true(3s, () => quinn.is_visible("Start with 3 members"))
+    wait(1s)
+    quinn.click("Start with 3 members")
+    expect becomes_true(3s, () => not bo.is_visible("Leave"))
+  })
+}
+
+test "one member leaves, one is removed and let back, and the match is called off" with test_tabs {
+  play(() => {
+    evening = gathered_match()
+    (quinn, ann) = (evening.open(evening.quinn), evening.open(evening.ann))
+    expect not ann.is_visible("Remove Cy") and not ann.is_visible("Call off the match")
+    ann.click("Leave")
+    expect ann.address() == "/"
+
+    quinn.click("Remove Cy")
+    expect quinn.texts(css(".members .name")) == ["Quinn (you)", "Bo"]
+    expect quinn.texts(css(".barred .name")) == ["Cy"]
+    cy = evening.cy.open_tab("/join/{evening.code}")
+    expect cy.is_visible("The host removed you from this match.")
+    wait(1s)
+    quinn.click("Let Cy back")
+    expect becomes_true(3s, () => cy.is_visible("Join the match"))
+
+    wait(1s)
+    quinn.click("Call off the match")
+    quinn.click("Call it off")
+    expect quinn.is_visible("This match was called off.")
   })
 }

@@ -11,6 +11,8 @@ import ./game_screen
 import ./history_screen
 import ./home_screen
 import ./join_screen
+import ./match_screen
+import ./open_screen
 import ./people_screen
 import ./reset_screens
 import ./sign_in { SignInForm }

@@ -3,6 +3,7 @@ import icons { Icon }
 import widgets/dialog
 import ../../share/stage { Stage }
 import ../../src/board { Board }
+import ../../src/lobby
 import ../../src/turns
 import ./how_to_play { HowToPlay }
 import ./layout { Shell }
@@ -60,7 +61,9 @@ view Playing(board: Board) {
           <TurnPanel board={board}/>
         }
       </div>
-      if not board.barred.is_empty() { <BarredList game_id={board.id} barred={board.barred}/> }
+      if not board.barred.is_empty() { 
+        <BarredList barred={board.barred} on.lift={await Server.lobby.lift_bar(board.id, value)}/>
+      }
       if board.answer is some(answer) { <SealedAnswer answer={answer}/> }
     </div>
     <div class="stack">

@@ -16,7 +16,10 @@ view HomeScreen() at "/" in Shell {
     <Hero>
       <h1>"How strong is the wind?"</h1>
       <p>"Everyone hears whose chime rang. Only you know where you hung yours."</p>
-      <a class="button primary" href="/ask">"Ask a question"</a>
+      <div class="row">
+        <a class="button primary" href="/ask">"Ask a question"</a>
+        <a class="button" href="/open">"Open a match"</a>
+      </div>
     </Hero>
     <header>
       <h2>"Your games"</h2>

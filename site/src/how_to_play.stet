@@ -32,3 +32,12 @@ pub view HowToPlay() {
     </dl>
   </section>
 }
+
+pub view HowToScore() {
+  <section>
+    <h2>"How a match is scored"</h2>
+    <p>
+      "At each reveal, you score a point for every guess that was no closer than yours, counting your own. If you didn't guess, you score nothing. Whoever asked scores a point for every guess."
+    </p>
+  </section>
+}

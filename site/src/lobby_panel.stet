@@ -4,14 +4,10 @@ import icons { Icon }
 import widgets/toasts
 import ../../share/codes
 import ../../src/board { BarredPerson, Board }
-import ../../src/lobby
 import ../../src/turns
 
 pub view LobbyPanel(board: Board) {
-  <h2>"Gather your friends"</h2>
-  <p>"They can join with this code, or by the link."</p>
-  <p class="join-code">{codes.with_dash(board.code)}</p>
-  <button on.click={await copy_link(board.code)}><Icon name={icons.link}/>"Copy the link"</button>
+  <JoinCode code={board.code}/>
   if board.may_start {
     player_ids = board.players.map(player => player.id)
     <button class="primary" on.click={await Server.turns.start(board.id, player_ids)}>
@@ -24,7 +20,14 @@ pub view LobbyPanel(board: Board) {
   }
 }
 
-pub view BarredList(game_id: Str, barred: [BarredPerson]) {
+pub view JoinCode(code: Str) {
+  <h2>"Gather your friends"</h2>
+  <p>"They can join with this code, or by the link."</p>
+  <p class="join-code">{codes.with_dash(code)}</p>
+  <button on.click={await copy_link(code)}><Icon name={icons.link}/>"Copy the link"</button>
+}
+
+pub view BarredList(barred: [BarredPerson], on.lift: Text) {
   <div class="card stack barred">
     <h2>"Removed"</h2>
     <p class="muted">"They can't join unless you let them back. Only you see this list."</p>
@@ -35,7 +38,7 @@ pub view BarredList(game_id: Str, barred: [BarredPerson]) {
           <button
             class="small"
             aria-label="Let {person.name} back"
-            on.click={await Server.lobby.lift_bar(game_id, person.id)}
+            on.click={await on.lift(person.id)}
           >
             "Let back"
           </button>

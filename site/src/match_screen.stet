@@ -1,0 +1,29 @@
+// One match, from its gathering to its winners.
+import ./how_to_play { HowToScore }
+import ./layout { Shell }
+import ./match_gathering { MatchGathering }
+import ./words
+import ../../src/scoreboard
+
+view MatchScreen(id: Text) at "/matches/{id}" in Shell {
+  live shown = await Server.scoreboard.show(id)
+  live name = words.match_name(@shown.questions_each)
+
+  <title>{@name}</title>
+  <main class="flow">
+    <header>
+      <div>
+        if @shown.members.first_where(member => member.is_host) is some(host) {
+          <p class="eyebrow">if host.is_me { "You host" } else { "{host.name} hosts" }</p>
+        }
+        <h1>{@name}</h1>
+      </div>
+    </header>
+    match @shown.stage {
+      :gathering => <MatchGathering shown={@shown}/>
+      :called_off => <p class="empty">"This match was called off."</p>
+      :playing | :ended => <p>"The match has started."</p>
+    }
+    <HowToScore/>
+  </main>
+}
