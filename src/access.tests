@@ -9,12 +9,13 @@ import ./games
 import ./helpers { after_rounds, finished, start_game }
 import ./lobby
 import ./main { play }
-import ./match_helpers { start_match }
+import ./match_helpers { play_out, start_match }
 import ./moves
 import ./people { invited }
 import ./turns
 import ./match_lobby
 import ./scoreboard
+import ./match_turns
 
 // This fails if a user can see or change what's another's, or use what's only for staff. It finds
 // each export by itself. A game's code is meant to work for whoever has it.
@@ -230,14 +231,16 @@ fn set_up_games(name: Str, quizmaster: TestClient, players: [TestClient]) {
 
 // Leaves a match at each stage, likewise.
 fn set_up_matches(host: TestClient, others: [TestClient]) {
-  ids = List.filled_by(3, _ => host.send(Server.match_lobby.open(2)))
+  ids = List.filled_by(4, _ => host.send(Server.match_lobby.open(2)))
   for id in ids { enroll(host, id, others) }
   last_id = copy host.send(Server.scoreboard.show(ids[0])).members[2].id
   host.send(Server.match_lobby.remove(ids[0], last_id))
   host.send(Server.match_lobby.lift_bar(ids[0], last_id))
   enroll(host, ids[0], others)
   host.send(Server.match_lobby.call_off(ids[1]))
-  start_match(host, ids[2])
+  for id in ids[2..] { start_match(host, id) }
+  game_id = host.send(Server.match_turns.ask(ids[3], 0, "How many?", 84))
+  play_out(game_id, others.map(person => (person, 80)))
 }
 
 fn enroll(host: TestClient, id: Str, others: [TestClient]) {

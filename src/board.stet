@@ -10,7 +10,8 @@ import ./state { State }
 
 pub data Board {
   id: Text,
-  code: Text,
+  code: Text,  // empty in a match, where a game never gathers
+  match_id: Text?,
   question: Text,
   quizmaster: Text,
   is_quizmaster: Bool,
@@ -61,10 +62,11 @@ export query show(user: User, now: Now, db: State, id: Text) -> Board {
   viewer = access.viewer(db, user, id)
   game = viewer.game
   barred_ids = access.barred_ids(viewer)
-  names = ShownNames(db.names, game, barred_ids)
+  names = ShownNames.in_game(db, game, barred_ids)
   Board {
     id,
-    code: game.code,
+    code: game.code else "",
+    match_id: game.match_id,
     question: game.question,
     quizmaster: names.name_of(game.quizmaster_id),
     is_quizmaster: viewer.is_quizmaster(),
@@ -120,7 +122,8 @@ fn show_chime(db: State, viewer: Viewer, owner_id: Str, round: Round) -> Chime {
 // It has every player, each with three chimes, so the rules below leave none out.
 spec fn shows_the_game(db: State, board: Board) -> Bool {
   db.games.row(board.id) is some(game)
-    and board.code == game.code
+    and board.code == (game.code else "")
+    and board.match_id == game.match_id
     and board.question == game.question
     and board.stage == game.stage
     and board.players.map(player => player.id) == game.player_ids

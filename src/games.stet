@@ -6,8 +6,8 @@ import ../share/game { Number, Question }
 import ../share/stage { Stage }
 import ./access
 import ./access { Viewer }
-import ./account
 import ./board
+import ./namesakes
 import ./permissions { enforce }
 import ./state { Game, State }
 
@@ -54,7 +54,7 @@ fn describe(db: State, viewer: Viewer) -> ListedGame {
   ListedGame {
     id,
     question: game.question,
-    quizmaster: account.name_of(db, game.quizmaster_id),
+    quizmaster: namesakes.quizmaster_of(db, game),
     asked_at: game.asked_at,
     stage: game.stage,
     is_my_move: viewer.is_player()
@@ -132,10 +132,12 @@ pub NewGame is backend.Change {
   }
 }
 
-// Anyone in a game that's over may ask its next question, unless one stands already.
+// Anyone in a game that's over may ask its next question, unless one stands already. A match's game
+// has none.
 spec fn may_follow(db: State, last_id: Text, user_id: Str) -> Bool {
   db.games.row(last_id) is some(last)
     and last.stage is :revealed | :called_off
+    and last.match_id is none
     and (last.quizmaster_id == user_id or last.player_ids.has(user_id))
     and every id: Text {
       if db.games.row(id) is some(next) and next.follows == some(board.leads_on_from(db, last_id)) {

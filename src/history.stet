@@ -6,6 +6,7 @@ import ../share/scoring
 import ./access
 import ./access { Viewer, inside }
 import ./account
+import ./namesakes
 import ./state { Game, State }
 
 // `guess` and `place` are none for its quizmaster, and for a player who didn't guess.
@@ -47,7 +48,7 @@ fn describe(db: State, viewer: Viewer) -> PastGame {
   PastGame {
     id: viewer.game_id,
     question: game.question,
-    quizmaster: account.name_of(db, game.quizmaster_id),
+    quizmaster: namesakes.quizmaster_of(db, game),
     is_quizmaster: viewer.is_quizmaster(),
     ended_at: game.stage_began,
     answer,
@@ -65,7 +66,7 @@ spec fn tells_how_it_ended(db: State, past: PastGame, user_id: Str) -> Bool {
   answer = inside(db.answers.row(past.id)) else return false
   has_finished(game, user_id)
     and past.question == game.question
-    and past.quizmaster == account.name_of(db, game.quizmaster_id)
+    and (game.match_id is not none or past.quizmaster == account.name_of(db, game.quizmaster_id))
     and past.is_quizmaster == (game.quizmaster_id == user_id)
     and past.ended_at == game.stage_began
     and past.answer == answer

@@ -1,10 +1,13 @@
 // The match that most scenes play. Quinn opens it, and Ann, Bo and Cy join in that order.
 import test_tabs { BrowserTab }
 import server/scenarios { TestClient }
-import ../share/game { QuestionsEach }
+import ../share/game { Number, QuestionsEach }
+import ../share/stage { rounds }
 import ./account { joined_as }
 import ./helpers { muted }
 import ./match_lobby
+import ./match_turns
+import ./moves
 import ./scoreboard { Scoreboard }
 
 pub data Evening {
@@ -48,4 +51,34 @@ pub fn Evening.open(self, person: TestClient) -> BrowserTab {
 pub fn start_match(host: TestClient, id: Str) {
   member_ids = host.send(Server.scoreboard.show(id)).members.map(it => it.id)
   host.send(Server.match_lobby.start(id, member_ids))
+}
+
+pub fn started_match(questions_each: QuestionsEach = 1) -> Evening {
+  evening = gathered_match(questions_each)
+  start_match(evening.quinn, evening.id)
+  evening
+}
+
+// Asks in whichever turn it is, and returns the game's id.
+pub fn Evening.ask(self, asker: TestClient, answer: Number, question: Str = "How many?") -> Text {
+  turn = @seen_by(asker).turn?.number else 0
+  asker.send(Server.match_turns.ask(@id, turn, question, answer))
+}
+
+// Plays a game's three rounds.
+pub fn hang_all(game_id: Str, players: [TestClient]) {
+  for round in rounds {
+    for player in players { player.send(Server.moves.hang(game_id, round, 50)) }
+  }
+}
+
+pub fn play_out(game_id: Str, guessers: [(TestClient, Number)]) {
+  hang_all(game_id, guessers.map(it => it.0))
+  for (player, guess) in guessers { player.send(Server.moves.guess(game_id, guess)) }
+}
+
+// Who asks now and next, as Bo sees it.
+pub fn Evening.askers(self) -> List<Text> {
+  turn = copy @seen_by(@bo).turn else return []
+  [some(turn.asker), turn.next_asker].filter_map(it => it)
 }

@@ -41,6 +41,8 @@ pub NewMatch is backend.Change {
       opened_at: tx.now,
       questions_each: @questions_each,
       member_ids: [tx.user_id],
+      turn_began: tx.now,
+      asker_id: tx.user_id,
     })
 
     id
@@ -150,7 +152,7 @@ export mutation start(edit db: State, edit tx: Tx, id: Text, member_ids: List<Te
   }
 
   enforce(permissions.why_not_start_match(access.match_actor(db, tx, id), member_ids))
-  _ = db.matches.update(id, the_match => the_match.stage = :playing)
+  _ = db.matches.update(id, the_match => the_match.start(tx.now))
 }
 
 spec fn is_gathering_for(db: State, id: Text, host_id: Str) -> Bool {

@@ -41,20 +41,36 @@ fn match_stages_follow(before: State, after: State, tx: saved_state.Tx) -> Bool 
     match (was.stage, the_match.stage) {
       (:gathering, :playing) => is_host and the_match.member_ids.size >= fewest_members
       (:gathering, :called_off) => is_host
+      (:playing, :ended) => the_match.game_id is none and the_match.later_ids.is_empty()
       else => the_match.stage == was.stage
     }
   })
 }
 
+fn asked_in_turn(before: State, after: State, tx: saved_state.Tx) -> Bool {
+  after.games.all_changes(before.games, (id, old_game, new_game) => {
+    if old_game is not none { return true }
+    game = new_game else return true
+    match_id = game.match_id else return true
+    was = before.matches.get(match_id) else return false
+    was.stage is :playing
+      and was.game_id is none
+      and was.asker_id == tx.user_id
+      and game.match_turn == was.turn
+      and game.code is none
+      and game.player_ids == was.member_ids.filter(other => other != tx.user_id)
+      and after.matches.get(match_id)?.game_id == some(id)
+  })
+}
+
 fn codes_differ(before: State, after: State) -> Bool {
-  after.games.all_new_values(
-    before.games,
-    game => game.code,
-    code => { after.matches.count_by(it => it.code, code) == 0 },
-  )
-    and after.matches.all_new_values(
-      before.matches,
-      the_match => the_match.code,
-      code => { after.games.count_by(it => it.code, code) == 0 },
-    )
+  games_differ = after.games.all_changes(before.games, (_, _, game) => {
+    code = game?.code else return true
+    after.matches.count_by(it => it.code, code) == 0
+  })
+
+  games_differ and after.matches.all_changes(before.matches, (_, _, the_match) => {
+    code = the_match?.code else return true
+    after.games.count_by(it => it.code, code) == 0
+  })
 }

@@ -1,7 +1,8 @@
 // Telling apart the people in a game or a match who have the same name.
 import server/store
+import ./account
 import ./match_state { Match }
-import ./state { Game, UserName }
+import ./state { Game, State, UserName }
 
 // The name that each person is shown under, by id. No two of them match.
 pub type ShownNames { by_id: Map<Text, Text> }
@@ -16,16 +17,23 @@ spec fn all_differ(by_id: Map<Text, Text>) -> Bool {
 type OwnNames = store.Table<Text, UserName>
 
 // The barred come last, so the quizmaster sees the same names for the players as they do.
-pub fn ShownNames.new(own_names: OwnNames, game: Game, barred_ids: [Text]) -> ShownNames {
-  tell_apart(own_names, [game.quizmaster_id] + game.player_ids + barred_ids)
+pub fn ShownNames.in_game(db: State, game: Game, barred_ids: [Text]) -> ShownNames {
+  if game.match_id is some(id) {
+    return ShownNames.in_match(db, db.matches.get(id) else panic("no match is removed"), [])
+  }
+
+  tell_apart(db.names, [game.quizmaster_id] + game.player_ids + barred_ids)
 }
 
-pub fn ShownNames.in_match(
-  own_names: OwnNames,
-  the_match: Match,
-  barred_ids: [Text],
-) -> ShownNames {
-  tell_apart(own_names, the_match.member_ids + barred_ids)
+// A match's list of members is fixed at the start, so its games all have the same names.
+pub fn ShownNames.in_match(db: State, the_match: Match, barred_ids: [Text]) -> ShownNames {
+  tell_apart(db.names, the_match.member_ids + barred_ids)
+}
+
+// Only in a match can a quizmaster have a number.
+pub fn quizmaster_of(db: State, game: Game) -> Text {
+  if game.match_id is none { return account.name_of(db, game.quizmaster_id) }
+  ShownNames.in_game(db, game, []).name_of(game.quizmaster_id)
 }
 
 // Of those whose names match, whoever comes first in `ids` keeps theirs.

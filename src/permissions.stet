@@ -108,6 +108,7 @@ pub fn why_not_ask(db: State, user_id: Str, now: Moment) -> Str? {
 }
 
 pub fn why_not_ask_next(db: State, viewer: Viewer) -> Str? {
+  if viewer.game.match_id is not none { return "In a match, everyone asks in turn." }
   if not viewer.game.stage.is_over() { return "That game isn't over yet." }
   if access.next_code(db, viewer) is not none {
     return "The next question has just been asked. Go back to the last game to join it."
@@ -154,5 +155,20 @@ pub fn why_not_start_match(member: Member, member_ids: [Text]) -> Str? {
   }
 
   if member_ids.size < fewest_members { return "A match needs at least three members." }
+  none
+}
+
+// Whether it's still that turn to ask, and its question hasn't been asked.
+fn why_not_between_games(the_match: Match, turn: Int) -> Str? {
+  if the_match.stage is not :playing { return "This match isn't being played." }
+  if the_match.turn != turn { return "That turn to ask is already over." }
+  if the_match.game_id is not none { return "A game is under way in this match." }
+  none
+}
+
+// The limit on questions comes after this.
+pub fn why_not_ask_in_match(member: Member, turn: Int) -> Str? {
+  if why_not_between_games(member.the_match, turn) is some(reason) { return reason }
+  if member.the_match.asker_id != member.id { return "It isn't your turn to ask." }
   none
 }

@@ -8,6 +8,7 @@ import ./games
 import ./history
 import ./lobby
 import ./match_lobby
+import ./match_turns
 import ./moves
 import ./people
 import ./reset
@@ -30,6 +31,7 @@ pub fn add(edit router: backend.Router) {
   history.add_routes(edit router)
   lobby.add_routes(edit router)
   match_lobby.add_routes(edit router)
+  match_turns.add_routes(edit router)
   moves.add_routes(edit router)
   people.add_routes(edit router)
   reset.add_routes(edit router)

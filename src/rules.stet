@@ -91,10 +91,16 @@ pub State is saved_state.Stored {
     proved require kept_members
 
     kept_match_stages = tx.keeps_rule(
-      "a match is started or called off by its host, and never goes back",
+      "a match is started or called off by its host, ends between games, and never goes back",
       match_stages_follow(before, after, tx),
     )
     proved require kept_match_stages
+
+    kept_match_games = tx.keeps_rule(
+      "a match's game is asked in turn, and seats just the other members who remain",
+      asked_in_turn(before, after, tx),
+    )
+    proved require kept_match_games
 
     // Each table's index refuses a code that it has already. By chance, the other could have it.
     tx.guard_rule(
@@ -119,6 +125,8 @@ fn questions_stay(before: State, after: State, tx: saved_state.Tx) -> Bool {
       and game.asked_at == was.asked_at
       and game.code == was.code
       and game.follows == was.follows
+      and game.match_id == was.match_id
+      and game.match_turn == was.match_turn
   })
 }
 
@@ -135,7 +143,7 @@ fn asking_is_limited(before: State, after: State, tx: saved_state.Tx) -> Bool {
 fn players_choose(before: State, after: State, tx: saved_state.Tx) -> Bool {
   after.games.all_changes(before.games, (_, old_game, new_game) => {
     players = new_game?.player_ids else return true
-    was = old_game else return players.is_empty()
+    was = old_game else return players.is_empty() or new_game?.match_id is not none
     if was.stage is not :gathering { return players == was.player_ids }
 
     is_quizmaster = tx.user_id == was.quizmaster_id
@@ -160,7 +168,7 @@ fn bars_hold(before: State, after: State, tx: saved_state.Tx) -> Bool {
 fn Game.keeps_barred_out(self) -> Bool { @barred_ids.all(id => not @player_ids.has(id)) }
 
 // A proof starts from any rows at all, so this asks that players who did fit still do. A new game
-// has none.
+// has none, or else its match's.
 fn seats_fit(before: State, after: State) -> Bool {
   after.games.all_changes(before.games, (_, old_game, new_game) => {
     game = new_game else return true
@@ -179,7 +187,8 @@ fn all_fit(player_ids: [Text]) -> Bool {
 fn stages_follow(before: State, after: State, tx: saved_state.Tx) -> Bool {
   after.games.all_changes(before.games, (id, old_game, new_game) => {
     game = new_game else return true
-    was = old_game else return game.stage is :gathering
+    was = old_game
+      else return game.stage == if game.match_id is none { :gathering } else { :round(1) }
     if game.stage == was.stage { return game.stage_began == was.stage_began }
 
     is_quizmaster = tx.user_id == was.quizmaster_id

@@ -21,7 +21,7 @@ pub type UserName = Text
   where not it.is_blank() and it.char_count() <= 100, "Enter a name of up to 100 characters."
 
 pub data Game {
-  code: Text,
+  code: Text?,  // A match's game has none, since nobody can be invited to it.
   quizmaster_id: Text,
   question: Question,
   asked_at: Moment,
@@ -31,6 +31,8 @@ pub data Game {
   follows: Text? = none,        // the id of a game whose people are invited to this one
   barred_ids: List<Text> = [],  // in the order that the quizmaster removed them
   former_ids: List<Text> = [],  // whoever has ever left or been removed, even if they came back
+  match_id: Text? = none,
+  match_turn: Int = 0,  // which of that match's turns it was asked in
 }
 
 // After a day, the players needn't wait for the quizmaster to end a turn.
@@ -46,7 +48,7 @@ pub data GameIndexes {
 pub GameIndexes is store.Indexes<Text, Game> {
   fn add_keys(edit self, _id: Text, game: Game) {
     claim every code: Text {
-      @code.has(code) == ((old @code).has(code) or code == game.code)
+      @code.has(code) == ((old @code).has(code) or game.code == some(code))
     }
 
     claim every id: Text {
@@ -59,7 +61,7 @@ pub GameIndexes is store.Indexes<Text, Game> {
         == ((old @follows).has(id) or (game.follows == some(id) and game.stage is not :called_off))
     }
 
-    @code.add_unique(game.code)
+    if game.code is some(code) { @code.add_unique(code) }
     @asked.add((game.quizmaster_id, game.asked_at))
     @member.add(game.quizmaster_id)
     for id in game.player_ids { @member.add(id) }
@@ -100,12 +102,15 @@ pub fn State.all_have_moved(self, game_id: Str, game: Game) -> Bool {
   game.stage.is_turn() and game.player_ids.all(id => @has_moved(game_id, id, game.stage))
 }
 
-// Whether nothing has changed but that one game, with its answer and its moves.
+// Whether nothing has changed but that one game, with its answer, its moves and any match that
+// it's in.
 pub spec fn State.differs_only_in_game(self, was: State, id: Text) -> Bool {
   // A new table won't compile until it's listed here.
   State { names, games, answers, chimes, looks, guesses, matches } = self
   identical(names, was.names)
-    and identical(matches, was.matches)
+    and (every key: Text {
+      games.row(id)?.match_id == some(key) or identical(matches.row(key), was.matches.row(key))
+    })
     and (every key: Text { key == id or identical(games.row(key), was.games.row(key)) })
     and (every key: Text {
       key == id or identical(answers.row(key), was.answers.row(key))

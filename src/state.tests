@@ -67,6 +67,7 @@ test "a question is asked with its answer, and stays as it was asked" {
   expect not is_allowed("quinn", db => edit_game(edit db, game => game.code = "ZZZZZZZZ"))
   expect not is_allowed("quinn", db => edit_game(edit db, game => game.follows = "h"))
   expect not is_allowed("quinn", db => edit_game(edit db, game => game.asked_at += 1h))
+  expect not is_allowed("quinn", db => edit_game(edit db, game => game.match_id = "m"))
   expect not is_allowed("quinn", db => db.games.remove("g"))
 }
 
@@ -240,6 +241,9 @@ fn quinns_match(stage: MatchStage = :gathering) -> Match {
     questions_each: 1,
     member_ids: ["quinn", "ann", "bo"],
     stage,
+    turn_began: Moment.epoch(),
+    asker_id: "quinn",
+    later_ids: ["ann", "bo"],
   }
 }
 
@@ -302,4 +306,35 @@ test "a match is started or called off by its host, and never goes back" {
 
   pair = Match { ..quinns_match(), member_ids: ["quinn", "ann"] }
   expect may_change("quinn", pair, it => it.stage = next) == (next is :called_off)
+}
+
+// Whether `user_id` may ask in that match, once `change` has been made to Quinn's proper game.
+fn may_ask(user_id: Str, was: Match, change: fn(edit Game)) -> Bool {
+  var game = Game {
+    ..quinns_game(),
+    code: none,
+    quizmaster_id: user_id,
+    player_ids: was.member_ids.filter(id => id != user_id),
+    stage: :round(1),
+    match_id: "m",
+  }
+
+  change(edit game)
+  may_edit(user_id, was, db => {
+    add_game(edit db, "h", game)
+    _ = db.matches.update("m", it => it.game_id = "h")
+  })
+}
+
+test "a match's game is asked in turn, and seats just the other members who remain" {
+  was = quinns_match(:playing)
+  expect may_ask("quinn", was, _ => {})
+  expect not may_ask("ann", was, _ => {})
+  expect not may_ask("quinn", quinns_match(each(:gathering, :ended)), _ => {})
+  expect not may_ask("quinn", Match { ..was, game_id: "g" }, _ => {})
+  expect not may_ask("quinn", was, game => game.player_ids.push("cy"))
+  expect not may_ask("quinn", was, game => game.player_ids = ["ann"])
+  expect not may_ask("quinn", was, game => game.match_turn = 1)
+  expect not may_ask("quinn", was, game => game.code = "BCDFGHJK")
+  expect not may_ask("quinn", was, game => game.stage = :guessing)
 }

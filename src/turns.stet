@@ -74,4 +74,8 @@ fn begin(edit db: State, tx: Tx, id: Str, next: Stage) {
     game.stage = next
     game.stage_began = tx.now
   })
+
+  if next.is_over() and db.games.get(id)?.match_id is some(match_id) {
+    _ = db.matches.update(match_id, the_match => the_match.finish_game(next is :revealed, tx.now))
+  }
 }

@@ -35,7 +35,7 @@ view GameScreen(id: Text) at "/games/{id}" in Shell {
         <h1>{@board.question}</h1>
       </div>
       if @board.stage.is_turn() { <Progress stage={@board.stage}/> }
-      if @board.stage.is_over() and @board.next_code is none {
+      if @board.stage.is_over() and @board.next_code is none and @board.match_id is none {
         <a class="button primary" href="/ask?follows={id}">"Ask the next question"</a>
       }
     </header>
@@ -61,7 +61,7 @@ view Playing(board: Board) {
           <TurnPanel board={board}/>
         }
       </div>
-      if not board.barred.is_empty() { 
+      if not board.barred.is_empty() {
         <BarredList barred={board.barred} on.lift={await Server.lobby.lift_bar(board.id, value)}/>
       }
       if board.answer is some(answer) { <SealedAnswer answer={answer}/> }

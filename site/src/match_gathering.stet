@@ -35,7 +35,9 @@ pub view MatchGathering(shown: Scoreboard) {
         <ol class="list members" tabindex="-1">
           for member in shown.members {
             <li>
-              <span class="name">{member.name} if member.is_me { " (you)" }</span>
+              <span class="name">
+                {member.name} if member.is_me { " (you)" }
+              </span>
               if member.may_remove { <RemoveButton match_id={shown.id} member={member}/> }
             </li>
           }

@@ -14,7 +14,9 @@ view MatchScreen(id: Text) at "/matches/{id}" in Shell {
     <header>
       <div>
         if @shown.members.first_where(member => member.is_host) is some(host) {
-          <p class="eyebrow">if host.is_me { "You host" } else { "{host.name} hosts" }</p>
+          <p class="eyebrow">
+            if host.is_me { "You host" } else { "{host.name} hosts" }
+          </p>
         }
         <h1>{@name}</h1>
       </div>
