@@ -5,9 +5,11 @@ import server/backend { Tx, User }
 import server/private_rows { Private }
 import ../share/codes
 import ../share/game { Number }
+import ../share/scoring
 import ../share/stage { Round }
 import ./code_tries { TriedCode }
 import ./match_state { Match }
+import ./points { earned, total_earned }
 import ./state { Game, Look, State }
 
 // A game, and someone who is in it. Only this module can make one, so a query can't skip the check.
@@ -139,6 +141,56 @@ pub fn invited_to_match(db: State, code: TriedCode) -> (Text, Match)? {
 // Only the host sees who is barred, and only until the start.
 pub fn Member.barred_ids(self) -> List<Text> {
   if @is_host() and @the_match.stage is :gathering { @the_match.barred_ids } else { [] }
+}
+
+// The match's revealed games that the member was in, oldest first.
+pub fn scored_games(db: State, member: Member) -> List<Viewer> {
+  claim every found in result {
+    found.id == member.id
+      and db.games.row(found.game_id) is some(game)
+      and identical(game, found.game)
+      and game.match_id == some(member.match_id)
+      and game.stage is :revealed
+      and (game.quizmaster_id == member.id or game.player_ids.has(member.id))
+  }
+
+  viewers = db.games.all_with_key(it => it.scored_in, member.match_id).map(row => {
+    Viewer { id: member.id, game_id: row.key(), game: row.value() }
+  })
+
+  viewers.filter(it => is_in(it.game, member.id))
+}
+
+// Each member's total, in the order that they joined.
+pub fn totals(db: State, member: Member) -> List<Int> {
+  claim result == member.the_match.member_ids.map(id => total_earned(db, member.match_id, id))
+
+  member_ids = member.the_match.member_ids
+  by_game = points.revealed_ids(db, member.match_id).map(id => score(db, id, member_ids))
+  List.filled_by(member_ids.size, i => by_game.sum(scores => scores[i]))
+}
+
+// What each of these people scored in the viewer's game.
+pub fn scores(db: State, viewer: Viewer, person_ids: [Text]) -> List<Int> {
+  claim result == person_ids.map(id => earned(db, viewer.game_id, id))
+
+  score(db, viewer.game_id, person_ids)
+}
+
+// Nobody scores until the reveal, so this opens no number that's still secret.
+fn score(db: State, game_id: Str, person_ids: [Text]) -> List<Int> {
+  claim result == person_ids.map(id => earned(db, game_id, id))
+
+  game = db.games.get(game_id) else return person_ids.map(_ => 0)
+  if game.stage is not :revealed { return person_ids.map(_ => 0) }
+
+  wind = unseal(db.answers.get(game_id)) else panic("every game has an answer")
+  guesses = game.player_ids.map(id => unseal(db.guesses.get((game_id, id)))).filter_map(it => it)
+  person_ids.map(id => {
+    if id == game.quizmaster_id { return guesses.size }
+    own = unseal(db.guesses.get((game_id, id))) else return 0
+    scoring.points(wind, own, guesses)
+  })
 }
 
 // ## Secrets

@@ -25,6 +25,8 @@ claim never uses private_rows.read_as except [
   access.chime_number,
   access.has_rung,
   access.guess,
+  access.totals,
+  access.scores,
 ]
 
 fn main() {

@@ -9,6 +9,7 @@ import ./match_lobby
 import ./match_turns
 import ./moves
 import ./scoreboard { Scoreboard }
+import ./turns
 
 pub data Evening {
   id: Text,
@@ -81,4 +82,42 @@ pub fn play_out(game_id: Str, guessers: [(TestClient, Number)]) {
 pub fn Evening.askers(self) -> List<Text> {
   turn = copy @seen_by(@bo).turn else return []
   [some(turn.asker), turn.next_asker].filter_map(it => it)
+}
+
+// Quinn's, Ann's, Bo's and Cy's totals, which all four have to see alike.
+pub fn Evening.totals(self) -> List<Int> {
+  seen = @everyone().map(person => @seen_by(person).members.map(it => it.total))
+  expect seen.all(it => it == seen[0])
+  seen[0]
+}
+
+pub fn Evening.places(self) -> List<Int> { @seen_by(@quinn).members.map(it => it.place) }
+
+// The points in each game that's listed for someone, as in "Quinn 3, Ann 2".
+pub fn Evening.points_seen_by(self, person: TestClient) -> List<Text> {
+  @seen_by(person).games.map(game => game.scores.map(it => "{it.name} {it.points}").join(", "))
+}
+
+// These three play the first, second and third game of one evening, and return that game's id.
+
+pub fn Evening.play_quinns_game(self) -> Text {
+  id = @ask(@quinn, 84, "How many steps?")
+  play_out(id, [(@ann, 80), (@bo, 90), (@cy, 84)])
+  id
+}
+
+pub fn Evening.play_anns_game(self) -> Text {
+  id = @ask(@ann, 10, "How many mugs?")
+  play_out(id, [(@quinn, 8), (@bo, 12), (@cy, 20)])
+  id
+}
+
+// Cy doesn't guess.
+pub fn Evening.play_bos_game(self) -> Text {
+  id = @ask(@bo, 500, "How many pages?")
+  hang_all(id, [@quinn, @ann, @cy])
+  @quinn.send(Server.moves.guess(id, 100))
+  @ann.send(Server.moves.guess(id, 499))
+  @bo.send(Server.turns.end_early(id, :guessing))
+  id
 }

@@ -1,11 +1,14 @@
 // A match as one of its members sees it.
 import server/backend { User }
+import ../share/scoring
 import ../share/stage { MatchStage }
 import ./access
-import ./access { Member }
+import ./access { Member, Viewer }
 import ./board { BarredPerson }
 import ./namesakes { ShownNames }
 import ./permissions
+import ./points
+import ./points { earned, total_earned }
 import ./state { State }
 
 pub data Scoreboard {
@@ -16,12 +19,26 @@ pub data Scoreboard {
   is_host: Bool,
   members: List<ShownMember>,  // in the order that they joined
   barred: List<BarredPerson>,
-  turn: ShownTurn?,  // none unless it's being played
+  turn: ShownTurn?,         // none unless it's being played
+  games: List<ScoredGame>,  // the revealed ones that the reader was in, oldest first
+  winner_ids: List<Text>,
   may_start: Bool,
   may_call_off: Bool,
 }
 
-pub data ShownMember { key id: Text, name: Text, is_me: Bool, is_host: Bool, may_remove: Bool }
+pub data ShownMember {
+  key id: Text,
+  name: Text,
+  is_me: Bool,
+  is_host: Bool,
+  total: Int,
+  place: Int,
+  may_remove: Bool,
+}
+
+// Its quizmaster's score comes first, and then its players'.
+pub data ScoredGame { key id: Text, question: Text, scores: List<Score> }
+pub data Score { key id: Text, name: Text, points: Int }
 
 pub data ShownTurn {
   number: Int,
@@ -33,31 +50,65 @@ pub data ShownTurn {
 
 export query show(user: User, db: State, id: Text) -> Scoreboard {
   claim succeeds == (db.matches.row(id) is some(saved) and saved.member_ids.has(user.id))
+  claim if succeeds { result.id == id and shows_the_totals(db, result) }
+  claim if succeeds { shows_the_places(result) }
+  claim if succeeds { shows_the_winners(db, result) }
+  claim if succeeds { shows_own_games(db, result, user.id) }
 
   member = access.match_viewer(db, user, id)
   the_match = member.the_match
   barred_ids = member.barred_ids()
   names = ShownNames.in_match(db, the_match, barred_ids)
+  members = show_members(db, member, names)
   Scoreboard {
     id,
     code: the_match.code,
     questions_each: the_match.questions_each,
     stage: the_match.stage,
     is_host: member.is_host(),
-    members: the_match.member_ids.map(person_id => ShownMember {
-      id: person_id,
-      name: names.name_of(person_id),
-      is_me: person_id == member.id,
-      is_host: the_match.host_id() == person_id,
-      may_remove: permissions.why_not_remove_member(member, person_id) is none,
-    }),
+    members,
     barred: barred_ids.map(person_id => BarredPerson {
       id: person_id,
       name: names.name_of(person_id),
     }),
     turn: show_turn(member, names),
+    games: access.scored_games(db, member).map(viewer => show_game(db, viewer, names)),
+    winner_ids: if has_winners(db, member) {
+      members.filter(it => it.place == 1).map(it => it.id)
+    } else {
+      []
+    },
     may_start: permissions.why_not_start_match(member, the_match.member_ids) is none,
     may_call_off: permissions.why_not_manage_gathering(member) is none,
+  }
+}
+
+pub fn has_winners(db: State, member: Member) -> Bool {
+  member.the_match.stage is :ended and not points.revealed_ids(db, member.match_id).is_empty()
+}
+
+fn show_members(db: State, member: Member, names: ShownNames) -> List<ShownMember> {
+  (ids, totals) = (member.the_match.member_ids, access.totals(db, member))
+  List.filled_by(ids.size, i => ShownMember {
+    id: ids[i],
+    name: names.name_of(ids[i]),
+    is_me: ids[i] == member.id,
+    is_host: member.the_match.host_id() == ids[i],
+    total: totals[i],
+    place: scoring.place_by_total(totals[i], totals),
+    may_remove: permissions.why_not_remove_member(member, ids[i]) is none,
+  })
+}
+
+fn show_game(db: State, viewer: Viewer, names: ShownNames) -> ScoredGame {
+  ids = [viewer.game.quizmaster_id] + viewer.game.player_ids
+  scores = access.scores(db, viewer, ids)
+  ScoredGame {
+    id: viewer.game_id,
+    question: viewer.game.question,
+    scores: List.filled_by(ids.size, i => {
+      Score { id: ids[i], name: names.name_of(ids[i]), points: scores[i] }
+    }),
   }
 }
 
@@ -70,5 +121,43 @@ fn show_turn(member: Member, names: ShownNames) -> ShownTurn? {
     next_asker: the_match.later_ids.first().map(id => names.name_of(id)),
     is_mine: the_match.asker_id == member.id,
     game_id: the_match.game_id,
+  }
+}
+
+// ## What a scoreboard has to show
+
+// It has every member, with exactly their points from the match's revealed games.
+spec fn shows_the_totals(db: State, shown: Scoreboard) -> Bool {
+  db.matches.row(shown.id) is some(the_match)
+    and shown.stage == the_match.stage
+    and shown.members.map(it => it.id) == the_match.member_ids
+    and every it in shown.members { it.total == total_earned(db, shown.id, it.id) }
+}
+
+spec fn shows_the_places(shown: Scoreboard) -> Bool {
+  every it in shown.members {
+    it.place == 1 + shown.members.count(other => other.total > it.total)
+  }
+}
+
+// Once it has ended, first place wins, unless no game was revealed.
+spec fn shows_the_winners(db: State, shown: Scoreboard) -> Bool {
+  if shown.stage is not :ended or points.revealed_ids(db, shown.id).is_empty() {
+    return shown.winner_ids.is_empty()
+  }
+
+  every id: Text {
+    shown.winner_ids.has(id) == (any it in shown.members { it.id == id and it.place == 1 })
+  }
+}
+
+// It lists no game that its reader wasn't in, and has the right points for each.
+spec fn shows_own_games(db: State, shown: Scoreboard, user_id: Str) -> Bool {
+  every listed in shown.games {
+    db.games.row(listed.id) is some(game)
+      and game.match_id == some(shown.id)
+      and game.stage is :revealed
+      and (game.quizmaster_id == user_id or game.player_ids.has(user_id))
+      and every score in listed.scores { score.points == earned(db, listed.id, score.id) }
   }
 }

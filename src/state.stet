@@ -43,6 +43,7 @@ pub data GameIndexes {
   member: store.Index<Text>,
   follows: store.Index<Text>,
   asked: store.Index<(Text, Moment)>,  // by whom, and when
+  scored_in: store.Index<Text>,        // a revealed game's match
 }
 
 pub GameIndexes is store.Indexes<Text, Game> {
@@ -61,11 +62,17 @@ pub GameIndexes is store.Indexes<Text, Game> {
         == ((old @follows).has(id) or (game.follows == some(id) and game.stage is not :called_off))
     }
 
+    claim every id: Text {
+      @scored_in.has(id)
+        == ((old @scored_in).has(id) or (game.match_id == some(id) and game.stage is :revealed))
+    }
+
     if game.code is some(code) { @code.add_unique(code) }
     @asked.add((game.quizmaster_id, game.asked_at))
     @member.add(game.quizmaster_id)
     for id in game.player_ids { @member.add(id) }
     if game.follows is some(id) and game.stage is not :called_off { @follows.add_unique(id) }
+    if game.match_id is some(id) and game.stage is :revealed { @scored_in.add(id) }
   }
 }
 
