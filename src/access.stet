@@ -97,7 +97,7 @@ pub fn games_of(db: State, user: User) -> List<Viewer> {
 
 // ## Matches
 
-// A match, and someone who is in it. Only this module can make one.
+// A match, and someone who is in it or has dropped out. Only this module can make one.
 pub type Member {
   pub readonly id: Text,
   pub readonly match_id: Text,
@@ -105,6 +105,7 @@ pub type Member {
 }
 
 pub fn Member.is_host(self) -> Bool { @the_match.host_id() == @id }
+pub fn Member.has_left(self) -> Bool { @the_match.dropped_ids.has(@id) }
 
 pub fn match_viewer(db: State, user: User, match_id: Str) -> Member {
   enter_match(db, user.id, match_id)
@@ -141,6 +142,13 @@ pub fn invited_to_match(db: State, code: TriedCode) -> (Text, Match)? {
 // Only the host sees who is barred, and only until the start.
 pub fn Member.barred_ids(self) -> List<Text> {
   if @is_host() and @the_match.stage is :gathering { @the_match.barred_ids } else { [] }
+}
+
+// Someone who has left follows the turns only until the end of a game that they're in.
+pub fn sees_the_turn(db: State, member: Member) -> Bool {
+  if not member.has_left() { return true }
+  game_id = member.the_match.game_id else return false
+  db.games.get(game_id) is some(game) and is_in(game, member.id)
 }
 
 // The match's revealed games that the member was in, oldest first.

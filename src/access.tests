@@ -231,7 +231,7 @@ fn set_up_games(name: Str, quizmaster: TestClient, players: [TestClient]) {
 
 // Leaves a match at each stage, likewise.
 fn set_up_matches(host: TestClient, others: [TestClient]) {
-  ids = List.filled_by(4, _ => host.send(Server.match_lobby.open(2)))
+  ids = List.filled_by(6, _ => host.send(Server.match_lobby.open(2)))
   for id in ids { enroll(host, id, others) }
   last_id = copy host.send(Server.scoreboard.show(ids[0])).members[2].id
   host.send(Server.match_lobby.remove(ids[0], last_id))
@@ -241,6 +241,9 @@ fn set_up_matches(host: TestClient, others: [TestClient]) {
   for id in ids[2..] { start_match(host, id) }
   game_id = host.send(Server.match_turns.ask(ids[3], 0, "How many?", 84))
   play_out(game_id, others.map(person => (person, 80)))
+  host.send(Server.match_turns.skip(ids[3], 1))
+  host.send(Server.match_turns.drop(ids[4], last_id))
+  host.send(Server.match_turns.end(ids[5]))
 }
 
 fn enroll(host: TestClient, id: Str, others: [TestClient]) {

@@ -121,3 +121,17 @@ pub fn Evening.play_bos_game(self) -> Text {
   @bo.send(Server.turns.end_early(id, :guessing))
   id
 }
+
+// Passes or skips whichever turn it is.
+pub fn Evening.skip(self, person: TestClient) {
+  person.send(Server.match_turns.skip(@id, @seen_by(person).turn?.number else 0))
+}
+
+pub fn Evening.drop(self, person: TestClient, name: Str) {
+  person.send(Server.match_turns.drop(@id, @id_of(name)))
+}
+
+pub fn Evening.winners(self) -> List<Text> {
+  shown = @seen_by(@quinn)
+  shown.members.filter(it => shown.winner_ids.has(it.id)).map(it => it.name)
+}

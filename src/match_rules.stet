@@ -8,6 +8,7 @@ fn matches_stay(before: State, after: State, tx: saved_state.Tx) -> Bool {
       else return the_match.opener_id == tx.user_id
         and the_match.member_ids == [tx.user_id]
         and the_match.barred_ids.is_empty()
+        and the_match.dropped_ids.is_empty()
         and the_match.stage is :gathering
 
     the_match.code == was.code
@@ -41,7 +42,8 @@ fn match_stages_follow(before: State, after: State, tx: saved_state.Tx) -> Bool 
     match (was.stage, the_match.stage) {
       (:gathering, :playing) => is_host and the_match.member_ids.size >= fewest_members
       (:gathering, :called_off) => is_host
-      (:playing, :ended) => the_match.game_id is none and the_match.later_ids.is_empty()
+      (:playing, :ended) => the_match.game_id is none
+        and (is_host or the_match.later_ids.is_empty() or the_match.has_too_few())
       else => the_match.stage == was.stage
     }
   })
@@ -56,10 +58,40 @@ fn asked_in_turn(before: State, after: State, tx: saved_state.Tx) -> Bool {
     was.stage is :playing
       and was.game_id is none
       and was.asker_id == tx.user_id
+      and was.remains(tx.user_id)
       and game.match_turn == was.turn
       and game.code is none
-      and game.player_ids == was.member_ids.filter(other => other != tx.user_id)
+      and game.player_ids
+        == was.member_ids.filter(other => other != tx.user_id and not was.dropped_ids.has(other))
       and after.matches.get(match_id)?.game_id == some(id)
+  })
+}
+
+fn drops_stay(before: State, after: State, tx: saved_state.Tx) -> Bool {
+  after.matches.all_changes(before.matches, (_, old_match, new_match) => {
+    dropped_ids = new_match?.dropped_ids else return true
+    was = old_match else return true
+    was.dropped_ids.all(id => dropped_ids.has(id)) and dropped_ids.all(id => {
+      was.dropped_ids.has(id)
+        or (was.stage is :playing and (id == tx.user_id or was.host_id() == tx.user_id))
+    })
+  })
+}
+
+fn turns_go_round(before: State, after: State, tx: saved_state.Tx) -> Bool {
+  after.matches.all_changes(before.matches, (_, old_match, new_match) => {
+    the_match = new_match else return true
+    was = old_match else return true
+    if was.stage is not :playing { return true }
+    if the_match.turn == was.turn {
+      return the_match.asker_id == was.asker_id and the_match.turn_began == was.turn_began
+    }
+
+    may_skip = was.asker_id == tx.user_id
+      or was.host_id() == tx.user_id
+      or (was.remains(tx.user_id) and was.has_stalled(tx.now))
+    is_due = was.game_id is not none or may_skip or the_match.has_too_few()
+    is_due and the_match.turn - 1 == was.turn and the_match.game_id is none
   })
 }
 

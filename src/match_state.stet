@@ -1,6 +1,6 @@
 // A match as it's saved, and how its turns to ask go round.
 import server/store
-import ../share/game { QuestionsEach }
+import ../share/game { QuestionsEach, fewest_members }
 import ../share/stage { MatchStage }
 
 // `match` is a keyword, so a value of this type is usually called `the_match`.
@@ -15,7 +15,8 @@ pub data Match {
   former_ids: List<Text> = [],  // whoever left or was removed before the start
 
   // These mean nothing until the start.
-  turn: Int = 0,  // how many turns to ask are over
+  dropped_ids: List<Text> = [],  // members who have left since then
+  turn: Int = 0,                 // how many turns to ask are over
   turn_began: Moment,
   asker_id: Text,              // whose turn it is
   later_ids: List<Text> = [],  // who has each of the turns after this one
@@ -23,10 +24,27 @@ pub data Match {
   ended_at: Moment? = none,
 }
 
-pub fn Match.host_id(self) -> Text? { @member_ids.first() }
+pub fn Match.remains(self, id: Str) -> Bool { @member_ids.has(id) and not @dropped_ids.has(id) }
+
+pub fn Match.remaining_ids(self) -> List<Text> {
+  @member_ids.filter(id => not @dropped_ids.has(id))
+}
+
+// There's none once everyone has dropped out, as they can while a game is under way.
+pub fn Match.host_id(self) -> Text? { @member_ids.first_where(id => not @dropped_ids.has(id)) }
+
+// After a day, the others needn't wait for the host to skip a turn.
+pub fn Match.has_stalled(self, now: Moment) -> Bool { now >= @turn_began + 24h }
+
+pub fn Match.has_too_few(self) -> Bool { @remaining_ids().size < fewest_members }
+
+// Who would ask once this turn is over.
+pub fn Match.next_asker_id(self) -> Text? {
+  if @has_too_few() { none } else { @later_ids.first() }
+}
 
 // Whom a game would seat if it were asked now.
-pub fn Match.player_ids(self) -> List<Text> { @member_ids.filter(id => id != @asker_id) }
+pub fn Match.player_ids(self) -> List<Text> { @remaining_ids().filter(id => id != @asker_id) }
 
 pub fn Match.start(edit self, now: Moment) {
   @later_ids = @member_ids.repeat(@questions_each)
@@ -38,17 +56,27 @@ pub fn Match.start(edit self, now: Moment) {
 // A game that's called off leaves the turn with its asker.
 pub fn Match.finish_game(edit self, is_revealed: Bool, now: Moment) {
   @game_id = none
-  if is_revealed { @move_on(now) }
+  if is_revealed or @is_stranded() { @move_on(now) }
 }
 
-fn Match.move_on(edit self, now: Moment) {
+// A game that's under way plays on, so then the rest waits for `finish_game`.
+pub fn Match.drop(edit self, id: Str, now: Moment) {
+  @dropped_ids.push(id)
+  @later_ids.retain(other => other != id)
+  if @game_id is none and @is_stranded() { @move_on(now) }
+}
+
+// Whether this turn has lost its asker, or the players that it needs.
+pub fn Match.is_stranded(self) -> Bool { @dropped_ids.has(@asker_id) or @has_too_few() }
+
+pub fn Match.move_on(edit self, now: Moment) {
   @turn += 1
-  if @later_ids.is_empty() { return @end(now) }
+  if @next_asker_id() is none { return @end(now) }
   @asker_id = @later_ids.remove(0)
   @turn_began = now
 }
 
-fn Match.end(edit self, now: Moment) {
+pub fn Match.end(edit self, now: Moment) {
   @stage = :ended
   @ended_at = now
 }

@@ -1,13 +1,15 @@
 import tasks
-import server/scenarios { TestClient }
+import server/scenarios { TestClient, kill, start, wait }
 import ./account { joined }
 import ./main { play }
-import ./match_helpers { gathered_match, play_out, start_match, started_match }
+import ./match_helpers { gathered_match, hang_all, play_out, start_match, started_match }
 import ./board
 import ./turns
 import ./games
 import ./lobby
 import ./history
+import ./scoreboard
+import ./match_lobby
 
 with scenarios
 
@@ -104,5 +106,135 @@ test "the second Sam keeps his number in every game, including the one that he a
     expect first.send(Server.games.mine()).map(it => it.quizmaster) == ["Sam (2)", "Sam"]
     play_out(next_id, [(first, 8), (evening.bo, 12), (evening.cy, 20)])
     expect first.send(Server.history.mine()).map(it => it.quizmaster) == ["Sam (2)", "Sam"]
+  })
+}
+
+// ## Passing and skipping
+
+test "the last turn is passed, and two share the win, even after a restart" {
+  play(() => {
+    evening = started_match()
+    _ = (evening.play_quinns_game(), evening.play_anns_game(), evening.play_bos_game())
+    evening.skip(evening.cy)
+    for _ in 0..2 {
+      expect evening.totals() == [7, 7, 6, 4] and evening.places() == [1, 1, 3, 4]
+      expect evening.winners() == ["Quinn", "Ann"]
+      kill()
+      start([])
+    }
+  })
+}
+
+test "anyone may skip a turn a day after it began, and two presses cost one turn" {
+  play(() => {
+    evening = started_match()
+    evening.skip(evening.quinn)
+    (skipping, ending) =
+      (Server.match_turns.skip(evening.id, 1), Server.match_turns.end(evening.id))
+    wait(1h)
+    id = evening.ask(evening.ann, 10)
+    for person in evening.everyone() {
+      for call in [skipping, ending] {
+        expect person.send(call) fails e and e.message == "A game is under way in this match."
+      }
+    }
+
+    evening.ann.send(Server.turns.call_off(id))
+    wait(23h - 1m)
+    expect evening.bo.send(skipping) fails e
+      and e.message == "Only the host can skip a turn on its first day."
+
+    wait(1m)
+    pressers = each([evening.quinn, evening.cy], [evening.cy, evening.bo])
+    replies = tasks.map_index(2, i => pressers[i].post_call(skipping))
+    expect replies.count(it => it.contains("That turn to ask is already over.")) == 1
+    expect evening.askers() == ["Bo", "Cy"]
+    expect evening.skip(evening.cy) fails e and e.kind is :forbidden
+    expect seated(evening.ann, evening.ask(evening.bo, 500)) == ["Quinn", "Ann", "Cy"]
+  })
+}
+
+test "a question or a pass that was meant for someone's first turn doesn't use their second" {
+  play(() => {
+    evening = started_match(2)
+    for _ in 0..4 { evening.skip(evening.quinn) }
+    expect evening.quinn.send(Server.match_turns.ask(evening.id, 0, "How many?", 84)) fails e
+      and e.message == "That turn to ask is already over."
+    expect evening.quinn.send(Server.match_turns.skip(evening.id, 0)) fails e
+      and e.message == "That turn to ask is already over."
+    expect evening.askers() == ["Quinn", "Ann"]
+  })
+}
+
+// ## Leaving and ending
+
+test "members drop out during games, which play on and score, until only two remain" {
+  play(() => {
+    evening = started_match(2)
+    (quinn, ann, bo, cy) = (evening.quinn, evening.ann, evening.bo, evening.cy)
+    first_id = evening.ask(quinn, 84)
+    evening.drop(quinn, "Quinn")
+    expect evening.seen_by(quinn).turn?.game_id == first_id
+    play_out(first_id, [(ann, 80), (bo, 90), (cy, 84)])
+    expect evening.totals() == [3, 2, 1, 3] and evening.seen_by(ann).is_host
+
+    id = evening.ask(ann, 10, "How many mugs?")
+    expect seated(ann, id) == ["Bo", "Cy"]
+    expect seated(quinn, id) fails e and e.kind is :not_found
+    expect evening.seen_by(quinn).turn is none
+    expect evening.drop(bo, "Cy") fails e and e.message == "Only the host can drop another member."
+    expect evening.drop(quinn, "Cy") fails e and e.message == "You've left this match."
+    evening.drop(ann, "Cy")
+    expect evening.askers() == ["Ann"] and evening.seen_by(ann).stage == :playing
+
+    play_out(id, [(bo, 20), (cy, 11)])
+    expect evening.seen_by(ann).stage == :ended
+    expect evening.totals() == [3, 4, 2, 5] and evening.winners() == ["Cy"]
+    expect evening.seen_by(quinn).members.map(it => it.has_left) == [true, false, false, true]
+    expect evening.points_seen_by(quinn) == ["Quinn 3, Ann 2, Bo 1, Cy 3"]
+    expect not quinn.post_call(Server.scoreboard.show(evening.id)).contains("mugs")
+
+    // The code doesn't bring anyone back.
+    expect quinn.send(Server.match_lobby.join(evening.code)) == evening.id
+    expect evening.seen_by(quinn).members[0].has_left
+  })
+}
+
+test "the turn moves on when its asker leaves, or calls their game off after leaving" {
+  has_asked = each(false, true)
+  play(() => {
+    evening = started_match(2)
+    id = if has_asked { some(evening.ask(evening.quinn, 84)) } else { none }
+    evening.drop(evening.quinn, "Quinn")
+    if id is some(game_id) { evening.quinn.send(Server.turns.call_off(game_id)) }
+    for expected in ["Ann Bo", "Bo Cy", "Cy Ann"] {
+      expect evening.askers().join(" ") == expected
+      evening.skip(evening.ann)
+    }
+  })
+}
+
+test "everyone drops out during a game, and it still decides the match" {
+  play(() => {
+    evening = started_match()
+    id = evening.ask(evening.quinn, 84)
+    for i, name in evening.names() { evening.drop(evening.everyone()[i], name) }
+    play_out(id, [(evening.ann, 80), (evening.bo, 90), (evening.cy, 84)])
+    expect evening.winners() == ["Quinn", "Cy"]
+    expect joined("Di").send(Server.lobby.invitation(evening.code)).host == "Quinn"
+  })
+}
+
+test "the host ends a match, which nobody wins unless a game was revealed" {
+  has_game = each(false, true)
+  play(() => {
+    evening = started_match()
+    if has_game { _ = evening.play_quinns_game() }
+    expect evening.ann.send(Server.match_turns.end(evening.id)) fails e
+      and e.message == "Only the host can end the match."
+    evening.quinn.send(Server.match_turns.end(evening.id))
+    expect evening.seen_by(evening.bo).stage == :ended
+    expect evening.winners() == if has_game { ["Quinn", "Cy"] } else { [] }
+    expect evening.drop(evening.bo, "Bo") fails e and e.message == "This match isn't being played."
   })
 }

@@ -158,17 +158,50 @@ pub fn why_not_start_match(member: Member, member_ids: [Text]) -> Str? {
   none
 }
 
+fn why_not_take_part(member: Member) -> Str? {
+  if member.the_match.stage is not :playing { return "This match isn't being played." }
+  if member.has_left() { return "You've left this match." }
+  none
+}
+
 // Whether it's still that turn to ask, and its question hasn't been asked.
-fn why_not_between_games(the_match: Match, turn: Int) -> Str? {
-  if the_match.stage is not :playing { return "This match isn't being played." }
-  if the_match.turn != turn { return "That turn to ask is already over." }
-  if the_match.game_id is not none { return "A game is under way in this match." }
+fn why_not_between_games(member: Member, turn: Int) -> Str? {
+  if why_not_take_part(member) is some(reason) { return reason }
+  if member.the_match.turn != turn { return "That turn to ask is already over." }
+  if member.the_match.game_id is not none { return "A game is under way in this match." }
   none
 }
 
 // The limit on questions comes after this.
 pub fn why_not_ask_in_match(member: Member, turn: Int) -> Str? {
-  if why_not_between_games(member.the_match, turn) is some(reason) { return reason }
+  if why_not_between_games(member, turn) is some(reason) { return reason }
   if member.the_match.asker_id != member.id { return "It isn't your turn to ask." }
+  none
+}
+
+// Passing is skipping one's own turn.
+pub fn why_not_skip(member: Member, turn: Int, now: Moment) -> Str? {
+  if why_not_between_games(member, turn) is some(reason) { return reason }
+  if member.the_match.asker_id == member.id or member.is_host() { return none }
+  if not member.the_match.has_stalled(now) {
+    return "Only the host can skip a turn on its first day."
+  }
+
+  none
+}
+
+pub fn why_not_drop(member: Member, person_id: Str) -> Str? {
+  if why_not_take_part(member) is some(reason) { return reason }
+  if person_id != member.id and not member.is_host() {
+    return "Only the host can drop another member."
+  }
+
+  if not member.the_match.remains(person_id) { return "They aren't in this match any more." }
+  none
+}
+
+pub fn why_not_end_match(member: Member) -> Str? {
+  if why_not_between_games(member, member.the_match.turn) is some(reason) { return reason }
+  if not member.is_host() { return "Only the host can end the match." }
   none
 }

@@ -102,6 +102,18 @@ pub State is saved_state.Stored {
     )
     proved require kept_match_games
 
+    kept_drops = tx.keeps_rule(
+      "a member drops out for good, by their own choice or the host's",
+      drops_stay(before, after, tx),
+    )
+    proved require kept_drops
+
+    kept_match_turns = tx.keeps_rule(
+      "turns to ask end one at a time, with their game or by someone who may skip them",
+      turns_go_round(before, after, tx),
+    )
+    proved require kept_match_turns
+
     // Each table's index refuses a code that it has already. By chance, the other could have it.
     tx.guard_rule(
       "no game has the same code as a match",

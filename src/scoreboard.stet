@@ -1,5 +1,5 @@
 // A match as one of its members sees it.
-import server/backend { User }
+import server/backend { Now, User }
 import ../share/scoring
 import ../share/stage { MatchStage }
 import ./access
@@ -19,11 +19,12 @@ pub data Scoreboard {
   is_host: Bool,
   members: List<ShownMember>,  // in the order that they joined
   barred: List<BarredPerson>,
-  turn: ShownTurn?,         // none unless it's being played
+  turn: ShownTurn?,         // none unless it's being played, and the reader is still part of that
   games: List<ScoredGame>,  // the revealed ones that the reader was in, oldest first
   winner_ids: List<Text>,
   may_start: Bool,
   may_call_off: Bool,
+  may_end: Bool,
 }
 
 pub data ShownMember {
@@ -31,9 +32,11 @@ pub data ShownMember {
   name: Text,
   is_me: Bool,
   is_host: Bool,
+  has_left: Bool,
   total: Int,
   place: Int,
   may_remove: Bool,
+  may_drop: Bool,
 }
 
 // Its quizmaster's score comes first, and then its players'.
@@ -46,9 +49,11 @@ pub data ShownTurn {
   next_asker: Text?,
   is_mine: Bool,
   game_id: Text?,  // once its question has been asked
+  may_ask: Bool,
+  may_skip: Bool,
 }
 
-export query show(user: User, db: State, id: Text) -> Scoreboard {
+export query show(user: User, now: Now, db: State, id: Text) -> Scoreboard {
   claim succeeds == (db.matches.row(id) is some(saved) and saved.member_ids.has(user.id))
   claim if succeeds { result.id == id and shows_the_totals(db, result) }
   claim if succeeds { shows_the_places(result) }
@@ -71,7 +76,7 @@ export query show(user: User, db: State, id: Text) -> Scoreboard {
       id: person_id,
       name: names.name_of(person_id),
     }),
-    turn: show_turn(member, names),
+    turn: show_turn(db, member, names, now),
     games: access.scored_games(db, member).map(viewer => show_game(db, viewer, names)),
     winner_ids: if has_winners(db, member) {
       members.filter(it => it.place == 1).map(it => it.id)
@@ -80,6 +85,7 @@ export query show(user: User, db: State, id: Text) -> Scoreboard {
     },
     may_start: permissions.why_not_start_match(member, the_match.member_ids) is none,
     may_call_off: permissions.why_not_manage_gathering(member) is none,
+    may_end: permissions.why_not_end_match(member) is none,
   }
 }
 
@@ -94,9 +100,11 @@ fn show_members(db: State, member: Member, names: ShownNames) -> List<ShownMembe
     name: names.name_of(ids[i]),
     is_me: ids[i] == member.id,
     is_host: member.the_match.host_id() == ids[i],
+    has_left: member.the_match.dropped_ids.has(ids[i]),
     total: totals[i],
     place: scoring.place_by_total(totals[i], totals),
     may_remove: permissions.why_not_remove_member(member, ids[i]) is none,
+    may_drop: permissions.why_not_drop(member, ids[i]) is none,
   })
 }
 
@@ -112,15 +120,17 @@ fn show_game(db: State, viewer: Viewer, names: ShownNames) -> ScoredGame {
   }
 }
 
-fn show_turn(member: Member, names: ShownNames) -> ShownTurn? {
+fn show_turn(db: State, member: Member, names: ShownNames, now: Moment) -> ShownTurn? {
   the_match = member.the_match
-  if the_match.stage is not :playing { return none }
+  if the_match.stage is not :playing or not access.sees_the_turn(db, member) { return none }
   ShownTurn {
     number: the_match.turn,
     asker: names.name_of(the_match.asker_id),
-    next_asker: the_match.later_ids.first().map(id => names.name_of(id)),
+    next_asker: the_match.next_asker_id().map(id => names.name_of(id)),
     is_mine: the_match.asker_id == member.id,
     game_id: the_match.game_id,
+    may_ask: permissions.why_not_ask_in_match(member, the_match.turn) is none,
+    may_skip: permissions.why_not_skip(member, the_match.turn, now) is none,
   }
 }
 

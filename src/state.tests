@@ -338,3 +338,38 @@ test "a match's game is asked in turn, and seats just the other members who rema
   expect not may_ask("quinn", was, game => game.code = "BCDFGHJK")
   expect not may_ask("quinn", was, game => game.stage = :guessing)
 }
+
+test "nobody asks or is seated once they've dropped out" {
+  was = Match { ..quinns_match(:playing), member_ids: ["quinn", "ann", "bo", "cy"] }
+  without_cy = Match { ..was, dropped_ids: ["cy"] }
+  expect may_ask("quinn", without_cy, game => game.player_ids = ["ann", "bo"])
+  expect not may_ask("quinn", without_cy, _ => {})
+  expect not may_ask("quinn", Match { ..was, dropped_ids: ["quinn"] }, _ => {})
+}
+
+test "a member drops out for good, by their own choice or the host's" {
+  (user_id, was) = (each("quinn", "ann", "bo"), quinns_match(:playing))
+  expect may_change(user_id, was, it => it.dropped_ids = ["bo"]) == (user_id != "ann")
+  expect not may_change(user_id, quinns_match(), it => it.dropped_ids = ["bo"])
+  expect not may_change(user_id, Match { ..was, dropped_ids: ["bo"] }, it => it.dropped_ids = [])
+}
+
+test "turns to ask end one at a time, with their game or by someone who may skip them" {
+  (user_id, waited) = (each("quinn", "ann", "bo", "mal"), each(23h, 24h))
+  was = Match { ..quinns_match(:playing), asker_id: "ann" }
+  expect may_change(user_id, was, waited: waited, it => it.turn += 1)
+    == (user_id == "quinn" or user_id == "ann" or (user_id == "bo" and waited == 24h))
+  expect not may_change(user_id, was, it => it.turn += 2)
+  expect not may_change(user_id, was, it => it.asker_id = "bo")
+  expect not may_change(user_id, was, it => it.turn_began += 1h)
+  expect not may_change(user_id, Match { ..was, game_id: "g" }, it => it.turn += 1)
+}
+
+test "a match ends between games, when it has to or its host says so" {
+  was = quinns_match(:playing)
+  expect may_change("quinn", was, it => it.stage = :ended)
+  expect not may_change("ann", was, it => it.stage = :ended)
+  expect not may_change("quinn", Match { ..was, game_id: "g" }, it => it.stage = :ended)
+  expect may_change("ann", Match { ..was, later_ids: [] }, it => it.stage = :ended)
+  expect may_change("ann", Match { ..was, dropped_ids: ["bo"] }, it => it.stage = :ended)
+}
