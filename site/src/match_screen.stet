@@ -1,9 +1,10 @@
 // One match, from its gathering to its winners.
+import ../../src/scoreboard
 import ./how_to_play { HowToScore }
 import ./layout { Shell }
 import ./match_gathering { MatchGathering }
+import ./match_play { MatchPlay }
 import ./words
-import ../../src/scoreboard
 
 view MatchScreen(id: Text) at "/matches/{id}" in Shell {
   live shown = await Server.scoreboard.show(id)
@@ -24,7 +25,7 @@ view MatchScreen(id: Text) at "/matches/{id}" in Shell {
     match @shown.stage {
       :gathering => <MatchGathering shown={@shown}/>
       :called_off => <p class="empty">"This match was called off."</p>
-      :playing | :ended => <p>"The match has started."</p>
+      :playing | :ended => <MatchPlay shown={@shown}/>
     }
     <HowToScore/>
   </main>

@@ -1,0 +1,111 @@
+import test_tabs { BrowserTab, css }
+import server/scenarios { becomes_true, move_clock, wait }
+import ./main { play }
+import ./match_helpers { started_match }
+import ./games
+
+with scenarios
+
+// As in "1st Quinn 3".
+fn standings(tab: BrowserTab) -> List<Text> {
+  totals = tab.texts(css(".standings .total"))
+  names = tab.texts(css(".standings .member"))
+  List.filled_by(names.size, i => "{names[i]} {totals[i]}")
+}
+
+test "the match's screen has the standings, each game's points, who asks, and the winners"
+    with test_tabs {
+  play(() => {
+    evening = started_match()
+    cy = evening.open(evening.cy)
+    expect cy.is_visible("It's Quinn's turn to ask.") and cy.is_visible("Next to ask: Ann")
+    expect cy.is_visible("No points yet. They're scored at each reveal.")
+    for label in ["Ask your question", "Skip", "Drop Bo", "End the match"] {
+      expect not cy.is_visible(label)
+    }
+
+    _ = (evening.play_quinns_game(), evening.play_anns_game(), evening.play_bos_game())
+    expect becomes_true(3s, () => cy.is_visible("It's your turn to ask."))
+    expect cy.texts(css(".scores")).map(it => it.replace("\u{a0}", " ")) == [
+      "Quinn (asked) 3, Ann 2, Bo 1, Cy 3",
+      "Ann (asked) 3, Quinn 3, Bo 3, Cy 1",
+      "Bo (asked) 2, Quinn 1, Ann 2, Cy 0",
+    ]
+
+    cy.click("Pass")
+    cy.click("Pass my turn")
+    expect cy.is_visible("Quinn and Ann share the win, on 7 points.")
+    expect standings(cy) == ["1st Quinn 7", "1st Ann 7", "3rd Bo 6", "4th Cy (you) 4"]
+    wait(1s)
+    cy.click("How many mugs?")
+    expect cy.is_visible("Quinn and Bo share the win, off by 2.")
+  })
+}
+
+test "a member asks in their turn, unless they've had 100 questions, and then keeps the turn"
+    with test_tabs {
+  set_time_limit(120s)
+  play(() => {
+    evening = started_match()
+    for _ in 0..100 { _ = evening.ann.send(Server.games.ask(none, "How many?", 1)) }
+    evening.skip(evening.quinn)
+    ann = evening.open(evening.ann)
+    ann.click("Ask your question")
+    ann.type("Question", "How many mugs?")
+    ann.type("Answer", "10")
+    ann.click("Seal the answer")
+    expect ann.has_text(css("form"), "You've asked 100 questions in the last 24 hours")
+    expect ann.value("Question") == "How many mugs?" and ann.value("Answer") == "10"
+    expect evening.askers() == ["Ann", "Bo"]
+
+    move_clock(24h)
+    wait(1s)
+    ann.click("Seal the answer")
+    expect ann.texts(css("h1")) == ["How many mugs?"]
+    expect ann.is_visible("Waiting for Quinn, Bo and Cy.")
+  })
+}
+
+test "a Skip that's confirmed after the turn has moved on costs nobody theirs" with test_tabs {
+  play(() => {
+    evening = started_match()
+    evening.skip(evening.quinn)
+    wait(24h)
+    (quinn, cy) = (evening.open(evening.quinn), evening.open(evening.cy))
+    for tab in [quinn, cy] { tab.click("Skip") }
+    cy.click("Skip the turn")
+    wait(5s)
+    expect quinn.is_visible("Skip Ann's turn to ask?")
+    quinn.click("Skip the turn")
+    expect quinn.has_text(css("body"), "That turn to ask is already over.")
+    expect evening.askers() == ["Bo", "Cy"]
+  })
+}
+
+test "the host drops out, and the next drops a member, which ends the match" with test_tabs {
+  play(() => {
+    evening = started_match()
+    _ = evening.play_quinns_game()
+    quinn = evening.open(evening.quinn)
+    quinn.click("Drop out")
+    quinn.click("Leave for good")
+    expect quinn.is_visible("You've left this match.") and quinn.is_visible("Ann hosts")
+    expect not quinn.is_visible("Leaving and ending")
+
+    ann = evening.open(evening.ann)
+    ann.click("Drop Bo")
+    ann.click("Drop them")
+    expect ann.is_visible("Quinn and Cy share the win, on 3 points.")
+    expect standings(ann) == ["1st Quinn Left 3", "1st Cy 3", "3rd Ann (you) 2", "4th Bo Left 1"]
+  })
+}
+
+test "the host ends a match before any reveal, and nobody wins" with test_tabs {
+  play(() => {
+    evening = started_match()
+    quinn = evening.open(evening.quinn)
+    quinn.click("End the match")
+    quinn.click("End it")
+    expect quinn.is_visible("The match has ended with no winner.")
+  })
+}
