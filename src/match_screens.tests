@@ -1,8 +1,11 @@
 import test_tabs { BrowserTab, css }
 import server/scenarios { becomes_true, move_clock, wait }
+import ./account { joined_as }
+import ./helpers { muted }
 import ./main { play }
-import ./match_helpers { started_match }
+import ./match_helpers { gathered_match, play_out, start_match, started_match }
 import ./games
+import ./match_lobby
 
 with scenarios
 
@@ -108,4 +111,105 @@ test "the host ends a match before any reveal, and nobody wins" with test_tabs {
     quinn.click("End it")
     expect quinn.is_visible("The match has ended with no winner.")
   })
+}
+
+// ## From one game to the next
+
+test "a game's results have the standings, and lead on in one press" with test_tabs {
+  play(() => {
+    evening = started_match()
+    id = evening.ask(evening.quinn, 84)
+    (ann, bo) =
+      (muted(evening.ann.open_tab("/games/{id}")), muted(evening.bo.open_tab("/games/{id}")))
+    play_out(id, [(evening.ann, 80), (evening.bo, 90), (evening.cy, 84)])
+    expect becomes_true(5s, () => ann.is_visible("It's your turn to ask."))
+    expect becomes_true(5s, () => bo.is_visible("It's Ann's turn to ask."))
+    expect standings(bo) == ["1st Quinn 3", "1st Cy 3", "3rd Ann 2", "4th Bo (you) 1"]
+    expect not ann.is_visible("Ask the next question") and not bo.is_visible("Ask your question")
+
+    ann.click("Ask your question")
+    ann.type("Question", "How many mugs?")
+    ann.type("Answer", "10")
+    ann.click("Seal the answer")
+    expect becomes_true(3s, () => bo.is_visible("Ann's game is under way."))
+    wait(1s)
+    bo.click("Go to the game")
+    expect bo.texts(css("h1")) == ["How many mugs?"] and bo.is_visible("Hang chime 1 of 3")
+    wait(1s)
+    bo.click("a match")
+    expect bo.address() == "/matches/{evening.id}"
+  })
+}
+
+test "a game that's called off leads its asker back to ask again" with test_tabs {
+  play(() => {
+    evening = started_match()
+    quinn = muted(evening.quinn.open_tab("/games/{evening.ask(evening.quinn, 48)}"))
+    quinn.click("Call off the game")
+    quinn.click("Call it off")
+    wait(1s)
+    quinn.click("Ask your question")
+    expect quinn.address() == "/matches/{evening.id}/ask"
+  })
+}
+
+test "someone who has left sees the standings move, and nothing else of later games"
+    with test_tabs {
+  play(() => {
+    evening = started_match()
+    quinn = muted(evening.quinn.open_tab("/games/{evening.play_quinns_game()}"))
+    evening.drop(evening.quinn, "Quinn")
+    id = evening.ask(evening.ann, 10, "How many mugs?")
+    wait(3s)
+    expect quinn.is_visible("You've left this match.") and not quinn.is_visible("Go to the game")
+    play_out(id, [(evening.bo, 12), (evening.cy, 20)])
+    wait(3s)
+    expect standings(quinn) == ["1st Ann 4", "1st Cy 4", "3rd Quinn (you) Left 3", "3rd Bo 3"]
+    quinn.click("Go to the match")
+    expect quinn.texts(css(".scored a")) == ["How many steps?"]
+    expect not quinn.received_text().contains("mugs") and not quinn.received_text().contains(id)
+  })
+}
+
+test "eleven members' standings can be read on a phone, after three questions each" with test_tabs {
+  set_time_limit(5m)
+  name = each("Christopher Featherstonehaugh", "W".repeat(100))
+  play(() => {
+    evening = gathered_match(3, [name, name, "Bo", name])
+    friends = List.filled_by(7, i => joined_as("friend{i}", name))
+    for friend in friends { _ = friend.send(Server.match_lobby.join(evening.code)) }
+    tab = evening.open(evening.quinn)
+    tab.resize(390, 800)
+    expect fits_the_phone(tab)
+
+    tab.visit("/history")
+    start_match(evening.quinn, evening.id)
+    var last_id = ""
+    for turn in 0..33 {
+      var others = evening.everyone() + friends
+      last_id = evening.ask(others.remove(turn % 11), 0, "W".repeat(200))
+      play_out(last_id, List.filled_by(10, seat => (others[seat], seat)))
+      if turn == 1 {
+        tab.visit("/matches/{evening.id}")
+        expect fits_the_phone(tab)
+        tab.visit("/history")
+      }
+    }
+
+    // Member n scores 10 for asking, 11 - n in each earlier member's game, and 10 - n in the rest.
+    for address in ["/matches/{evening.id}", "/games/{last_id}"] {
+      tab.visit(address)
+      expect becomes_true(3s, () => tab.count(css(".standings .total")) == 11)
+      expect tab.texts(css(".standings .total"))
+        == ["330", "303", "276", "249", "222", "195", "168", "141", "114", "87", "60"]
+      expect fits_the_phone(tab)
+    }
+  })
+}
+
+fn fits_the_phone(tab: BrowserTab) -> Bool {
+  boxes = tab.bounding_boxes(css("main :is(.name, .badge, .total, button, a, strong)"))
+  not tab.overflows_horizontally(css("html"))
+    and not tab.overflows_horizontally(css("main :is(h2, p, td, .name, .card)"))
+    and boxes.all(box => box.x >= 0.0 and box.x + box.width <= 390.0)
 }

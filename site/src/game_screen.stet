@@ -8,6 +8,7 @@ import ../../src/turns
 import ./how_to_play { HowToPlay }
 import ./layout { Shell }
 import ./lobby_panel { BarredList, LobbyPanel }
+import ./match_news { NextInMatch }
 import ./next_game { NextGame }
 import ./porch { Porch }
 import ./results { Results }
@@ -31,6 +32,9 @@ view GameScreen(id: Text) at "/games/{id}" in Shell {
       <div>
         <p class="eyebrow">
           if @board.is_quizmaster { "You ask" } else { "{@board.quizmaster} asks" }
+          if @board.match_id is some(match_id) {
+            ", in " <a href="/matches/{match_id}">"a match"</a>
+          }
         </p>
         <h1>{@board.question}</h1>
       </div>
@@ -40,6 +44,9 @@ view GameScreen(id: Text) at "/games/{id}" in Shell {
       }
     </header>
     if @board.next_code is some(code) { <NextGame code={code}/> }
+    if @board.stage.is_over() and @board.match_id is some(match_id) {
+      <NextInMatch match_id={match_id}/>
+    }
     if @board.stage is :revealed and @board.answer is some(answer) {
       <Results board={@board} answer={answer}/>
     } else if @board.stage is :called_off {

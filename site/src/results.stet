@@ -6,6 +6,7 @@ import ../../share/scoring
 import ../../src/board { Board }
 import ./chart { Chart }
 import ./hero { Hero }
+import ./match_news { StandingsSoFar }
 import ./words
 
 data Standing { id: Text, seat: Int, place: Int, name: Text, guess: Int, miss: Int }
@@ -72,6 +73,7 @@ pub view Results(board: Board, answer: Number) {
       if not @absent.is_empty() { <p class="muted">"{words.list(@absent)} didn't guess."</p> }
     </div>
   </div>
+  if board.match_id is some(match_id) { <StandingsSoFar match_id={match_id}/> }
   <Chart players={board.players} wind={answer}/>
 }
 
