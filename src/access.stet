@@ -124,6 +124,20 @@ fn enter_match(db: State, user_id: Str, match_id: Str) -> Member {
   fail calls.not_found("You aren't in this match.")
 }
 
+// The user's matches, newest first.
+pub fn matches_of(db: State, user: User) -> List<Member> {
+  claim every found in result {
+    found.id == user.id
+      and db.matches.row(found.match_id) is some(the_match)
+      and identical(the_match, found.the_match)
+      and the_match.member_ids.has(user.id)
+  }
+
+  db.matches.all_with_key(it => it.member, user.id).reversed().map(row => {
+    Member { id: user.id, match_id: row.key(), the_match: row.value() }
+  })
+}
+
 // The match that has this code, with its id.
 pub fn invited_to_match(db: State, code: TriedCode) -> (Text, Match)? {
   spec wanted = codes.normalize(code.typed)

@@ -7,7 +7,7 @@ import ./account
 import ./code_tries
 import ./code_tries { TriedCode }
 import ./match_state { Match }
-import ./namesakes { ShownNames }
+import ./namesakes
 import ./permissions { enforce }
 import ./state { Game, State, database }
 
@@ -48,8 +48,7 @@ pub fn show_invitation(user: User, db: State, code: TriedCode) -> Invitation {
   if access.invited_to_match(db, code) is some((match_id, the_match)) {
     return Invitation {
       occasion: :a_match(the_match.questions_each),
-      host: ShownNames.in_match(db, the_match, [])
-        .name_of(the_match.host_id() else the_match.opener_id),
+      host: namesakes.host_of(db, the_match),
       head_count: the_match.member_ids.size,
       admission: match_admission(user, match_id, the_match),
     }

@@ -204,6 +204,10 @@ test "eleven members' standings can be read on a phone, after three questions ea
         == ["330", "303", "276", "249", "222", "195", "168", "141", "114", "87", "60"]
       expect fits_the_phone(tab)
     }
+
+    tab.visit("/history")
+    expect not tab.overflows_horizontally(css("html"))
+    expect not tab.overflows_horizontally(css(".past-matches td"))
   })
 }
 

@@ -83,12 +83,22 @@ pub fn Match.end(edit self, now: Moment) {
 
 pub data MatchIndexes {
   code: store.Index<Text>,
+  member: store.Index<Text>,
   opened: store.Index<(Text, Moment)>,  // by whom, and when
 }
 
 pub MatchIndexes is store.Indexes<Text, Match> {
   fn add_keys(edit self, _id: Text, the_match: Match) {
+    claim every code: Text {
+      @code.has(code) == ((old @code).has(code) or code == the_match.code)
+    }
+
+    claim every id: Text {
+      @member.has(id) == ((old @member).has(id) or the_match.member_ids.has(id))
+    }
+
     @code.add_unique(the_match.code)
     @opened.add((the_match.opener_id, the_match.opened_at))
+    for id in the_match.member_ids { @member.add(id) }
   }
 }

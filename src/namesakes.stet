@@ -30,6 +30,11 @@ pub fn ShownNames.in_match(db: State, the_match: Match, barred_ids: [Text]) -> S
   tell_apart(db.names, the_match.member_ids + barred_ids)
 }
 
+// If everyone has dropped out, this is whoever opened it.
+pub fn host_of(db: State, the_match: Match) -> Text {
+  ShownNames.in_match(db, the_match, []).name_of(the_match.host_id() else the_match.opener_id)
+}
+
 // Only in a match can a quizmaster have a number.
 pub fn quizmaster_of(db: State, game: Game) -> Text {
   if game.match_id is none { return account.name_of(db, game.quizmaster_id) }

@@ -7,6 +7,7 @@ import ./board
 import ./games
 import ./history
 import ./lobby
+import ./match_list
 import ./match_lobby
 import ./match_turns
 import ./moves
@@ -30,6 +31,7 @@ pub fn add(edit router: backend.Router) {
   games.add_routes(edit router)
   history.add_routes(edit router)
   lobby.add_routes(edit router)
+  match_list.add_routes(edit router)
   match_lobby.add_routes(edit router)
   match_turns.add_routes(edit router)
   moves.add_routes(edit router)

@@ -93,7 +93,7 @@ pub fn has_winners(db: State, member: Member) -> Bool {
   member.the_match.stage is :ended and not points.revealed_ids(db, member.match_id).is_empty()
 }
 
-fn show_members(db: State, member: Member, names: ShownNames) -> List<ShownMember> {
+pub fn show_members(db: State, member: Member, names: ShownNames) -> List<ShownMember> {
   (ids, totals) = (member.the_match.member_ids, access.totals(db, member))
   List.filled_by(ids.size, i => ShownMember {
     id: ids[i],

@@ -1,16 +1,24 @@
-// The user's finished games, each of which leads back to its chart.
+// The user's finished games and matches, each of which leads back to its results.
 import extra/data_table { DataTable }
 import widgets/relative_time { RelativeTime }
 import ../../src/history { PastGame }
+import ../../src/match_list { PastMatch }
 import ./layout { Shell }
 import ./results { Place }
+import ./words
 
 view HistoryScreen() at "/history" in Shell {
   live past = await Server.history.mine()
+  live past_matches = await Server.match_list.past()
 
   <title>"Past storms"</title>
   <main class="flow">
     <h1>"Past storms"</h1>
+    if not @past_matches.is_empty() {
+      <h2>"Matches"</h2>
+      <div class="past-matches"><PastMatches matches={@past_matches}/></div>
+      <h2>"Games"</h2>
+    }
     if @past.is_empty() {
       <p class="empty">"Each game that you finish will be kept here, with its chart."</p>
     } else {
@@ -50,4 +58,30 @@ view PastGames(games: List<PastGame>) {
       }
     }
   </DataTable>
+}
+
+view PastMatches(matches: List<PastMatch>) {
+  live columns = [
+    data_table.column("questions_each", "Match"),
+    data_table.column("winners", "Won by", sortable: false),
+    data_table.column("ended_at", "Ended"),
+    data_table.column("total", "Your total", numeric: true),
+    data_table.column("place", "Your place", numeric: true),
+  ]
+  live table = data_table.table(matches, past => past.id, @columns, default_sort: "-ended_at")
+
+  <data_table.Table table={@table} label="Past matches">
+    view cell(past, field) {
+      match field {
+        "questions_each" => <a class="row-link" href="/matches/{past.id}">
+          {words.match_name(past.questions_each)}
+        </a>
+        "winners" => "{words.list(past.winners)}"
+        "ended_at" => <RelativeTime at={past.ended_at} is_past={true}/>
+        "place" => <Place place={past.place}/>
+        else => "{@table.cell_text(past, field)}"
+      }
+    }
+  </data_table.Table>
+  if @table.page_count > 1 { <data_table.Footer table={@table}/> }
 }

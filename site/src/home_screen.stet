@@ -4,6 +4,7 @@ import widgets/relative_time { RelativeTime }
 import ../../share/codes
 import ../../src/games { ListedGame }
 import ../../src/lobby
+import ../../src/match_list { ListedMatch }
 import ./hero { Hero }
 import ./how_to_play { HowToPlay }
 import ./layout { Shell }
@@ -11,6 +12,7 @@ import ./words
 
 view HomeScreen() at "/" in Shell {
   live my_games = await Server.games.mine()
+  live my_matches = await Server.match_list.under_way()
 
   <main class="flow">
     <Hero>
@@ -21,6 +23,12 @@ view HomeScreen() at "/" in Shell {
         <a class="button" href="/open">"Open a match"</a>
       </div>
     </Hero>
+    if not @my_matches.is_empty() {
+      <header><h2>"Your matches"</h2></header>
+      <ul class="games matches">
+        for listed in @my_matches { <li><MatchCard listed={listed}/></li> }
+      </ul>
+    }
     <header>
       <h2>"Your games"</h2>
       <form class="row" on.submit={await find_game(form)}>
@@ -65,6 +73,22 @@ view GameCard(game: ListedGame) {
     <h3>{game.question}</h3>
     <small class="muted">
       "Asked by {game.quizmaster}, " <RelativeTime at={game.asked_at} is_past={true}/>
+    </small>
+  </a>
+}
+
+view MatchCard(listed: ListedMatch) {
+  <a class="card stack" href="/matches/{listed.id}">
+    <div class="row">
+      <span class="badge primary">
+        if listed.stage is :gathering { "Gathering" } else { "Under way" }
+      </span>
+      if listed.is_my_turn { <span class="badge warning">"Your turn to ask"</span> }
+      if listed.has_left { <span class="badge">"You left"</span> }
+    </div>
+    <h3>{words.match_name(listed.questions_each)}</h3>
+    <small class="muted">
+      "Hosted by {listed.host}, opened " <RelativeTime at={listed.opened_at} is_past={true}/>
     </small>
   </a>
 }
