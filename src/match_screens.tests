@@ -6,6 +6,7 @@ import ./main { play }
 import ./match_helpers { gathered_match, play_out, start_match, started_match }
 import ./games
 import ./match_lobby
+import ./match_turns
 
 with scenarios
 
@@ -109,7 +110,7 @@ test "the host ends a match before any reveal, and nobody wins" with test_tabs {
     quinn = evening.open(evening.quinn)
     quinn.click("End the match")
     quinn.click("End it")
-    expect quinn.is_visible("The match has ended with no winner.")
+    expect quinn.is_visible("No game was finished, so nobody wins.")
   })
 }
 
@@ -165,7 +166,11 @@ test "someone who has left sees the standings move, and nothing else of later ga
     play_out(id, [(evening.bo, 12), (evening.cy, 20)])
     wait(3s)
     expect standings(quinn) == ["1st Ann 4", "1st Cy 4", "3rd Quinn (you) Left 3", "3rd Bo 3"]
+    evening.ann.send(Server.match_turns.end(evening.id))
+    expect becomes_true(3s, () => quinn.is_visible("The match is over."))
+    expect quinn.is_visible("Ann and Cy share the win, on 4 points.")
     quinn.click("Go to the match")
+    expect quinn.is_visible("Games that were asked after you left aren't listed.")
     expect quinn.texts(css(".scored a")) == ["How many steps?"]
     expect not quinn.received_text().contains("mugs") and not quinn.received_text().contains(id)
   })

@@ -62,7 +62,7 @@ view PastGames(games: List<PastGame>) {
 
 view PastMatches(matches: List<PastMatch>) {
   live columns = [
-    data_table.column("questions_each", "Match"),
+    data_table.column("id", "Match", sortable: false),
     data_table.column("winners", "Won by", sortable: false),
     data_table.column("ended_at", "Ended"),
     data_table.column("total", "Your total", numeric: true),
@@ -73,7 +73,7 @@ view PastMatches(matches: List<PastMatch>) {
   <data_table.Table table={@table} label="Past matches">
     view cell(past, field) {
       match field {
-        "questions_each" => <a class="row-link" href="/matches/{past.id}">
+        "id" => <a class="row-link" href="/matches/{past.id}">
           {words.match_name(past.questions_each)}
         </a>
         "winners" => "{words.list(past.winners)}"

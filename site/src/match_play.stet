@@ -21,15 +21,17 @@ pub view MatchPlay(shown: Scoreboard) {
   }
   <div class="columns">
     <MatchStandings shown={shown}/>
-    <ScoredGames games={shown.games}/>
+    <ScoredGames games={shown.games} has_left={shown.members.any(it => it.is_me and it.has_left)}/>
   </div>
   if shown.members.any(member => member.may_drop) { <Leaving shown={shown}/> }
 }
 
-view ScoredGames(games: [ScoredGame]) {
+view ScoredGames(games: [ScoredGame], has_left: Bool) {
   <div class="card stack">
     <h2>"Each game's points"</h2>
-    if games.is_empty() {
+    if has_left {
+      <p class="muted">"Games that were asked after you left aren't listed."</p>
+    } else if games.is_empty() {
       <p class="empty">"No points yet. They're scored at each reveal."</p>
     }
     <ol class="list scored">

@@ -10,7 +10,8 @@ pub view NextStep(shown: Scoreboard, children: view()) {
         <strong>{describe(turn)}</strong>
         if turn.next_asker is some(name) { <p class="muted">"Next to ask: {name}"</p> }
       } else if shown.stage is :ended {
-        <strong>{standings.verdict(shown)}</strong>
+        <strong>"The match is over."</strong>
+        <p>{standings.verdict(shown)}</p>
       } else {
         <strong>"You've left this match."</strong>
       }

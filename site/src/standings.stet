@@ -51,7 +51,7 @@ pub view MatchStandings(shown: Scoreboard) {
 
 pub fn verdict(shown: Scoreboard) -> Text {
   winners = shown.members.filter(it => shown.winner_ids.has(it.id))
-  best = winners.first() else return "The match has ended with no winner."
+  best = winners.first() else return "No game was finished, so nobody wins."
   verb = if winners.size == 1 { "wins the match" } else { "share the win" }
   "{words.list(winners.map(it => it.name))} {verb}, on {best.total.with_noun("point", "points")}."
 }
