@@ -9,7 +9,7 @@ import ./games
 import ./helpers { after_rounds, finished, start_game }
 import ./lobby
 import ./main { play }
-import ./match_helpers { play_out, start_match }
+import ./match_helpers { play_out, start_match, started_match }
 import ./moves
 import ./people { invited }
 import ./turns
@@ -195,6 +195,49 @@ test "no call tells the next question's answer to the last game's people" with s
   })
 }
 
+// Quinn's game has been scored, so there are standings for a secret to show in.
+test "no call tells a match's members a guess, in a game that's on or called off" with scenarios {
+  set_time_limit(5m)
+  is_called_off = each(false, true)
+  two_worlds.run(play, worlds => {
+    evening = started_match()
+    _ = evening.play_quinns_game()
+    id = evening.ask(evening.ann, 10)
+    hang_every_chime(id, [evening.quinn, evening.bo, evening.cy])
+    evening.quinn.send(Server.moves.guess(id, 12))
+    _ = worlds.secretly_either(
+      owner: evening.bo,
+      outsiders: [evening.quinn, evening.ann],
+      () => evening.bo.post_call(Server.moves.guess(id, 10)),
+      () => evening.bo.post_call(Server.moves.guess(id, 500)),
+    )
+    if is_called_off {
+      evening.ann.send(Server.turns.call_off(id))
+      evening.quinn.send(Server.match_turns.end(evening.id))
+    }
+  })
+}
+
+test "no call tells a later question or its answer to someone who has left the match"
+    with scenarios {
+  set_time_limit(5m)
+  two_worlds.run(play, worlds => {
+    evening = started_match()
+    _ = evening.play_quinns_game()
+    evening.drop(evening.quinn, "Quinn")
+    _ = worlds.secretly_either(
+      owner: evening.ann,
+      outsiders: [evening.quinn, signed_in("admin")],
+      () => evening.ann.post_call(Server.match_turns.ask(evening.id, 1, "How many mugs?", 10)),
+      () => evening.ann.post_call(Server.match_turns.ask(evening.id, 1, "How many hats?", 12)),
+    )
+
+    // The points come out the same either way.
+    id = copy evening.ann.send(Server.games.mine())[0].id
+    play_out(id, [(evening.bo, 11), (evening.cy, 20)])
+  })
+}
+
 test "no request breaks a rule or panics" (seed: request_search.Seed) with scenarios {
   set_time_limit(15m)
   request_search.run(play, seed, set_up_users)
@@ -221,6 +264,8 @@ fn set_up_games(name: Str, quizmaster: TestClient, players: [TestClient]) {
   seat(quizmaster, ids[0], players)
   for id in ids[1..] { start_game(quizmaster, id) }
   players[0].send(Server.moves.hang(ids[1], 1, 50))
+  quizmaster.send(Server.turns.end_early(ids[1], :round(1)))
+  players[0].send(Server.moves.hang(ids[1], 2, 50))
   for id in ids[2..] { hang_every_chime(id, players) }
   rival_id = copy quizmaster.send(Server.board.show(ids[3])).players[1].id
   players[0].send(Server.moves.look(ids[3], rival_id, 1))

@@ -10,6 +10,7 @@ import ./lobby
 import ./history
 import ./scoreboard
 import ./match_lobby
+import ./moves
 
 with scenarios
 
@@ -211,6 +212,42 @@ test "the turn moves on when its asker leaves, or calls their game off after lea
       expect evening.askers().join(" ") == expected
       evening.skip(evening.ann)
     }
+  })
+}
+
+test "a last guess and two drops that come at once cost only the leaver's turn" {
+  play(() => {
+    evening = started_match()
+    id = evening.ask(evening.quinn, 84)
+    hang_all(id, [evening.ann, evening.bo, evening.cy])
+    for player in [evening.ann, evening.bo] { player.send(Server.moves.guess(id, 80)) }
+    ann_id = evening.id_of("Ann")
+    simulate(only: [], () => {
+      _ = tasks.map_index(3, i => match i {
+        0 => evening.cy.post_call(Server.moves.guess(id, 84))
+        1 => evening.quinn.post_call(Server.match_turns.drop(evening.id, ann_id))
+        else => evening.ann.post_call(Server.match_turns.drop(evening.id, ann_id))
+      })
+
+      expect evening.totals() == [3, 2, 2, 3] and evening.askers() == ["Bo", "Cy"]
+    })
+  })
+}
+
+test "a pass, a skip and a drop that come at once cost only the leaver's turn" {
+  play(() => {
+    evening = started_match()
+    evening.skip(evening.quinn)
+    (skipping, ann_id) = (Server.match_turns.skip(evening.id, 1), evening.id_of("Ann"))
+    simulate(only: [], () => {
+      _ = tasks.map_index(3, i => match i {
+        0 => evening.ann.post_call(skipping)
+        1 => evening.quinn.post_call(skipping)
+        else => evening.ann.post_call(Server.match_turns.drop(evening.id, ann_id))
+      })
+
+      expect evening.askers() == ["Bo", "Cy"]
+    })
   })
 }
 
