@@ -15,9 +15,9 @@ pub fn place(answer: Number, guess: Number, guesses: [Number]) -> Int {
   1 + guesses.count(other => miss(answer, other) < miss(answer, guess))
 }
 
-// What a guess scores in a match. `guesses` includes it.
-pub fn points(answer: Number, guess: Number, guesses: [Number]) -> Int {
-  guesses.count(other => miss(answer, other) >= miss(answer, guess))
+// What a guess scores in a match. `guesses` includes it, and has none for anyone who didn't guess.
+pub fn points(answer: Number, guess: Number, guesses: [Number?]) -> Int {
+  guesses.count(it => it is some(other) and miss(answer, other) >= miss(answer, guess))
 }
 
 // Equal totals share a place in the same way.
@@ -28,16 +28,16 @@ pub fn place_by_total(total: Int, totals: [Int]) -> Int {
 }
 
 // Nobody is worse off for guessing closer, for guessing at all, or for asking and not passing.
-pub proof fn points_are_fair(answer: Number, near: Number, far: Number, guesses: [Number]) {
-  require guesses.has(near) and miss(answer, near) <= miss(answer, far)
+pub proof fn points_are_fair(answer: Number, near: Number, far: Number, guesses: [Number?]) {
+  require guesses.has(some(near)) and miss(answer, near) <= miss(answer, far)
 
   claim points(answer, near, guesses) >= points(answer, far, guesses)
-  claim 1 <= points(answer, near, guesses) <= guesses.size
+  claim 1 <= points(answer, near, guesses) <= guesses.count(it => it is not none)
 }
 
 test "equally close guesses score the same, and equal totals share a place" {
-  guesses: List<Number> = [8, 12, 20]
-  expect guesses.map(guess => points(10, guess, guesses)) == [3, 3, 1]
+  guesses: List<Number?> = [8, 12, none, 20]
+  expect guesses.filter_map(it => it).map(guess => points(10, guess, guesses)) == [3, 3, 1]
   totals: List<Int> = [3, 2, 1, 3]
   expect totals.map(total => place_by_total(total, totals)) == [1, 3, 4, 1]
 }

@@ -133,6 +133,12 @@ pub fn matches_of(db: State, user: User) -> List<Member> {
       and the_match.member_ids.has(user.id)
   }
 
+  claim every id: Text {
+    if db.matches.row(id) is some(the_match) and the_match.member_ids.has(user.id) {
+      any found in result { found.match_id == id }
+    }
+  }
+
   db.matches.all_with_key(it => it.member, user.id).reversed().map(row => {
     Member { id: user.id, match_id: row.key(), the_match: row.value() }
   })
@@ -180,6 +186,14 @@ pub fn scored_games(db: State, member: Member) -> List<Viewer> {
     Viewer { id: member.id, game_id: row.key(), game: row.value() }
   })
 
+  prove every found in viewers {
+    found.id == member.id
+      and db.games.row(found.game_id) is some(game)
+      and identical(game, found.game)
+      and game.match_id == some(member.match_id)
+      and game.stage is :revealed
+  }
+
   viewers.filter(it => is_in(it.game, member.id))
 }
 
@@ -207,9 +221,9 @@ fn score(db: State, game_id: Str, person_ids: [Text]) -> List<Int> {
   if game.stage is not :revealed { return person_ids.map(_ => 0) }
 
   wind = unseal(db.answers.get(game_id)) else panic("every game has an answer")
-  guesses = game.player_ids.map(id => unseal(db.guesses.get((game_id, id)))).filter_map(it => it)
+  guesses = game.player_ids.map(id => unseal(db.guesses.get((game_id, id))))
   person_ids.map(id => {
-    if id == game.quizmaster_id { return guesses.size }
+    if id == game.quizmaster_id { return guesses.count(it => it is not none) }
     own = unseal(db.guesses.get((game_id, id))) else return 0
     scoring.points(wind, own, guesses)
   })

@@ -9,7 +9,7 @@ import ./code_tries { TriedCode }
 import ./match_state { Match }
 import ./namesakes
 import ./permissions { enforce }
-import ./state { Game, State, database }
+import ./state { Game, State, add_once, database }
 
 // Where someone stands who has a code.
 pub type Admission = open | inside(id: Text) | closed(reason: Text)
@@ -146,10 +146,6 @@ export mutation remove(edit db: State, edit tx: Tx, id: Text, player_id: Text) {
       add_once(edit game.barred_ids, player_id)
     }
   })
-}
-
-pub fn add_once(edit ids: List<Text>, id: Str) {
-  if not ids.has(id) { ids.push(id) }
 }
 
 spec fn has_joined(game: Game, user_id: Str) -> Bool {

@@ -51,19 +51,19 @@ pub PastMatch is fields.Fields
 
 // Those that had a winner.
 export query past(user: User, db: State) -> List<PastMatch> {
-  own = access.matches_of(db, user).filter(member => scoreboard.has_winners(db, member))
-  own.map(member => look_back(db, member))
+  ended = access.matches_of(db, user).filter(it => it.the_match.stage is :ended)
+  ended.map(member => look_back(db, member)).filter(it => not it.winners.is_empty())
 }
 
-fn look_back(db: State, member: Member) -> PastMatch {
+pub fn look_back(db: State, member: Member) -> PastMatch {
   the_match = member.the_match
   members = scoreboard.show_members(db, member, ShownNames.in_match(db, the_match, []))
   me = members.first_where(it => it.is_me) else panic("a member is in the standings")
   PastMatch {
     id: member.match_id,
     questions_each: the_match.questions_each,
-    winners: members.filter(it => it.place == 1).map(it => it.name),
-    ended_at: the_match.ended_at else panic("a match that has winners has ended"),
+    winners: scoreboard.winners(db, member, members).map(it => it.name),
+    ended_at: the_match.ended_at else panic("a match is dated when it ends"),
     total: me.total,
     place: me.place,
   }

@@ -8,7 +8,6 @@ import ./access
 import ./code_tries
 import ./code_tries { TriedCode }
 import ./games
-import ./lobby { add_once }
 import ./match_state { Match }
 import ./permissions { enforce }
 import ./state { State }
@@ -107,13 +106,7 @@ export mutation remove(edit db: State, edit tx: Tx, id: Text, person_id: Text) {
   }
 
   enforce(permissions.why_not_remove_member(access.match_actor(db, tx, id), person_id))
-  _ = db.matches.update(id, the_match => {
-    if the_match.member_ids.has(person_id) { add_once(edit the_match.former_ids, person_id) }
-    the_match.member_ids.retain(other => other != person_id)
-    if person_id != tx.user_id and the_match.former_ids.has(person_id) {
-      add_once(edit the_match.barred_ids, person_id)
-    }
-  })
+  _ = db.matches.update(id, the_match => the_match.remove(person_id, person_id != tx.user_id))
 }
 
 export mutation lift_bar(edit db: State, edit tx: Tx, id: Text, person_id: Text) {

@@ -90,7 +90,8 @@ fn turns_go_round(before: State, after: State, tx: saved_state.Tx) -> Bool {
     may_skip = was.asker_id == tx.user_id
       or was.host_id() == tx.user_id
       or (was.remains(tx.user_id) and was.has_stalled(tx.now))
-    is_due = was.game_id is not none or may_skip or the_match.has_too_few()
+    is_stranded = the_match.dropped_ids.has(was.asker_id) or the_match.has_too_few()
+    is_due = was.game_id is not none or may_skip or is_stranded
     is_due and the_match.turn - 1 == was.turn and the_match.game_id is none
   })
 }

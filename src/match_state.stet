@@ -2,6 +2,7 @@
 import server/store
 import ../share/game { QuestionsEach, fewest_members }
 import ../share/stage { MatchStage }
+import ./state { add_once, is_valid_match }
 
 // `match` is a keyword, so a value of this type is usually called `the_match`.
 pub data Match {
@@ -31,7 +32,16 @@ pub fn Match.remaining_ids(self) -> List<Text> {
 }
 
 // There's none once everyone has dropped out, as they can while a game is under way.
-pub fn Match.host_id(self) -> Text? { @member_ids.first_where(id => not @dropped_ids.has(id)) }
+pub fn Match.host_id(self) -> Text? {
+  claim match result {
+    none => every id in @member_ids { @dropped_ids.has(id) }
+    some(id) => not @dropped_ids.has(id) and any i in 0..@member_ids.size {
+      @member_ids[i] == id and every earlier in 0..i { @dropped_ids.has(@member_ids[earlier]) }
+    }
+  }
+
+  @member_ids.first_where(id => not @dropped_ids.has(id))
+}
 
 // After a day, the others needn't wait for the host to skip a turn.
 pub fn Match.has_stalled(self, now: Moment) -> Bool { now >= @turn_began + 24h }
@@ -44,7 +54,25 @@ pub fn Match.next_asker_id(self) -> Text? {
 }
 
 // Whom a game would seat if it were asked now.
-pub fn Match.player_ids(self) -> List<Text> { @remaining_ids().filter(id => id != @asker_id) }
+pub fn Match.player_ids(self) -> List<Text> {
+  claim if is_valid_match(self) and @stage is :playing and @game_id is none {
+    2 <= result.size <= 10 and every id in result { result.count(other => other == id) <= 1 }
+  }
+
+  prove @member_ids.count(id => not @dropped_ids.has(id))
+    <= @member_ids.count(id => id != @asker_id and not @dropped_ids.has(id))
+      + @member_ids.count(id => id == @asker_id)
+  @member_ids.filter(id => id != @asker_id and not @dropped_ids.has(id))
+}
+
+// Before the start. Only someone who has joined can be barred.
+pub fn Match.remove(edit self, id: Str, bars_them: Bool) {
+  claim if is_valid_match(old self) and @stage is :gathering { is_valid_match(self) }
+
+  if @member_ids.has(id) { add_once(edit @former_ids, id) }
+  @member_ids.retain(other => other != id)
+  if bars_them and @former_ids.has(id) { add_once(edit @barred_ids, id) }
+}
 
 pub fn Match.start(edit self, now: Moment) {
   @later_ids = @member_ids.repeat(@questions_each)
@@ -54,15 +82,25 @@ pub fn Match.start(edit self, now: Moment) {
 }
 
 // A game that's called off leaves the turn with its asker.
-pub fn Match.finish_game(edit self, is_revealed: Bool, now: Moment) {
+pub fn Match.finish_game(edit self, game_id: Str, is_revealed: Bool, now: Moment) {
+  require @stage is :playing and @game_id == game_id
+
+  claim if is_valid_match(old self) { is_valid_match(self) }
+
   @game_id = none
   if is_revealed or @is_stranded() { @move_on(now) }
 }
 
 // A game that's under way plays on, so then the rest waits for `finish_game`.
 pub fn Match.drop(edit self, id: Str, now: Moment) {
+  claim if is_valid_match(old self) and old @stage is :playing { is_valid_match(self) }
+
   @dropped_ids.push(id)
   @later_ids.retain(other => other != id)
+  prove if is_valid_match(old self) and @stage is :playing {
+    every other in @later_ids { @member_ids.has(other) and not @dropped_ids.has(other) }
+  }
+
   if @game_id is none and @is_stranded() { @move_on(now) }
 }
 

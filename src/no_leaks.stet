@@ -4,14 +4,19 @@
 import server/backend { Now, Tx, User }
 import server/private_rows { Private }
 import server/store
-import ../share/game { Number }
+import ../share/game { Number, Question }
 import ../share/stage { Round, Stage }
-import ./access { Viewer, chime_number, has_rung }
+import ./access { Member, Viewer, chime_number, has_rung }
 import ./board
 import ./code_tries { TriedCode }
 import ./games
 import ./lobby
+import ./match_list
+import ./match_lobby
+import ./match_turns
 import ./moves
+import ./points { earned, total_earned }
+import ./scoreboard
 import ./state { State }
 import ./turns
 
@@ -105,6 +110,53 @@ pub fn by_an_invitation(twins: Twins, user: User, code: TriedCode) -> Proved fai
   claim result
 
   twins.read_alike(db => lobby.show_invitation(user, db, code))
+}
+
+// A match shows its revealed games' points, so these two are about any other game.
+fn Twins.is_revealed(self) -> Bool { @first.games.get(@game_id)?.stage == some(:revealed) }
+
+proof fn score_alike(twins: Twins) {
+  require not twins.is_revealed()
+
+  claim every id: Text {
+    every person_id: Text {
+      earned(twins.first, id, person_id) == earned(twins.second, id, person_id)
+    }
+  }
+
+  claim every id: Text {
+    every person_id: Text {
+      total_earned(twins.first, id, person_id) == total_earned(twins.second, id, person_id)
+    }
+  }
+}
+
+pub fn by_a_scoreboard(twins: Twins, user: User, now: Now, id: Text) -> Proved fails nothing {
+  claim result
+
+  if twins.is_revealed() { return proof_only(true) }
+  proof score_alike(twins)
+  twins.read_alike(db => scoreboard.show(user, now, db, id))
+}
+
+pub fn by_past_matches(twins: Twins, user: User) -> Proved fails nothing {
+  claim result
+
+  if twins.is_revealed() { return proof_only(true) }
+  proof score_alike(twins)
+  prove every member: Member {
+    if match_list.look_back(twins.first, member) returns one {
+      if match_list.look_back(twins.second, member) returns other { identical(one, other) }
+    }
+  }
+
+  twins.read_alike(db => match_list.past(user, db))
+}
+
+pub fn by_the_list_of_matches(twins: Twins, user: User) -> Proved fails nothing {
+  claim result
+
+  twins.read_alike(db => match_list.under_way(user, db))
 }
 
 // ## Mutations
@@ -208,4 +260,89 @@ pub fn by_guessing(twins: Twins, caller: Tx, id: Text, number: Number) -> Proved
   claim result
 
   twins.change_alike(caller, (db, tx) => moves.guess(edit db, edit tx, id, number))
+}
+
+// ## A match's mutations
+
+pub fn by_opening_a_match(
+  twins: Twins,
+  caller: Tx,
+  user: User,
+  opened: match_lobby.NewMatch,
+) -> Proved fails nothing {
+  claim result
+
+  twins.change_alike(caller, (db, tx) => opened.save(user, edit db, edit tx))
+}
+
+pub fn by_joining_a_match(
+  twins: Twins,
+  caller: Tx,
+  user: User,
+  joining: match_lobby.JoiningMatch,
+) -> Proved fails nothing {
+  claim result
+
+  twins.change_alike(caller, (db, tx) => joining.save(user, edit db, edit tx))
+}
+
+pub fn by_removing_a_member(twins: Twins, caller: Tx, id: Text, person_id: Text) -> Proved
+    fails nothing {
+  claim result
+
+  twins.change_alike(caller, (db, tx) => match_lobby.remove(edit db, edit tx, id, person_id))
+}
+
+pub fn by_letting_a_member_back(twins: Twins, caller: Tx, id: Text, person_id: Text) -> Proved
+    fails nothing {
+  claim result
+
+  twins.change_alike(caller, (db, tx) => match_lobby.lift_bar(edit db, edit tx, id, person_id))
+}
+
+pub fn by_calling_off_a_match(twins: Twins, caller: Tx, id: Text) -> Proved fails nothing {
+  claim result
+
+  twins.change_alike(caller, (db, tx) => match_lobby.call_off(edit db, edit tx, id))
+}
+
+pub fn by_starting_a_match(twins: Twins, caller: Tx, id: Text, member_ids: List<Text>) -> Proved
+    fails nothing {
+  claim result
+
+  twins.change_alike(caller, (db, tx) => match_lobby.start(edit db, edit tx, id, member_ids))
+}
+
+pub fn by_asking_in_turn(
+  twins: Twins,
+  caller: Tx,
+  id: Text,
+  turn: Int,
+  question: Question,
+  answer: Number,
+) -> Proved fails nothing {
+  claim result
+
+  twins.change_alike(
+    caller,
+    (db, tx) => match_turns.ask(edit db, edit tx, id, turn, question, answer),
+  )
+}
+
+pub fn by_skipping(twins: Twins, caller: Tx, id: Text, turn: Int) -> Proved fails nothing {
+  claim result
+
+  twins.change_alike(caller, (db, tx) => match_turns.skip(edit db, edit tx, id, turn))
+}
+
+pub fn by_dropping(twins: Twins, caller: Tx, id: Text, person_id: Text) -> Proved fails nothing {
+  claim result
+
+  twins.change_alike(caller, (db, tx) => match_turns.drop(edit db, edit tx, id, person_id))
+}
+
+pub fn by_ending_a_match(twins: Twins, caller: Tx, id: Text) -> Proved fails nothing {
+  claim result
+
+  twins.change_alike(caller, (db, tx) => match_turns.end(edit db, edit tx, id))
 }

@@ -110,7 +110,7 @@ pub fn why_not_ask(db: State, user_id: Str, now: Moment) -> Str? {
 pub fn why_not_ask_next(db: State, viewer: Viewer) -> Str? {
   if viewer.game.match_id is not none { return "In a match, everyone asks in turn." }
   if not viewer.game.stage.is_over() { return "That game isn't over yet." }
-  if access.next_code(db, viewer) is not none {
+  if db.games.find(it => it.follows, viewer.followed_id()) is not none {
     return "The next question has just been asked. Go back to the last game to join it."
   }
 

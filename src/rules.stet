@@ -123,7 +123,12 @@ pub State is saved_state.Stored {
 
     // This leaves out the tests that break a rule on purpose.
     if not tx.skips_proof {
-      proved require if before.is_valid() { after.is_valid() }
+      proved require if before.has_valid_games() and before.has_valid_matches() {
+        after.has_valid_games()
+      }
+
+      proved require if before.has_valid_matches() { after.has_valid_matches() }
+      proved require if before.keeps_games_in_step() { after.keeps_games_in_step() }
     }
   }
 }

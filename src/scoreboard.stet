@@ -59,6 +59,7 @@ export query show(user: User, now: Now, db: State, id: Text) -> Scoreboard {
   claim if succeeds { shows_the_places(result) }
   claim if succeeds { shows_the_winners(db, result) }
   claim if succeeds { shows_own_games(db, result, user.id) }
+  claim if succeeds { hides_later_turns(db, result, user.id) }
 
   member = access.match_viewer(db, user, id)
   the_match = member.the_match
@@ -78,19 +79,17 @@ export query show(user: User, now: Now, db: State, id: Text) -> Scoreboard {
     }),
     turn: show_turn(db, member, names, now),
     games: access.scored_games(db, member).map(viewer => show_game(db, viewer, names)),
-    winner_ids: if has_winners(db, member) {
-      members.filter(it => it.place == 1).map(it => it.id)
-    } else {
-      []
-    },
+    winner_ids: winners(db, member, members).map(it => it.id),
     may_start: permissions.why_not_start_match(member, the_match.member_ids) is none,
     may_call_off: permissions.why_not_manage_gathering(member) is none,
     may_end: permissions.why_not_end_match(member) is none,
   }
 }
 
-pub fn has_winners(db: State, member: Member) -> Bool {
-  member.the_match.stage is :ended and not points.revealed_ids(db, member.match_id).is_empty()
+pub fn winners(db: State, member: Member, members: [ShownMember]) -> List<ShownMember> {
+  if member.the_match.stage is not :ended { return [] }
+  if points.revealed_ids(db, member.match_id).is_empty() { return [] }
+  members.filter(it => it.place == 1)
 }
 
 pub fn show_members(db: State, member: Member, names: ShownNames) -> List<ShownMember> {
@@ -170,4 +169,14 @@ spec fn shows_own_games(db: State, shown: Scoreboard, user_id: Str) -> Bool {
       and (game.quizmaster_id == user_id or game.player_ids.has(user_id))
       and every score in listed.scores { score.points == earned(db, listed.id, score.id) }
   }
+}
+
+// Someone who has left is told of no turn but that of a game which they're in.
+spec fn hides_later_turns(db: State, shown: Scoreboard, user_id: Str) -> Bool {
+  turn = shown.turn else return true
+  the_match = db.matches.row(shown.id) else return false
+  not the_match.dropped_ids.has(user_id)
+    or (turn.game_id is some(id)
+      and db.games.row(id) is some(game)
+      and (game.quizmaster_id == user_id or game.player_ids.has(user_id)))
 }

@@ -38,6 +38,10 @@ pub data Game {
 // After a day, the players needn't wait for the quizmaster to end a turn.
 pub fn Game.has_stalled(self, now: Moment) -> Bool { now >= @stage_began + 24h }
 
+pub fn add_once(edit ids: List<Text>, id: Str) {
+  if not ids.has(id) { ids.push(id) }
+}
+
 pub data GameIndexes {
   code: store.Index<Text>,
   member: store.Index<Text>,

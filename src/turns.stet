@@ -2,6 +2,7 @@
 import server/backend { Tx }
 import ../share/stage { Stage }
 import ./access
+import ./match_state { Match }
 import ./permissions { enforce }
 import ./state { State }
 
@@ -56,6 +57,15 @@ export mutation call_off(edit db: State, edit tx: Tx, id: Text) {
       and game.stage is not :revealed | :called_off)
   claim if succeeds { db.games.row(id)?.stage == some(:called_off) }
 
+  // In a match it's still their turn, unless they have left it or too few remain.
+  claim if succeeds
+      and (old db).games.row(id)?.match_id is some(match_id)
+      and (old db).matches.row(match_id) is some(was)
+      and not was.dropped_ids.has(was.asker_id)
+      and was.member_ids.count(other => not was.dropped_ids.has(other)) >= 3 {
+    db.matches.row(match_id) == some(Match { ..was, game_id: none })
+  }
+
   enforce(permissions.why_not_call_off(access.actor(db, tx, id)))
   begin(edit db, tx, id, :called_off)
 }
@@ -76,6 +86,9 @@ fn begin(edit db: State, tx: Tx, id: Str, next: Stage) {
   })
 
   if next.is_over() and db.games.get(id)?.match_id is some(match_id) {
-    _ = db.matches.update(match_id, the_match => the_match.finish_game(next is :revealed, tx.now))
+    _ = db.matches.update(
+      match_id,
+      the_match => the_match.finish_game(id, next is :revealed, tx.now),
+    )
   }
 }
