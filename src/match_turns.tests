@@ -175,7 +175,9 @@ test "members drop out during games, which play on and score, until only two rem
     (quinn, ann, bo, cy) = (evening.quinn, evening.ann, evening.bo, evening.cy)
     first_id = evening.ask(quinn, 84)
     evening.drop(quinn, "Quinn")
-    expect evening.seen_by(quinn).turn?.game_id == first_id
+    expect evening.seen_by(quinn).turn is some(turn)
+      and turn.game_id == first_id
+      and turn.next_asker is none
     play_out(first_id, [(ann, 80), (bo, 90), (cy, 84)])
     expect evening.totals() == [3, 2, 1, 3] and evening.seen_by(ann).is_host
 

@@ -122,10 +122,11 @@ fn show_game(db: State, viewer: Viewer, names: ShownNames) -> ScoredGame {
 fn show_turn(db: State, member: Member, names: ShownNames, now: Moment) -> ShownTurn? {
   the_match = member.the_match
   if the_match.stage is not :playing or not access.sees_the_turn(db, member) { return none }
+  next_id = if member.has_left() { none } else { the_match.next_asker_id() }
   ShownTurn {
     number: the_match.turn,
     asker: names.name_of(the_match.asker_id),
-    next_asker: the_match.next_asker_id().map(id => names.name_of(id)),
+    next_asker: next_id.map(id => names.name_of(id)),
     is_mine: the_match.asker_id == member.id,
     game_id: the_match.game_id,
     may_ask: permissions.why_not_ask_in_match(member, the_match.turn) is none,
@@ -176,7 +177,8 @@ spec fn hides_later_turns(db: State, shown: Scoreboard, user_id: Str) -> Bool {
   turn = shown.turn else return true
   the_match = db.matches.row(shown.id) else return false
   not the_match.dropped_ids.has(user_id)
-    or (turn.game_id is some(id)
+    or (turn.next_asker is none
+      and turn.game_id is some(id)
       and db.games.row(id) is some(game)
       and (game.quizmaster_id == user_id or game.player_ids.has(user_id)))
 }
