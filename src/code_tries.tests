@@ -7,7 +7,7 @@ import ./games
 import ./helpers { after_rounds, finished, gathered, muted }
 import ./lobby
 import ./main { play }
-import ./match_helpers { gathered_match }
+import ./match_helpers { gathered_match, start_match }
 import ./moves
 import ./board
 import ./scoreboard
@@ -128,6 +128,9 @@ test "a match's code is under the same limit, and one's own match plays on" {
     expect evening.cy.post_call(Server.match_lobby.join(other_code)).body
       == evening.cy.post_call(Server.match_lobby.join("OOPS")).body
     expect evening.cy.send(Server.lobby.invitation(evening.code)).admission == :inside(evening.id)
+    start_match(evening.quinn, evening.id)
+    _ = evening.play_quinns_game()
+    expect evening.totals() == [3, 2, 1, 3]
   })
 }
 

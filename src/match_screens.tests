@@ -52,6 +52,7 @@ test "a member asks in their turn, unless they've had 100 questions, and then ke
   play(() => {
     evening = started_match()
     for _ in 0..100 { _ = evening.ann.send(Server.games.ask(none, "How many?", 1)) }
+    expect evening.ann.send(Server.match_lobby.open(1)) fails e and e.kind is :forbidden
     evening.skip(evening.quinn)
     ann = evening.open(evening.ann)
     ann.click("Ask your question")
