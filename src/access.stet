@@ -197,40 +197,8 @@ pub fn scored_games(db: State, member: Member) -> List<Viewer> {
   viewers.filter(it => is_in(it.game, member.id))
 }
 
-// Each member's total, in the order that they joined.
-pub fn totals(db: State, member: Member) -> List<Int> {
-  claim result == member.the_match.member_ids.map(id => total_earned(db, member.match_id, id))
-
-  member_ids = member.the_match.member_ids
-  by_game = points.revealed_ids(db, member.match_id).map(id => score(db, id, member_ids))
-  List.filled_by(member_ids.size, i => by_game.sum(scores => scores[i]))
-}
-
-// What each of these people scored in the viewer's game.
-pub fn scores(db: State, viewer: Viewer, person_ids: [Text]) -> List<Int> {
-  claim result == person_ids.map(id => earned(db, viewer.game_id, id))
-
-  score(db, viewer.game_id, person_ids)
-}
-
-// Nobody scores until the reveal, so this opens no number that's still secret.
-fn score(db: State, game_id: Str, person_ids: [Text]) -> List<Int> {
-  claim result == person_ids.map(id => earned(db, game_id, id))
-
-  game = db.games.get(game_id) else return person_ids.map(_ => 0)
-  if game.stage is not :revealed { return person_ids.map(_ => 0) }
-
-  wind = unseal(db.answers.get(game_id)) else panic("every game has an answer")
-  guesses = game.player_ids.map(id => unseal(db.guesses.get((game_id, id))))
-  person_ids.map(id => {
-    if id == game.quizmaster_id { return guesses.count(it => it is not none) }
-    own = unseal(db.guesses.get((game_id, id))) else return 0
-    scoring.points(wind, own, guesses)
-  })
-}
-
 // ## Secrets
-// Each of these gives none if there's no such thing, or if the viewer may not know it yet.
+// The first four give none if there's no such thing, or if the viewer may not know it yet.
 
 pub fn answer(db: State, viewer: Viewer) -> Number? {
   spec may_see = viewer.id == viewer.game.quizmaster_id or viewer.game.stage is :revealed
@@ -278,6 +246,38 @@ pub fn guess(db: State, viewer: Viewer, owner_id: Str) -> Number? {
 }
 
 fn Viewer.sees_everything(self) -> Bool { @game.stage is :revealed }
+
+// Each member's total, in the order that they joined.
+pub fn totals(db: State, member: Member) -> List<Int> {
+  claim result == member.the_match.member_ids.map(id => total_earned(db, member.match_id, id))
+
+  member_ids = member.the_match.member_ids
+  by_game = points.revealed_ids(db, member.match_id).map(id => score(db, id, member_ids))
+  List.filled_by(member_ids.size, i => by_game.sum(scores => scores[i]))
+}
+
+// What each of these people scored in the viewer's game.
+pub fn scores(db: State, viewer: Viewer, person_ids: [Text]) -> List<Int> {
+  claim result == person_ids.map(id => earned(db, viewer.game_id, id))
+
+  score(db, viewer.game_id, person_ids)
+}
+
+// Nobody scores until the reveal, so this opens no number that's still secret.
+fn score(db: State, game_id: Str, person_ids: [Text]) -> List<Int> {
+  claim result == person_ids.map(id => earned(db, game_id, id))
+
+  game = db.games.get(game_id) else panic("no game is removed")
+  if game.stage is not :revealed { return person_ids.map(_ => 0) }
+
+  wind = unseal(db.answers.get(game_id)) else panic("every game has an answer")
+  guesses = game.player_ids.map(id => unseal(db.guesses.get((game_id, id))))
+  person_ids.map(id => {
+    if id == game.quizmaster_id { return guesses.count(it => it is not none) }
+    own = unseal(db.guesses.get((game_id, id))) else return 0
+    scoring.points(wind, own, guesses)
+  })
+}
 
 // main.stet lists the functions that may call this.
 fn unseal(row: Private<Number>?) -> Number? {
