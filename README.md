@@ -2,12 +2,14 @@
 
 A number guessing game for a quizmaster and 2 to 10 friends, in one room or over several days.
 
-The quizmaster asks a question and seals its answer, which becomes the wind. Friends join by a link or a code. In each of three rounds they hang a chime at a secret number, and then everyone hears whose rang, each on its own note. Each player gets one look at a rival's number. The closest final guess wins, a chart shows every chime, and anyone can ask the next question. NOTES.md has the rules in full.
+The quizmaster asks a question and seals its answer, which becomes the wind. Friends join by a link or a code. In each of three rounds they hang a chime at a secret number, and then everyone hears whose rang, each on its own note. Each player gets one look at a rival's number. The closest final guess wins, a chart shows every chime, and anyone can ask the next question.
+
+For a whole evening, open a match. Its 3 to 11 members join once, and take turns to ask one, two or three questions each. The app seats everyone in each game and keeps the score. NOTES.md has the rules in full.
 
 ## Limits
 Each account has its own allowance, and is told when it has met one.
-- **100 questions in any 24 hours,** counting next questions and those that were called off. A restart keeps this count.
-- **60 wrong codes in any five minutes,** whether they're typed, opened as a link or sent to join. It then has to wait before trying any code but those of its own games, which play on. A restart forgets this count.
+- **100 questions in any 24 hours,** counting next questions, those in matches and those that were called off. Opening a match counts as one. A restart keeps this count.
+- **60 wrong codes in any five minutes,** whether they're typed, opened as a link or sent to join. It then has to wait before trying any code but those of its own games and matches, which play on. A restart forgets this count.
 
 ## Starting it
 It's written in Stet. Its tests and `stet run --watch` need Node 22.15 or later, and a few tests need Chromium.
@@ -31,21 +33,29 @@ These hold for every mutation, including any that's added later. They're about t
 | The quizmaster can't join their own game, nobody joins or leaves after the start, and a game never skips a stage or goes back, though it can be called off | The same |
 | A game has at most ten players, nobody has two seats, and it starts with at least two | src/rules.stet and valid.stet |
 | A player whom the quizmaster takes out is barred, and nobody who is barred has a seat. Only the quizmaster sets or lifts a bar, and only before the start | The same |
-| No question is saved once its asker's count for the last 24 hours has reached 100 | src/rules.stet. Counting them is only tested |
+| No question or match is saved once its maker's count for the last 24 hours has reached 100 | src/rules.stet. Counting them is only tested |
 | A turn ends with its last move, so a game never waits when nobody is left to move | src/rules.stet and valid.stet |
+| A match's members join it by themselves, and only before the start. It has at most eleven, each once, and starts with at least three. Only its host starts it, calls it off, or sets or lifts a bar, and nobody who is barred is a member | src/match_rules.stet and valid.stet |
+| A match's game is asked by the member whose turn it is, and seats exactly the other members who remain | src/match_rules.stet |
+| A match has at most one game under way, and each turn to ask has at most one revealed game, whose reveal ends it | src/valid.stet. That the turns go round in joining order, with the right number each, is only tested |
+| Between games a turn is lost only by its asker, the host, a remaining member after 24 hours, or when its asker has left or too few remain. A member drops out for good, by their own choice or the host's | src/match_rules.stet |
+| A match ends only between games, and only when no turn is left, fewer than three remain or the host ends it. It never waits for a game that's over, for an asker who has left, or with too few to play | src/match_rules.stet and valid.stet |
 
 ### What each call does
 | Rule | Where |
 |-|-|
-| Anyone who is signed in and under the limit can ask a question, and it's sealed with the answer that they sent. Their next question is accepted exactly when they were in a game that's over, and no other stands | src/games.stet |
+| Anyone who is signed in and under the limit can ask a question, and it's sealed with the answer that they sent. Their next question is accepted exactly when they were in a game that's over and isn't in a match, and no other stands | src/games.stet |
 | Once its try is allowed, a code finds its own game and no other, and lets a newcomer in exactly when that's gathering, has room and hasn't barred them | src/access.stet and lobby.stet. Tidying up a typed code, and which tries are allowed, are only tested |
 | Before the start, a player can leave, which bars nobody. The quizmaster can remove one, which bars just that person, even if they've left already, and can lift a bar, which seats nobody | src/lobby.stet |
-| Each of the game's ten mutations changes only the one game | src/games.stet, lobby.stet, turns.stet and moves.stet |
+| Each of the game's ten mutations changes only the one game, and the match that it's in | src/games.stet, lobby.stet, turns.stet and moves.stet |
 | Starting, ending a turn early and calling a game off are accepted exactly when NOTES.md allows them, and lead to the right stage. A game starts with just the players that the page sent | src/turns.stet |
 | A chime, a look or a guess is accepted exactly when it's that player's to make, and is saved as it was sent. A chime or a guess ends its turn exactly when it's the last | src/moves.stet |
+| Opening a match, joining it once the try is allowed, leaving, removing, lifting a bar, calling off and starting are accepted exactly when NOTES.md allows them, and change only that match | src/match_lobby.stet |
+| Passing, skipping, dropping and ending are too. So is asking, which also adds its game, sealed with the answer that was sent. A question or a skip is refused unless it names the present turn, and a skip uses up just that one | src/match_turns.stet. That the page names the turn that it showed is only tested |
+| Calling off a match's game leaves the turn as it was, unless its asker has left or too few remain | src/turns.stet |
 
 ### What people are sent
-A game's board is the query behind its screen.
+A game's board is the query behind its screen, and a match's is its scoreboard.
 
 | Rule | Where |
 |-|-|
@@ -53,39 +63,44 @@ A game's board is the query behind its screen.
 | On every board, a chime whose round has ended rang exactly when the answer is at least its number. Before that, or once the game is called off, it's only shown as hung | The same |
 | A board shows a chime's number to its owner and those who looked, a guess to its owner, the answer to the quizmaster, and all of them to everyone at the reveal. It has the next question's code, if there is one | The same |
 | A board lists who is barred to the quizmaster until the start, and otherwise lists nobody | The same |
-| No two people on a board have names that match, and a look calls a chime's owner what the rest of that board does | src/board.stet and namesakes.stet. Who gets which number, and that all of a game's boards agree, are only tested |
+| No two people on a board have names that match, and a look calls a chime's owner what the rest of that board does | src/board.stet and namesakes.stet. Who gets which number, and that all of a game's boards and all of a match's games agree, are only tested |
 | Until guessing ends, the board tells anyone else, even the quizmaster, nothing of a chime's number before its round ends, and then only which side of the answer it's on | src/secrecy.stet |
 | Until then it also tells a player nothing of the answer but which chimes rang, and tells nobody what another has guessed. In a game that's called off, guessing never ends | The same |
-| A game's secrets make no difference to another game's board, the list of games or an invitation, or to what any of the game's ten mutations replies, refuses or saves | src/no_leaks.stet. It leaves out the routes for accounts, and any new route until that's added there |
+| A game's secrets make no difference to another game's board, the lists of games and matches under way or an invitation, or to what any of the twenty mutations of games and matches replies, refuses or saves | src/no_leaks.stet. It leaves out the routes for accounts, and any new route until that's added there |
 | The list of games has each of its reader's that's under way, and nobody else's | src/games.stet. Which ended ones it has is only tested |
 | The history has just its reader's revealed games, each with its answer and their guess, and counts a win exactly when nobody came closer | src/history.stet. The other places are only tested |
+| All of a match's members get its scoreboard, even those who have left, and nobody else does | src/scoreboard.stet |
+| On it, each total is exactly that member's points from the match's revealed games. Places go by total, and first place wins once the match has ended, unless no game was revealed | src/scoreboard.stet and points.stet |
+| It lists only revealed games that its reader was in, with the right points. Someone who has left is told of no turn but that of a game that they're in | src/scoreboard.stet. That it lists all of those games, and all their people, is only tested |
+| Until a game is revealed, its secrets make no difference to any scoreboard, or to the history of matches | src/no_leaks.stet |
 
 ### What the page works out
 | Rule | Where |
 |-|-|
-| The standings have everyone who guessed, in order of place, and a guess is first exactly when none is closer | site/src/results.stet and share/scoring.stet. The other places are only tested |
+| A game's results have everyone who guessed, in order of place, and a guess is first exactly when none is closer | site/src/results.stet and share/scoring.stet. The other places are only tested |
 | The range under "What you know" holds just the answers that fit the heard chimes whose numbers the player sees | site/src/clues.stet. Wording the range is only tested |
 
 ## What's checked as it runs
-That only staff can set someone else's name is checked at each change, and tested, but not proved. The other named rules in src/rules.stet are checked at each change as well as proved.
+That only staff can set someone else's name, and that no game has the same code as a match, are checked at each change, and tested, but not proved. The other named rules in src/rules.stet are checked at each change as well as proved.
 
 ## What's only tested
-- That the routes for accounts give away no secret. src/access.tests plays a game twice with different secrets, and compares what every route sends the others: during a round, after it, while guessing, once the game is called off, and across a next question. It can't make a password reset succeed, so that's left out.
+- That the routes for accounts give away no secret. src/access.tests plays a game twice with different secrets, and compares what every route sends the others: during a round, after it, while guessing, once the game is called off, across a next question, and in a match. It can't make a password reset succeed, so that's left out.
 - That a game's code is hard to guess, and the limit on wrong ones. The compiler does see to it that a code has been through that limit before src/access.stet looks it up.
 - That one account's questions and tries leave another's allowance alone.
 - The rest of a board: whose name is whose, who has moved, where each player looked, and which buttons it offers. Likewise whether an invitation offers a place, and whose move the first screen says it is.
+- The rest of a scoreboard: its names, who asks now and next, who is barred, and which buttons it offers. Likewise which matches the first screen and the history list, and what they say of each. src/match_state.tests compares whole matches with a plain model.
 - That a group still has just one next question after several have been called off.
-- Moves that are made at once, screens that are out of date, lost replies, crashes and restarts.
+- Moves and presses that are made at once, screens that are out of date, lost replies, crashes and restarts.
 - That the page sends what was typed or pressed, and what the screens show, including where the chart draws each chime. The sound is only tested to wake at a press, and to play without an error.
 
 Nothing stops a quizmaster from telling someone the answer, or from joining with a second account. Whoever runs the server can read its files.
 
 ## The code
-- src/ is the server. Start with state.stet and rules.stet. access.stet says who may see what, and permissions.stet who may do what.
+- src/ is the server. Start with state.stet and rules.stet, and for matches, match_state.stet and match_rules.stet. access.stet says who may see what, and permissions.stet who may do what.
 - site/ is the page, which starts in site/src/app.stet. share/ has what both use.
 - Anyone can create an account, with a code that's mailed to them. Staff can invite members and disable them. Admins give roles, and can demote or disable each other. Neither sees more of a game than anyone else.
 
-The page uses Stet's look, icons, avatar, data_table, dialog, toasts and relative_time. Stet has no part for charts. It leaves out tooltips, since every mark has its number beside it, tabs, since the chart's two scales are one drawing, and menus, since no screen has enough buttons to need one.
+The page uses Stet's look, icons, avatar, data_table, dialog, toasts and relative_time. Stet has no part for charts. Each game's points in a match are a list and not a data_table, since eleven columns wouldn't fit on a phone. It leaves out tooltips, since every mark has its number beside it, tabs, since the chart's two scales are one drawing, and menus, since no screen has enough buttons to need one.
 
 ## Putting it online
 Stet's pages are experimental, and `stet doc KNOWN.pages` lists their known bugs.
