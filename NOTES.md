@@ -3,8 +3,7 @@
 ## Open questions about the spec
 Each has the answer that the app gives today.
 
-- **Does someone who has left a match see who asks now and next?** No. They see "nothing else of later games", which is taken to cover who asks them, and each one's points.
-- **Can a match's game be looked up by a code of its own?** No, it has none. One would show its question to a stranger, or to someone who has left.
+- **Should a warning use a chime whose number the player can't see?** No, it uses only their own and the one that they looked at. The ticket says "every chime that has been heard", but a warning gives the chime's number, which is secret until guessing ends. Even a warning with no number would let a player find it, by trying numbers and pressing "Change it". So a move that only a rival's secret chime settles goes through in one press.
 
 ## Rules that must always hold
 
@@ -40,6 +39,16 @@ Each has the answer that the app gives today.
 - A player hangs at most one chime in each round, during that round, and nobody can move it.
 - A player looks at most once in a game, at one chime that a rival has hung, and sees none of their others.
 - A player makes at most one final guess, after the third round, and nobody can change it.
+- A number is saved only as it was typed, at most once, and only for the turn in which it was typed.
+
+### Warnings
+- A number that a player sends is checked against the chimes that have been heard in that game and whose numbers they can see, in a match too.
+- A new chime is wasted if one of those rang at that number or higher, or stayed silent at that number or lower.
+- A final guess is hopeless if one of those rang at a higher number, or stayed silent at that number or lower.
+- Either is saved only once its player has been warned and has pressed "Send it anyway". Any other number goes through in one press.
+- A warning names the highest of those chimes that rang, or the lowest that stayed silent.
+- What a warning says is true, and a guess that is the answer is never called hopeless.
+- Nobody else learns that a player was warned.
 
 ### Matches
 - Only a match's members see it. Someone who is signed in and has its code sees its host, its head count and its questions each, unless they have to wait.
@@ -47,13 +56,13 @@ Each has the answer that the app gives today.
 - Namesakes are numbered in the order that they joined the match, and keep those names in all its games.
 - Each member has 1, 2 or 3 turns to ask, which go round in joining order. Only the person whose turn it is can ask.
 - A match has at most one game under way, and each turn to ask scores at most once.
-- A match's game starts at once, with every other remaining member. Nobody is seated in it unless they joined the match themselves and remained when it was asked. It has no next question.
+- A match's game starts at once, with every other remaining member. Nobody is seated in it unless they joined the match themselves and remained when it was asked. It has no next question, and no code of its own.
 - A reveal moves the turn on. Calling a game off scores nothing, and leaves the turn with its asker.
 - Between games, a turn is lost if its asker passes or the host skips them, or if any remaining member does from 24 hours after it began. A late or repeated press never costs another turn.
 - At a reveal, a player who guessed scores a point for each guess, their own included, that was no closer than theirs. The quizmaster scores a point for each guess.
 - Each total is exactly that person's points from the match's revealed games. Nothing shown of a match depends on a number that's still secret.
 - After the start, a member may drop out for good, or the host may drop them. A game under way keeps its people, and still scores.
-- Someone who has left loses their later turns and seats. They keep their points and place, and see the standings but nothing else of later games.
+- Someone who has left loses their later turns and seats. They keep their points and place, and see the standings but nothing else of later games: not who asks now or next, nor each game's points.
 - The host is the earliest member who remains.
 - A match ends only between games: when no turn is left, when fewer than three remain, or when the host ends it.
 - Standings go by total, and equal totals share a place. First place wins, unless no game was revealed.
@@ -69,6 +78,7 @@ Each has the answer that the app gives today.
 - Names match if they differ only in the case of A to Z or in spaces at the ends, which a numbered name loses. Those that only look alike, such as "Émile" and "émile", aren't numbered. In the quizmaster's list, those who are barred are numbered after the players.
 - A game starts only with the players whom its quizmaster was shown. If someone has just joined or left, they have to press again.
 - A look can be spent in any turn, even on a chime that hasn't been heard yet. Everyone sees which chime it was spent on.
+- "Change it" leaves the number in the form. A warning stays open if its turn ends, and "Send it anyway" then says that it's too late.
 - A turn can't be ended early until someone has taken it. Whoever misses a round plays on, and whoever misses the guessing has no place.
 - A game that's called off has no winner and reveals nothing. It no longer shows which chimes rang.
 - A browser plays no sound until its page has been clicked or typed in. Everything that's heard is also written, but for a peal of every player's note at the reveal, which means nothing.
@@ -80,3 +90,4 @@ Each has the answer that the app gives today.
 - Calling a game off doesn't restart its asker's 24 hours. If they have left the match meanwhile, the turn moves on.
 - Someone who has left a match can still win it. Those on equal totals are listed in joining order.
 - A game's results show its match's standings as they are now, and not as they were at its reveal.
+- The results of a match's game have each guess's points beside it. Those of any other game have no points.
