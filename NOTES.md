@@ -78,7 +78,7 @@ Each has the answer that the app gives today.
 - Names match if they differ only in the case of A to Z or in spaces at the ends, which a numbered name loses. Those that only look alike, such as "Émile" and "émile", aren't numbered. In the quizmaster's list, those who are barred are numbered after the players.
 - A game starts only with the players whom its quizmaster was shown. If someone has just joined or left, they have to press again.
 - A look can be spent in any turn, even on a chime that hasn't been heard yet. Everyone sees which chime it was spent on.
-- "Change it" leaves the number in the form. A warning stays open if its turn ends, and "Send it anyway" then says that it's too late.
+- "Change it" leaves the number in the form. So do Escape and a second press of Enter. A warning closes when its turn ends, and nothing is sent.
 - A turn can't be ended early until someone has taken it. Whoever misses a round plays on, and whoever misses the guessing has no place.
 - A game that's called off has no winner and reveals nothing. It no longer shows which chimes rang.
 - A browser plays no sound until its page has been clicked or typed in. Everything that's heard is also written, but for a peal of every player's note at the reveal, which means nothing.

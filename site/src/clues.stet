@@ -1,8 +1,9 @@
 // What a player can work out about the wind, from the chimes whose numbers they know.
 import ../../share/game { Number, largest_number }
+import ../../share/stage { Round }
 import ../../src/board { Board }
 
-pub data Clue { number: Number, has_rung: Bool }
+pub data Clue { owner: Text, is_mine: Bool, round: Round, number: Number, has_rung: Bool }
 
 // Both ends are included.
 pub data Bounds { low: Int = 0, high: Int = largest_number }
@@ -12,7 +13,10 @@ pub fn on_board(board: Board) -> List<Clue> {
   claim every clue: Clue {
     result.has(clue) == (any player in board.players {
       any chime in player.chimes {
-        chime.number == some(clue.number)
+        clue.owner == player.name
+          and clue.is_mine == player.is_me
+          and clue.round == chime.round
+          and chime.number == some(clue.number)
           and if clue.has_rung { chime.status is :rang } else { chime.status is :silent }
       }
     })
@@ -20,7 +24,13 @@ pub fn on_board(board: Board) -> List<Clue> {
 
   board.players.flat_map(player => player.chimes.filter_map(chime => {
     if chime.status is not :rang | :silent { return none }
-    Clue { number: try chime.number, has_rung: chime.status is :rang }
+    Clue {
+      owner: player.name,
+      is_mine: player.is_me,
+      round: chime.round,
+      number: try chime.number,
+      has_rung: chime.status is :rang,
+    }
   }))
 }
 

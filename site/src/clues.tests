@@ -1,5 +1,8 @@
-fn rang(number: Number) -> Clue { Clue { number, has_rung: true } }
-fn silent(number: Number) -> Clue { Clue { number, has_rung: false } }
+pub fn rang(number: Number) -> Clue {
+  Clue { owner: "Ann", is_mine: true, round: 1, number, has_rung: true }
+}
+
+pub fn silent(number: Number) -> Clue { Clue { ..rang(number), has_rung: false } }
 
 expect bounds([]).sentence() == "The wind could be anything."
 expect bounds([rang(0)]).sentence() == "The wind could be anything."

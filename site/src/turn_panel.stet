@@ -8,14 +8,16 @@ import ../../src/turns
 import ./clues
 import ./layout { Field }
 import ./porch
+import ./warnings
+import ./warnings { Move }
 import ./words
 
 pub view TurnPanel(board: Board) {
   live is_my_move = board.players.any(player => player.is_me and not player.has_moved)
 
   match board.stage {
-    :round(round) if @is_my_move => <HangForm game_id={board.id} round={round} key={round}/>
-    :guessing if @is_my_move => <GuessForm game_id={board.id}/>
+    :round(round) if @is_my_move => <HangForm board={board} round={round} key={round}/>
+    :guessing if @is_my_move => <GuessForm board={board}/>
     else => <Waiting board={board}/>
   }
   if not board.is_quizmaster {
@@ -33,24 +35,36 @@ pub view TurnPanel(board: Board) {
   }
 }
 
-view HangForm(game_id: Str, round: Round) {
+view HangForm(board: Board, round: Round) {
   <h2>"Hang chime {round} of 3"</h2>
   <p class="muted">"It rings if the answer is at least your number."</p>
-  <NumberForm
-    label="Hang it at"
-    verb="Hang the chime"
-    on.choose={await Server.moves.hang(game_id, round, value)}
-  />
+  <NumberForm label="Hang it at" verb="Hang the chime" on.choose={await hang(board, round, value)}/>
 }
 
-view GuessForm(game_id: Str) {
+view GuessForm(board: Board) {
   <h2>"The storm is here"</h2>
   <p class="muted">"The closest guess wins, whether it's over or under."</p>
-  <NumberForm
-    label="Your final guess"
-    verb="Lock it in"
-    on.choose={await Server.moves.guess(game_id, value)}
-  />
+  <NumberForm label="Your final guess" verb="Lock it in" on.choose={await guess(board, value)}/>
+}
+
+// The round is the one in which the number was typed, however long a warning stays open.
+fn hang(board: Board, round: Round, number: Number) {
+  if await is_meant(board, :chime, number) { await Server.moves.hang(board.id, round, number) }
+}
+
+fn guess(board: Board, number: Number) {
+  if await is_meant(board, :guess, number) { await Server.moves.guess(board.id, number) }
+}
+
+// Asks first about a wasted chime or a hopeless guess, which may be a slip or a bluff.
+fn is_meant(board: Board, move: Move, number: Number) -> Bool {
+  warning = warnings.warning(board, move, number) else return true
+  detail = match move {
+    :chime => "A chime at {number.with_commas()} would tell you nothing new."
+    :guess => "The answer can't be {number.with_commas()}."
+  }
+
+  await dialog.confirm(warning, detail: detail, accept: "Send it anyway", decline: "Change it")
 }
 
 view NumberForm(label: Str, verb: Str, on.choose: Number) {
