@@ -1,7 +1,7 @@
 import test_tabs { BrowserTab, css }
 import server/scenarios { becomes_true, move_clock, wait }
 import ./account { joined_as }
-import ./helpers { muted }
+import ./helpers { finished, muted }
 import ./main { play }
 import ./match_helpers { gathered_match, play_out, start_match, started_match }
 import ./games
@@ -115,6 +115,54 @@ test "the host ends a match before any reveal, and nobody wins" with test_tabs {
   })
 }
 
+// ## The points in a game's results
+
+fn results(tab: BrowserTab) -> Text { tab.texts(css(".outcome td")).join(", ") }
+
+test "a game's results have each guess's points, and keep them after later games" with test_tabs {
+  play(() => {
+    evening = started_match()
+    tab = muted(evening.bo.open_tab("/games/{evening.play_quinns_game()}"))
+    expected = "1st Cy, 84 Exact, 3, 2nd Ann, 80 4 under, 2, 3rd Bo, 90 6 over, 1"
+    expect tab.texts(css(".outcome th")) == ["Player", "Guess", "Points"]
+    expect results(tab) == expected
+
+    (tied, missed) = (evening.play_anns_game(), evening.play_bos_game())
+    tab.reload()
+    expect results(tab) == expected
+    tab.visit("/games/{tied}")
+    expect results(tab) == "1st Quinn, 8 2 under, 3, 1st Bo, 12 2 over, 3, 3rd Cy, 20 10 over, 1"
+    tab.visit("/games/{missed}")
+    expect results(tab) == "1st Ann, 499 1 under, 2, 2nd Quinn, 100 400 under, 1"
+  })
+}
+
+test "the results of a game that's not in a match have no points" with test_tabs {
+  play(() => {
+    party = finished([80, 90, 84])
+    tab = party.open(party.bo)
+    expect tab.texts(css("th")) == ["Player", "Guess", "Off by"]
+    expect not tab.screen().lower_ascii().contains("point") and tab.count(css(".points")) == 0
+  })
+}
+
+test "a game's points can be read on a phone, beside any name and guess" with test_tabs {
+  set_time_limit(120s)
+  (name, far) = each(("Bo", 90), ("Alexandra", 999_999_999), ("W".repeat(100), 999_999_999_999))
+  play(() => {
+    evening = gathered_match(1, ["Quinn", "Ann", name, "Cy"])
+    start_match(evening.quinn, evening.id)
+    id = evening.ask(evening.quinn, 84)
+    play_out(id, [(evening.ann, 80), (evening.bo, far), (evening.cy, 84)])
+    tab = muted(evening.ann.open_tab("/games/{id}"))
+    tab.resize(390, 800)
+    expect tab.texts(css(".points")) == ["3", "2", "1"] and fits_the_phone(tab)
+
+    // A table that's too wide scrolls inside its card, without widening the page.
+    expect not tab.overflows_horizontally(css(".outcome .card div"))
+  })
+}
+
 // ## From one game to the next
 
 test "a game's results have the standings, and lead on in one press" with test_tabs {
@@ -210,6 +258,8 @@ test "eleven members' standings can be read on a phone, after three questions ea
         == ["330", "303", "276", "249", "222", "195", "168", "141", "114", "87", "60"]
       expect fits_the_phone(tab)
     }
+
+    expect tab.texts(css(".points")) == List.filled_by(10, seat => Text("{10 - seat}"))
 
     tab.visit("/history")
     expect not tab.overflows_horizontally(css("html"))

@@ -9,6 +9,9 @@
 .answer.long { font-size: clamp(2rem, 4vw, 2.75rem) }
 .verdict { font-size: 1.35rem }
 
+.guess small { display: block; font-size: 0.875em; white-space: normal }
+.guess.long { font-size: 0.8rem }
+
 .ranked {
   display: grid;
   grid-template-columns: 3rem minmax(4rem, 1fr);

@@ -9,7 +9,7 @@ import ./hero { Hero }
 import ./match_news { StandingsSoFar }
 import ./words
 
-data Standing { id: Text, seat: Int, place: Int, name: Text, guess: Int, miss: Int }
+data Standing { id: Text, seat: Int, place: Int, name: Text, guess: Int, miss: Int, points: Int }
 
 Standing is fields.Fields
 
@@ -29,7 +29,8 @@ fn rank(board: Board, answer: Number) -> List<Standing> {
   for seat, player in board.players {
     guess = player.guess else continue
     (place, miss) = (scoring.place(answer, guess, guesses), scoring.miss(answer, guess))
-    standings.push(Standing { id: player.id, seat, place, name: player.name, guess, miss })
+    points = scoring.points(answer, guess, board.players.map(it => it.guess))
+    standings.push(Standing { id: player.id, seat, place, name: player.name, guess, miss, points })
   }
 
   standings.sorted_by(standing => standing.place)
@@ -69,7 +70,7 @@ pub view Results(board: Board, answer: Number) {
       <h2 class="verdict">{verdict(@standings)}</h2>
     </Hero>
     <div class="card stack">
-      <Standings standings={@standings} answer={answer}/>
+      <Standings standings={@standings} answer={answer} has_points={board.match_id is not none}/>
       if not @absent.is_empty() { <p class="muted">"{words.list(@absent)} didn't guess."</p> }
     </div>
   </div>
@@ -77,11 +78,17 @@ pub view Results(board: Board, answer: Number) {
   <Chart players={board.players} wind={answer}/>
 }
 
-view Standings(standings: List<Standing>, answer: Number) {
+// A phone has no room for a fourth column, so where there are points, the miss goes under the
+// guess.
+view Standings(standings: List<Standing>, answer: Number, has_points: Bool) {
   live columns = [
     data_table.column("name", "Player", sortable: false),
     data_table.column("guess", "Guess", sortable: false, numeric: true),
-    data_table.column("miss", "Off by", sortable: false, numeric: true),
+    if has_points {
+      data_table.column("points", "Points", sortable: false, numeric: true)
+    } else {
+      data_table.column("miss", "Off by", sortable: false, numeric: true)
+    },
   ]
   live table = data_table.table(standings, standing => standing.id, @columns)
 
@@ -89,7 +96,9 @@ view Standings(standings: List<Standing>, answer: Number) {
     view cell(standing, field) {
       match field {
         "name" => <RankedName standing={standing}/>
+        "guess" if has_points => <GuessAndMiss standing={standing} answer={answer}/>
         "guess" => "{standing.guess.with_commas()}"
+        "points" => <strong class="points">"{standing.points}"</strong>
         else => "{describe_miss(standing, answer)}"
       }
     }
@@ -101,6 +110,13 @@ view RankedName(standing: Standing) {
     <Place place={standing.place}/>
     " "
     <span class="name seat-{standing.seat}">{standing.name}</span>
+  </div>
+}
+
+view GuessAndMiss(standing: Standing, answer: Number) {
+  <div class="guess" class.long={max(standing.guess, standing.miss) >= 1_000_000_000}>
+    "{standing.guess.with_commas()} "
+    <small class="muted">{describe_miss(standing, answer)}</small>
   </div>
 }
 
