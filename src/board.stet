@@ -50,6 +50,10 @@ export query show(user: User, now: Now, db: State, id: Text) -> Board {
     == (db.games.row(id) is some(saved)
       and (saved.quizmaster_id == user.id or saved.player_ids.has(user.id)))
   claim if succeeds { result.id == id and shows_the_game(db, result) }
+  claim if succeeds {
+    every player in result.players { player.is_me == (player.id == user.id) }
+  }
+
   claim if succeeds { rings_truly(db, result) }
   claim if succeeds { shows_the_answer(db, result, user.id) }
   claim if succeeds { shows_the_numbers(db, result, user.id) }

@@ -2,6 +2,7 @@
 import calls { CallError }
 import router
 import site
+import ../../src/moves
 import ./hero { Hero }
 import ./how_to_play { HowToPlay }
 import ./layout { Layout }
@@ -16,6 +17,11 @@ import ./open_screen
 import ./people_screen
 import ./reset_screens
 import ./sign_in { SignInForm }
+import ./turn_panel { was_cleared }
+
+// No screen sends a wasted chime or a hopeless guess without asking first.
+claim before Server.moves.hang(id, _, number) { was_cleared(id, :chime, number) }
+claim before Server.moves.guess(id, number) { was_cleared(id, :guess, number) }
 
 // The page's settings, which an ordinary app leaves as they are.
 const config = site.Config {}

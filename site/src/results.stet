@@ -22,6 +22,7 @@ fn rank(board: Board, answer: Number) -> List<Standing> {
   }
 
   claim every standing in result { is_fair(standing, board, answer) }
+  claim every standing in result { standing.points == earned(board, answer, standing.guess) }
   claim every i in 1..result.size { result[i - 1].place <= result[i].place }
 
   guesses = board.players.filter_map(player => player.guess)
@@ -49,6 +50,13 @@ spec fn is_fair(standing: Standing, board: Board, answer: Number) -> Bool {
     and standing.guess == own
     and standing.miss == (own - answer).abs()
     and (standing.place == 1) == is_closest
+}
+
+// A guess scores a point for each guess, itself included, that was no closer.
+spec fn earned(board: Board, answer: Number, guess: Int) -> Int {
+  board.players.count(rival => {
+    rival.guess is some(other) and (other - answer).abs() >= (guess - answer).abs()
+  })
 }
 
 fn verdict(standings: [Standing]) -> Text {

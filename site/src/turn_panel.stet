@@ -58,6 +58,9 @@ fn guess(board: Board, number: Number) {
 
 // Asks first about a wasted chime or a hopeless guess, which may be a slip or a bluff.
 fn is_meant(board: Board, move: Move, number: Number) -> Bool {
+  claim if succeeds and warnings.warning(board, move, number) is none { result }
+  claim never uses Server
+
   warning = warnings.warning(board, move, number) else return true
   detail = match move {
     :chime => "A chime at {number.with_commas()} would tell you nothing new."
@@ -65,6 +68,16 @@ fn is_meant(board: Board, move: Move, number: Number) -> Bool {
   }
 
   await dialog.confirm(warning, detail: detail, accept: "Send it anyway", decline: "Change it")
+}
+
+// That very number was checked against that game's board, and any warning was accepted.
+pub spec fn was_cleared(game_id: Str, move: Move, number: Number) -> Bool {
+  any is_meant(board, checked_move, checked_number) returned true {
+    board.id == game_id
+      and checked_move == move
+      and checked_number == number
+      and (warnings.warning(board, move, number) is none or dialog.confirm returned true)
+  }
 }
 
 view NumberForm(label: Str, verb: Str, on.choose: Number) {
