@@ -2,9 +2,9 @@
 
 A number guessing game for a quizmaster and 2 to 10 friends, in one room or over several days.
 
-The quizmaster asks a question and seals its answer, which becomes the wind. Friends join by a link or a code. In each of three rounds they hang a chime at a secret number, and then everyone hears whose rang, each on its own note. Each player gets one look at a rival's number. The closest final guess wins, a chart shows every chime, and anyone can ask the next question.
+The quizmaster asks a question and seals its answer, which becomes the wind. Friends join by a link or a code. In each of three rounds they hang a chime at a secret number, and then everyone hears whose rang, each on its own note. Each player gets one look at a rival's number. If the chimes whose numbers they know show that a new one would be wasted, or that a guess can't be right, the app asks before it saves that move. The closest final guess wins, a chart shows every chime, and anyone can ask the next question.
 
-For a whole evening, open a match. Its 3 to 11 members join once, and take turns to ask one, two or three questions each. The app seats everyone in each game and keeps the score. NOTES.md has the rules in full.
+For a whole evening, open a match. Its 3 to 11 members join once, and take turns to ask one, two or three questions each. The app seats everyone in each game, shows what each guess scored and keeps the totals. NOTES.md has the rules in full.
 
 ## Limits
 Each account has its own allowance, and is told when it has met one.
@@ -59,7 +59,7 @@ A game's board is the query behind its screen, and a match's is its scoreboard.
 
 | Rule | Where |
 |-|-|
-| All of a game's own people get its board, and nobody else does | src/board.stet |
+| All of a game's own people get its board, and nobody else does. It marks its reader, and no other player, as "you" | src/board.stet |
 | On every board, a chime whose round has ended rang exactly when the answer is at least its number. Before that, or once the game is called off, it's only shown as hung | The same |
 | A board shows a chime's number to its owner and those who looked, a guess to its owner, the answer to the quizmaster, and all of them to everyone at the reveal. It has the next question's code, if there is one | The same |
 | A board lists who is barred to the quizmaster until the start, and otherwise lists nobody | The same |
@@ -78,7 +78,11 @@ A game's board is the query behind its screen, and a match's is its scoreboard.
 | Rule | Where |
 |-|-|
 | A game's results have everyone who guessed, in order of place, and a guess is first exactly when none is closer | site/src/results.stet and share/scoring.stet. The other places are only tested |
+| The points that are worked out for each guess in those results are one for each guess that was no closer | site/src/results.stet. That they're shown, and only in a match, is only tested |
 | The range under "What you know" holds just the answers that fit the heard chimes whose numbers the player sees | site/src/clues.stet. Wording the range is only tested |
+| A number gets a warning exactly when a heard chime whose number is on the player's board makes it a wasted chime or a hopeless guess. It picks the highest that rang, or the lowest that stayed silent | site/src/warnings.stet and clues.stet |
+| The sentence that names that chime is true of the board. A guess that fits the board's heard chimes, as the answer does, gets no warning, and nor does a chime that could either ring or stay silent | site/src/warnings.stet. The line under that sentence is only tested |
+| The page sends a chime or a guess only once that very number has been checked, and any warning has been accepted. Checking and asking make no call to the server | site/src/app.stet and turn_panel.stet. This takes Stet's dialog and its model of a page on trust |
 
 ## What's checked as it runs
 That only staff can set someone else's name, and that no game has the same code as a match, are checked at each change, and tested, but not proved. The other named rules in src/rules.stet are checked at each change as well as proved.
@@ -91,7 +95,8 @@ That only staff can set someone else's name, and that no game has the same code 
 - The rest of a scoreboard: its names, who asks now and next, who is barred, and which buttons it offers. Likewise which matches the first screen and the history list, and what they say of each. src/match_state.tests compares whole matches with a plain model.
 - That a group still has just one next question after several have been called off.
 - Moves and presses that are made at once, screens that are out of date, lost replies, crashes and restarts.
-- That the page sends what was typed or pressed, and what the screens show, including where the chart draws each chime. The sound is only tested to wake at a press, and to play without an error.
+- That the page sends what was typed or pressed, once, and for the turn in which it was typed, even if a warning is open as that turn ends.
+- What the screens show, including where the chart draws each chime. The sound is only tested to wake at a press, and to play without an error.
 
 Nothing stops a quizmaster from telling someone the answer, or from joining with a second account. Whoever runs the server can read its files.
 
