@@ -81,7 +81,7 @@ A game's board is the query behind its screen, and a match's is its scoreboard.
 | The points that are worked out for each guess in those results are one for each guess that was no closer | site/src/results.stet. That they're shown, and only in a match, is only tested |
 | The range under "What you know" holds just the answers that fit the heard chimes whose numbers the player sees | site/src/clues.stet. Wording the range is only tested |
 | A number gets a warning exactly when a heard chime whose number is on the player's board makes it a wasted chime or a hopeless guess. It picks the highest that rang, or the lowest that stayed silent | site/src/warnings.stet and clues.stet |
-| The sentence that names that chime is true of the board. A guess that fits the board's heard chimes, as the answer does, gets no warning, and nor does a chime that could either ring or stay silent | site/src/warnings.stet. The line under that sentence is only tested |
+| What a warning says of a chime is true of the board. A guess that fits the board's heard chimes, as the answer does, gets no warning, and nor does a chime that could either ring or stay silent | site/src/warnings.stet. That it names the chime that was picked, and its second line, are only tested |
 | The page sends a chime or a guess only once that very number has been checked, and any warning has been accepted. Checking and asking make no call to the server | site/src/app.stet and turn_panel.stet. This takes Stet's dialog and its model of a page on trust |
 
 ## What's checked as it runs
