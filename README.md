@@ -21,68 +21,83 @@ It's written in Stet. Its tests and `stet run --watch` need Node 22.15 or later,
 It needs no settings. Create an account with the code that's printed. To try a game alone, use three browser profiles.
 
 ## What's proved
-The proofs are about calls that return, and take Stet's store and sign-in on trust. They say nothing of how long a reply takes. A call that's accepted can still fail to be saved, as on a full disk.
+The proofs take Stet's store and sign-in on trust. They cover calls that finish, and say nothing of how long one takes. A call that's accepted can still fail to be saved, as on a full disk.
+
+Several rules below depend on these three things, which aren't proved:
+- **A match's turns to ask:** that they go round in joining order, that each member gets the right number, and so whether any are left. These are only tested.
+- **When a match's 24-hour waits begin.** That's only tested for a turn to ask, and has no test for a game's first round.
+- **How the page draws things.** The proofs stop at what it's sent and what it works out.
 
 ### What's saved
-These hold for every mutation, including any that's added later. They're about this build's changes, so rows that another build saved aren't checked.
+These hold for every change that this build saves, even by a call that's added later. They aren't checked of data that another build saved.
 
 | Rule | Where |
 |-|-|
-| Nobody can change a question, its answer or its code, or move a chime, a look or a guess | src/rules.stet |
-| A player gets one chime in each round, one look at a rival's chime, and one guess after the third round. Nobody moves for someone else | The same |
-| The quizmaster can't join their own game, nobody joins or leaves after the start, and a game never skips a stage or goes back, though it can be called off | The same |
+| Nobody can change a question, its answer or its code, or take back a chime, a look or a guess | src/rules.stet |
+| A player gets at most one chime in each round, one look at a rival's chime, and one guess after the third round. Nobody moves for someone else | src/rules.stet |
+| The quizmaster can't join their own game, and nobody joins or leaves after the start | src/rules.stet |
+| A game never skips a stage or goes back, though it can be called off | src/rules.stet |
 | A game has at most ten players, nobody has two seats, and it starts with at least two | src/rules.stet and valid.stet |
-| A player whom the quizmaster takes out is barred, and nobody who is barred has a seat. Only the quizmaster sets or lifts a bar, and only before the start | The same |
-| No question or match is saved once its maker's count for the last 24 hours has reached 100 | src/rules.stet. Counting them is only tested |
-| A turn ends with its last move, so a game never waits when nobody is left to move | src/rules.stet and valid.stet |
-| A match's members join it by themselves, and only before the start. It has at most eleven, each once, and starts with at least three. Only its host starts it, calls it off, or sets or lifts a bar, and nobody who is barred is a member | src/match_rules.stet and valid.stet |
+| A player whom the quizmaster takes out is barred, and nobody who is barred has a seat. Only the quizmaster sets or lifts a bar, and only before the start | src/rules.stet and valid.stet |
+| Nobody asks a question or opens a match once their count for the last 24 hours has reached 100 | src/rules.stet. The counting is only tested |
+| A round, or the guessing, ends as soon as every player has moved | src/rules.stet and valid.stet |
+| People join a match by themselves, and only before the start. It has at most eleven members, each once, and starts with at least three | src/match_rules.stet and valid.stet |
+| Only a match's host starts it, calls it off, or sets or lifts a bar. Nobody who is barred is a member | src/match_rules.stet and valid.stet |
 | A match's game is asked by the member whose turn it is, and seats exactly the other members who remain | src/match_rules.stet |
-| A match has at most one game under way, and each turn to ask has at most one revealed game, whose reveal ends it | src/valid.stet. That the turns go round in joining order, with the right number each, is only tested |
-| Between games a turn is lost only by its asker, the host, a remaining member after 24 hours, or when its asker has left or too few remain. A member drops out for good, by their own choice or the host's | src/match_rules.stet |
-| A match ends only between games, and only when no turn is left, fewer than three remain or the host ends it. It never waits for a game that's over, for an asker who has left, or with too few to play | src/match_rules.stet and valid.stet |
+| A match has at most one game under way. Its reveal ends that turn to ask, so no turn scores twice | src/valid.stet |
+| Between games, the present turn is lost only if its asker passes or leaves, the host skips it, a remaining member skips it after 24 hours, or fewer than three remain | src/match_rules.stet |
+| A member drops out for good, by their own choice or the host's | src/match_rules.stet |
+| A match ends only between games, and only when no turn is left, fewer than three remain or the host ends it | src/match_rules.stet |
+| A match never waits for a game that's over. Between games, it never waits for an asker who has left, or with too few to play. A game that's under way does still wait for people who have left the match | src/valid.stet |
 
 ### What each call does
 | Rule | Where |
 |-|-|
-| Anyone who is signed in and under the limit can ask a question, and it's sealed with the answer that they sent. Their next question is accepted exactly when they were in a game that's over and isn't in a match, and no other stands | src/games.stet |
-| Once its try is allowed, a code finds its own game and no other, and lets a newcomer in exactly when that's gathering, has room and hasn't barred them | src/access.stet and lobby.stet. Tidying up a typed code, and which tries are allowed, are only tested |
-| Before the start, a player can leave, which bars nobody. The quizmaster can remove one, which bars just that person, even if they've left already, and can lift a bar, which seats nobody | src/lobby.stet |
-| Each of the game's ten mutations changes only the one game, and the match that it's in | src/games.stet, lobby.stet, turns.stet and moves.stet |
-| Starting, ending a turn early and calling a game off are accepted exactly when NOTES.md allows them, and lead to the right stage. A game starts with just the players that the page sent | src/turns.stet |
+| Anyone who is signed in and under the limit can ask a question, and it's sealed with the answer that they sent | src/games.stet |
+| They can ask a game's next question exactly when they were in that game, it's over, it isn't in a match, and it has no next question yet but ones that were called off | src/games.stet |
+| A code finds its own game and no other. It lets a newcomer in exactly when that game is gathering, has room and hasn't barred them | src/access.stet and lobby.stet. Tidying up a typed code, and the limit on wrong codes, are only tested |
+| Before the start, a player can leave, which bars nobody. The quizmaster can remove one, which bars just that person, even if they've left already. Lifting a bar seats nobody | src/lobby.stet |
+| Whatever is done in a game changes only that game, and the match that it's in | src/games.stet, lobby.stet, turns.stet and moves.stet |
+| Starting, ending a turn early and calling a game off are accepted exactly when NOTES.md allows them, and lead to the right stage. A game starts with just the players that the quizmaster's page listed | src/turns.stet |
 | A chime, a look or a guess is accepted exactly when it's that player's to make, and is saved as it was sent. A chime or a guess ends its turn exactly when it's the last | src/moves.stet |
-| Opening a match, joining it once the try is allowed, leaving, removing, lifting a bar, calling off and starting are accepted exactly when NOTES.md allows them, and change only that match | src/match_lobby.stet |
-| Passing, skipping, dropping and ending are too. So is asking, which also adds its game, sealed with the answer that was sent. A question or a skip is refused unless it names the present turn, and a skip uses up just that one | src/match_turns.stet. That the page names the turn that it showed is only tested |
+| Opening a match, joining, leaving, removing, lifting a bar, calling off and starting are accepted exactly when NOTES.md allows them, and change only that match | src/match_lobby.stet |
+| Asking in a match, passing, skipping, dropping and ending are accepted exactly when NOTES.md allows them. They change only that match, except that asking adds its game, sealed with the answer that was sent | src/match_turns.stet |
+| A question, a pass or a skip is refused unless it names the present turn, so a second press can't skip the next one | src/match_turns.stet. That the page names the turn that it showed is only tested |
 | Calling off a match's game leaves the turn as it was, unless its asker has left or too few remain | src/turns.stet |
 
 ### What people are sent
-A game's board is the query behind its screen, and a match's is its scoreboard.
+A *board* is what the server sends one person about a game, and a *scoreboard* is what it sends them about a match. A game's *secrets* are its answer, its chimes' numbers and its guesses.
 
 | Rule | Where |
 |-|-|
-| All of a game's own people get its board, and nobody else does. It marks its reader, and no other player, as "you" | src/board.stet |
-| On every board, a chime whose round has ended rang exactly when the answer is at least its number. Before that, or once the game is called off, it's only shown as hung | The same |
-| A board shows a chime's number to its owner and those who looked, a guess to its owner, the answer to the quizmaster, and all of them to everyone at the reveal. It has the next question's code, if there is one | The same |
-| A board lists who is barred to the quizmaster until the start, and otherwise lists nobody | The same |
-| No two people on a board have names that match, and a look calls a chime's owner what the rest of that board does | src/board.stet and namesakes.stet. Who gets which number, and that all of a game's boards and all of a match's games agree, are only tested |
-| Until guessing ends, the board tells anyone else, even the quizmaster, nothing of a chime's number before its round ends, and then only which side of the answer it's on | src/secrecy.stet |
-| Until then it also tells a player nothing of the answer but which chimes rang, and tells nobody what another has guessed. In a game that's called off, guessing never ends | The same |
-| A game's secrets make no difference to another game's board, the lists of games and matches under way or an invitation, or to what any of the twenty mutations of games and matches replies, refuses or saves | src/no_leaks.stet. It leaves out the routes for accounts, and any new route until that's added there |
-| The list of games has each of its reader's that's under way, and nobody else's | src/games.stet. Which ended ones it has is only tested |
-| The history has just its reader's revealed games, each with its answer and their guess, and counts a win exactly when nobody came closer | src/history.stet. The other places are only tested |
+| Everyone in a game gets its board, and nobody else does. It marks its reader, and no other player, as "you" | src/board.stet |
+| A chime whose round has ended rang exactly when the answer is at least its number. Before that, or once the game is called off, it's only shown as hung | src/board.stet |
+| A board shows a chime's number to its owner and those who looked, a guess to its owner, and the answer to the quizmaster. At the reveal, it shows them all to everyone | src/board.stet |
+| A board has the next question's code, if there is one | src/board.stet |
+| Only the quizmaster's board lists who is barred, and only until the start | src/board.stet |
+| No two people on a board have the same name, ignoring the case of A to Z and spaces at the ends. Two names can still look alike. A look names a chime's owner as the rest of the board does | src/board.stet and namesakes.stet. Who gets which number, and that it's the same on everyone's board and all through a match, are only tested |
+| Until the reveal, a board gives away nothing about a chime's number but whether it rang, except to its owner and those who looked. That goes for the quizmaster too | src/secrecy.stet |
+| Until the reveal, a board tells a player nothing about the answer but which chimes rang, and tells nobody another's guess. A game that's called off is never revealed | src/secrecy.stet |
+| A game's secrets don't affect another game's board, an invitation, or the first screen's lists. Nor do they affect what any action in a game or a match replies or saves | src/no_leaks.stet. It leaves out the calls for accounts, and any new call until that's added there |
+| Until a game is revealed, its secrets don't affect any scoreboard, or the history of matches | src/no_leaks.stet |
+| Someone's list of games has all of theirs that are under way, and nobody else's | src/games.stet. Which ended ones it has is only tested |
+| The history has just its reader's revealed games, each with its answer and their guess. It gives them first place exactly when nobody came closer | src/history.stet. The other places are only tested |
 | All of a match's members get its scoreboard, even those who have left, and nobody else does | src/scoreboard.stet |
-| On it, each total is exactly that member's points from the match's revealed games. Places go by total, and first place wins once the match has ended, unless no game was revealed | src/scoreboard.stet and points.stet |
-| It lists only revealed games that its reader was in, with the right points. Someone who has left is told of no turn but that of a game that they're in | src/scoreboard.stet. That it lists all of those games, and all their people, is only tested |
-| Until a game is revealed, its secrets make no difference to any scoreboard, or to the history of matches | src/no_leaks.stet |
+| Each total is exactly that member's points from the match's revealed games. Places go by total, and first place wins once the match has ended, unless no game was revealed | src/scoreboard.stet and points.stet |
+| A scoreboard lists only revealed games that its reader was in, with the right points | src/scoreboard.stet. That it lists all of those games, and all their people, is only tested |
+| Someone who has left a match isn't told who asks next, nor who asks now unless they're in that game | src/scoreboard.stet |
 
 ### What the page works out
+These go by the last board that the page received. On a slow connection, that may not have a look that was just spent.
+
 | Rule | Where |
 |-|-|
 | A game's results have everyone who guessed, in order of place, and a guess is first exactly when none is closer | site/src/results.stet and share/scoring.stet. The other places are only tested |
-| The points that are worked out for each guess in those results are one for each guess that was no closer | site/src/results.stet. That they're shown, and only in a match, is only tested |
+| In those results, a guess gets a point for each guess that was no closer, itself included | site/src/results.stet. That points are shown, and only in a match, is only tested |
 | The range under "What you know" holds just the answers that fit the heard chimes whose numbers the player sees | site/src/clues.stet. Wording the range is only tested |
-| A number gets a warning exactly when a heard chime whose number is on the player's board makes it a wasted chime or a hopeless guess. It picks the highest that rang, or the lowest that stayed silent | site/src/warnings.stet and clues.stet |
-| What a warning says of a chime is true of the board. A guess that fits the board's heard chimes, as the answer does, gets no warning, and nor does a chime that could either ring or stay silent | site/src/warnings.stet. That it names the chime that was picked, and its second line, are only tested |
-| The page sends a chime or a guess only once that very number has been checked, and any warning has been accepted. Checking and asking make no call to the server | site/src/app.stet and turn_panel.stet. This takes Stet's dialog and its model of a page on trust |
+| A number gets a warning exactly when one of those chimes makes it a wasted chime or a hopeless guess | site/src/warnings.stet and clues.stet |
+| What a warning says of a chime is true. A guess that could be the answer gets no warning, and nor does a chime that could either ring or stay silent | site/src/warnings.stet. That it names the highest that rang or the lowest that stayed silent, and its second line, are only tested |
+| The page sends a chime or a guess only once that very number has been checked, and any warning has been accepted. Checking and warning tell the server nothing | site/src/app.stet and turn_panel.stet. This takes Stet's dialog and its model of a page on trust |
 
 ## What's checked as it runs
 That only staff can set someone else's name, and that no game has the same code as a match, are checked at each change, and tested, but not proved. The other named rules in src/rules.stet are checked at each change as well as proved.
