@@ -26,3 +26,28 @@ Each of these follows NOTES.md or isn't ruled out by it, but could hurt a player
 - **A warning misses a look whose reply hasn't come yet.** On a bad connection, Bo spent his look on a chime that rang at 50 and then sent 40, which was hung with no warning.
 - **Hebrew names reorder a match's list of each game's points.** Two that are next to each other swap places, and have their points on the left, while the others' are on the right. The standings are fine.
 - **Outside a match, one very long guess pushes "Off by" off a phone's screen,** as 1,000,000,000 does at 390 wide.
+
+## 2027-01-08, of caa65f8
+The code is as it was for the review above, so its two bugs stand. I looked where it didn't, and found one more, a small one that's also about names. I found no leaked secret, wrong number or lost move.
+
+### What I tried
+- **Accounts, on the built server:** staff inviting an address that's taken, or taking over an admin's invitation; joining with an address that's invited; disabling someone who is watching a game; and ADMIN_EMAIL set to a member's address.
+- **A shared device, in Chromium:** signing out with a chime hung and an answer typed, and then going Back as the next person. Also a session that ends in mid-round, with the same person or a rival signing in.
+- **The page, in Chromium:** typing before its script has come, while the round ends; holding Enter at a warning; pressing Remove twice; being removed and let back; a question typed before its asker is skipped; which notes a gust plays; nine ways to write a number in four languages; names with emoji, HTML or a NUL; widths from 320 to 1,200 with ten players; and a whole game over plain HTTP, as on a local network.
+- **A long history:** 1,484 games and 380 matches, each listed in under 0.1 s. Also searching a short one.
+- **Scenes:** lost, late and repeated questions, joins and looks; a tab that's hidden for up to 40 days; and random presses.
+- **Not tried:** out/backup and the Dockerfile, since this copy of Stet can't run `stet deploy docker`.
+
+### Bugs
+1. **A rival can be shown under exactly the reader's own label, "(you)" included.**
+   - Input: Eve creates an account with the name "Ann (you)". Quinn opens a match, and Eve and then Ann join. Quinn asks, with the answer 84. Eve guesses 84 and Ann 85, and Ann opens the match.
+   - Right: Ann can tell which row is hers. NOTES.md says that no two people in a game are shown under the same name, and that they keep those names all through a match.
+   - Seen: her standings have "1st Ann (you) 2" and "3rd Ann (you) 1", drawn alike. The game's points read "Quinn (asked) 2, Ann (you) 2, Ann 1", so she seems to share first place when she's last. The porch has two of "Ann (you)" as well, though there her own label is filled in. It takes a name that's chosen on purpose, and the totals are right.
+
+### For the owner to decide
+Each of these follows NOTES.md or isn't ruled out by it, but could hurt a player. I saw each happen.
+- **In a match of three, whoever leads can win at once by dropping out.** After two of nine games, Bo, who wasn't the host, led by 4 to 3. He dropped out, and the screen said "Bo wins the match". The question that he confirmed doesn't say that it will end the match for everyone, so this can also happen by accident.
+- **Removing the first of two namesakes looks like removing the other.** With "Sam" and "Sam (2)" on the porch, the quizmaster presses "Remove Sam". The porch still has "Sam", and "Removed" lists "Sam (2)", since they've swapped names. The right one was barred, but the screen invites the quizmaster to undo that and bar the wrong one.
+- **A German, French or Brazilian browser refuses numbers as the app writes them.** "1,000,000" gets "Enter a whole number.", and so does the French "1 000" with a plain space. No number was saved wrongly.
+- **"Give me an idea" replaces a question that's been typed,** without asking.
+- **A name or a question can be invisible.** U+3164, a Hangul filler, passes as not blank, so the others read "Waiting for  and Bo."
