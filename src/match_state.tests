@@ -109,10 +109,11 @@ test "a match agrees with a plain model" (questions_each: QuestionsEach, steps: 
       :finish => if copy model.seated is some(seated) {
         guesses = List.filled_by(5, it => {
           guess = Int(step.guesses[it]) % 8
-          if seated.has(it) and (guess < 7 or it == seated[0]) { some(guess) } else { none }
+          is_slow = guess == 7 or (model.left.has(it) and not step.is_late)
+          if seated.has(it) and (not is_slow or it == seated[0]) { some(guess) } else { none }
         })
 
-        finish(edit db, game_id, model.asker(), seated, guesses, now)
+        finish(edit db, game_id, model, seated, guesses, now)
         model.reveal(guesses, now)
       }
       :call_off => {
@@ -152,7 +153,7 @@ test "a match agrees with a plain model" (questions_each: QuestionsEach, steps: 
   }
 }
 
-fn finish(edit db: State, id: Text, asker: Int, seated: [Int], guesses: [Int?], now: Moment) {
+fn finish(edit db: State, id: Text, model: Model, seated: [Int], guesses: [Int?], now: Moment) {
   expect db.games.get(id)?.player_ids == seated.map(it => people[it])
   for round in rounds {
     for who in seated {
@@ -165,10 +166,18 @@ fn finish(edit db: State, id: Text, asker: Int, seated: [Int], guesses: [Int?], 
     expect is_accepted(edit db, who, now, (it, tx) => moves.guess(edit it, edit tx, id, number))
   }
 
-  if seated.any(who => guesses[who] is none) {
-    expect is_accepted(edit db, asker, now, (it, tx) => {
+  slow = seated.filter(who => guesses[who] is none)
+  if slow.is_empty() { return }
+
+  // The guessing has only just begun, so a player can end it only if the slow have all left.
+  for who in seated.reversed() + [model.asker()] {
+    has_ended = is_accepted(edit db, who, now, (it, tx) => {
       turns.end_early(edit it, edit tx, id, :guessing)
     })
+
+    may_go_on = not slow.has(who) and slow.all(it => model.left.has(it))
+    expect has_ended == (who == model.asker() or may_go_on)
+    if has_ended { return }
   }
 }
 

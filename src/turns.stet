@@ -4,7 +4,7 @@ import ../share/stage { Stage }
 import ./access
 import ./match_state { Match }
 import ./permissions { enforce }
-import ./state { State }
+import ./state { Game, State }
 
 // The page says whom it showed, since nobody can leave or be removed afterward.
 export mutation start(edit db: State, edit tx: Tx, id: Text, player_ids: List<Text>) {
@@ -36,8 +36,19 @@ export mutation end_early(edit db: State, edit tx: Tx, id: Text, turn: Stage) {
       and (game.quizmaster_id == tx.user_id
         or (game.player_ids.has(tx.user_id)
           and has_taken(old db, id, tx.user_id, turn)
-          and tx.now >= game.stage_began + 24h)))
+          and (tx.now >= game.stage_began + 24h or every player_id in game.player_ids {
+            has_taken(old db, id, player_id, turn) or has_left(old db, game, player_id)
+          }))))
   claim if succeeds { db.games.row(id)?.stage == turn.next() }
+
+  // On its first day, no rival can cost someone their move, unless that person has left.
+  claim if succeeds and (old db).games.row(id) is some(game) {
+    every player_id in game.player_ids {
+      if not has_taken(old db, id, player_id, turn) and not has_left(old db, game, player_id) {
+        tx.user_id == game.quizmaster_id or tx.now - game.stage_began >= 24h
+      }
+    }
+  }
 
   enforce(permissions.why_not_end_turn(db, access.actor(db, tx, id), turn, tx.now))
   advance(edit db, tx, id)
@@ -46,6 +57,12 @@ export mutation end_early(edit db: State, edit tx: Tx, id: Text, turn: Stage) {
 spec fn has_taken(db: State, id: Str, player_id: Str, turn: Stage) -> Bool {
   (turn is :round(round) and db.chimes.has((id, player_id, round)))
     or (turn is :guessing and db.guesses.has((id, player_id)))
+}
+
+spec fn has_left(db: State, game: Game, player_id: Str) -> Bool {
+  game.match_id is some(match_id)
+    and db.matches.row(match_id) is some(the_match)
+    and the_match.dropped_ids.has(player_id)
 }
 
 // Guessing never ends in a game that's called off, so its secrets are never revealed.
