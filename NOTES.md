@@ -35,7 +35,7 @@ Each has the answer that the app gives today.
 - Only the quizmaster can start a game or call it off.
 - Whatever is done in a game, such as starting it, ending a turn early, calling it off or removing a player, changes no other game.
 - A turn, which is a round or the final guessing, ends by itself when the last player has taken it.
-- A turn that someone has yet to take is ended only by the quizmaster, or after 24 hours by a player who has taken it.
+- A turn that someone has yet to take is ended only by the quizmaster, or after 24 hours by a player who has taken it. That protects every player, except one who has left the game's match.
 - A player hangs at most one chime in each round, during that round, and nobody can move it.
 - A player looks at most once in a game, at one chime that a rival has hung, and sees none of their others.
 - A player makes at most one final guess, after the third round, and nobody can change it.
@@ -62,6 +62,7 @@ Each has the answer that the app gives today.
 - At a reveal, a player who guessed scores a point for each guess, their own included, that was no closer than theirs. The quizmaster scores a point for each guess.
 - Each total is exactly that person's points from the match's revealed games. Nothing shown of a match depends on a number that's still secret.
 - After the start, a member may drop out for good, or the host may drop them. A game under way keeps its people, and still scores.
+- Once everyone whom a turn still waits for has left the match, any player who has taken that turn may end it at once. Until then, someone who has left may still move.
 - Someone who has left loses their later turns and seats. They keep their points and place, and see the standings but nothing else of later games: not who asks now or next, nor each game's points.
 - The host is the earliest member who remains.
 - A match ends only between games: when no turn is left, when fewer than three remain, or when the host ends it.

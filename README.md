@@ -25,7 +25,7 @@ The proofs take Stet's store and sign-in on trust. They cover calls that finish,
 
 Several rules below depend on these three things, which aren't proved:
 - **A match's turns to ask:** that they go round in joining order, that each member gets the right number, and so whether any are left. These are only tested.
-- **When a match's 24-hour waits begin.** That's only tested for a turn to ask, and has no test for a game's first round.
+- **When a match's 24-hour waits begin.** That's only tested, for a turn to ask and for a game's first round.
 - **How the page draws things.** The proofs stop at what it's sent and what it works out.
 
 ### What's saved
@@ -48,7 +48,7 @@ These hold for every change that this build saves, even by a call that's added l
 | Between games, the present turn is lost only if its asker passes or leaves, the host skips it, a remaining member skips it after 24 hours, or fewer than three remain | src/match_rules.stet |
 | A member drops out for good, by their own choice or the host's | src/match_rules.stet |
 | A match ends only between games, and only when no turn is left, fewer than three remain or the host ends it | src/match_rules.stet |
-| A match never waits for a game that's over. Between games, it never waits for an asker who has left, or with too few to play. A game that's under way does still wait for people who have left the match | src/valid.stet |
+| A match never waits for a game that's over. Between games, it never waits for an asker who has left, or with too few to play. | src/valid.stet |
 
 ### What each call does
 | Rule | Where |
@@ -59,6 +59,7 @@ These hold for every change that this build saves, even by a call that's added l
 | Before the start, a player can leave, which bars nobody. The quizmaster can remove one, which bars just that person, even if they've left already. Lifting a bar seats nobody | src/lobby.stet |
 | Whatever is done in a game changes only that game, and the match that it's in | src/games.stet, lobby.stet, turns.stet and moves.stet |
 | Starting, ending a turn early and calling a game off are accepted exactly when NOTES.md allows them, and lead to the right stage. A game starts with just the players that the quizmaster's page listed | src/turns.stet |
+| A player who has taken a turn can end it at once if it waits only for people who have left its match. If it waits for anyone else, only the quizmaster can end it on its first day | src/turns.stet and rules.stet |
 | A chime, a look or a guess is accepted exactly when it's that player's to make, and is saved as it was sent. A chime or a guess ends its turn exactly when it's the last | src/moves.stet |
 | Opening a match, joining, leaving, removing, lifting a bar, calling off and starting are accepted exactly when NOTES.md allows them, and change only that match | src/match_lobby.stet |
 | Asking in a match, passing, skipping, dropping and ending are accepted exactly when NOTES.md allows them. They change only that match, except that asking adds its game, sealed with the answer that was sent | src/match_turns.stet |

@@ -55,7 +55,7 @@ pub fn why_not_end_turn(db: State, viewer: Viewer, turn: Stage, now: Moment) -> 
 
   if viewer.is_quizmaster() { return none }
   if not db.has_moved(id, viewer.id, turn) { return "Take your own turn first." }
-  if not game.has_stalled(now) {
+  if not game.has_stalled(now) and not db.waits_only_for_leavers(id, game) {
     return "Only the quizmaster can end a turn on its first day."
   }
 

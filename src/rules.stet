@@ -211,8 +211,9 @@ fn stages_follow(before: State, after: State, tx: saved_state.Tx) -> Bool {
     is_quizmaster = tx.user_id == was.quizmaster_id
     if game.stage is :called_off { return is_quizmaster and not was.stage.is_over() }
 
-    has_waited = was.has_stalled(tx.now) and before.has_moved(id, tx.user_id, was.stage)
-    is_due = is_quizmaster or has_waited or after.all_have_moved(id, was)
+    may_go_on = before.has_moved(id, tx.user_id, was.stage)
+      and (was.has_stalled(tx.now) or before.waits_only_for_leavers(id, was))
+    is_due = is_quizmaster or may_go_on or after.all_have_moved(id, was)
     is_due and was.stage.next() == game.stage and game.stage_began == tx.now
   })
 }

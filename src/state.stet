@@ -113,6 +113,13 @@ pub fn State.all_have_moved(self, game_id: Str, game: Game) -> Bool {
   game.stage.is_turn() and game.player_ids.all(id => @has_moved(game_id, id, game.stage))
 }
 
+// Whether everyone who has yet to take this turn has left the game's match.
+pub fn State.waits_only_for_leavers(self, game_id: Str, game: Game) -> Bool {
+  match_id = game.match_id else return false
+  the_match = @matches.get(match_id) else return false
+  game.player_ids.all(id => @has_moved(game_id, id, game.stage) or the_match.dropped_ids.has(id))
+}
+
 // Whether nothing has changed but that one game, with its answer, its moves and any match that
 // it's in.
 pub spec fn State.differs_only_in_game(self, was: State, id: Text) -> Bool {

@@ -166,7 +166,7 @@ test "a game moves on one stage at a time, when it's due" {
   })
 }
 
-test "a player ends a turn early only after a day, and only if they've taken it" {
+test "outside a match, a player ends a turn only after a day, and only if they've taken it" {
   (user_id, waited) = (each("ann", "bo"), each(23h, 24h))
   was_allowed = is_allowed(user_id, at: :round(1), waited: waited, db => {
     move_to(edit db, :round(2))
@@ -345,6 +345,22 @@ test "nobody asks or is seated once they've dropped out" {
   expect may_ask("quinn", without_cy, game => game.player_ids = ["ann", "bo"])
   expect not may_ask("quinn", without_cy, _ => {})
   expect not may_ask("quinn", Match { ..was, dropped_ids: ["quinn"] }, _ => {})
+}
+
+test "on its first day, a player ends a turn only if all who haven't taken it have left" {
+  (user_id, match_id) = (each("ann", "bo"), each(some(Text("m")), none))
+  dropped_ids = each(List<Text>(), ["bo"], ["bo", "cy"], ["ann", "bo", "cy"])
+  var before = State {}
+  before.matches.put("m", Match { ..quinns_match(:playing), dropped_ids })
+  player_ids: List<Text> = ["ann", "bo", "cy"]
+  add_game(edit before, "g", Game { ..quinns_game(), player_ids, stage: :round(1), match_id })
+  hang(edit before, "ann", 1)
+
+  var after = copy before, tx = saved_state.fake_tx(user_id, Moment.epoch())
+  move_to(edit after, :round(2))
+  saved_state.run_rules(before, after, edit tx)
+  expect (tx.broken_rule is none)
+    == (user_id == "ann" and match_id is not none and dropped_ids.has("cy"))
 }
 
 test "a member drops out for good, by their own choice or the host's" {

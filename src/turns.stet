@@ -36,9 +36,7 @@ export mutation end_early(edit db: State, edit tx: Tx, id: Text, turn: Stage) {
       and (game.quizmaster_id == tx.user_id
         or (game.player_ids.has(tx.user_id)
           and has_taken(old db, id, tx.user_id, turn)
-          and (tx.now >= game.stage_began + 24h or every player_id in game.player_ids {
-            has_taken(old db, id, player_id, turn) or has_left(old db, game, player_id)
-          }))))
+          and (tx.now >= game.stage_began + 24h or waits_for_no_member(old db, id, game)))))
   claim if succeeds { db.games.row(id)?.stage == turn.next() }
 
   // On its first day, no rival can cost someone their move, unless that person has left.
@@ -57,6 +55,15 @@ export mutation end_early(edit db: State, edit tx: Tx, id: Text, turn: Stage) {
 spec fn has_taken(db: State, id: Str, player_id: Str, turn: Stage) -> Bool {
   (turn is :round(round) and db.chimes.has((id, player_id, round)))
     or (turn is :guessing and db.guesses.has((id, player_id)))
+}
+
+// Whether it's a match's game, and every player who remains has taken this turn.
+spec fn waits_for_no_member(db: State, id: Str, game: Game) -> Bool {
+  game.match_id is some(match_id)
+    and db.matches.has(match_id)
+    and every player_id in game.player_ids {
+      has_taken(db, id, player_id, game.stage) or has_left(db, game, player_id)
+    }
 }
 
 spec fn has_left(db: State, game: Game, player_id: Str) -> Bool {
