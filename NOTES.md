@@ -18,6 +18,7 @@ Each has the answer that the app gives today.
 - A chime rings exactly when the answer is at least its number.
 - When guessing ends, everyone in the game sees the answer, every chime and every guess.
 - No two people in a game are shown under the same name, and everyone in it sees the same names, wherever it names a person.
+- A name never changes how anything else on the screen reads. Whatever is in it, everything around it is drawn in the same order as with a plain English name. A Hebrew or Arabic name still reads from right to left.
 
 ### Who may do what
 - Anyone who is signed in can ask a question, and is that game's quizmaster.
@@ -76,7 +77,8 @@ Each has the answer that the app gives today.
 - A right code doesn't count toward the limit on tries, and nor does one that's told to wait. A restart forgets the count. Someone who has to wait can't join a next question either, and its invitation says so.
 - A game's code, link and invitation tell someone who is barred that they were removed, even once it has started. Only someone who has joined a game can be barred from it.
 - A game that's not in a match names its quizmaster and then its seated players, in the order that they joined. Anyone whose name matches one already shown gets " (2)" after it, or the lowest higher number that makes it unique. So a number can change when someone leaves. An account's own name doesn't change.
-- Names match if they differ only in the case of A to Z or in spaces at the ends, which a numbered name loses. Those that only look alike, such as "Émile" and "émile", aren't numbered. In the quizmaster's list, those who are barred are numbered after the players.
+- A name is shown without any of Unicode's invisible direction overrides, embeddings or isolates that are in it, and with a space in place of a new line or paragraph. A namesake's number is always on the name's right.
+- Names match if, as they're shown, they differ only in the case of A to Z or in spaces at the ends, which a numbered name loses. Those that only look alike, such as "Émile" and "émile", aren't numbered. In the quizmaster's list, those who are barred are numbered after the players.
 - A game starts only with the players whom its quizmaster was shown. If someone has just joined or left, they have to press again.
 - A look can be spent in any turn, even on a chime that hasn't been heard yet. Everyone sees which chime it was spent on.
 - "Change it" leaves the number in the form. So do Escape and a second press of Enter. A warning closes when its turn ends, and nothing is sent.

@@ -4,6 +4,7 @@ import ../share/game { Number }
 import ../share/stage { Round, Stage, rounds }
 import ./access
 import ./access { Viewer, inside }
+import ./direction { without_controls }
 import ./namesakes { ShownNames }
 import ./permissions
 import ./state { State }
@@ -199,7 +200,8 @@ spec fn tells_people_apart(db: State, board: Board) -> Bool {
 }
 
 spec fn are_apart(id: Str, name: Str, other_id: Str, other_name: Str) -> Bool {
-  id == other_id or name.trim().lower_ascii() != other_name.trim().lower_ascii()
+  (one, other) = (without_controls(name), without_controls(other_name))
+  id == other_id or one.trim().lower_ascii() != other.trim().lower_ascii()
 }
 
 // A look calls a chime's owner what the rest of the board does.

@@ -1,6 +1,7 @@
 // Telling apart the people in a game or a match who have the same name.
 import server/store
 import ./account
+import ./direction { isolated, without_controls }
 import ./match_state { Match }
 import ./state { Game, State, UserName }
 
@@ -62,15 +63,17 @@ pub fn ShownNames.name_of(self, id: Str) -> Text {
 fn first_free(name: Str, taken: Set<Text>) -> Text {
   claim not taken.has(match_key(result))
 
-  if not taken.has(match_key(name)) { return name }
+  unnumbered = isolated(name)
+  if not taken.has(match_key(unnumbered)) { return unnumbered }
 
   // Without the trim, "Sam " would become "Sam  (2)", which a page draws just like "Sam (2)".
+  trimmed = isolated(without_controls(name).trim())
   var number = 2
   loop {
-    numbered: Text = "{name.trim()} ({number})"
+    numbered: Text = "{trimmed} ({number})"
     if not taken.has(match_key(numbered)) { return numbered }
     number += 1
   }
 }
 
-fn match_key(name: Str) -> Text { name.trim().lower_ascii() }
+fn match_key(name: Str) -> Text { without_controls(name).trim().lower_ascii() }
