@@ -146,6 +146,35 @@ test "the looks and the results say which Sam" with test_tabs {
   })
 }
 
+fn next_line(tab: BrowserTab) -> List<Text> {
+  wait(3s)
+  tab.texts(css("aside .eyebrow"))
+}
+
+test "the next asker has the name that they have in this game, or else the next number"
+    with test_tabs {
+  play(() => {
+    (party, di) = (gathered(["Quinn", "Sam", "Sam", "Cy"]), joined_as("Di", "Sam"))
+    start_game(party.quinn, party.id)
+    for round in rounds { party.play_round(round) }
+    party.guess([84, 80, 90])
+    tabs = (party.players() + [party.quinn]).map(person => party.open(person))
+    second_id = party.bo.send(Server.games.ask(party.id, "How many mugs?", 12))
+    for tab in tabs { expect next_line(tab) == ["Next, Sam (2) asks"] }
+
+    second = party.bo.send(Server.board.show(second_id))
+    expect second.quizmaster == "Sam"
+      and di.send(Server.lobby.invitation(second.code)).host == "Sam"
+    _ = di.send(Server.lobby.join(second.code))
+    party.bo.send(Server.turns.call_off(second_id))
+    _ = di.send(Server.games.ask(second_id, "How many hats?", 3))
+    for tab in tabs { expect next_line(tab) == ["Next, Sam (3) asks"] }
+
+    // In the game that was called off, he was the second Sam.
+    expect next_line(party.bo.open_tab("/games/{second_id}")) == ["Next, Sam (2) asks"]
+  })
+}
+
 test "namesakes who are barred are told apart too, and change nobody else's name" {
   play(() => {
     party = gathered(["Quinn", "Sam", "Sam", "Sam"])
