@@ -199,7 +199,7 @@ spec fn tells_people_apart(db: State, board: Board) -> Bool {
     }
 }
 
-spec fn are_apart(id: Str, name: Str, other_id: Str, other_name: Str) -> Bool {
+pub spec fn are_apart(id: Str, name: Str, other_id: Str, other_name: Str) -> Bool {
   (one, other) = (without_controls(name), without_controls(other_name))
   id == other_id or one.trim().lower_ascii() != other.trim().lower_ascii()
 }

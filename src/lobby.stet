@@ -1,9 +1,10 @@
 // Gathering a game's players, and the invitation that a game's or a match's code leads to.
-import server/backend { After, Request, Tx, User }
+import server/backend { After, Now, Request, Tx, User }
 import server/private_rows
 import ../share/codes
 import ./access
 import ./account
+import ./board
 import ./code_tries
 import ./code_tries { TriedCode }
 import ./match_state { Match }
@@ -19,14 +20,20 @@ pub type Occasion = a_game(question: Text) | a_match(questions_each: Int)
 // A game's host is its quizmaster, and its head count is of the players.
 pub data Invitation { occasion: Occasion, host: Text, head_count: Int, admission: Admission }
 
-export query invitation(request: Request, user: User, code: Text) -> Invitation {
+// `shown_in` is the game on whose screen this will be drawn, as its next question.
+export query invitation(
+  request: Request,
+  user: User,
+  code: Text,
+  shown_in: Text? = none,
+) -> Invitation {
   claim never uses private_rows.read_as
 
   tried = code_tries.count(user, code)
-  database.read(request, db => show_invitation(user, db, tried))
+  database.read(request, db => show_invitation(user, db, tried, shown_in))
 }
 
-pub fn show_invitation(user: User, db: State, code: TriedCode) -> Invitation {
+pub fn show_invitation(user: User, db: State, code: TriedCode, _shown_in: Text?) -> Invitation {
   claim if succeeds and result.occasion is :a_game(question) {
     any game_id: Text {
       db.games.row(game_id) is some(saved)
@@ -61,6 +68,35 @@ pub fn show_invitation(user: User, db: State, code: TriedCode) -> Invitation {
     head_count: game.player_ids.size,
     admission: admission(user, id, game),
   }
+}
+
+// A game's screen gives the next asker their name on its board, or else one that nobody there has.
+// Nothing calls this.
+pub fn names_the_next_asker(
+  user: User,
+  now: Now,
+  db: State,
+  id: Text,
+  code: TriedCode,
+) -> ProofOnly<Bool> fails nothing {
+  claim result
+
+  shown = board.show(user, now, db, id) catch _ { return proof_only(true) }
+  invited = show_invitation(user, db, code, id) catch _ { return proof_only(true) }
+  (_, next) = access.invited_to(db, code) catch _ { return proof_only(true) }
+  game = db.games.get(id) else return proof_only(false)
+  if invited.occasion is :a_match(_) { return proof_only(true) }
+
+  (asker_id, asker) = (next.quizmaster_id, invited.host)
+  proof_only(
+    agree(asker_id, asker, game.quizmaster_id, shown.quizmaster)
+      and every player in shown.players { agree(asker_id, asker, player.id, player.name) },
+  )
+}
+
+// One person has one name, and two people have different ones.
+spec fn agree(id: Str, name: Str, other_id: Str, other_name: Str) -> Bool {
+  board.are_apart(id, name, other_id, other_name) and if id == other_id { name == other_name }
 }
 
 fn admission(user: User, id: Str, game: Game) -> Admission {

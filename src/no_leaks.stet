@@ -106,10 +106,11 @@ pub fn by_the_list_of_games(twins: Twins, user: User) -> Proved fails nothing {
 }
 
 // Counting a try comes first, and uses a port. lobby.stet claims that it opens no secret.
-pub fn by_an_invitation(twins: Twins, user: User, code: TriedCode) -> Proved fails nothing {
+pub fn by_an_invitation(twins: Twins, user: User, code: TriedCode, shown_in: Text?) -> Proved
+    fails nothing {
   claim result
 
-  twins.read_alike(db => lobby.show_invitation(user, db, code))
+  twins.read_alike(db => lobby.show_invitation(user, db, code, shown_in))
 }
 
 // A match shows its revealed games' points, so these two are about any other game.

@@ -43,7 +43,7 @@ view GameScreen(id: Text) at "/games/{id}" in Shell {
         <a class="button primary" href="/ask?follows={id}">"Ask the next question"</a>
       }
     </header>
-    if @board.next_code is some(code) { <NextGame code={code}/> }
+    if @board.next_code is some(code) { <NextGame code={code} game_id={id}/> }
     if @board.stage.is_over() and @board.match_id is some(match_id) {
       <NextInMatch match_id={match_id}/>
     }

@@ -2,8 +2,8 @@
 import ../../src/lobby
 import ./join_screen { Entrance }
 
-pub view NextGame(code: Str) {
-  live invitation = Server.lobby.invitation(code)
+pub view NextGame(code: Str, game_id: Str) {
+  live invitation = Server.lobby.invitation(code, game_id)
 
   if @invitation is some(invitation) and invitation.occasion is :a_game(question) {
     <aside class="card row" aria-label="The next game">
