@@ -65,6 +65,16 @@ pub fn next_code(db: State, viewer: Viewer) -> Text? {
   next.code
 }
 
+// One of the user's games, whose people were invited to `next` as its next question.
+pub fn invited_from(db: State, user: User, game_id: Str, next: Game) -> Viewer {
+  found = viewer(db, user, game_id)
+  if next.follows != found.followed_id() {
+    fail calls.not_found("That isn't this game's next question.")
+  }
+
+  found
+}
+
 // Only the quizmaster sees who is barred, and only until the start.
 pub fn barred_ids(viewer: Viewer) -> List<Text> {
   if viewer.is_quizmaster() and viewer.game.stage is :gathering {

@@ -271,6 +271,8 @@ fn set_up_games(name: Str, quizmaster: TestClient, players: [TestClient]) {
   players[0].send(Server.moves.look(ids[3], rival_id, 1))
   for player in players { player.send(Server.moves.guess(ids[3], 80)) }
   next_id = quizmaster.send(Server.games.ask(ids[3], "{name} 4?", 84))
+  next_code = copy quizmaster.send(Server.board.show(next_id)).code
+  _ = players[0].send(Server.lobby.invitation(next_code, ids[3]))
   quizmaster.send(Server.turns.call_off(next_id))
 }
 

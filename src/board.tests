@@ -175,6 +175,19 @@ test "the next asker has the name that they have in this game, or else the next 
   })
 }
 
+test "an invitation is named for a game only if its reader is in that game, and it follows it" {
+  play(() => {
+    party = finished([90, 80, 95])
+    next_id = party.bo.send(Server.games.ask(party.id, "How many mugs?", 12))
+    code = copy party.bo.send(Server.board.show(next_id)).code
+    expect party.cy.send(Server.lobby.invitation(code, party.id)).host == "Bo"
+    expect joined("Mal").send(Server.lobby.invitation(code, party.id)) fails e
+      and e.message == "You aren't in this game."
+    expect party.bo.send(Server.lobby.invitation(party.code, next_id)) fails e
+      and e.message == "That isn't this game's next question."
+  })
+}
+
 test "namesakes who are barred are told apart too, and change nobody else's name" {
   play(() => {
     party = gathered(["Quinn", "Sam", "Sam", "Sam"])

@@ -5,10 +5,12 @@ import ../share/codes
 import ./access
 import ./account
 import ./board
+import ./board { Board, are_apart }
 import ./code_tries
 import ./code_tries { TriedCode }
 import ./match_state { Match }
 import ./namesakes
+import ./namesakes { ShownNames }
 import ./permissions { enforce }
 import ./state { Game, State, add_once, database }
 
@@ -33,7 +35,7 @@ export query invitation(
   database.read(request, db => show_invitation(user, db, tried, shown_in))
 }
 
-pub fn show_invitation(user: User, db: State, code: TriedCode, _shown_in: Text?) -> Invitation {
+pub fn show_invitation(user: User, db: State, code: TriedCode, shown_in: Text?) -> Invitation {
   claim if succeeds and result.occasion is :a_game(question) {
     any game_id: Text {
       db.games.row(game_id) is some(saved)
@@ -64,39 +66,59 @@ pub fn show_invitation(user: User, db: State, code: TriedCode, _shown_in: Text?)
   (id, game) = access.invited_to(db, code)
   Invitation {
     occasion: :a_game(game.question),
-    host: account.name_of(db, game.quizmaster_id),
+    host: name_asker(user, db, game, shown_in),
     head_count: game.player_ids.size,
     admission: admission(user, id, game),
   }
 }
 
-// A game's screen gives the next asker their name on its board, or else one that nobody there has.
-// Nothing calls this.
+fn name_asker(user: User, db: State, game: Game, shown_in: Text?) -> Text {
+  last_id = shown_in else return account.name_of(db, game.quizmaster_id)
+  viewer = access.invited_from(db, user, last_id, game)
+  ShownNames.in_game(db, viewer.game, access.barred_ids(viewer))
+    .name_of_anyone(db, game.quizmaster_id)
+}
+
+// The two replies that make up a game's screen once it has a next question. Nothing calls this.
 pub fn names_the_next_asker(
   user: User,
   now: Now,
   db: State,
   id: Text,
   code: TriedCode,
-) -> ProofOnly<Bool> fails nothing {
-  claim result
+) -> (Board, Invitation) {
+  claim every next_id: Text {
+    if succeeds
+        and result.1.occasion is :a_game(_)
+        and db.games.row(next_id) is some(next)
+        and next.code == codes.normalize(code.typed) {
+      fits_the_board(db, result.0, next.quizmaster_id, result.1.host)
+    }
+  }
 
-  shown = board.show(user, now, db, id) catch _ { return proof_only(true) }
-  invited = show_invitation(user, db, code, id) catch _ { return proof_only(true) }
-  (_, next) = access.invited_to(db, code) catch _ { return proof_only(true) }
-  game = db.games.get(id) else return proof_only(false)
-  if invited.occasion is :a_match(_) { return proof_only(true) }
+  (shown, invited) = (board.show(user, now, db, id), show_invitation(user, db, code, id))
 
-  (asker_id, asker) = (next.quizmaster_id, invited.host)
-  proof_only(
-    agree(asker_id, asker, game.quizmaster_id, shown.quizmaster)
-      and every player in shown.players { agree(asker_id, asker, player.id, player.name) },
-  )
+  // Both replies start from these same names.
+  viewer = access.viewer(db, user, id)
+  names = ShownNames.in_game(db, viewer.game, access.barred_ids(viewer))
+  if invited.occasion is :a_game(_) {
+    (_, asked) = access.invited_to(db, code)
+    name = names.name_of_anyone(db, asked.quizmaster_id)
+    prove invited.host == name
+    prove fits_the_board(db, shown, asked.quizmaster_id, name)
+  }
+
+  (shown, invited)
 }
 
-// One person has one name, and two people have different ones.
-spec fn agree(id: Str, name: Str, other_id: Str, other_name: Str) -> Bool {
-  board.are_apart(id, name, other_id, other_name) and if id == other_id { name == other_name }
+// Someone has their name on the board, or if they aren't on it, one that nobody there has.
+spec fn fits_the_board(db: State, shown: Board, id: Str, name: Str) -> Bool {
+  game = db.games.row(shown.id) else return false
+  are_apart(id, name, game.quizmaster_id, shown.quizmaster)
+    and (if id == game.quizmaster_id { name == shown.quizmaster })
+    and every player in shown.players {
+      are_apart(id, name, player.id, player.name) and if id == player.id { name == player.name }
+    }
 }
 
 fn admission(user: User, id: Str, game: Game) -> Admission {

@@ -60,6 +60,16 @@ pub fn ShownNames.name_of(self, id: Str) -> Text {
   @by_id.get(id) else panic("a board names only its own people")
 }
 
+// For someone who may not be one of these people, and is then numbered after them all.
+pub fn ShownNames.name_of_anyone(self, db: State, id: Str) -> Text {
+  claim every other_id, other in @by_id {
+    if other_id == id { result == other } else { match_key(result) != match_key(other) }
+  }
+
+  if @by_id.get(id) is some(name) { return name }
+  first_free(db.names.get(id) else "", Set.of(@by_id.values().map(name => match_key(name))))
+}
+
 fn first_free(name: Str, taken: Set<Text>) -> Text {
   claim not taken.has(match_key(result))
 
