@@ -1,7 +1,8 @@
 import test_tabs { BrowserTab, css }
 import server/scenarios { becomes_true, move_clock, wait }
+import ../share/stage { rounds }
 import ./account { joined_as }
-import ./helpers { finished, muted }
+import ./helpers { finished, gathered, muted, start_game }
 import ./main { play }
 import ./match_helpers { gathered_match, play_out, start_match, started_match }
 import ./games
@@ -160,6 +161,23 @@ test "a game's points can be read on a phone, beside any name and guess" with te
 
     // A table that's too wide scrolls inside its card, without widening the page.
     expect not tab.overflows_horizontally(css(".outcome .card div"))
+  })
+}
+
+test "outside a match, a far guess and its miss can be read on a phone" with test_tabs {
+  set_time_limit(120s)
+  (name, far) = (each("Bo", "W".repeat(100)), each(8_000_000, 999_999_999_999))
+  play(() => {
+    party = gathered(["Quinn", "Ann", name, "Cy"])
+    start_game(party.quinn, party.id)
+    for round in rounds { party.play_round(round) }
+    party.guess([80, far, 90])
+    tab = party.open(party.ann)
+    tab.resize(390, 800)
+    expect results(tab).replace(", ", " ")
+      == "1st Ann 80 4 under 2nd Cy 90 6 over 3rd {name} {far.with_commas()} {(far - 84).with_commas()} over"
+    expect not tab.screen().lower_ascii().contains("point")
+    expect fits_the_phone(tab) and not tab.overflows_horizontally(css(".outcome .card div"))
   })
 }
 
