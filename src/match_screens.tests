@@ -1,5 +1,6 @@
 import test_tabs { BrowserTab, css }
 import server/scenarios { becomes_true, move_clock, wait }
+import ../share/game { Number }
 import ../share/stage { rounds }
 import ./account { joined_as }
 import ./helpers { finished, gathered, muted, start_game }
@@ -8,6 +9,8 @@ import ./match_helpers { gathered_match, play_out, start_match, started_match }
 import ./games
 import ./match_lobby
 import ./match_turns
+import ./board
+import ./lobby
 
 with scenarios
 
@@ -178,6 +181,35 @@ test "outside a match, a far guess and its miss can be read on a phone" with tes
       == "1st Ann 80 4 under 2nd Cy 90 6 over 3rd {name} {far.with_commas()} {(far - 84).with_commas()} over"
     expect not tab.screen().lower_ascii().contains("point")
     expect fits_the_phone(tab) and not tab.overflows_horizontally(css(".outcome .card div"))
+  })
+}
+
+test "no result is cut off, in a match or out of one, for any length of number or width of screen"
+    with test_tabs {
+  set_time_limit(5m)
+  (is_in_match, digits) = (each(false, true), each(2, 6, 9, 12))
+  answer: Number = Int(10).pow(digits) - 1
+  play(() => {
+    evening = gathered_match(1, ["Quinn", "Ann", "W".repeat(100), "Cy"])
+    id = if is_in_match {
+      start_match(evening.quinn, evening.id)
+      evening.ask(evening.quinn, answer)
+    } else {
+      game_id = evening.quinn.send(Server.games.ask(none, "How many?", answer))
+      code = copy evening.quinn.send(Server.board.show(game_id)).code
+      for person in evening.everyone() { _ = person.send(Server.lobby.join(code)) }
+      start_game(evening.quinn, game_id)
+      game_id
+    }
+
+    // One has the longest guess, and another the longest miss.
+    play_out(id, [(evening.ann, answer), (evening.bo, 0), (evening.cy, answer - 1)])
+    tab = muted(evening.ann.open_tab("/games/{id}"))
+    for width in [360, 390, 480, 540, 600, 900, 1024, 1100, 1280] {
+      tab.resize(width, 800)
+      expect results(tab).replace(", ", " ").contains("W 0 {answer.with_commas()} under")
+      expect not tab.overflows_horizontally(css("html, .outcome .card :is(div, td, th)"))
+    }
   })
 }
 
