@@ -93,4 +93,4 @@ Each has the answer that the app gives today.
 - Calling a game off doesn't restart its asker's 24 hours. If they have left the match meanwhile, the turn moves on.
 - Someone who has left a match can still win it. Those on equal totals are listed in joining order.
 - A game's results show its match's standings as they are now, and not as they were at its reveal.
-- The results of a match's game have each guess's points beside it, and its miss under it. Those of any other game have no points.
+- The results of a match's game have each guess's points beside it, and its miss under it. Those of any other game have no points, and have the miss in its own column, or under the guess where there's no room for that, as on a phone.

@@ -12,6 +12,22 @@
 .guess small { display: block; font-size: 0.875em; white-space: normal }
 .guess.long { font-size: 0.8rem }
 
+@media (width < 24rem) {
+  .guess.long { font-size: 0.7rem }
+}
+
+/* It takes about 28rem to fit the longest guess and the longest miss side by side. */
+.has-miss-column { container-type: inline-size }
+
+@container (width < 30rem) {
+  .has-miss-column :global(tr > :last-child) { display: none }
+}
+
+@container (width >= 30rem) {
+  .has-miss-column .guess { font-size: inherit }
+  .has-miss-column .guess small { display: none }
+}
+
 .ranked {
   display: grid;
   grid-template-columns: 3rem minmax(4rem, 1fr);

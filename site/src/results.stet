@@ -77,7 +77,7 @@ pub view Results(board: Board, answer: Number) {
       <p class="answer" class.long={answer >= 1_000_000}>{answer.with_commas()}</p>
       <h2 class="verdict">{verdict(@standings)}</h2>
     </Hero>
-    <div class="card stack">
+    <div class="card stack" class.has-miss-column={board.match_id is none}>
       <Standings standings={@standings} answer={answer} has_points={board.match_id is not none}/>
       if not @absent.is_empty() { <p class="muted">"{words.list(@absent)} didn't guess."</p> }
     </div>
@@ -86,8 +86,8 @@ pub view Results(board: Board, answer: Number) {
   <Chart players={board.players} wind={answer}/>
 }
 
-// A phone has no room for a fourth column, so where there are points, the miss goes under the
-// guess.
+// The miss goes under the guess where points take its column, and where results.css finds no room
+// for that column.
 view Standings(standings: List<Standing>, answer: Number, has_points: Bool) {
   live columns = [
     data_table.column("name", "Player", sortable: false),
@@ -104,8 +104,7 @@ view Standings(standings: List<Standing>, answer: Number, has_points: Bool) {
     view cell(standing, field) {
       match field {
         "name" => <RankedName standing={standing}/>
-        "guess" if has_points => <GuessAndMiss standing={standing} answer={answer}/>
-        "guess" => "{standing.guess.with_commas()}"
+        "guess" => <GuessAndMiss standing={standing} answer={answer}/>
         "points" => <strong class="points">"{standing.points}"</strong>
         else => "{describe_miss(standing, answer)}"
       }
