@@ -1,0 +1,31 @@
+// The mark on a reader's own entry, which no name can copy.
+import test_tabs { BrowserTab, css }
+import server/scenarios { becomes_true }
+import ./helpers { muted }
+import ./main { play }
+import ./match_helpers { gathered_match, play_out, start_match }
+
+with scenarios
+
+// Whether just the rival's entry reads as the rival's name does.
+fn has_one_rival(tab: BrowserTab, entries: Str) -> Bool {
+  tab.texts(css(entries)).count(it => it == "Ann (you)") == 1
+}
+
+test "a rival called Ann (you) isn't shown as Ann is" with test_tabs {
+  play(() => {
+    evening = gathered_match(1, ["Quinn", "Ann (you)", "Ann", "Cy"])
+    (rival, ann) = (evening.ann, evening.bo)
+    tab = evening.open(ann)
+    expect has_one_rival(tab, ".members .name")
+
+    start_match(evening.quinn, evening.id)
+    id = evening.ask(evening.quinn, 84)
+    expect has_one_rival(muted(ann.open_tab("/games/{id}")), ".player h3")
+
+    play_out(id, [(rival, 84), (ann, 85), (evening.cy, 90)])
+    expect becomes_true(3s, () => tab.texts(css(".standings .total")) == ["3", "3", "2", "1"])
+    expect tab.texts(css(".standings .member"))[1] == "1st Ann (you)"
+    expect has_one_rival(tab, ".standings .name")
+  })
+}
