@@ -18,6 +18,7 @@ Each has the answer that the app gives today.
 - A chime rings exactly when the answer is at least its number.
 - When guessing ends, everyone in the game sees the answer, every chime and every guess.
 - No two people in a game are shown under the same name, and everyone in it sees the same names, wherever it names a person. That includes whoever asks its next question, who has their name in that game, or is numbered after its people if they weren't in it.
+- Wherever a reader's own entry is marked, the mark is one that no name can copy.
 - A name never changes how anything else on the screen reads. Whatever is in it, everything around it is drawn in the same order as with a plain English name. A Hebrew or Arabic name still reads from right to left.
 
 ### Who may do what

@@ -114,6 +114,7 @@ That only staff can set someone else's name, and that no game has the same code 
 - Moves and presses that are made at once, screens that are out of date, lost replies, crashes and restarts.
 - That the page sends what was typed or pressed, once, and for the turn in which it was typed, even if a warning is open as that turn ends.
 - That no name changes the order of the text around it. src/name_order.tests checks each screen's text by Unicode's rules, and measures a game's points in Chromium. Finding a name's direction controls is only tested too.
+- That only the reader's own entry has their mark, which is a drawn badge.
 - What the screens show, including where the chart draws each chime. The sound is only tested to wake at a press, and to play without an error.
 
 Nothing stops a quizmaster from telling someone the answer, or from joining with a second account. Whoever runs the server can read its files.

@@ -64,7 +64,7 @@ test "a player asks the next question, and the others join from the results" wit
     expect becomes_true(3s, () => quinn.is_visible("How many photos are on my phone?"))
     wait(1s)
     quinn.click("Join the game")
-    expect quinn.is_visible("Bo asks") and quinn.texts(css(".player h3")) == ["Quinn (you)"]
+    expect quinn.is_visible("Bo asks") and quinn.texts(css(".player h3")) == ["Quinn You"]
   })
 }
 

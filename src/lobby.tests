@@ -187,7 +187,7 @@ test "a newcomer follows the copied link, signs up, and appears on the porch" wi
     join_by_form(di, "Di")
     expect di.is_visible("Quinn asks") and di.is_visible("3 players have joined.")
     di.click("Join the game")
-    expect di.texts(css(".player h3")) == ["Ann", "Bo", "Cy", "Di (you)"]
+    expect di.texts(css(".player h3")) == ["Ann", "Bo", "Cy", "Di You"]
     expect becomes_true(3s, () => quinn.texts(css(".player h3")) == ["Ann", "Bo", "Cy", "Di"])
     start_game(party.quinn, party.id)
     expect becomes_true(3s, () => di.is_visible("Hang chime 1 of 3"))

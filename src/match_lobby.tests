@@ -150,7 +150,7 @@ test "a host opens a match, and friends join by the usual box or by the link" wi
 
     bo = muted(joined("Bo").open_tab("/join/{code}"))
     bo.click("Join the match")
-    expect bo.texts(css(".members .name")) == ["Quinn", "Ann", "Bo (you)"]
+    expect bo.texts(css(".members .name")) == ["Quinn", "Ann", "Bo You"]
     expect becomes_true(3s, () => quinn.is_visible("Start with 3 members"))
     wait(1s)
     quinn.click("Start with 3 members")
@@ -167,7 +167,7 @@ test "one member leaves, one is removed and let back, and the match is called of
     expect ann.address() == "/"
 
     quinn.click("Remove Cy")
-    expect quinn.texts(css(".members .name")) == ["Quinn (you)", "Bo"]
+    expect quinn.texts(css(".members .name")) == ["Quinn You", "Bo"]
     expect quinn.texts(css(".barred .name")) == ["Cy"]
     cy = evening.cy.open_tab("/join/{evening.code}")
     expect cy.is_visible("The host removed you from this match.")

@@ -43,7 +43,7 @@ test "the match's screen has the standings, each game's points, who asks, and th
     cy.click("Pass")
     cy.click("Pass my turn")
     expect cy.is_visible("Quinn and Ann share the win, on 7 points.")
-    expect standings(cy) == ["1st Quinn 7", "1st Ann 7", "3rd Bo 6", "4th Cy (you) 4"]
+    expect standings(cy) == ["1st Quinn 7", "1st Ann 7", "3rd Bo 6", "4th Cy You 4"]
     wait(1s)
     cy.click("How many mugs?")
     expect cy.is_visible("Quinn and Bo share the win, off by 2.")
@@ -105,7 +105,7 @@ test "the host drops out, and the next drops a member, which ends the match" wit
     ann.click("Drop Bo")
     ann.click("Drop them")
     expect ann.is_visible("Quinn and Cy share the win, on 3 points.")
-    expect standings(ann) == ["1st Quinn Left 3", "1st Cy 3", "3rd Ann (you) 2", "4th Bo Left 1"]
+    expect standings(ann) == ["1st Quinn Left 3", "1st Cy 3", "3rd Ann You 2", "4th Bo Left 1"]
   })
 }
 
@@ -224,7 +224,7 @@ test "a game's results have the standings, and lead on in one press" with test_t
     play_out(id, [(evening.ann, 80), (evening.bo, 90), (evening.cy, 84)])
     expect becomes_true(5s, () => ann.is_visible("It's your turn to ask."))
     expect becomes_true(5s, () => bo.is_visible("It's Ann's turn to ask."))
-    expect standings(bo) == ["1st Quinn 3", "1st Cy 3", "3rd Ann 2", "4th Bo (you) 1"]
+    expect standings(bo) == ["1st Quinn 3", "1st Cy 3", "3rd Ann 2", "4th Bo You 1"]
     expect not ann.is_visible("Ask the next question") and not bo.is_visible("Ask your question")
 
     ann.click("Ask your question")
@@ -264,7 +264,7 @@ test "someone who has left sees the standings move, and nothing else of later ga
     expect quinn.is_visible("You've left this match.") and not quinn.is_visible("Go to the game")
     play_out(id, [(evening.bo, 12), (evening.cy, 20)])
     wait(3s)
-    expect standings(quinn) == ["1st Ann 4", "1st Cy 4", "3rd Quinn (you) Left 3", "3rd Bo 3"]
+    expect standings(quinn) == ["1st Ann 4", "1st Cy 4", "3rd Quinn You Left 3", "3rd Bo 3"]
     evening.ann.send(Server.match_turns.end(evening.id))
     expect becomes_true(3s, () => quinn.is_visible("The match is over."))
     expect quinn.is_visible("Ann and Cy share the win, on 4 points.")

@@ -27,6 +27,7 @@ test "a rival called Ann (you) isn't shown as Ann is" with test_tabs {
     expect becomes_true(3s, () => tab.texts(css(".standings .total")) == ["3", "3", "2", "1"])
     expect tab.texts(css(".standings .member"))[1] == "1st Ann (you)"
     expect has_one_rival(tab, ".standings .name")
+    expect tab.texts(css(".standings .member:has(svg)")) == ["3rd Ann You"]
   })
 }
 

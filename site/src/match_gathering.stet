@@ -4,6 +4,7 @@ import widgets/dialog
 import ../../src/match_lobby
 import ../../src/scoreboard { Scoreboard, ShownMember }
 import ./lobby_panel { BarredList, JoinCode }
+import ./own_mark { OwnMark }
 
 pub view MatchGathering(shown: Scoreboard) {
   <div class="columns">
@@ -36,7 +37,7 @@ pub view MatchGathering(shown: Scoreboard) {
           for member in shown.members {
             <li>
               <span class="name">
-                {member.name} if member.is_me { " (you)" }
+                {member.name} if member.is_me { <OwnMark/> }
               </span>
               if member.may_remove { <RemoveButton match_id={shown.id} member={member}/> }
             </li>

@@ -1,4 +1,5 @@
 // A match that has started: whose turn it is, the standings, and each game's points.
+import icons { Icon }
 import widgets/dialog
 import ../../src/match_turns
 import ../../src/scoreboard { Scoreboard, ScoredGame, ShownMember, ShownTurn }
@@ -58,8 +59,9 @@ view Leaving(shown: Scoreboard) {
     <h2>"Leaving and ending"</h2>
     <div class="row">
       for member in shown.members if member.may_drop {
+        // The icon tells the reader's own button from that of a rival who is called "out".
         <button class="small" on.click={await drop_member(shown.id, member)}>
-          if member.is_me { "Drop out" } else { "Drop {member.name}" }
+          if member.is_me { <Icon name={icons.log_out}/>"Drop out" } else { "Drop {member.name}" }
         </button>
       }
       if shown.may_end {

@@ -8,6 +8,7 @@ import ../../src/lobby
 import ../../src/moves
 import ./chime_tag { ChimeTag }
 import ./gusts { GustReport, latest_gust }
+import ./own_mark { OwnMark }
 import ./sounds
 import ./wind_chime { WindChime }
 
@@ -48,7 +49,7 @@ pub view Porch(board: Board) {
           </button>
           <h3 class.me={player.is_me}>
             {player.name}
-            if player.is_me { " (you)" }
+            if player.is_me { <OwnMark/> }
           </h3>
           if board.stage is not :gathering {
             <ol class="tags">

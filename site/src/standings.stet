@@ -2,6 +2,7 @@
 import fields
 import extra/data_table
 import ../../src/scoreboard { Scoreboard }
+import ./own_mark { OwnMark }
 import ./results { Place }
 import ./words
 
@@ -39,7 +40,7 @@ pub view MatchStandings(shown: Scoreboard) {
             " "
             <span class="name">
               {row.name}
-              if row.is_me { " (you)" }
+              if row.is_me { <OwnMark/> }
               if row.has_left { " " <span class="badge">"Left"</span> }
             </span>
           </div>
