@@ -3,7 +3,7 @@
 ## Open questions about the spec
 Each has the answer that the app gives today.
 
-- **Should a warning use a chime whose number the player can't see?** No, it uses only their own and the one that they looked at. The ticket says "every chime that has been heard", but a warning gives the chime's number, which is secret until guessing ends. Even a warning with no number would let a player find it, by trying numbers and pressing "Change it". So a move that only a rival's secret chime settles goes through in one press.
+- **Should a name's accents be limited?** No, they're all drawn. So a name with dozens piled on one letter can leave a thin streak over the lines above and below it, though it moves and reorders nothing. Cutting the pile short would take a limit that no ticket gives.
 
 ## Rules that must always hold
 
@@ -45,6 +45,7 @@ Each has the answer that the app gives today.
 
 ### Warnings
 - A number that a player sends is checked against the chimes that have been heard in that game and whose numbers they can see, in a match too.
+- A warning never uses a chime whose number its player can't see, since even one with no number would let them find it. So a move that only a rival's secret chime settles goes through in one press.
 - A new chime is wasted if one of those rang at that number or higher, or stayed silent at that number or lower.
 - A final guess is hopeless if one of those rang at a higher number, or stayed silent at that number or lower.
 - Either is saved only once its player has been warned and has pressed "Send it anyway". Any other number goes through in one press.
