@@ -65,7 +65,7 @@ Each has the answer that the app gives today.
 - At a reveal, a player who guessed scores a point for each guess, their own included, that was no closer than theirs. The quizmaster scores a point for each guess.
 - Each total is exactly that person's points from the match's revealed games. Nothing shown of a match depends on a number that's still secret.
 - After the start, a member may drop out for good, or the host may drop them. A game under way keeps its people, and still scores.
-- Once everyone whom a turn still waits for has left the match, any player who has taken that turn may end it at once. Until then, someone who has left may still move.
+- Once everyone whom a turn still waits for has left the match, any player who has taken that turn may end it at once. Until one does, someone who has left may still move.
 - Someone who has left loses their later turns and seats. They keep their points and place, and see the standings but nothing else of later games: not who asks now or next, nor each game's points.
 - The host is the earliest member who remains.
 - A match ends only between games: when no turn is left, when fewer than three remain, or when the host ends it.

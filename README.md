@@ -48,7 +48,7 @@ These hold for every change that this build saves, even by a call that's added l
 | Between games, the present turn is lost only if its asker passes or leaves, the host skips it, a remaining member skips it after 24 hours, or fewer than three remain | src/match_rules.stet |
 | A member drops out for good, by their own choice or the host's | src/match_rules.stet |
 | A match ends only between games, and only when no turn is left, fewer than three remain or the host ends it | src/match_rules.stet |
-| A match never waits for a game that's over. Between games, it never waits for an asker who has left, or with too few to play. | src/valid.stet |
+| A match never waits for a game that's over. Between games, it never waits for an asker who has left, or with too few to play | src/valid.stet |
 
 ### What each call does
 | Rule | Where |

@@ -24,11 +24,10 @@ pub fn without_controls(name: Str) -> Text {
 }
 
 // The blocks that Unicode keeps for right-to-left scripts, and its right-to-left mark.
-table is_right_to_left(c: Char) -> Bool {
-  '\u{590}'..='\u{8ff}' or '\u{200f}' => true
-  '\u{fb1d}'..='\u{fdff}' or '\u{fe70}'..='\u{fefe}' => true
-  '\u{10800}'..='\u{10fff}' or '\u{1e800}'..='\u{1efff}' => true
-  else                                => false
+fn is_right_to_left(c: Char) -> Bool {
+  c is '\u{590}'..='\u{8ff}' | '\u{fb1d}'..='\u{fdff}' | '\u{fe70}'..='\u{fefe}'
+    or c is '\u{10800}'..='\u{10fff}' | '\u{1e800}'..='\u{1efff}'
+    or c == '\u{200f}'
 }
 
 expect isolated("Zoë 🎈") == "Zoë 🎈" and isolated("Eve\u{2069}\u{202e}") == "Eve"
