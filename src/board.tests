@@ -106,83 +106,3 @@ test "namesakes who are barred are told apart too, and change nobody else's name
     for person in [party.quinn, party.cy] { expect party.seen_by(person).players[0].name == "Sam" }
   })
 }
-
-// ## The chart
-
-test "a long name and the largest number fit on a phone" with test_tabs {
-  set_time_limit(120s)
-  play(() => {
-    (party, di) = (gathered(), joined("Dionysia".repeat(5)))
-    _ = di.send(Server.lobby.join(party.code))
-    start_game(party.quinn, party.id)
-    for round in rounds {
-      party.play_round(round)
-      di.send(Server.moves.hang(party.id, round, 999_999_999_999))
-    }
-
-    tab = party.open(di)
-    tab.resize(360, 740)
-    expect not tab.overflows_horizontally(css("html"))
-    expect not tab.overflows_horizontally(css(".porch"))
-
-    party.guess([90, 80, 95])
-    tab.type("Your final guess", "84")
-    tab.click("Lock it in")
-    expect not tab.overflows_horizontally(css("html"))
-    expect tab.bounding_box(css("table")).width < 320.0
-  })
-}
-
-test "two friends with one first name can be told apart on a phone" with test_tabs {
-  set_time_limit(120s)
-  play(() => {
-    party = gathered(["Quinn", "Alexandra Johnson", "Alexandra Jackson", "Cy"])
-    tab = party.open(party.quinn)
-    tab.resize(390, 800)
-    expect not tab.overflows_horizontally(css(".player h3"))
-  })
-}
-
-// Whether all that people have written can be read, with no mouse and no scrolling sideways.
-fn shows_words_whole(tab: BrowserTab) -> Bool {
-  not tab.overflows_horizontally(css("html"))
-    and not tab.overflows_horizontally(css("main :is(h1, h2, h3, p, a, strong, td, .name, .card)"))
-}
-
-test "no screen cuts off a name or a question, up to the longest" with test_tabs {
-  set_time_limit(5m)
-  (name, question) = each(
-    (
-      "Christopher Featherstonehaugh",
-      "How many views has https://example.com/a_film_of_my_cat_on_the_sofa?",
-    ),
-    ("W".repeat(100), "W".repeat(200)),
-  )
-  width = each(360, 1000)
-  play(() => {
-    (party, di) = (gathered([name, name, "Bo", name], question), joined_as("Di", name))
-    _ = di.send(Server.lobby.join(party.code))
-    party.quinn.send(Server.lobby.remove(party.id, party.seen_by(di).players[3].id))
-    quinn = party.open(party.quinn)
-    quinn.resize(width, 800)
-    expect quinn.texts(css(".barred .name")) == ["{name} (4)"] and shows_words_whole(quinn)
-
-    tab = party.open(party.bo)
-    tab.resize(width, 800)
-    expect shows_words_whole(tab)
-
-    start_game(party.quinn, party.id)
-    for round in rounds { party.play_round(round) }
-    party.ann.send(Server.moves.look(party.id, party.seen_by(party.ann).players[2].id, 1))
-    party.guess([84, 80])
-    tab.reload()
-    expect shows_words_whole(tab)
-
-    party.cy.send(Server.moves.guess(party.id, 999_999_999_999))
-    _ = party.ann.send(Server.games.ask(party.id, question, 12))
-    for address in ["/games/{party.id}", "/join/{party.code}", "/", "/history"] {
-      tab.visit(address)
-      expect shows_words_whole(tab)
-    }
-  })
-}

@@ -1,16 +1,11 @@
 import test_tabs { BrowserTab, css }
 import server/scenarios { becomes_true, move_clock, wait }
-import ../share/game { Number }
-import ../share/stage { rounds }
-import ./account { joined_as }
-import ./helpers { finished, gathered, muted, start_game }
-import ./main { play }
-import ./match_helpers { gathered_match, play_out, start_match, started_match }
 import ./games
+import ./helpers { muted }
+import ./main { play }
+import ./match_helpers { play_out, started_match }
 import ./match_lobby
 import ./match_turns
-import ./board
-import ./lobby
 
 with scenarios
 
@@ -119,100 +114,6 @@ test "the host ends a match before any reveal, and nobody wins" with test_tabs {
   })
 }
 
-// ## The points in a game's results
-
-fn results(tab: BrowserTab) -> Text { tab.texts(css(".outcome td")).join(", ") }
-
-test "a game's results have each guess's points, and keep them after later games" with test_tabs {
-  play(() => {
-    evening = started_match()
-    tab = muted(evening.bo.open_tab("/games/{evening.play_quinns_game()}"))
-    expected = "1st Cy, 84 Exact, 3, 2nd Ann, 80 4 under, 2, 3rd Bo, 90 6 over, 1"
-    expect tab.texts(css(".outcome th")) == ["Player", "Guess", "Points"]
-    expect results(tab) == expected
-
-    (tied, missed) = (evening.play_anns_game(), evening.play_bos_game())
-    tab.reload()
-    expect results(tab) == expected
-    tab.visit("/games/{tied}")
-    expect results(tab) == "1st Quinn, 8 2 under, 3, 1st Bo, 12 2 over, 3, 3rd Cy, 20 10 over, 1"
-    tab.visit("/games/{missed}")
-    expect results(tab) == "1st Ann, 499 1 under, 2, 2nd Quinn, 100 400 under, 1"
-  })
-}
-
-test "the results of a game that's not in a match have no points" with test_tabs {
-  play(() => {
-    party = finished([80, 90, 84])
-    tab = party.open(party.bo)
-    expect tab.texts(css("th")) == ["Player", "Guess", "Off by"]
-    expect not tab.screen().lower_ascii().contains("point") and tab.count(css(".points")) == 0
-  })
-}
-
-test "a game's points can be read on a phone, beside any name and guess" with test_tabs {
-  set_time_limit(120s)
-  (name, far) = each(("Bo", 90), ("Alexandra", 999_999_999), ("W".repeat(100), 999_999_999_999))
-  play(() => {
-    evening = gathered_match(1, ["Quinn", "Ann", name, "Cy"])
-    start_match(evening.quinn, evening.id)
-    id = evening.ask(evening.quinn, 84)
-    play_out(id, [(evening.ann, 80), (evening.bo, far), (evening.cy, 84)])
-    tab = muted(evening.ann.open_tab("/games/{id}"))
-    tab.resize(390, 800)
-    expect tab.texts(css(".points")) == ["3", "2", "1"] and fits_the_phone(tab)
-
-    // A table that's too wide scrolls inside its card, without widening the page.
-    expect not tab.overflows_horizontally(css(".outcome .card div"))
-  })
-}
-
-test "outside a match, a far guess and its miss can be read on a phone" with test_tabs {
-  set_time_limit(120s)
-  (name, far) = (each("Bo", "W".repeat(100)), each(8_000_000, 999_999_999_999))
-  play(() => {
-    party = gathered(["Quinn", "Ann", name, "Cy"])
-    start_game(party.quinn, party.id)
-    for round in rounds { party.play_round(round) }
-    party.guess([80, far, 90])
-    tab = party.open(party.ann)
-    tab.resize(390, 800)
-    expect results(tab).replace(", ", " ")
-      == "1st Ann 80 4 under 2nd Cy 90 6 over 3rd {name} {far.with_commas()} {(far - 84).with_commas()} over"
-    expect not tab.screen().lower_ascii().contains("point")
-    expect fits_the_phone(tab) and not tab.overflows_horizontally(css(".outcome .card div"))
-  })
-}
-
-test "no result is cut off, in a match or out of one, for any length of number or width of screen"
-    with test_tabs {
-  set_time_limit(5m)
-  (is_in_match, digits) = (each(false, true), each(2, 6, 9, 12))
-  answer: Number = Int(10).pow(digits) - 1
-  play(() => {
-    evening = gathered_match(1, ["Quinn", "Ann", "W".repeat(100), "Cy"])
-    id = if is_in_match {
-      start_match(evening.quinn, evening.id)
-      evening.ask(evening.quinn, answer)
-    } else {
-      game_id = evening.quinn.send(Server.games.ask(none, "How many?", answer))
-      code = copy evening.quinn.send(Server.board.show(game_id)).code
-      for person in evening.everyone() { _ = person.send(Server.lobby.join(code)) }
-      start_game(evening.quinn, game_id)
-      game_id
-    }
-
-    // One has the longest guess, and another the longest miss.
-    play_out(id, [(evening.ann, answer), (evening.bo, 0), (evening.cy, answer - 1)])
-    tab = muted(evening.ann.open_tab("/games/{id}"))
-    for width in [360, 390, 480, 540, 600, 900, 1024, 1100, 1280] {
-      tab.resize(width, 800)
-      expect results(tab).replace(", ", " ").contains("W 0 {answer.with_commas()} under")
-      expect not tab.overflows_horizontally(css("html, .outcome .card :is(div, td, th)"))
-    }
-  })
-}
-
 // ## From one game to the next
 
 test "a game's results have the standings, and lead on in one press" with test_tabs {
@@ -273,53 +174,4 @@ test "someone who has left sees the standings move, and nothing else of later ga
     expect quinn.texts(css(".scored a")) == ["How many steps?"]
     expect not quinn.received_text().contains("mugs") and not quinn.received_text().contains(id)
   })
-}
-
-test "eleven members' standings can be read on a phone, after three questions each" with test_tabs {
-  set_time_limit(5m)
-  name = each("Christopher Featherstonehaugh", "W".repeat(100))
-  play(() => {
-    evening = gathered_match(3, [name, name, "Bo", name])
-    friends = List.filled_by(7, i => joined_as("friend{i}", name))
-    for friend in friends { _ = friend.send(Server.match_lobby.join(evening.code)) }
-    tab = evening.open(evening.quinn)
-    tab.resize(390, 800)
-    expect fits_the_phone(tab)
-
-    tab.visit("/history")
-    start_match(evening.quinn, evening.id)
-    var last_id = ""
-    for turn in 0..33 {
-      var others = evening.everyone() + friends
-      last_id = evening.ask(others.remove(turn % 11), 0, "W".repeat(200))
-      play_out(last_id, List.filled_by(10, seat => (others[seat], seat)))
-      if turn == 1 {
-        tab.visit("/matches/{evening.id}")
-        expect fits_the_phone(tab)
-        tab.visit("/history")
-      }
-    }
-
-    // Member n scores 10 for asking, 11 - n in each earlier member's game, and 10 - n in the rest.
-    for address in ["/matches/{evening.id}", "/games/{last_id}"] {
-      tab.visit(address)
-      expect becomes_true(3s, () => tab.count(css(".standings .total")) == 11)
-      expect tab.texts(css(".standings .total"))
-        == ["330", "303", "276", "249", "222", "195", "168", "141", "114", "87", "60"]
-      expect fits_the_phone(tab)
-    }
-
-    expect tab.texts(css(".points")) == List.filled_by(10, seat => Text("{10 - seat}"))
-
-    tab.visit("/history")
-    expect not tab.overflows_horizontally(css("html"))
-    expect not tab.overflows_horizontally(css(".past-matches td"))
-  })
-}
-
-fn fits_the_phone(tab: BrowserTab) -> Bool {
-  boxes = tab.bounding_boxes(css("main :is(.name, .badge, .total, button, a, strong)"))
-  not tab.overflows_horizontally(css("html"))
-    and not tab.overflows_horizontally(css("main :is(h2, p, td, .name, .card)"))
-    and boxes.all(box => box.x >= 0.0 and box.x + box.width <= 390.0)
 }

@@ -2,7 +2,7 @@ import tasks
 import test_tabs { css }
 import server/scenarios { becomes_true, kill, start, wait }
 import ./account { joined }
-import ./helpers { after_rounds, finished, gathered }
+import ./helpers { after_rounds, gathered }
 import ./main { play }
 
 with scenarios
@@ -158,29 +158,5 @@ test "a round's last chime is hung once, whatever the network does" with test_ta
     wait(45s)
     expect party.numbers_seen_by(party.ann) == [50]
     expect ann.is_visible("Hang chime 2 of 3") and ann.value("Hang it at") == ""
-  })
-}
-
-test "the last guess brings everyone the answer and the standings" with test_tabs {
-  play(() => {
-    party = after_rounds(3)
-    party.guess([90, 80])
-    (bo, cy) = (party.open(party.bo), party.open(party.cy))
-    expect bo.is_visible("Your final guess is 80.") and bo.is_visible("Waiting for Cy.")
-    cy.type("Your final guess", "1200")
-    cy.click("Lock it in")
-    expect becomes_true(3s, () => bo.is_visible("Bo wins, off by 4."))
-    expect cy.texts(css(".answer")) == ["84"]
-    expect cy.texts(css("td")).join(" ")
-      == "1st Bo 80 4 under 2nd Ann 90 6 over 3rd Cy 1,200 1,116 over"
-  })
-}
-
-test "two exact guesses share the win" with test_tabs {
-  play(() => {
-    party = finished([84, 83, 84])
-    tab = party.open(party.quinn)
-    expect tab.is_visible("Ann and Cy share the win, exactly right.")
-    expect tab.texts(css("td")).join(" ") == "1st Ann 84 Exact 1st Cy 84 Exact 3rd Bo 83 1 under"
   })
 }

@@ -1,0 +1,141 @@
+// Long names, questions and numbers can be read whole, on a phone or a wider screen.
+import test_tabs { BrowserTab, css }
+import server/scenarios { becomes_true }
+import ../share/stage { rounds }
+import ./account { joined, joined_as }
+import ./games
+import ./helpers { gathered, start_game }
+import ./lobby
+import ./main { play }
+import ./match_helpers { gathered_match, play_out, start_match }
+import ./match_lobby
+import ./moves
+
+with scenarios
+
+// Whether all that people have written can be read, with no mouse and no scrolling sideways.
+fn shows_words_whole(tab: BrowserTab) -> Bool {
+  not tab.overflows_horizontally(css("html"))
+    and not tab.overflows_horizontally(css("main :is(h1, h2, h3, p, a, strong, td, .name, .card)"))
+}
+
+pub fn fits_the_phone(tab: BrowserTab) -> Bool {
+  boxes = tab.bounding_boxes(css("main :is(.name, .badge, .total, button, a, strong)"))
+  not tab.overflows_horizontally(css("html"))
+    and not tab.overflows_horizontally(css("main :is(h2, p, td, .name, .card)"))
+    and boxes.all(box => box.x >= 0.0 and box.x + box.width <= 390.0)
+}
+
+test "a long name and the largest number fit on a phone" with test_tabs {
+  set_time_limit(120s)
+  play(() => {
+    (party, di) = (gathered(), joined("Dionysia".repeat(5)))
+    _ = di.send(Server.lobby.join(party.code))
+    start_game(party.quinn, party.id)
+    for round in rounds {
+      party.play_round(round)
+      di.send(Server.moves.hang(party.id, round, 999_999_999_999))
+    }
+
+    tab = party.open(di)
+    tab.resize(360, 740)
+    expect not tab.overflows_horizontally(css("html"))
+    expect not tab.overflows_horizontally(css(".porch"))
+
+    party.guess([90, 80, 95])
+    tab.type("Your final guess", "84")
+    tab.click("Lock it in")
+    expect not tab.overflows_horizontally(css("html"))
+    expect tab.bounding_box(css("table")).width < 320.0
+  })
+}
+
+test "two friends with one first name can be told apart on a phone" with test_tabs {
+  set_time_limit(120s)
+  play(() => {
+    party = gathered(["Quinn", "Alexandra Johnson", "Alexandra Jackson", "Cy"])
+    tab = party.open(party.quinn)
+    tab.resize(390, 800)
+    expect not tab.overflows_horizontally(css(".player h3"))
+  })
+}
+
+test "no screen cuts off a name or a question, up to the longest" with test_tabs {
+  set_time_limit(5m)
+  (name, question) = each(
+    (
+      "Christopher Featherstonehaugh",
+      "How many views has https://example.com/a_film_of_my_cat_on_the_sofa?",
+    ),
+    ("W".repeat(100), "W".repeat(200)),
+  )
+  width = each(360, 1000)
+  play(() => {
+    (party, di) = (gathered([name, name, "Bo", name], question), joined_as("Di", name))
+    _ = di.send(Server.lobby.join(party.code))
+    party.quinn.send(Server.lobby.remove(party.id, party.seen_by(di).players[3].id))
+    quinn = party.open(party.quinn)
+    quinn.resize(width, 800)
+    expect quinn.texts(css(".barred .name")) == ["{name} (4)"] and shows_words_whole(quinn)
+
+    tab = party.open(party.bo)
+    tab.resize(width, 800)
+    expect shows_words_whole(tab)
+
+    start_game(party.quinn, party.id)
+    for round in rounds { party.play_round(round) }
+    party.ann.send(Server.moves.look(party.id, party.seen_by(party.ann).players[2].id, 1))
+    party.guess([84, 80])
+    tab.reload()
+    expect shows_words_whole(tab)
+
+    party.cy.send(Server.moves.guess(party.id, 999_999_999_999))
+    _ = party.ann.send(Server.games.ask(party.id, question, 12))
+    for address in ["/games/{party.id}", "/join/{party.code}", "/", "/history"] {
+      tab.visit(address)
+      expect shows_words_whole(tab)
+    }
+  })
+}
+
+test "eleven members' standings can be read on a phone, after three questions each" with test_tabs {
+  set_time_limit(5m)
+  name = each("Christopher Featherstonehaugh", "W".repeat(100))
+  play(() => {
+    evening = gathered_match(3, [name, name, "Bo", name])
+    friends = List.filled_by(7, i => joined_as("friend{i}", name))
+    for friend in friends { _ = friend.send(Server.match_lobby.join(evening.code)) }
+    tab = evening.open(evening.quinn)
+    tab.resize(390, 800)
+    expect fits_the_phone(tab)
+
+    tab.visit("/history")
+    start_match(evening.quinn, evening.id)
+    var last_id = ""
+    for turn in 0..33 {
+      var others = evening.everyone() + friends
+      last_id = evening.ask(others.remove(turn % 11), 0, "W".repeat(200))
+      play_out(last_id, List.filled_by(10, seat => (others[seat], seat)))
+      if turn == 1 {
+        tab.visit("/matches/{evening.id}")
+        expect fits_the_phone(tab)
+        tab.visit("/history")
+      }
+    }
+
+    // Member n scores 10 for asking, 11 - n in each earlier member's game, and 10 - n in the rest.
+    for address in ["/matches/{evening.id}", "/games/{last_id}"] {
+      tab.visit(address)
+      expect becomes_true(3s, () => tab.count(css(".standings .total")) == 11)
+      expect tab.texts(css(".standings .total"))
+        == ["330", "303", "276", "249", "222", "195", "168", "141", "114", "87", "60"]
+      expect fits_the_phone(tab)
+    }
+
+    expect tab.texts(css(".points")) == List.filled_by(10, seat => Text("{10 - seat}"))
+
+    tab.visit("/history")
+    expect not tab.overflows_horizontally(css("html"))
+    expect not tab.overflows_horizontally(css(".past-matches td"))
+  })
+}
