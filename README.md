@@ -76,7 +76,7 @@ A *board* is what the server sends one person about a game, and a *scoreboard* i
 | A board shows a chime's number to its owner and those who looked, a guess to its owner, and the answer to the quizmaster. At the reveal, it shows them all to everyone | src/board.stet |
 | A board has the next question's code, if there is one | src/board.stet |
 | Only the quizmaster's board lists who is barred, and only until the start | src/board.stet |
-| No two people on a board have the same name, ignoring the case of A to Z, spaces at the ends and direction controls. Two names can still look alike. A look names a chime's owner as the rest of the board does | src/board.stet and namesakes.stet. Who gets which number, and that it's the same on everyone's board and all through a match, are only tested |
+| No two people on a board have the same name, ignoring the case of A to Z, spaces at the ends and direction controls. Two names can still look alike. A look names a chime's owner as the rest of the board does | src/board.stet and names.stet. Who gets which number, and that it's the same on everyone's board and all through a match, are only tested |
 | The invitation that's drawn on a game's screen gives the next asker their name on that board, or if they aren't on it, a name that nobody there has | src/lobby.stet. That the invitation comes, that the page asks for it by that game, and which number a newcomer gets, are only tested |
 | Until the reveal, a board gives away nothing about a chime's number but whether it rang, except to its owner and those who looked. That goes for the quizmaster too | src/secrecy.stet |
 | Until the reveal, a board tells a player nothing about the answer but which chimes rang, and tells nobody another's guess. A game that's called off is never revealed | src/secrecy.stet |
@@ -113,7 +113,7 @@ That only staff can set someone else's name, and that no game has the same code 
 - That a group still has just one next question after several have been called off.
 - Moves and presses that are made at once, screens that are out of date, lost replies, crashes and restarts.
 - That the page sends what was typed or pressed, once, and for the turn in which it was typed, even if a warning is open as that turn ends.
-- That no name changes the order of the text around it. src/name_order.tests checks each screen's text by Unicode's rules, and measures a game's points in Chromium. Finding a name's direction controls is only tested too.
+- That no name changes the order of the text around it. src/names.tests checks each screen's text by Unicode's rules, and measures a game's points in Chromium. Finding a name's direction controls is only tested too.
 - That only the reader's own entry has their mark, which is a drawn badge.
 - What the screens show, including where the chart draws each chime. The sound is only tested to wake at a press, and to play without an error.
 

@@ -7,7 +7,7 @@ import ../share/stage { Stage }
 import ./access
 import ./access { Viewer }
 import ./board
-import ./namesakes
+import ./names
 import ./permissions { enforce }
 import ./state { Game, State }
 
@@ -54,7 +54,7 @@ fn describe(db: State, viewer: Viewer) -> ListedGame {
   ListedGame {
     id,
     question: game.question,
-    quizmaster: namesakes.quizmaster_of(db, game),
+    quizmaster: names.quizmaster_of(db, game),
     asked_at: game.asked_at,
     stage: game.stage,
     is_my_move: viewer.is_player()

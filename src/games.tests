@@ -2,16 +2,13 @@ import calls { CallError }
 import tasks
 import test_tabs { css, open_tab }
 import server/saved_state
-import server/scenarios {
-  anonymous, becomes_true, checkpoint, kill, move_clock, start, stored_rows, wait,
-}
+import server/scenarios { anonymous, becomes_true, checkpoint, kill, move_clock, start, stored_rows, wait }
 import ./account { join_by_form, joined }
 import ./helpers { after_rounds, finished, muted }
+import ./lobby
 import ./main { play }
 import ./moves
 import ./turns
-import ./board
-import ./lobby
 
 with scenarios
 
@@ -253,5 +250,18 @@ test "the first screen lists games under way, and then the last three to end" wi
     }
 
     expect quinn.open_tab("/").texts(css("h3")) == ["D?", "A?", "C?", "F?", "B?"]
+  })
+}
+
+test "an invitation is named for a game only if its reader is in that game, and it follows it" {
+  play(() => {
+    party = finished([90, 80, 95])
+    next_id = party.bo.send(Server.games.ask(party.id, "How many mugs?", 12))
+    code = copy party.bo.send(Server.board.show(next_id)).code
+    expect party.cy.send(Server.lobby.invitation(code, party.id)).host == "Bo"
+    expect joined("Mal").send(Server.lobby.invitation(code, party.id)) fails e
+      and e.message == "You aren't in this game."
+    expect party.bo.send(Server.lobby.invitation(party.code, next_id)) fails e
+      and e.message == "That isn't this game's next question."
   })
 }

@@ -85,3 +85,8 @@ pub fn finished(guesses: [Number]) -> Party {
   party.guess(guesses)
   party
 }
+
+// The names of a game's players, as that person sees them.
+pub fn seated(person: TestClient, game_id: Str) -> List<Text> {
+  person.send(Server.board.show(game_id)).players.map(it => it.name)
+}

@@ -6,7 +6,7 @@ import ../share/scoring
 import ./access
 import ./access { Viewer, inside }
 import ./account
-import ./namesakes
+import ./names
 import ./state { Game, State }
 
 // `guess` and `place` are none for its quizmaster, and for a player who didn't guess.
@@ -48,7 +48,7 @@ fn describe(db: State, viewer: Viewer) -> PastGame {
   PastGame {
     id: viewer.game_id,
     question: game.question,
-    quizmaster: namesakes.quizmaster_of(db, game),
+    quizmaster: names.quizmaster_of(db, game),
     is_quizmaster: viewer.is_quizmaster(),
     ended_at: game.stage_began,
     answer,

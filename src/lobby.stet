@@ -9,8 +9,7 @@ import ./board { Board, are_apart }
 import ./code_tries
 import ./code_tries { TriedCode }
 import ./match_state { Match }
-import ./namesakes
-import ./namesakes { ShownNames }
+import ./names { ShownNames, host_of }
 import ./permissions { enforce }
 import ./state { Game, State, add_once, database }
 
@@ -57,7 +56,7 @@ pub fn show_invitation(user: User, db: State, code: TriedCode, shown_in: Text?) 
   if access.invited_to_match(db, code) is some((match_id, the_match)) {
     return Invitation {
       occasion: :a_match(the_match.questions_each),
-      host: namesakes.host_of(db, the_match),
+      host: host_of(db, the_match),
       head_count: the_match.member_ids.size,
       admission: match_admission(user, match_id, the_match),
     }

@@ -4,8 +4,8 @@ import server/backend { User }
 import ../share/stage { MatchStage }
 import ./access
 import ./access { Member }
-import ./namesakes
-import ./namesakes { ShownNames }
+import ./names
+import ./names { ShownNames }
 import ./permissions
 import ./scoreboard
 import ./state { State }
@@ -30,7 +30,7 @@ fn describe(db: State, member: Member) -> ListedMatch {
   ListedMatch {
     id: member.match_id,
     questions_each: the_match.questions_each,
-    host: namesakes.host_of(db, the_match),
+    host: names.host_of(db, the_match),
     opened_at: the_match.opened_at,
     stage: the_match.stage,
     has_left: member.has_left(),

@@ -1,22 +1,18 @@
 import tasks
-import server/scenarios { TestClient, kill, start, wait }
+import server/scenarios { kill, start, wait }
 import ./account { joined }
+import ./board
+import ./games
+import ./helpers { seated }
+import ./lobby
 import ./main { play }
 import ./match_helpers { gathered_match, hang_all, play_out, start_match, started_match }
-import ./board
-import ./turns
-import ./games
-import ./lobby
-import ./history
-import ./scoreboard
 import ./match_lobby
 import ./moves
+import ./scoreboard
+import ./turns
 
 with scenarios
-
-fn seated(person: TestClient, game_id: Str) -> List<Text> {
-  person.send(Server.board.show(game_id)).players.map(it => it.name)
-}
 
 test "only the person whose turn it is asks, and their game starts at once with the others" {
   play(() => {
@@ -103,25 +99,6 @@ test "no code leads to a match's game" {
     }
 
     expect seated(mal, id) fails e and e.kind is :not_found
-  })
-}
-
-test "the second Sam keeps his number in every game, including the one that he asks" {
-  play(() => {
-    evening = gathered_match(names: ["Sam", "Sam", "Bo", "Cy"])
-    start_match(evening.quinn, evening.id)
-    (first, second) = (evening.quinn, evening.ann)
-    expect evening.names() == ["Sam", "Sam (2)", "Bo", "Cy"]
-    id = evening.ask(first, 84)
-    expect seated(first, id) == ["Sam (2)", "Bo", "Cy"]
-    play_out(id, [(second, 80), (evening.bo, 90), (evening.cy, 84)])
-
-    next_id = evening.ask(second, 10)
-    expect first.send(Server.board.show(next_id)).quizmaster == "Sam (2)"
-    expect seated(first, next_id) == ["Sam", "Bo", "Cy"]
-    expect first.send(Server.games.mine()).map(it => it.quizmaster) == ["Sam (2)", "Sam"]
-    play_out(next_id, [(first, 8), (evening.bo, 12), (evening.cy, 20)])
-    expect first.send(Server.history.mine()).map(it => it.quizmaster) == ["Sam (2)", "Sam"]
   })
 }
 
