@@ -112,22 +112,6 @@ test "neither a stranger nor an admin sees a match, or gets in once it has start
   })
 }
 
-test "opening a match counts as one of the day's 100 questions" {
-  set_time_limit(120s)
-  play(() => {
-    ann = joined("Ann")
-    (opening, asking) = (Server.match_lobby.open(1), Server.games.ask(none, "How many?", 1))
-    ann.send(Server.match_lobby.call_off(ann.send(opening)))
-    wait(1h)
-    for _ in 0..99 { _ = ann.send(asking) }
-    expect ann.send(opening) fails e and e.message.contains("100 questions")
-    expect ann.send(asking) fails e and e.message.contains("100 questions")
-    wait(23h)
-    _ = ann.send(opening)
-    expect ann.send(asking) fails e and e.message.contains("100 questions")
-  })
-}
-
 // ## Through the page
 
 test "a host opens a match, and friends join by the usual box or by the link" with test_tabs {

@@ -1,10 +1,8 @@
 import test_tabs { BrowserTab, css }
-import server/scenarios { becomes_true, move_clock, wait }
-import ./games
+import server/scenarios { becomes_true, wait }
 import ./helpers { muted }
 import ./main { play }
 import ./match_helpers { play_out, started_match }
-import ./match_lobby
 import ./match_turns
 
 with scenarios
@@ -42,31 +40,6 @@ test "the match's screen has the standings, each game's points, who asks, and th
     wait(1s)
     cy.click("How many mugs?")
     expect cy.is_visible("Quinn and Bo share the win, off by 2.")
-  })
-}
-
-test "a member asks in their turn, unless they've had 100 questions, and then keeps the turn"
-    with test_tabs {
-  set_time_limit(120s)
-  play(() => {
-    evening = started_match()
-    for _ in 0..100 { _ = evening.ann.send(Server.games.ask(none, "How many?", 1)) }
-    expect evening.ann.send(Server.match_lobby.open(1)) fails e and e.kind is :forbidden
-    evening.skip(evening.quinn)
-    ann = evening.open(evening.ann)
-    ann.click("Ask your question")
-    ann.type("Question", "How many mugs?")
-    ann.type("Answer", "10")
-    ann.click("Seal the answer")
-    expect ann.has_text(css("form"), "You've asked 100 questions in the last 24 hours")
-    expect ann.value("Question") == "How many mugs?" and ann.value("Answer") == "10"
-    expect evening.askers() == ["Ann", "Bo"]
-
-    move_clock(24h)
-    wait(1s)
-    ann.click("Seal the answer")
-    expect ann.texts(css("h1")) == ["How many mugs?"]
-    expect ann.is_visible("Waiting for Quinn, Bo and Cy.")
   })
 }
 

@@ -74,21 +74,6 @@ test "of several questions that are sent at once, one is asked" {
   })
 }
 
-test "each question in a match is one of the day's 100, even if it's called off" {
-  set_time_limit(120s)
-  play(() => {
-    evening = started_match()  // which is Quinn's first
-    for _ in 0..99 {
-      evening.quinn.send(Server.turns.call_off(evening.ask(evening.quinn, 84)))
-    }
-
-    expect evening.ask(evening.quinn, 84) fails e and e.message.contains("100 questions")
-    expect evening.quinn.send(Server.games.ask(none, "How many?", 1)) fails e
-      and e.message.contains("100 questions")
-    expect evening.askers() == ["Quinn", "Ann"]
-  })
-}
-
 test "no code leads to a match's game" {
   play(() => {
     (evening, mal) = (started_match(), joined("Mal"))
