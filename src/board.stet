@@ -5,7 +5,7 @@ import ../share/stage { Round, Stage, rounds }
 import ./access
 import ./access { Viewer, inside }
 import ./direction { without_controls }
-import ./names as namesakes { ShownNames }
+import ./names { ShownNames }
 import ./permissions
 import ./state { State }
 

@@ -5,7 +5,7 @@ import ../share/stage { MatchStage }
 import ./access
 import ./access { Member, Viewer }
 import ./board { BarredPerson }
-import ./names as namesakes { ShownNames }
+import ./names { ShownNames }
 import ./permissions
 import ./points
 import ./points { earned, total_earned }
