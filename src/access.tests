@@ -2,20 +2,19 @@ import server/access_test { Customer }
 import server/request_search
 import server/scenarios { TestClient, anonymous }
 import server/two_worlds
-import ../share/stage { rounds }
 import ./account { joined, signed_in }
 import ./board
 import ./games
-import ./helpers { after_rounds, finished, start_game }
+import ./helpers { after_rounds, code_of, finished, hang_all, play_out, seat, start_game }
 import ./lobby
 import ./main { play }
-import ./match_helpers { play_out, start_match, started_match }
+import ./match_helpers { enroll, start_match, started_match }
+import ./match_lobby
+import ./match_turns
 import ./moves
 import ./people { invited }
-import ./turns
-import ./match_lobby
 import ./scoreboard
-import ./match_turns
+import ./turns
 
 // This fails if a user can see or change what's another's, or use what's only for staff. It finds
 // each export by itself. A game's code is meant to work for whoever has it.
@@ -89,7 +88,7 @@ test "no call tells the answer to a player" with scenarios {
     id = copy quinn.send(Server.games.mine())[0].id
     seat(quinn, id, [ann, bo])
     start_game(quinn, id)
-    hang_every_chime(id, [ann, bo])
+    hang_all(id, [ann, bo])
   })
 }
 
@@ -122,7 +121,7 @@ fn meet(fate: Fate, id: Str, quizmaster: TestClient, asker: TestClient, other: T
   next_id = asker.send(Server.games.ask(id, "How many mugs?", 12))
   seat(asker, next_id, [quizmaster, other])
   start_game(asker, next_id)
-  hang_every_chime(next_id, [quizmaster, other])
+  hang_all(next_id, [quizmaster, other])
   for player in [quizmaster, other] { player.send(Server.moves.guess(next_id, 15)) }
 }
 
@@ -171,7 +170,7 @@ test "no call tells the answer once its game is called off" with scenarios {
     id = copy quinn.send(Server.games.mine())[0].id
     seat(quinn, id, [ann, bo])
     start_game(quinn, id)
-    hang_every_chime(id, [ann, bo])
+    hang_all(id, [ann, bo])
     ann.send(Server.moves.guess(id, 84))
     meet(fate, id, quinn, ann, bo)
   })
@@ -191,7 +190,7 @@ test "no call tells the next question's answer to the last game's people" with s
     id = copy party.bo.send(Server.games.mine())[0].id
     seat(party.bo, id, [party.quinn, party.ann])
     start_game(party.bo, id)
-    hang_every_chime(id, [party.quinn, party.ann])
+    hang_all(id, [party.quinn, party.ann])
   })
 }
 
@@ -203,7 +202,7 @@ test "no call tells a match's members a guess, in a game that's on or called off
     evening = started_match()
     _ = evening.play_quinns_game()
     id = evening.ask(evening.ann, 10)
-    hang_every_chime(id, [evening.quinn, evening.bo, evening.cy])
+    hang_all(id, [evening.quinn, evening.bo, evening.cy])
     evening.quinn.send(Server.moves.guess(id, 12))
     _ = worlds.secretly_either(
       owner: evening.bo,
@@ -243,17 +242,6 @@ test "no request breaks a rule or panics" (seed: request_search.Seed) with scena
   request_search.run(play, seed, set_up_users)
 }
 
-fn seat(quizmaster: TestClient, id: Str, players: [TestClient]) {
-  code = copy quizmaster.send(Server.board.show(id)).code
-  for player in players { _ = player.send(Server.lobby.join(code)) }
-}
-
-fn hang_every_chime(id: Str, players: [TestClient]) {
-  for round in rounds {
-    for player in players { player.send(Server.moves.hang(id, round, round * 10)) }
-  }
-}
-
 // Leaves a game at each stage, so that every export has one to work on.
 fn set_up_games(name: Str, quizmaster: TestClient, players: [TestClient]) {
   ids = List.filled_by(4, i => quizmaster.send(Server.games.ask(none, "{name} {i}?", 84)))
@@ -266,12 +254,12 @@ fn set_up_games(name: Str, quizmaster: TestClient, players: [TestClient]) {
   players[0].send(Server.moves.hang(ids[1], 1, 50))
   quizmaster.send(Server.turns.end_early(ids[1], :round(1)))
   players[0].send(Server.moves.hang(ids[1], 2, 50))
-  for id in ids[2..] { hang_every_chime(id, players) }
+  for id in ids[2..] { hang_all(id, players) }
   rival_id = copy quizmaster.send(Server.board.show(ids[3])).players[1].id
   players[0].send(Server.moves.look(ids[3], rival_id, 1))
   for player in players { player.send(Server.moves.guess(ids[3], 80)) }
   next_id = quizmaster.send(Server.games.ask(ids[3], "{name} 4?", 84))
-  next_code = copy quizmaster.send(Server.board.show(next_id)).code
+  next_code = code_of(quizmaster, next_id)
   _ = players[0].send(Server.lobby.invitation(next_code, ids[3]))
   quizmaster.send(Server.turns.call_off(next_id))
 }
@@ -291,11 +279,6 @@ fn set_up_matches(host: TestClient, others: [TestClient]) {
   host.send(Server.match_turns.skip(ids[3], 1))
   host.send(Server.match_turns.drop(ids[4], last_id))
   host.send(Server.match_turns.end(ids[5]))
-}
-
-fn enroll(host: TestClient, id: Str, others: [TestClient]) {
-  code = copy host.send(Server.scoreboard.show(id)).code
-  for person in others { _ = person.send(Server.match_lobby.join(code)) }
 }
 
 // List what a lower role may use after `except`, so that a route that's added later is refused too.

@@ -1,17 +1,15 @@
 import tasks
-import test_tabs { css }
+import test_tabs
 import server/scenarios { TestClient, becomes_true, wait }
-import ../share/codes
 import ./account { joined }
 import ./games
-import ./helpers { after_rounds, finished, gathered, muted }
+import ./helpers { after_rounds, code_of, finished, gathered, muted }
 import ./lobby
 import ./main { play }
 import ./match_helpers { gathered_match, start_match }
-import ./moves
-import ./board
-import ./scoreboard
 import ./match_lobby
+import ./moves
+import ./scoreboard
 
 with scenarios
 
@@ -36,7 +34,7 @@ test "someone who guesses at codes has to wait, while they and everyone else pla
   play(() => {
     (party, di) = (after_rounds(0), joined("Di"))
     id = di.send(Server.games.ask(none, "How many mugs?", 12))
-    code = copy di.send(Server.board.show(id)).code
+    code = code_of(di, id)
     for i in 0..10 {
       expect send_code(party.ann, Way.all[i % 2], "OOPS") == no_game
     }

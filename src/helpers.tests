@@ -1,4 +1,4 @@
-// The game that most scenes play. Quinn asks, the answer is 84, and Ann, Bo and Cy join.
+// Setting up a game at any stage.
 import test_tabs { BrowserTab }
 import server/scenarios { TestClient }
 import ../share/game { Number }
@@ -10,6 +10,47 @@ import ./lobby
 import ./moves
 import ./turns
 
+// ## Any game
+
+pub fn code_of(person: TestClient, id: Str) -> Text { copy person.send(Server.board.show(id)).code }
+
+// The players join by the code that the quizmaster sees.
+pub fn seat(quizmaster: TestClient, id: Str, players: [TestClient]) {
+  code = code_of(quizmaster, id)
+  for player in players { _ = player.send(Server.lobby.join(code)) }
+}
+
+// The names of a game's players, as that person sees them.
+pub fn seated(person: TestClient, game_id: Str) -> List<Text> {
+  person.send(Server.board.show(game_id)).players.map(it => it.name)
+}
+
+// Starts a game with whoever has joined it.
+pub fn start_game(quizmaster: TestClient, id: Str) {
+  player_ids = quizmaster.send(Server.board.show(id)).players.map(player => player.id)
+  quizmaster.send(Server.turns.start(id, player_ids))
+}
+
+// Plays the three rounds, with everyone's chimes at 10, 30 and 50.
+pub fn hang_all(id: Str, players: [TestClient]) {
+  for round in rounds {
+    for player in players {
+      player.send(Server.moves.hang(id, round, [10, 30, 50][round - 1]))
+    }
+  }
+}
+
+// Plays a game that has just started to its reveal.
+pub fn play_out(id: Str, guessers: [(TestClient, Number)]) {
+  hang_all(id, guessers.map(it => it.0))
+  for (player, guess) in guessers { player.send(Server.moves.guess(id, guess)) }
+}
+
+// ## The game that most scenes play
+// Quinn asks, the answer is 84, and Ann, Bo and Cy join. `names` gives those four other names.
+
+pub const usual_names: [Str] = ["Quinn", "Ann", "Bo", "Cy"]
+
 pub data Party {
   id: Text,
   code: Text,
@@ -20,15 +61,26 @@ pub data Party {
 }
 
 pub fn gathered(
-  names: [Str] = ["Quinn", "Ann", "Bo", "Cy"],
+  names: [Str] = usual_names,
   question: Str = "How many steps are there in my building?",
 ) -> Party {
   quinn = joined_as("Quinn", names[0])
   id = quinn.send(Server.games.ask(none, question, 84))
-  code = copy quinn.send(Server.board.show(id)).code
   (ann, bo, cy) = (joined_as("Ann", names[1]), joined_as("Bo", names[2]), joined_as("Cy", names[3]))
-  party = Party { id, code, quinn, ann, bo, cy }
-  for player in party.players() { _ = player.send(Server.lobby.join(code)) }
+  seat(quinn, id, [ann, bo, cy])
+  Party { id, code: code_of(quinn, id), quinn, ann, bo, cy }
+}
+
+// A game that has started, and has had that many rounds.
+pub fn after_rounds(count: Int, names: [Str] = usual_names) -> Party {
+  party = gathered(names)
+  party.start_and_play(count)
+  party
+}
+
+pub fn finished(guesses: [Number], names: [Str] = usual_names) -> Party {
+  party = after_rounds(3, names)
+  party.guess(guesses)
   party
 }
 
@@ -52,23 +104,14 @@ pub fn Party.open(self, person: TestClient) -> BrowserTab { muted(person.open_ta
 const chimes: List<List<Number>> = [[50, 120, 30], [100, 70, 60], [83, 85, 84]]
 
 pub fn Party.play_round(self, round: Round) {
-  for seat, player in @players() {
-    player.send(Server.moves.hang(@id, round, chimes[round - 1][seat]))
+  for i, player in @players() {
+    player.send(Server.moves.hang(@id, round, chimes[round - 1][i]))
   }
 }
 
-// Starts a game with whoever has joined it.
-pub fn start_game(quizmaster: TestClient, id: Str) {
-  player_ids = quizmaster.send(Server.board.show(id)).players.map(player => player.id)
-  quizmaster.send(Server.turns.start(id, player_ids))
-}
-
-// A game that has started, and has had that many rounds.
-pub fn after_rounds(count: Int) -> Party {
-  party = gathered()
-  start_game(party.quinn, party.id)
-  for round in rounds[..count] { party.play_round(round) }
-  party
+pub fn Party.start_and_play(self, round_count: Int) {
+  start_game(@quinn, @id)
+  for round in rounds[..round_count] { @play_round(round) }
 }
 
 pub fn Party.numbers_seen_by(self, person: TestClient) -> List<Number> {
@@ -77,16 +120,5 @@ pub fn Party.numbers_seen_by(self, person: TestClient) -> List<Number> {
 
 // The final guesses are Ann's, Bo's and Cy's, for as many as there are.
 pub fn Party.guess(self, guesses: [Number]) {
-  for seat, number in guesses { @players()[seat].send(Server.moves.guess(@id, number)) }
-}
-
-pub fn finished(guesses: [Number]) -> Party {
-  party = after_rounds(3)
-  party.guess(guesses)
-  party
-}
-
-// The names of a game's players, as that person sees them.
-pub fn seated(person: TestClient, game_id: Str) -> List<Text> {
-  person.send(Server.board.show(game_id)).players.map(it => it.name)
+  for i, number in guesses { @players()[i].send(Server.moves.guess(@id, number)) }
 }

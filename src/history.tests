@@ -1,38 +1,29 @@
 import test_tabs { css }
 import server/scenarios { TestClient, wait }
 import ../share/game { Number }
-import ../share/stage { rounds }
-import ./board
 import ./games
-import ./helpers { after_rounds, finished, muted, start_game }
-import ./lobby
+import ./helpers { after_rounds, finished, muted, play_out, seat, start_game }
 import ./main { play }
-import ./moves
 
 with scenarios
 
-// Plays a whole game whose answer is 12.
-fn play_game(quizmaster: TestClient, question: Str, guessers: [(TestClient, Number)]) {
+// An hour later, plays a whole game whose answer is 12.
+fn play_later(quizmaster: TestClient, question: Str, guessers: [(TestClient, Number)]) {
   wait(1h)
   id = quizmaster.send(Server.games.ask(none, question, 12))
-  code = copy quizmaster.send(Server.board.show(id)).code
-  for (player, _) in guessers { _ = player.send(Server.lobby.join(code)) }
+  seat(quizmaster, id, guessers.map(it => it.0))
   start_game(quizmaster, id)
-  for round in rounds {
-    for (player, _) in guessers { player.send(Server.moves.hang(id, round, 10)) }
-  }
-
-  for (player, guess) in guessers { player.send(Server.moves.guess(id, guess)) }
+  play_out(id, guessers)
 }
 
 test "the history adds up someone's games, and leads back to each" with test_tabs {
   play(() => {
     party = finished([90, 80, 95])
     (ann, bo, cy) = (party.ann, party.bo, party.cy)
-    play_game(ann, "Mugs?", [(bo, 12), (cy, 13)])
-    play_game(bo, "Hats?", [(ann, 11), (cy, 13)])
-    play_game(bo, "Keys?", [(ann, 12), (cy, 13)])
-    play_game(cy, "Pens?", [(ann, 14), (bo, 20)])
+    play_later(ann, "Mugs?", [(bo, 12), (cy, 13)])
+    play_later(bo, "Hats?", [(ann, 11), (cy, 13)])
+    play_later(bo, "Keys?", [(ann, 12), (cy, 13)])
+    play_later(cy, "Pens?", [(ann, 14), (bo, 20)])
 
     tab = muted(ann.open_tab("/history"))
     expect tab.texts(css(".stats dt")) == ["Played", "Won", "Exactly right", "Asked"]

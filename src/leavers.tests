@@ -3,14 +3,13 @@ import tasks
 import test_tabs { BrowserTab, css }
 import server/scenarios { becomes_true, wait }
 import ../share/stage { Stage, rounds }
+import ./board
 import ./helpers { muted }
 import ./main { play }
-import ./match_helpers { Evening, start_match, started_match }
-import ./board
+import ./match_helpers { Evening, enroll, start_match, started_match }
 import ./match_lobby
 import ./match_turns
 import ./moves
-import ./scoreboard
 import ./turns
 
 with scenarios
@@ -98,8 +97,7 @@ test "a member who remains has a day from the question, even if they've left ano
     evening = started_match()
     (quinn, bo, cy) = (evening.quinn, evening.bo, evening.cy)
     other_id = bo.send(Server.match_lobby.open(1))
-    other = bo.send(Server.scoreboard.show(other_id))
-    for person in [quinn, cy] { _ = person.send(Server.match_lobby.join(other.code)) }
+    enroll(bo, other_id, [quinn, cy])
     start_match(bo, other_id)
     bo.send(Server.match_turns.drop(other_id, evening.id_of("Bo")))
 

@@ -3,10 +3,9 @@ import test_tabs { css, open_tab }
 import server/scenarios { anonymous, becomes_true, kill, start, wait }
 import ./account { join_by_form, joined, signed_in }
 import ./games
-import ./helpers { finished, gathered, muted, start_game }
+import ./helpers { code_of, finished, gathered, muted, start_game }
 import ./main { play }
 import ./people { invited }
-import ./board
 
 with scenarios
 
@@ -76,7 +75,7 @@ test "a removed player is kept out of that one game, even after a restart" with 
     expect party.cy.send(Server.lobby.invitation(party.code)).admission == :closed(removed)
 
     other_id = party.quinn.send(Server.games.ask(none, "How many mugs?", 12))
-    other_code = copy party.quinn.send(Server.board.show(other_id)).code
+    other_code = code_of(party.quinn, other_id)
     expect party.cy.send(Server.lobby.join(other_code)) == other_id
   })
 }

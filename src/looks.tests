@@ -3,8 +3,7 @@ import tasks
 import test_tabs { BrowserTab, css }
 import server/scenarios { becomes_true }
 import ./account { joined }
-import ./helpers { after_rounds, gathered, start_game }
-import ./lobby
+import ./helpers { after_rounds, gathered, seat, start_game }
 import ./main { play }
 import ./moves
 import ./turns
@@ -81,7 +80,7 @@ test "on a phone, one press brings the Look buttons into view, and spends nothin
   play(() => {
     party = gathered()
     friends = List.filled_by(more, i => joined("friend{i}"))
-    for friend in friends { _ = friend.send(Server.lobby.join(party.code)) }
+    seat(party.quinn, party.id, friends)
     start_game(party.quinn, party.id)
     if friends.last() is some(last) {
       last.send(Server.moves.hang(party.id, 1, 50))

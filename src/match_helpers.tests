@@ -2,9 +2,8 @@
 import test_tabs { BrowserTab }
 import server/scenarios { TestClient }
 import ../share/game { Number, QuestionsEach }
-import ../share/stage { rounds }
 import ./account { joined_as }
-import ./helpers { muted }
+import ./helpers { hang_all, muted, play_out, usual_names }
 import ./match_lobby
 import ./match_turns
 import ./moves
@@ -20,15 +19,12 @@ pub data Evening {
   cy: TestClient,
 }
 
-pub fn gathered_match(
-  questions_each: QuestionsEach = 1,
-  names: [Str] = ["Quinn", "Ann", "Bo", "Cy"],
-) -> Evening {
+pub fn gathered_match(questions_each: QuestionsEach = 1, names: [Str] = usual_names) -> Evening {
   quinn = joined_as("Quinn", names[0])
   id = quinn.send(Server.match_lobby.open(questions_each))
   code = copy quinn.send(Server.scoreboard.show(id)).code
   (ann, bo, cy) = (joined_as("Ann", names[1]), joined_as("Bo", names[2]), joined_as("Cy", names[3]))
-  for person in [ann, bo, cy] { _ = person.send(Server.match_lobby.join(code)) }
+  enroll(quinn, id, [ann, bo, cy])
   Evening { id, code, quinn, ann, bo, cy }
 }
 
@@ -48,14 +44,20 @@ pub fn Evening.open(self, person: TestClient) -> BrowserTab {
   muted(person.open_tab("/matches/{@id}"))
 }
 
+// The others join any match, by the code that its host sees.
+pub fn enroll(host: TestClient, id: Str, others: [TestClient]) {
+  code = copy host.send(Server.scoreboard.show(id)).code
+  for person in others { _ = person.send(Server.match_lobby.join(code)) }
+}
+
 // Starts a match with whoever has joined it.
 pub fn start_match(host: TestClient, id: Str) {
   member_ids = host.send(Server.scoreboard.show(id)).members.map(it => it.id)
   host.send(Server.match_lobby.start(id, member_ids))
 }
 
-pub fn started_match(questions_each: QuestionsEach = 1) -> Evening {
-  evening = gathered_match(questions_each)
+pub fn started_match(questions_each: QuestionsEach = 1, names: [Str] = usual_names) -> Evening {
+  evening = gathered_match(questions_each, names)
   start_match(evening.quinn, evening.id)
   evening
 }
@@ -64,18 +66,6 @@ pub fn started_match(questions_each: QuestionsEach = 1) -> Evening {
 pub fn Evening.ask(self, asker: TestClient, answer: Number, question: Str = "How many?") -> Text {
   turn = @seen_by(asker).turn?.number else 0
   asker.send(Server.match_turns.ask(@id, turn, question, answer))
-}
-
-// Plays a game's three rounds.
-pub fn hang_all(game_id: Str, players: [TestClient]) {
-  for round in rounds {
-    for player in players { player.send(Server.moves.hang(game_id, round, 50)) }
-  }
-}
-
-pub fn play_out(game_id: Str, guessers: [(TestClient, Number)]) {
-  hang_all(game_id, guessers.map(it => it.0))
-  for (player, guess) in guessers { player.send(Server.moves.guess(game_id, guess)) }
 }
 
 // Who asks now and next, as Bo sees it.

@@ -1,12 +1,12 @@
 import test_tabs { css }
 import server/scenarios { kill, start }
 import ./account { joined }
-import ./helpers { muted }
+import ./helpers { muted, play_out }
+import ./history
 import ./main { play }
 import ./match_helpers { gathered_match, start_match, started_match }
-import ./turns
 import ./match_turns
-import ./history
+import ./turns
 
 with scenarios
 
@@ -66,7 +66,7 @@ test "the history has a match that someone left before any game, and none withou
     evening = started_match()
     evening.drop(evening.cy, "Cy")
     if has_game {
-      match_helpers.play_out(evening.ask(evening.quinn, 84), [(evening.ann, 80), (evening.bo, 90)])
+      play_out(evening.ask(evening.quinn, 84), [(evening.ann, 80), (evening.bo, 90)])
     }
 
     evening.quinn.send(Server.match_turns.end(evening.id))

@@ -1,8 +1,8 @@
 import test_tabs { BrowserTab, css }
 import server/scenarios { becomes_true, wait }
-import ./helpers { muted }
+import ./helpers { muted, play_out }
 import ./main { play }
-import ./match_helpers { play_out, started_match }
+import ./match_helpers { started_match }
 import ./match_turns
 
 with scenarios

@@ -3,10 +3,10 @@ import server/scenarios { kill, start, wait }
 import ./account { joined }
 import ./board
 import ./games
-import ./helpers { seated }
+import ./helpers { hang_all, play_out, seated }
 import ./lobby
 import ./main { play }
-import ./match_helpers { gathered_match, hang_all, play_out, start_match, started_match }
+import ./match_helpers { gathered_match, start_match, started_match }
 import ./match_lobby
 import ./moves
 import ./scoreboard

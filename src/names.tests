@@ -2,15 +2,14 @@
 import test_tabs { BrowserTab, css }
 import unicode
 import server/scenarios { becomes_true, wait }
-import ../share/stage { rounds }
 import ./account { joined_as, signed_in }
 import ./board
 import ./games
-import ./helpers { gathered, muted, seated, start_game }
+import ./helpers { after_rounds, finished, gathered, muted, play_out, seat, seated }
 import ./history
 import ./lobby
 import ./main { play }
-import ./match_helpers { gathered_match, play_out, start_match }
+import ./match_helpers { gathered_match, start_match, started_match }
 import ./match_turns
 import ./moves
 import ./turns
@@ -56,7 +55,7 @@ test "each gets their own name, or else the lowest number that's free" (picks: [
 test "namesakes are numbered in the order that they joined, after the quizmaster" {
   play(() => {
     (party, di) = (gathered(["Quinn", "Sam", "sam", "Quinn"]), joined_as("Di", "Sam"))
-    _ = di.send(Server.lobby.join(party.code))
+    seat(party.quinn, party.id, [di])
     for person in party.players() + [party.quinn, di] {
       board = party.seen_by(person)
       expect board.quizmaster == "Quinn"
@@ -90,9 +89,7 @@ test "namesakes who are barred are told apart too, and change nobody else's name
 
 test "the looks and the results say which Sam" with test_tabs {
   play(() => {
-    party = gathered(["Sam", "Sam", "Sam", "Sam"])
-    start_game(party.quinn, party.id)
-    for round in rounds { party.play_round(round) }
+    party = after_rounds(3, ["Sam", "Sam", "Sam", "Sam"])
     party.ann.send(Server.moves.look(party.id, party.seen_by(party.ann).players[2].id, 1))
     party.guess([90, 80])
     tab = party.open(party.ann)
@@ -108,8 +105,7 @@ test "the looks and the results say which Sam" with test_tabs {
 
 test "the second Sam keeps his number in every game, including the one that he asks" {
   play(() => {
-    evening = gathered_match(names: ["Sam", "Sam", "Bo", "Cy"])
-    start_match(evening.quinn, evening.id)
+    evening = started_match(names: ["Sam", "Sam", "Bo", "Cy"])
     (first, second) = (evening.quinn, evening.ann)
     expect evening.names() == ["Sam", "Sam (2)", "Bo", "Cy"]
     id = evening.ask(first, 84)
@@ -133,10 +129,7 @@ fn next_line(tab: BrowserTab) -> List<Text> {
 test "the next asker has the name that they have in this game, or else the next number"
     with test_tabs {
   play(() => {
-    (party, di) = (gathered(["Quinn", "Sam", "Sam", "Cy"]), joined_as("Di", "Sam"))
-    start_game(party.quinn, party.id)
-    for round in rounds { party.play_round(round) }
-    party.guess([84, 80, 90])
+    (party, di) = (finished([84, 80, 90], ["Quinn", "Sam", "Sam", "Cy"]), joined_as("Di", "Sam"))
     tabs = (party.players() + [party.quinn]).map(person => party.open(person))
     second_id = party.bo.send(Server.games.ask(party.id, "How many mugs?", 12))
     for tab in tabs { expect next_line(tab) == ["Next, Sam (2) asks"] }
@@ -144,7 +137,7 @@ test "the next asker has the name that they have in this game, or else the next 
     second = party.bo.send(Server.board.show(second_id))
     expect second.quizmaster == "Sam"
       and di.send(Server.lobby.invitation(second.code)).host == "Sam"
-    _ = di.send(Server.lobby.join(second.code))
+    seat(party.bo, second_id, [di])
     party.bo.send(Server.turns.call_off(second_id))
     _ = di.send(Server.games.ask(second_id, "How many hats?", 3))
     for tab in tabs { expect next_line(tab) == ["Next, Sam (3) asks"] }
@@ -159,10 +152,9 @@ test "the next asker has the name that they have in this game, or else the next 
 test "a name's invisible ending doesn't reverse a warning or a look" with test_tabs {
   ending = each("\u{202e}", "\u{2069}\u{202e}", "\u{2067}")
   play(() => {
-    party = gathered(["Quinn", "Ann", "Eve{ending}", "Cy"])
-    start_game(party.quinn, party.id)
-    for seat, number in [50, 61, 30] {
-      party.players()[seat].send(Server.moves.hang(party.id, 1, number))
+    party = after_rounds(0, ["Quinn", "Ann", "Eve{ending}", "Cy"])
+    for i, number in [50, 61, 30] {
+      party.players()[i].send(Server.moves.hang(party.id, 1, number))
     }
 
     party.ann.send(Server.moves.look(party.id, party.seen_by(party.ann).players[1].id, 1))
@@ -184,8 +176,7 @@ test "a game's points are drawn in joining order, each to the right of its name"
   set_time_limit(120s)
   (first, second) = each(("דנה", "יעל"), ("ليلى", "٤٢٣"), ("Ann\u{202e}", "Bo"))
   play(() => {
-    evening = gathered_match(1, ["Quinn", first, second, "Cy"])
-    start_match(evening.quinn, evening.id)
+    evening = started_match(1, ["Quinn", first, second, "Cy"])
     _ = evening.play_quinns_game()
     tab = evening.open(evening.cy)
     expect tab.texts(css(".scores strong")) == ["3", "2", "1", "3"]
@@ -281,15 +272,14 @@ test "no name turns the text around it, in a game" with test_tabs {
   play(() => {
     (party, di) = (gathered([one, other, other, one]), joined_as("Di", one))
     (id, address) = (party.id, Text("/games/{party.id}"))
-    _ = di.send(Server.lobby.join(party.code))
+    seat(party.quinn, party.id, [di])
     ids = party.seen_by(di).players.map(it => it.id)
     party.quinn.send(Server.lobby.remove(id, ids[3]))
     (quinn, ann) = (party.open(party.quinn), party.open(party.ann))
     check_screen(quinn, address)
     for screen in [address, "/", "/join/{party.code}"] { check_screen(ann, screen) }
 
-    start_game(party.quinn, id)
-    for round in rounds { party.play_round(round) }
+    party.start_and_play(3)
     check_screen(ann, address)
     check_dialog(ann, css(".seat-1 .tag:first-child button"))
     party.ann.send(Server.moves.look(id, ids[2], 3))

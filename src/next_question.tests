@@ -4,7 +4,7 @@ import server/scenarios { becomes_true, wait }
 import ./account { joined }
 import ./board
 import ./games
-import ./helpers { after_rounds, finished }
+import ./helpers { after_rounds, code_of, finished, seat }
 import ./lobby
 import ./main { play }
 import ./turns
@@ -77,7 +77,7 @@ test "however often a next question is called off, all its people have the same 
     for false_start in false_starts {
       (asker, last_id) = copy seats[Int(false_start.seat) % seats.size]
       id = asker.send(Server.games.ask(last_id, "How many mugs?", 12))
-      code = copy asker.send(Server.board.show(id)).code
+      code = code_of(asker, id)
       for (person, ended_id) in seats {
         expect person.send(Server.board.show(ended_id)).next_code == code
         expect person.send(Server.games.ask(ended_id, "How many hats?", 3)) fails e
@@ -86,7 +86,7 @@ test "however often a next question is called off, all its people have the same 
 
       seats.push((asker, id))
       if false_start.is_joined {
-        _ = newcomer.send(Server.lobby.join(code))
+        seat(asker, id, [newcomer])
         seats.push((newcomer, id))
       }
 
@@ -99,7 +99,7 @@ test "an invitation is named for a game only if its reader is in that game, and 
   play(() => {
     party = finished([90, 80, 95])
     next_id = party.bo.send(Server.games.ask(party.id, "How many mugs?", 12))
-    code = copy party.bo.send(Server.board.show(next_id)).code
+    code = code_of(party.bo, next_id)
     expect party.cy.send(Server.lobby.invitation(code, party.id)).host == "Bo"
     expect joined("Mal").send(Server.lobby.invitation(code, party.id)) fails e
       and e.message == "You aren't in this game."

@@ -4,11 +4,10 @@ import server/scenarios { becomes_true }
 import ../share/stage { rounds }
 import ./account { joined, joined_as }
 import ./games
-import ./helpers { gathered, start_game }
+import ./helpers { gathered, play_out, seat, start_game }
 import ./lobby
 import ./main { play }
-import ./match_helpers { gathered_match, play_out, start_match }
-import ./match_lobby
+import ./match_helpers { enroll, gathered_match, start_match }
 import ./moves
 
 with scenarios
@@ -30,7 +29,7 @@ test "a long name and the largest number fit on a phone" with test_tabs {
   set_time_limit(120s)
   play(() => {
     (party, di) = (gathered(), joined("Dionysia".repeat(5)))
-    _ = di.send(Server.lobby.join(party.code))
+    seat(party.quinn, party.id, [di])
     start_game(party.quinn, party.id)
     for round in rounds {
       party.play_round(round)
@@ -72,7 +71,7 @@ test "no screen cuts off a name or a question, up to the longest" with test_tabs
   width = each(360, 1000)
   play(() => {
     (party, di) = (gathered([name, name, "Bo", name], question), joined_as("Di", name))
-    _ = di.send(Server.lobby.join(party.code))
+    seat(party.quinn, party.id, [di])
     party.quinn.send(Server.lobby.remove(party.id, party.seen_by(di).players[3].id))
     quinn = party.open(party.quinn)
     quinn.resize(width, 800)
@@ -82,8 +81,7 @@ test "no screen cuts off a name or a question, up to the longest" with test_tabs
     tab.resize(width, 800)
     expect shows_words_whole(tab)
 
-    start_game(party.quinn, party.id)
-    for round in rounds { party.play_round(round) }
+    party.start_and_play(3)
     party.ann.send(Server.moves.look(party.id, party.seen_by(party.ann).players[2].id, 1))
     party.guess([84, 80])
     tab.reload()
@@ -104,7 +102,7 @@ test "eleven members' standings can be read on a phone, after three questions ea
   play(() => {
     evening = gathered_match(3, [name, name, "Bo", name])
     friends = List.filled_by(7, i => joined_as("friend{i}", name))
-    for friend in friends { _ = friend.send(Server.match_lobby.join(evening.code)) }
+    enroll(evening.quinn, evening.id, friends)
     tab = evening.open(evening.quinn)
     tab.resize(390, 800)
     expect fits_the_phone(tab)
@@ -115,7 +113,7 @@ test "eleven members' standings can be read on a phone, after three questions ea
     for turn in 0..33 {
       var others = evening.everyone() + friends
       last_id = evening.ask(others.remove(turn % 11), 0, "W".repeat(200))
-      play_out(last_id, List.filled_by(10, seat => (others[seat], seat)))
+      play_out(last_id, List.filled_by(10, i => (others[i], i)))
       if turn == 1 {
         tab.visit("/matches/{evening.id}")
         expect fits_the_phone(tab)
@@ -132,7 +130,7 @@ test "eleven members' standings can be read on a phone, after three questions ea
       expect fits_the_phone(tab)
     }
 
-    expect tab.texts(css(".points")) == List.filled_by(10, seat => Text("{10 - seat}"))
+    expect tab.texts(css(".points")) == List.filled_by(10, i => Text("{10 - i}"))
 
     tab.visit("/history")
     expect not tab.overflows_horizontally(css("html"))

@@ -2,13 +2,10 @@
 import test_tabs { BrowserTab, css }
 import server/scenarios { becomes_true }
 import ../share/game { Number }
-import ../share/stage { rounds }
-import ./board
 import ./games
-import ./helpers { after_rounds, finished, gathered, muted, start_game }
-import ./lobby
+import ./helpers { after_rounds, finished, muted, play_out, seat, start_game }
 import ./main { play }
-import ./match_helpers { gathered_match, play_out, start_match, started_match }
+import ./match_helpers { gathered_match, start_match, started_match }
 import ./phone_layout { fits_the_phone }
 
 with scenarios
@@ -72,8 +69,7 @@ test "a game's points can be read on a phone, beside any name and guess" with te
   set_time_limit(120s)
   (name, far) = each(("Bo", 90), ("Alexandra", 999_999_999), ("W".repeat(100), 999_999_999_999))
   play(() => {
-    evening = gathered_match(1, ["Quinn", "Ann", name, "Cy"])
-    start_match(evening.quinn, evening.id)
+    evening = started_match(1, ["Quinn", "Ann", name, "Cy"])
     id = evening.ask(evening.quinn, 84)
     play_out(id, [(evening.ann, 80), (evening.bo, far), (evening.cy, 84)])
     tab = muted(evening.ann.open_tab("/games/{id}"))
@@ -89,10 +85,7 @@ test "outside a match, a far guess and its miss can be read on a phone" with tes
   set_time_limit(120s)
   (name, far) = (each("Bo", "W".repeat(100)), each(8_000_000, 999_999_999_999))
   play(() => {
-    party = gathered(["Quinn", "Ann", name, "Cy"])
-    start_game(party.quinn, party.id)
-    for round in rounds { party.play_round(round) }
-    party.guess([80, far, 90])
+    party = finished([80, far, 90], ["Quinn", "Ann", name, "Cy"])
     tab = party.open(party.ann)
     tab.resize(390, 800)
     expect results(tab).replace(", ", " ")
@@ -114,8 +107,7 @@ test "no result is cut off, in a match or out of one, for any length of number o
       evening.ask(evening.quinn, answer)
     } else {
       game_id = evening.quinn.send(Server.games.ask(none, "How many?", answer))
-      code = copy evening.quinn.send(Server.board.show(game_id)).code
-      for person in evening.everyone() { _ = person.send(Server.lobby.join(code)) }
+      seat(evening.quinn, game_id, evening.everyone())
       start_game(evening.quinn, game_id)
       game_id
     }

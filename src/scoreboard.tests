@@ -1,9 +1,10 @@
 import server/scenarios
+import ./helpers { hang_all }
 import ./main { play }
-import ./match_helpers { hang_all, started_match }
+import ./match_helpers { Evening, enroll, start_match, started_match }
+import ./match_lobby
 import ./moves
 import ./turns
-import ./match_lobby
 
 with scenarios
 
@@ -46,10 +47,9 @@ test "the same friends' other match adds nothing to a match" {
   play(() => {
     evening = started_match()
     other_id = evening.quinn.send(Server.match_lobby.open(1))
-    code = copy evening.quinn.send(Server.scoreboard.show(other_id)).code
-    for person in evening.everyone() { _ = person.send(Server.match_lobby.join(code)) }
-    match_helpers.start_match(evening.quinn, other_id)
-    other = match_helpers.Evening { ..evening, id: other_id, code }
+    enroll(evening.quinn, other_id, evening.everyone())
+    start_match(evening.quinn, other_id)
+    other = Evening { ..evening, id: other_id }
     _ = other.play_quinns_game()
     expect evening.totals() == [0, 0, 0, 0] and evening.askers() == ["Quinn", "Ann"]
     expect other.totals() == [3, 2, 1, 3] and other.askers() == ["Ann", "Bo"]

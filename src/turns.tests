@@ -1,12 +1,12 @@
 import test_tabs { css }
 import server/scenarios { becomes_true, wait }
 import ./account { joined }
-import ./helpers { after_rounds, gathered, start_game }
+import ./board
+import ./games
+import ./helpers { after_rounds, gathered, seat, start_game }
 import ./lobby
 import ./main { play }
 import ./moves
-import ./games
-import ./board
 
 with scenarios
 
@@ -76,8 +76,8 @@ test "what a quizmaster does in one game leaves their other game as it was" {
     party = gathered()
     (quinn, id) = (party.quinn, party.id)
     other_id = quinn.send(Server.games.ask(none, "How many mugs?", 12))
+    seat(quinn, other_id, party.players())
     showing = Server.board.show(other_id)
-    for player in party.players() { _ = player.send(Server.lobby.join(quinn.send(showing).code)) }
     before = quinn.send(showing)
 
     quinn.send(Server.lobby.remove(id, party.id_of("Cy")))

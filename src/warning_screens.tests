@@ -1,9 +1,9 @@
 import test_tabs { BrowserTab, css }
 import server/scenarios { becomes_true, wait }
 import ./helpers { Party, after_rounds, gathered, muted, start_game }
+import ./lobby
 import ./main { play }
 import ./match_helpers { started_match }
-import ./lobby
 import ./moves
 import ./turns
 
@@ -249,8 +249,7 @@ test "a warning with a long name and the largest number fits on a phone" with te
   set_time_limit(120s)
   name = "W".repeat(100)
   play(() => {
-    party = gathered(["Quinn", name, name, "Cy"])
-    start_game(party.quinn, party.id)
+    party = after_rounds(0, ["Quinn", name, name, "Cy"])
     party.bo.send(Server.moves.hang(party.id, 1, 999_999_999_998))
     party.ann.send(Server.moves.look(party.id, party.id_of("{name} (2)"), 1))
     party.quinn.send(Server.turns.end_early(party.id, :round(1)))
