@@ -3,13 +3,14 @@ import test_tabs
 import server/scenarios { TestClient, becomes_true, wait }
 import ./account { joined }
 import ./games
-import ./helpers { after_rounds, code_of, finished, gathered, muted }
+import ./helpers { after_rounds, code_of, finished, gathered }
 import ./lobby
 import ./main { play }
 import ./match_helpers { gathered_match, start_match }
 import ./match_lobby
 import ./moves
 import ./scoreboard
+import ./screen_helpers { muted }
 
 with scenarios
 

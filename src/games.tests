@@ -1,9 +1,10 @@
 import test_tabs { css, open_tab }
 import server/scenarios { anonymous, wait }
 import ./account { join_by_form, joined }
-import ./helpers { after_rounds, muted }
+import ./helpers { after_rounds }
 import ./main { play }
 import ./moves
+import ./screen_helpers { muted }
 import ./turns
 
 with scenarios

@@ -8,6 +8,7 @@ import ./board { Board }
 import ./games
 import ./lobby
 import ./moves
+import ./screen_helpers { muted }
 import ./turns
 
 // ## Any game
@@ -90,12 +91,6 @@ pub fn Party.seen_by(self, person: TestClient) -> Board { person.send(Server.boa
 
 pub fn Party.id_of(self, name: Str) -> Text {
   @seen_by(@quinn).players.first_where(it => it.name == name)?.id else panic("not a player")
-}
-
-// A test that presses anything with the sound on needs Chromium, which is slower.
-pub fn muted(tab: BrowserTab) -> BrowserTab {
-  tab.store(:device, "muted", "true")
-  tab
 }
 
 pub fn Party.open(self, person: TestClient) -> BrowserTab { muted(person.open_tab("/games/{@id}")) }

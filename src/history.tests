@@ -2,8 +2,9 @@ import test_tabs { css }
 import server/scenarios { TestClient, wait }
 import ../share/game { Number }
 import ./games
-import ./helpers { after_rounds, finished, muted, play_out, seat, start_game }
+import ./helpers { after_rounds, finished, play_out, seat, start_game }
 import ./main { play }
+import ./screen_helpers { muted }
 
 with scenarios
 

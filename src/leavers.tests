@@ -4,12 +4,12 @@ import test_tabs { BrowserTab, css }
 import server/scenarios { becomes_true, wait }
 import ../share/stage { Stage, rounds }
 import ./board
-import ./helpers { muted }
 import ./main { play }
 import ./match_helpers { Evening, enroll, start_match, started_match }
 import ./match_lobby
 import ./match_turns
 import ./moves
+import ./screen_helpers { muted, wait_to_press }
 import ./turns
 
 with scenarios
@@ -27,7 +27,7 @@ fn anns_game() -> (Evening, Text) {
 
 fn go_on(tab: BrowserTab) {
   expect becomes_true(3s, () => tab.is_visible(offer))
-  wait(1s)  // The page drops a press on a button that has only just moved.
+  wait_to_press()
   tab.click(offer)
   tab.click("Go on")
 }

@@ -3,9 +3,10 @@ import test_tabs { css, open_tab }
 import server/scenarios { anonymous, becomes_true, kill, start, wait }
 import ./account { join_by_form, joined, signed_in }
 import ./games
-import ./helpers { code_of, finished, gathered, muted, start_game }
+import ./helpers { code_of, finished, gathered, start_game }
 import ./main { play }
 import ./people { invited }
+import ./screen_helpers { muted, wait_to_press }
 
 with scenarios
 
@@ -119,11 +120,11 @@ test "only the quizmaster sees a bar or lifts it, which seats nobody" with test_
     expect party.cy.send(lifting) fails e and e.kind is :not_found
 
     cy = muted(party.cy.open_tab("/join/{party.code}"))
-    wait(1s)
+    wait_to_press()
     quinn.click("Let Cy back")
     expect not quinn.is_visible("Removed") and quinn.texts(css(".player h3")) == ["Ann", "Bo"]
     expect becomes_true(5s, () => cy.is_visible("Join the game"))
-    wait(1s)
+    wait_to_press()
     cy.click("Join the game")
 
     party.bo.send(Server.lobby.remove(party.id, party.id_of("Bo")))

@@ -3,11 +3,12 @@ import test_tabs { BrowserTab }
 import server/scenarios { TestClient }
 import ../share/game { Number, QuestionsEach }
 import ./account { joined_as }
-import ./helpers { hang_all, muted, play_out, usual_names }
+import ./helpers { hang_all, play_out, usual_names }
 import ./match_lobby
 import ./match_turns
 import ./moves
 import ./scoreboard { Scoreboard }
+import ./screen_helpers { muted }
 import ./turns
 
 pub data Evening {

@@ -1,11 +1,12 @@
 import test_tabs { css }
 import server/scenarios { kill, start }
 import ./account { joined }
-import ./helpers { muted, play_out }
+import ./helpers { play_out }
 import ./history
 import ./main { play }
 import ./match_helpers { gathered_match, start_match, started_match }
 import ./match_turns
+import ./screen_helpers { muted }
 import ./turns
 
 with scenarios

@@ -1,11 +1,11 @@
 import tasks
 import test_tabs { css }
-import server/scenarios { becomes_true, kill, start, wait }
+import server/scenarios { becomes_true, kill, start }
 import ./account { joined, signed_in }
-import ./helpers { muted }
 import ./lobby { Invitation }
 import ./main { play }
 import ./match_helpers { gathered_match, start_match }
+import ./screen_helpers { muted, wait_to_press }
 
 with scenarios
 
@@ -128,7 +128,7 @@ test "a host opens a match, and friends join by the usual box or by the link" wi
     ann.click("Find the game")
     expect ann.is_visible("Quinn hosts") and ann.texts(css("h1")) == ["A match of 2 questions each"]
     expect ann.has_text(css(".hero"), "1 member has joined.")
-    wait(1s)
+    wait_to_press()
     ann.click("Join the match")
     expect ann.address() == quinn.address()
 
@@ -136,7 +136,7 @@ test "a host opens a match, and friends join by the usual box or by the link" wi
     bo.click("Join the match")
     expect bo.texts(css(".members .name")) == ["Quinn", "Ann", "Bo You"]
     expect becomes_true(3s, () => quinn.is_visible("Start with 3 members"))
-    wait(1s)
+    wait_to_press()
     quinn.click("Start with 3 members")
     expect becomes_true(3s, () => not bo.is_visible("Leave"))
   })
@@ -155,11 +155,11 @@ test "one member leaves, one is removed and let back, and the match is called of
     expect quinn.texts(css(".barred .name")) == ["Cy"]
     cy = evening.cy.open_tab("/join/{evening.code}")
     expect cy.is_visible("The host removed you from this match.")
-    wait(1s)
+    wait_to_press()
     quinn.click("Let Cy back")
     expect becomes_true(3s, () => cy.is_visible("Join the match"))
 
-    wait(1s)
+    wait_to_press()
     quinn.click("Call off the match")
     quinn.click("Call it off")
     expect quinn.is_visible("This match was called off.")

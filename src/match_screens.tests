@@ -1,9 +1,10 @@
 import test_tabs { BrowserTab, css }
 import server/scenarios { becomes_true, wait }
-import ./helpers { muted, play_out }
+import ./helpers { play_out }
 import ./main { play }
 import ./match_helpers { started_match }
 import ./match_turns
+import ./screen_helpers { muted, wait_to_press }
 
 with scenarios
 
@@ -37,7 +38,7 @@ test "the match's screen has the standings, each game's points, who asks, and th
     cy.click("Pass my turn")
     expect cy.is_visible("Quinn and Ann share the win, on 7 points.")
     expect standings(cy) == ["1st Quinn 7", "1st Ann 7", "3rd Bo 6", "4th Cy You 4"]
-    wait(1s)
+    wait_to_press()
     cy.click("How many mugs?")
     expect cy.is_visible("Quinn and Bo share the win, off by 2.")
   })
@@ -106,10 +107,10 @@ test "a game's results have the standings, and lead on in one press" with test_t
     ann.type("Answer", "10")
     ann.click("Seal the answer")
     expect becomes_true(3s, () => bo.is_visible("Ann's game is under way."))
-    wait(1s)
+    wait_to_press()
     bo.click("Go to the game")
     expect bo.texts(css("h1")) == ["How many mugs?"] and bo.is_visible("Hang chime 1 of 3")
-    wait(1s)
+    wait_to_press()
     bo.click("a match")
     expect bo.address() == "/matches/{evening.id}"
   })
@@ -121,7 +122,7 @@ test "a game that's called off leads its asker back to ask again" with test_tabs
     quinn = muted(evening.quinn.open_tab("/games/{evening.ask(evening.quinn, 48)}"))
     quinn.click("Call off the game")
     quinn.click("Call it off")
-    wait(1s)
+    wait_to_press()
     quinn.click("Ask your question")
     expect quinn.address() == "/matches/{evening.id}/ask"
   })

@@ -5,13 +5,14 @@ import server/scenarios { becomes_true, wait }
 import ./account { joined_as, signed_in }
 import ./board
 import ./games
-import ./helpers { after_rounds, finished, gathered, muted, play_out, seat, seated }
+import ./helpers { after_rounds, finished, gathered, play_out, seat, seated }
 import ./history
 import ./lobby
 import ./main { play }
 import ./match_helpers { gathered_match, start_match, started_match }
 import ./match_turns
 import ./moves
+import ./screen_helpers { muted, wait_to_press }
 import ./turns
 
 with scenarios
@@ -253,7 +254,7 @@ fn check_screen(tab: BrowserTab, address: Str) {
 }
 
 fn check_dialog(tab: BrowserTab, button: Str) {
-  wait(1s)  // The page drops a press on a button that has only just moved.
+  wait_to_press()
   tab.click(button)
   expect tab.texts(css("dialog h2")) is [text] and text.contains(middle) and stays_in_order(text)
   tab.press("escape")

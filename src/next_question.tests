@@ -1,12 +1,13 @@
 // The question that follows a game, and the invitation that its people get.
 import test_tabs { css }
-import server/scenarios { becomes_true, wait }
+import server/scenarios { becomes_true }
 import ./account { joined }
 import ./board
 import ./games
 import ./helpers { after_rounds, code_of, finished, seat }
 import ./lobby
 import ./main { play }
+import ./screen_helpers { wait_to_press }
 import ./turns
 
 with scenarios
@@ -17,12 +18,12 @@ test "a player asks the next question, and the others join from the results" wit
     (quinn, bo) = (party.open(party.quinn), party.open(party.bo))
     bo.click("Ask the next question")
     bo.click("Give me an idea")
-    wait(1s)
+    wait_to_press()
     bo.click("Give me an idea")
     bo.type("Answer", "4021")
     bo.click("Seal the answer")
     expect becomes_true(3s, () => quinn.is_visible("How many photos are on my phone?"))
-    wait(1s)
+    wait_to_press()
     quinn.click("Join the game")
     expect quinn.is_visible("Bo asks") and quinn.texts(css(".player h3")) == ["Quinn You"]
   })
@@ -52,13 +53,13 @@ test "a next question is called off and asked again, and the others are still in
     bo.visit("/games/{mistake}")
     bo.click("Call off the game")
     bo.click("Call it off")
-    wait(1s)
+    wait_to_press()
     bo.click("Ask the next question")
     bo.type("Question", "How many mugs, really?")
     bo.type("Answer", "12")
     bo.click("Seal the answer")
     expect becomes_true(3s, () => quinn.is_visible("How many mugs, really?"))
-    wait(1s)
+    wait_to_press()
     quinn.click("Join the game")
     expect quinn.texts(css("h1")) == ["How many mugs, really?"]
   })

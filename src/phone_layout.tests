@@ -1,5 +1,5 @@
 // Long names, questions and numbers can be read whole, on a phone or a wider screen.
-import test_tabs { BrowserTab, css }
+import test_tabs { css }
 import server/scenarios { becomes_true }
 import ../share/stage { rounds }
 import ./account { joined, joined_as }
@@ -9,21 +9,9 @@ import ./lobby
 import ./main { play }
 import ./match_helpers { enroll, gathered_match, start_match }
 import ./moves
+import ./screen_helpers { fits_the_screen }
 
 with scenarios
-
-// Whether all that people have written can be read, with no mouse and no scrolling sideways.
-fn shows_words_whole(tab: BrowserTab) -> Bool {
-  not tab.overflows_horizontally(css("html"))
-    and not tab.overflows_horizontally(css("main :is(h1, h2, h3, p, a, strong, td, .name, .card)"))
-}
-
-pub fn fits_the_phone(tab: BrowserTab) -> Bool {
-  boxes = tab.bounding_boxes(css("main :is(.name, .badge, .total, button, a, strong)"))
-  not tab.overflows_horizontally(css("html"))
-    and not tab.overflows_horizontally(css("main :is(h2, p, td, .name, .card)"))
-    and boxes.all(box => box.x >= 0.0 and box.x + box.width <= 390.0)
-}
 
 test "a long name and the largest number fit on a phone" with test_tabs {
   set_time_limit(120s)
@@ -75,24 +63,28 @@ test "no screen cuts off a name or a question, up to the longest" with test_tabs
     party.quinn.send(Server.lobby.remove(party.id, party.seen_by(di).players[3].id))
     quinn = party.open(party.quinn)
     quinn.resize(width, 800)
-    expect quinn.texts(css(".barred .name")) == ["{name} (4)"] and shows_words_whole(quinn)
+    expect quinn.texts(css(".barred .name")) == ["{name} (4)"] and fits_the_screen(quinn)
 
     tab = party.open(party.bo)
     tab.resize(width, 800)
-    expect shows_words_whole(tab)
+    expect fits_the_screen(tab)
 
     party.start_and_play(3)
     party.ann.send(Server.moves.look(party.id, party.seen_by(party.ann).players[2].id, 1))
     party.guess([84, 80])
     tab.reload()
-    expect shows_words_whole(tab)
+    expect fits_the_screen(tab)
 
     party.cy.send(Server.moves.guess(party.id, 999_999_999_999))
     _ = party.ann.send(Server.games.ask(party.id, question, 12))
-    for address in ["/games/{party.id}", "/join/{party.code}", "/", "/history"] {
+    for address in ["/games/{party.id}", "/join/{party.code}", "/"] {
       tab.visit(address)
-      expect shows_words_whole(tab)
+      expect fits_the_screen(tab)
     }
+
+    // The history's rows are cards on a phone. On a wider screen, each is one line.
+    tab.visit("/history")
+    expect fits_the_screen(tab, table_may_scroll: width == 1000)
   })
 }
 
@@ -105,7 +97,7 @@ test "eleven members' standings can be read on a phone, after three questions ea
     enroll(evening.quinn, evening.id, friends)
     tab = evening.open(evening.quinn)
     tab.resize(390, 800)
-    expect fits_the_phone(tab)
+    expect fits_the_screen(tab)
 
     tab.visit("/history")
     start_match(evening.quinn, evening.id)
@@ -116,7 +108,7 @@ test "eleven members' standings can be read on a phone, after three questions ea
       play_out(last_id, List.filled_by(10, i => (others[i], i)))
       if turn == 1 {
         tab.visit("/matches/{evening.id}")
-        expect fits_the_phone(tab)
+        expect fits_the_screen(tab)
         tab.visit("/history")
       }
     }
@@ -127,7 +119,7 @@ test "eleven members' standings can be read on a phone, after three questions ea
       expect becomes_true(3s, () => tab.count(css(".standings .total")) == 11)
       expect tab.texts(css(".standings .total"))
         == ["330", "303", "276", "249", "222", "195", "168", "141", "114", "87", "60"]
-      expect fits_the_phone(tab)
+      expect fits_the_screen(tab)
     }
 
     expect tab.texts(css(".points")) == List.filled_by(10, i => Text("{10 - i}"))

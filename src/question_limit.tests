@@ -7,10 +7,10 @@ import server/saved_state
 import server/scenarios { checkpoint, kill, move_clock, start, stored_rows, wait }
 import ./account { joined }
 import ./games { NewGame, draw_code }
-import ./helpers { muted }
 import ./main { play }
 import ./match_helpers { started_match }
 import ./match_lobby
+import ./screen_helpers { muted, wait_to_press }
 import ./state { State }
 import ./turns
 
@@ -160,7 +160,7 @@ test "a member asks in their turn, unless they've had 100 questions, and then ke
     expect evening.askers() == ["Ann", "Bo"]
 
     move_clock(24h)
-    wait(1s)
+    wait_to_press()
     ann.click("Seal the answer")
     expect ann.texts(css("h1")) == ["How many mugs?"]
     expect ann.is_visible("Waiting for Quinn, Bo and Cy.")

@@ -3,10 +3,10 @@ import test_tabs { BrowserTab, css }
 import server/scenarios { becomes_true }
 import ../share/game { Number }
 import ./games
-import ./helpers { after_rounds, finished, muted, play_out, seat, start_game }
+import ./helpers { after_rounds, finished, play_out, seat, start_game }
 import ./main { play }
 import ./match_helpers { gathered_match, start_match, started_match }
-import ./phone_layout { fits_the_phone }
+import ./screen_helpers { fits_the_screen, muted }
 
 with scenarios
 
@@ -74,7 +74,7 @@ test "a game's points can be read on a phone, beside any name and guess" with te
     play_out(id, [(evening.ann, 80), (evening.bo, far), (evening.cy, 84)])
     tab = muted(evening.ann.open_tab("/games/{id}"))
     tab.resize(390, 800)
-    expect tab.texts(css(".points")) == ["3", "2", "1"] and fits_the_phone(tab)
+    expect tab.texts(css(".points")) == ["3", "2", "1"] and fits_the_screen(tab)
 
     // A table that's too wide scrolls inside its card, without widening the page.
     expect not tab.overflows_horizontally(css(".outcome .card div"))
@@ -91,7 +91,7 @@ test "outside a match, a far guess and its miss can be read on a phone" with tes
     expect results(tab).replace(", ", " ")
       == "1st Ann 80 4 under 2nd Cy 90 6 over 3rd {name} {far.with_commas()} {(far - 84).with_commas()} over"
     expect not tab.screen().lower_ascii().contains("point")
-    expect fits_the_phone(tab) and not tab.overflows_horizontally(css(".outcome .card div"))
+    expect fits_the_screen(tab) and not tab.overflows_horizontally(css(".outcome .card div"))
   })
 }
 

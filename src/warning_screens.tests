@@ -1,10 +1,11 @@
 import test_tabs { BrowserTab, css }
 import server/scenarios { becomes_true, wait }
-import ./helpers { Party, after_rounds, gathered, muted, start_game }
+import ./helpers { Party, after_rounds, gathered, start_game }
 import ./lobby
 import ./main { play }
 import ./match_helpers { started_match }
 import ./moves
+import ./screen_helpers { muted, wait_to_press }
 import ./turns
 
 with scenarios
@@ -30,7 +31,7 @@ fn guess(tab: BrowserTab, typed: Str) -> Text? {
 
 // Returns the warning, if there is one.
 fn send(tab: BrowserTab, field: Str, button: Str, typed: Str) -> Text? {
-  wait(1s)  // The page drops a press on a button that has only just moved.
+  wait_to_press()
   tab.type(field, typed)
   tab.click(button)
   tab.texts(css("dialog h2")).first()
@@ -238,7 +239,7 @@ test "a second press of Enter doesn't send a slip anyway" with test_tabs {
     ann.type("Hang it at", "840")
     ann.press("enter")
     expect ann.is_visible("Your chime 2 stayed silent at 100.")
-    wait(1s)
+    wait_to_press()
     ann.press(each("enter", "escape"))
     expect party.numbers_seen_by(party.ann) == [50, 100] and ann.count(css("dialog")) == 0
     expect ann.value("Hang it at") == "840" and ann.is_focused("Hang it at")
