@@ -28,6 +28,22 @@ test "a newcomer asks a question, and is told what's wrong with an answer" with 
   })
 }
 
+test "a question of 201 letters stays in the form, and one of 200 is asked" with test_tabs {
+  play(() => {
+    quinn = joined("Quinn")
+    tab = muted(quinn.open_tab("/ask"))
+    tab.type("Question", "a".repeat(201))
+    tab.type("Answer", "84")
+    tab.click("Seal the answer")
+    expect tab.is_visible("Ask a question of up to 200 characters.")
+    expect tab.value("Question") == "a".repeat(201) and quinn.send(Server.games.mine()).is_empty()
+
+    tab.type("Question", "a".repeat(200))
+    tab.click("Seal the answer")
+    expect quinn.send(Server.games.mine()).map(it => it.question) == ["a".repeat(200)]
+  })
+}
+
 // A code is all that keeps strangers out, so there mustn't be few enough to try.
 test "a code has eight letters, each drawn from twenty, and can be typed as it's shown" {
   drawn = List.filled_by(1000, _ => draw_code())

@@ -3,7 +3,7 @@ import test_tabs { css, open_tab }
 import server/scenarios { anonymous, becomes_true, kill, start, wait }
 import ./account { join_by_form, joined, signed_in }
 import ./games
-import ./helpers { code_of, finished, gathered, start_game }
+import ./helpers { code_of, finished, gathered, seat, start_game }
 import ./main { play }
 import ./people { invited }
 import ./screen_helpers { muted, wait_to_press }
@@ -194,6 +194,18 @@ test "a newcomer follows the copied link, signs up, and appears on the porch" wi
   })
 }
 
+test "a visitor who follows the link is told to sign in, and isn't sent the question"
+    with test_tabs {
+  play(() => {
+    party = gathered(question: "How many mugs?")
+    visitor = open_tab("/join/{party.code}")
+    expect visitor.is_visible("You're invited to a game. Sign in, or create an account, to see it.")
+    wait(10s)
+    expect not visitor.received_text().contains("mugs")
+    expect party.ann.open_tab("/join/{party.code}").received_text().contains("mugs")
+  })
+}
+
 test "a mistyped code is explained, and the one on the screen finds the game" with test_tabs {
   play(() => {
     party = gathered()
@@ -228,5 +240,16 @@ test "one player leaves, and another is removed while they watch" with test_tabs
     wait(2s)
     quinn.click("Remove Bo")
     expect becomes_true(3s, () => bo.is_visible("You aren't in this game."))
+  })
+}
+
+test "with one player, the quizmaster and that player are each told what they wait for"
+    with test_tabs {
+  play(() => {
+    (quinn, ann) = (joined("Quinn"), joined("Ann"))
+    id = quinn.send(Server.games.ask(none, "How many steps?", 84))
+    seat(quinn, id, [ann])
+    expect quinn.open_tab("/games/{id}").is_visible("You can start once two have joined.")
+    expect ann.open_tab("/games/{id}").is_visible("Quinn will start the game when everyone's here.")
   })
 }

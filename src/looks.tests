@@ -3,7 +3,7 @@ import tasks
 import test_tabs { BrowserTab, css }
 import server/scenarios { becomes_true }
 import ./account { joined }
-import ./helpers { after_rounds, gathered, seat, start_game }
+import ./helpers { after_rounds, finished, gathered, seat, start_game }
 import ./main { play }
 import ./moves
 import ./turns
@@ -34,6 +34,14 @@ test "a look is for a player, at a rival's chime, and a refused one isn't spent"
     ann.send(at_bo)
     expect ann.send(Server.moves.look(id, party.id_of("Cy"), 1)) fails e
       and e.message == "You've already spent your look."
+  })
+}
+
+test "a look that was never spent can't be used after the reveal" {
+  play(() => {
+    party = finished([90, 80, 95])
+    expect party.ann.send(Server.moves.look(party.id, party.id_of("Bo"), 1)) fails e
+      and e.message == "You can only look while the game is being played."
   })
 }
 

@@ -5,6 +5,7 @@ import ./account { joined, signed_in }
 import ./lobby { Invitation }
 import ./main { play }
 import ./match_helpers { gathered_match, start_match }
+import ./match_list
 import ./screen_helpers { muted, wait_to_press }
 
 with scenarios
@@ -19,6 +20,17 @@ test "friends join a match by its code, once each, and its invitation says littl
     expect evening.names() == ["Quinn", "Ann", "Bo", "Cy"]
     expect joined("Di").send(Server.lobby.invitation(evening.code))
       == Invitation { occasion: :a_match(2), host: "Quinn", head_count: 4, admission: :open }
+  })
+}
+
+// The page's own call can't hold such a number, so this writes the request out.
+test "a match of 0 or 4 questions each is refused" {
+  count = each(0, 4)
+  play(() => {
+    quinn = joined("Quinn")
+    reply = quinn.post("/_calls/match_lobby/open", "\{\"questions_each\": {count}}")
+    expect reply.contains("Choose 1, 2 or 3 questions each.")
+    expect quinn.send(Server.match_list.under_way()).is_empty()
   })
 }
 
@@ -163,5 +175,26 @@ test "one member leaves, one is removed and let back, and the match is called of
     quinn.click("Call off the match")
     quinn.click("Call it off")
     expect quinn.is_visible("This match was called off.")
+  })
+}
+
+test "a member is told that the host will start the match" with test_tabs {
+  play(() => {
+    evening = gathered_match()
+    expect evening.open(evening.cy)
+      .is_visible("The host will start the match when everyone's here.")
+  })
+}
+
+test "the host is asked before a match is called off, and can cancel" with test_tabs {
+  play(() => {
+    evening = gathered_match()
+    quinn = evening.open(evening.quinn)
+    (screen, shown) = (quinn.screen(), evening.seen_by(evening.quinn))
+    quinn.click("Call off the match")
+    expect quinn.is_visible("Call off this match?")
+    expect quinn.is_visible("It will end for everyone, with no winner.")
+    quinn.click("Cancel")
+    expect quinn.screen() == screen and evening.seen_by(evening.quinn) == shown
   })
 }

@@ -1,5 +1,6 @@
 import test_tabs { BrowserTab, css }
 import server/scenarios { becomes_true, wait }
+import ./games
 import ./helpers { play_out }
 import ./main { play }
 import ./match_helpers { started_match }
@@ -57,6 +58,25 @@ test "a Skip that's confirmed after the turn has moved on costs nobody theirs" w
     quinn.click("Skip the turn")
     expect quinn.has_text(css("body"), "That turn to ask is already over.")
     expect evening.askers() == ["Bo", "Cy"]
+  })
+}
+
+test "someone who is skipped while they type keeps their form, and can't ask" with test_tabs {
+  play(() => {
+    evening = started_match()
+    evening.skip(evening.quinn)
+    ann = evening.open(evening.ann)
+    ann.click("Ask your question")
+    ann.type("Question", "How many mugs?")
+    ann.type("Answer", "10")
+    evening.skip(evening.quinn)
+    expect becomes_true(3s, () => ann.is_visible("It isn't your turn to ask in the match."))
+    expect ann.value("Question") == "How many mugs?" and ann.value("Answer") == "10"
+
+    wait_to_press()
+    ann.click("Seal the answer")
+    expect ann.has_text(css("form"), "It isn't your turn to ask.")
+    expect evening.ann.send(Server.games.mine()).is_empty() and evening.askers() == ["Bo", "Cy"]
   })
 }
 

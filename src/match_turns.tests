@@ -194,6 +194,17 @@ test "the turn moves on when its asker leaves, or calls their game off after lea
   })
 }
 
+test "dropping the asker a second time is refused, and costs nobody else their turn" {
+  play(() => {
+    evening = started_match()
+    evening.skip(evening.quinn)
+    evening.drop(evening.quinn, "Ann")
+    expect evening.drop(evening.quinn, "Ann") fails e
+      and e.message == "They aren't in this match any more."
+    expect evening.askers() == ["Bo", "Cy"]
+  })
+}
+
 test "a last guess and two drops that come at once cost only the leaver's turn" {
   play(() => {
     evening = started_match()

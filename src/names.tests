@@ -2,7 +2,7 @@
 import test_tabs { BrowserTab, css }
 import unicode
 import server/scenarios { becomes_true, wait }
-import ./account { joined_as, signed_in }
+import ./account { joined, joined_as, signed_in }
 import ./board
 import ./games
 import ./helpers { after_rounds, finished, gathered, play_out, seat, seated }
@@ -119,6 +119,20 @@ test "the second Sam keeps his number in every game, including the one that he a
     expect first.send(Server.games.mine()).map(it => it.quizmaster) == ["Sam (2)", "Sam"]
     play_out(next_id, [(first, 8), (evening.bo, 12), (evening.cy, 20)])
     expect first.send(Server.history.mine()).map(it => it.quizmaster) == ["Sam (2)", "Sam"]
+  })
+}
+
+test "the second Sam keeps his number when he becomes the host" with test_tabs {
+  play(() => {
+    evening = started_match(names: ["Sam", "Sam", "Sam", "Cy"])
+    evening.drop(evening.quinn, "Sam")
+    expect evening.cy.open_tab("/").has_text(css(".matches small"), "Hosted by Sam (2),")
+    expect evening.open(evening.cy).is_visible("Sam (2) hosts")
+
+    stranger = joined("Di").open_tab("/join/{evening.code}")
+    expect stranger.is_visible("Sam (2) hosts")
+    expect stranger.has_text(css(".hero"), "4 members have joined.")
+    expect stranger.is_visible("It's too late to join this match.")
   })
 }
 

@@ -3,7 +3,7 @@ import server/scenarios { becomes_true, wait }
 import ./account { joined }
 import ./board
 import ./games
-import ./helpers { after_rounds, gathered, seat, start_game }
+import ./helpers { after_rounds, finished, gathered, seat, start_game }
 import ./lobby
 import ./main { play }
 import ./moves
@@ -68,6 +68,14 @@ test "a player who has moved can end a turn a day after that turn began" {
     expect party.seen_by(party.ann).may_end_turn
     party.ann.send(ending)
     expect party.seen_by(party.ann).stage == :round(3)
+  })
+}
+
+test "a game that has been revealed can't be called off" {
+  play(() => {
+    party = finished([90, 80, 95])
+    expect party.quinn.send(Server.turns.call_off(party.id)) fails e
+      and e.message == "This game is already over."
   })
 }
 
@@ -168,5 +176,19 @@ test "a game that's called off takes no more moves, and reveals nothing" with te
     expect quinn.is_visible("This game was called off. Its numbers stay secret.")
     expect party.ann.send(Server.moves.hang(party.id, 2, 5)) fails e and e.kind is :forbidden
     expect party.seen_by(party.ann).answer is none and party.numbers_seen_by(party.ann) == [50]
+  })
+}
+
+test "the quizmaster is asked before a game is called off, and can cancel" with test_tabs {
+  has_started = each(false, true)
+  play(() => {
+    party = if has_started { after_rounds(1) } else { gathered() }
+    quinn = party.open(party.quinn)
+    (screen, board) = (quinn.screen(), party.seen_by(party.quinn))
+    quinn.click("Call off the game")
+    expect quinn.is_visible("Call off this game?")
+    expect quinn.is_visible("It will end for everyone, with no winner and nothing revealed.")
+    quinn.click("Cancel")
+    expect quinn.screen() == screen and party.seen_by(party.quinn) == board
   })
 }
