@@ -11,7 +11,7 @@ import ./code_tries { TriedCode }
 import ./match_state { Match }
 import ./names { ShownNames, host_of }
 import ./permissions { enforce }
-import ./state { Game, State, add_once, database }
+import ./state { Game, State, database }
 
 // Where someone stands who has a code.
 pub type Admission = open | inside(id: Text) | closed(reason: Text)
@@ -196,13 +196,7 @@ export mutation remove(edit db: State, edit tx: Tx, id: Text, player_id: Text) {
   }
 
   enforce(permissions.why_not_remove(access.actor(db, tx, id), player_id))
-  _ = db.games.update(id, game => {
-    if game.player_ids.has(player_id) { add_once(edit game.former_ids, player_id) }
-    game.player_ids.retain(other => other != player_id)
-    if player_id != tx.user_id and game.former_ids.has(player_id) {
-      add_once(edit game.barred_ids, player_id)
-    }
-  })
+  _ = db.games.update(id, game => game.remove(player_id, player_id != tx.user_id))
 }
 
 spec fn has_joined(game: Game, user_id: Str) -> Bool {

@@ -38,6 +38,13 @@ pub data Game {
 // After a day, the players needn't wait for the quizmaster to end a turn.
 pub fn Game.has_stalled(self, now: Moment) -> Bool { now >= @stage_began + 24h }
 
+// Before the start. Only someone who has joined can be barred.
+pub fn Game.remove(edit self, id: Str, bars_them: Bool) {
+  if @player_ids.has(id) { add_once(edit @former_ids, id) }
+  @player_ids.retain(other => other != id)
+  if bars_them and @former_ids.has(id) { add_once(edit @barred_ids, id) }
+}
+
 pub fn add_once(edit ids: List<Text>, id: Str) {
   if not ids.has(id) { ids.push(id) }
 }
