@@ -1,8 +1,14 @@
-// The codes that friends join a game with. One is saved as BCDFGHJK, and shown as BCDF-GHJK.
+// The code of a game or a match, which is saved as BCDFGHJK and shown as BCDF-GHJK.
 
 // There are no vowels, so a code can't spell a word, or have a letter that looks like a digit.
 pub const letters = "BCDFGHJKLMNPQRSTVWXZ"
 pub const length = 8
+
+pub fn draw() -> Text {
+  var code = ""
+  for _ in 0..length { code.push_char(Char(letters[Random.below(letters.size)])) }
+  code
+}
 
 // Keeps just the letters, since a pasted code may bring any kind of space or dash.
 pub fn normalize(typed: Str) -> Text {

@@ -30,6 +30,14 @@ fn send_code(person: TestClient, way: Way, code: Str) -> Text {
   ""
 }
 
+// A code is all that keeps strangers out, so there mustn't be few enough to try.
+test "a code has eight letters, each drawn from twenty, and can be typed as it's shown" {
+  drawn = List.filled_by(1000, _ => codes.draw())
+  expect drawn.all(code => code.size == 8 and codes.normalize(codes.with_dash(code)) == code)
+  expect Set.of(drawn).size == drawn.size
+  for at in 0..8 { expect Set.of(drawn.map(code => code[at])).size == 20 }
+}
+
 test "someone who guesses at codes has to wait, while they and everyone else play on" {
   set_time_limit(120s)
   play(() => {

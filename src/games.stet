@@ -76,16 +76,7 @@ export mutation ask(
     and result.value.question == question
     and result.value.follows == follows
 
-  After(NewGame { code: draw_code(), follows, question, answer })
-}
-
-pub fn draw_code() -> Text {
-  var code = ""
-  for _ in 0..codes.length {
-    code.push_char(Char(codes.letters[Random.below(codes.letters.size)]))
-  }
-
-  code
+  After(NewGame { code: codes.draw(), follows, question, answer })
 }
 
 pub data NewGame { code: Text, follows: Text?, question: Question, answer: Number }

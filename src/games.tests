@@ -44,14 +44,6 @@ test "a question of 201 letters stays in the form, and one of 200 is asked" with
   })
 }
 
-// A code is all that keeps strangers out, so there mustn't be few enough to try.
-test "a code has eight letters, each drawn from twenty, and can be typed as it's shown" {
-  drawn = List.filled_by(1000, _ => draw_code())
-  expect drawn.all(code => code.size == 8 and codes.normalize(codes.with_dash(code)) == code)
-  expect Set.of(drawn).size == drawn.size
-  for at in 0..8 { expect Set.of(drawn.map(code => code[at])).size == 20 }
-}
-
 test "a game isn't listed for a stranger, and a visitor can't ask" {
   play(() => {
     _ = joined("Quinn").send(Server.games.ask(none, "How many steps?", 84))

@@ -7,7 +7,6 @@ import ../share/game { QuestionsEach }
 import ./access
 import ./code_tries
 import ./code_tries { TriedCode }
-import ./games
 import ./match_state { Match }
 import ./permissions { enforce }
 import ./state { State }
@@ -16,7 +15,7 @@ import ./state { State }
 export mutation open(_user: User, questions_each: QuestionsEach) -> After<NewMatch, Text> {
   claim succeeds and result.value.questions_each == questions_each
 
-  After(NewMatch { code: games.draw_code(), questions_each })
+  After(NewMatch { code: codes.draw(), questions_each })
 }
 
 pub data NewMatch { code: Text, questions_each: QuestionsEach }

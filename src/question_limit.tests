@@ -5,8 +5,9 @@ import test_tabs { css }
 import server/backend
 import server/saved_state
 import server/scenarios { checkpoint, kill, move_clock, start, stored_rows, wait }
+import ../share/codes
 import ./account { joined }
-import ./games { NewGame, draw_code }
+import ./games { NewGame }
 import ./main { play }
 import ./match_helpers { started_match }
 import ./match_lobby
@@ -66,7 +67,7 @@ test "a question is refused exactly when its asker has had 100 in 24 hours" (bur
       follows = if burst.are_next { accepted.last_where(it => it.0 == asker)?.2 } else { none }
       if follows is some(id) { _ = db.games.update(id, game => game.stage = :called_off) }
 
-      asking = NewGame { code: draw_code(), follows, question: "How many?", answer: 1 }
+      asking = NewGame { code: codes.draw(), follows, question: "How many?", answer: 1 }
       if accepted.count(it => it.0 == asker and now - it.1 < 24h) < 100 {
         accepted.push((asker, now, asking.save(backend.fake_user(asker), edit db, edit tx)))
       } else {
