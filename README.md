@@ -77,7 +77,7 @@ A *board* is what the server sends one person about a game, and a *scoreboard* i
 | A board has the next question's code, if there is one | src/board.stet |
 | Only the quizmaster's board lists who is barred, and only until the start | src/board.stet |
 | No two people on a board have the same name, ignoring the case of A to Z, spaces at the ends and direction controls. Two names can still look alike. A look names a chime's owner as the rest of the board does | src/board.stet and names.stet. Who gets which number, and that it's the same on everyone's board and all through a match, are only tested |
-| The invitation that's drawn on a game's screen gives the next asker their name on that board, or if they aren't on it, a name that nobody there has | src/lobby.stet. That the invitation comes, that the page asks for it by that game, and which number a newcomer gets, are only tested |
+| The invitation that's drawn on a game's screen gives the next asker their name on that board, or if they aren't on it, a name that nobody there has | src/next_asker.stet. That the invitation comes, that the page asks for it by that game, and which number a newcomer gets, are only tested |
 | Until the reveal, a board gives away nothing about a chime's number but whether it rang, except to its owner and those who looked. That goes for the quizmaster too | src/secrecy.stet |
 | Until the reveal, a board tells a player nothing about the answer but which chimes rang, and tells nobody another's guess. A game that's called off is never revealed | src/secrecy.stet |
 | A game's secrets don't affect another game's board, an invitation, or the first screen's lists. Nor do they affect what any action in a game or a match replies or saves | src/no_leaks.stet. It leaves out the calls for accounts, and any new call until that's added there |

@@ -67,7 +67,7 @@ export query show(user: User, now: Now, db: State, id: Text) -> Board {
   viewer = access.viewer(db, user, id)
   game = viewer.game
   barred_ids = access.barred_ids(viewer)
-  names = ShownNames.in_game(db, game, barred_ids)
+  names = names_for(db, viewer)
   Board {
     id,
     code: game.code else "",
@@ -87,6 +87,11 @@ export query show(user: User, now: Now, db: State, id: Text) -> Board {
     may_end_turn: permissions.why_not_end_turn(db, viewer, game.stage, now) is none,
     may_call_off: permissions.why_not_call_off(viewer) is none,
   }
+}
+
+// The names on this viewer's board.
+pub fn names_for(db: State, viewer: Viewer) -> ShownNames {
+  ShownNames.in_game(db, viewer.game, access.barred_ids(viewer))
 }
 
 fn show_player(db: State, viewer: Viewer, names: ShownNames, id: Str) -> Player {

@@ -1,27 +1,16 @@
-// Gathering a game's players, and the invitation that a game's or a match's code leads to.
-import server/backend { After, Now, Request, Tx, User }
+// Gathering a game's players.
+import server/backend { After, Request, Tx, User }
 import server/private_rows
 import ../share/codes
 import ./access
-import ./account
-import ./board
-import ./board { Board, are_apart }
 import ./code_tries
 import ./code_tries { TriedCode }
-import ./match_state { Match }
-import ./names { ShownNames, host_of }
+import ./invitations
+import ./invitations { Invitation }
 import ./permissions { enforce }
 import ./state { Game, State, database }
 
-// Where someone stands who has a code.
-pub type Admission = open | inside(id: Text) | closed(reason: Text)
-
-pub type Occasion = a_game(question: Text) | a_match(questions_each: Int)
-
-// A game's host is its quizmaster, and its head count is of the players.
-pub data Invitation { occasion: Occasion, host: Text, head_count: Int, admission: Admission }
-
-// `shown_in` is the game on whose screen this will be drawn, as its next question.
+// This serves a match's code too. It's in this file because a call's address comes from its file.
 export query invitation(
   request: Request,
   user: User,
@@ -31,104 +20,7 @@ export query invitation(
   claim never uses private_rows.read_as
 
   tried = code_tries.count(user, code)
-  database.read(request, db => show_invitation(user, db, tried, shown_in))
-}
-
-pub fn show_invitation(user: User, db: State, code: TriedCode, shown_in: Text?) -> Invitation {
-  claim if succeeds and result.occasion is :a_game(question) {
-    any game_id: Text {
-      db.games.row(game_id) is some(saved)
-        and saved.code == codes.normalize(code.typed)
-        and question == saved.question
-        and result.head_count == saved.player_ids.size
-    }
-  }
-
-  claim if succeeds and result.occasion is :a_match(questions_each) {
-    any match_id: Text {
-      db.matches.row(match_id) is some(saved)
-        and saved.code == codes.normalize(code.typed)
-        and questions_each == saved.questions_each
-        and result.head_count == saved.member_ids.size
-    }
-  }
-
-  if access.invited_to_match(db, code) is some((match_id, the_match)) {
-    return Invitation {
-      occasion: :a_match(the_match.questions_each),
-      host: host_of(db, the_match),
-      head_count: the_match.member_ids.size,
-      admission: match_admission(user, match_id, the_match),
-    }
-  }
-
-  (id, game) = access.invited_to(db, code)
-  Invitation {
-    occasion: :a_game(game.question),
-    host: name_asker(user, db, game, shown_in),
-    head_count: game.player_ids.size,
-    admission: admission(user, id, game),
-  }
-}
-
-fn name_asker(user: User, db: State, game: Game, shown_in: Text?) -> Text {
-  last_id = shown_in else return account.name_of(db, game.quizmaster_id)
-  viewer = access.invited_from(db, user, last_id, game)
-  ShownNames.in_game(db, viewer.game, access.barred_ids(viewer))
-    .name_of_anyone(db, game.quizmaster_id)
-}
-
-// The two replies that make up a game's screen once it has a next question. Nothing calls this.
-pub fn names_the_next_asker(
-  user: User,
-  now: Now,
-  db: State,
-  id: Text,
-  code: TriedCode,
-) -> (Board, Invitation) {
-  claim every next_id: Text {
-    if succeeds
-        and result.1.occasion is :a_game(_)
-        and db.games.row(next_id) is some(next)
-        and next.code == codes.normalize(code.typed) {
-      fits_the_board(db, result.0, next.quizmaster_id, result.1.host)
-    }
-  }
-
-  (shown, invited) = (board.show(user, now, db, id), show_invitation(user, db, code, id))
-
-  // Both replies start from these same names.
-  viewer = access.viewer(db, user, id)
-  names = ShownNames.in_game(db, viewer.game, access.barred_ids(viewer))
-  if invited.occasion is :a_game(_) {
-    (_, asked) = access.invited_to(db, code)
-    name = names.name_of_anyone(db, asked.quizmaster_id)
-    prove invited.host == name
-    prove fits_the_board(db, shown, asked.quizmaster_id, name)
-  }
-
-  (shown, invited)
-}
-
-// Someone has their name on the board, or if they aren't on it, one that nobody there has.
-spec fn fits_the_board(db: State, shown: Board, id: Str, name: Str) -> Bool {
-  game = db.games.row(shown.id) else return false
-  are_apart(id, name, game.quizmaster_id, shown.quizmaster)
-    and (if id == game.quizmaster_id { name == shown.quizmaster })
-    and every player in shown.players {
-      are_apart(id, name, player.id, player.name) and if id == player.id { name == player.name }
-    }
-}
-
-fn admission(user: User, id: Str, game: Game) -> Admission {
-  if access.is_in(game, user.id) { return :inside(id) }
-  if permissions.why_not_join(game, user.id) is some(reason) { :closed(reason) } else { :open }
-}
-
-fn match_admission(user: User, id: Str, the_match: Match) -> Admission {
-  if the_match.member_ids.has(user.id) { return :inside(id) }
-  reason = permissions.why_not_join_match(the_match, user.id) else return :open
-  :closed(reason)
+  database.read(request, db => invitations.show(user, db, tried, shown_in))
 }
 
 // Returns the game's id. For someone who is in it already, nothing changes. A transaction can't

@@ -13,7 +13,8 @@ import server/http
 import server/private_rows
 import server/saved_state
 import ./access
-import ./no_leaks  // so that its claims are proved
+import ./next_asker  // so that its claim is proved
+import ./no_leaks    // so that its claims are proved
 import ./people
 import ./routes
 import ./secrecy  // so that its claims are proved

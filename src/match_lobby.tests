@@ -2,7 +2,8 @@ import tasks
 import test_tabs { css }
 import server/scenarios { becomes_true, kill, start }
 import ./account { joined, signed_in }
-import ./lobby { Invitation }
+import ./invitations { Invitation }
+import ./lobby
 import ./main { play }
 import ./match_helpers { gathered_match, start_match }
 import ./match_list

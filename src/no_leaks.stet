@@ -10,6 +10,7 @@ import ./access { Member, Viewer, chime_number, has_rung }
 import ./board
 import ./code_tries { TriedCode }
 import ./games
+import ./invitations
 import ./lobby
 import ./match_list
 import ./match_lobby
@@ -110,7 +111,7 @@ pub fn by_an_invitation(twins: Twins, user: User, code: TriedCode, shown_in: Tex
     fails nothing {
   claim result
 
-  twins.read_alike(db => lobby.show_invitation(user, db, code, shown_in))
+  twins.read_alike(db => invitations.show(user, db, code, shown_in))
 }
 
 // A match shows its revealed games' points, so these two are about any other game.

@@ -1,6 +1,7 @@
 // Where a game's or a match's link or code leads.
 import router
-import ../../src/lobby { Invitation }
+import ../../src/invitations { Invitation }
+import ../../src/lobby
 import ../../src/match_lobby
 import ./hero { Hero }
 import ./how_to_play { HowToPlay }
