@@ -3,16 +3,10 @@ import calls
 import server/backend { Password, Session, User }
 import ../share/joining { anyone_may_join }
 import ./account_mail
-import ./direction
 import ./roles { Role }
 import ./state { database, State }
 
 pub type UserName = state.UserName
-
-// Someone's name as it's shown, which is safe to put among other words.
-pub fn name_of(db: State, user_id: Str) -> Text {
-  direction.isolated(db.names.get(user_id) else "")
-}
 
 // This is as it was typed, since the page only draws its initials, in a box of their own.
 export query my_name(user: User, db: State) -> Text { db.names.get(user.id) else "" }

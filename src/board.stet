@@ -91,10 +91,10 @@ export query show(user: User, now: Now, db: State, id: Text) -> Board {
 
 // The names on this viewer's board.
 pub fn names_for(db: State, viewer: Viewer) -> ShownNames {
-  ShownNames.in_game(db, viewer.game, access.barred_ids(viewer))
+  ShownNames.in_game(db, viewer.game).including(db, access.barred_ids(viewer))
 }
 
-fn show_player(db: State, viewer: Viewer, names: ShownNames, id: Str) -> Player {
+pub fn show_player(db: State, viewer: Viewer, names: ShownNames, id: Str) -> Player {
   Player {
     id,
     name: names.name_of(id),

@@ -1,9 +1,10 @@
 // Keeps a name from changing the order in which the text around it is drawn. A name leaves the
 // server ready to go in any sentence, since a dialog or a label takes only text, and no <bdi>.
 
-// A name as it's shown. One that has right-to-left letters goes between Unicode's invisible marks
-// for an isolate, so it's drawn in its own direction and its neighbors are drawn in theirs.
-pub fn isolated(name: Str) -> Text {
+// Strips a name's controls. If it has right-to-left letters, it then goes between Unicode's
+// invisible marks for an isolate, so it's drawn in its own direction and its neighbors are drawn in
+// theirs.
+pub fn stripped_and_isolated(name: Str) -> Text {
   text = without_controls(name)
   if text.chars.any(is_right_to_left) { "\u{2068}{text}\u{2069}" } else { text }
 }
@@ -30,5 +31,7 @@ fn is_right_to_left(c: Char) -> Bool {
     or c == '\u{200f}'
 }
 
-expect isolated("Zoë 🎈") == "Zoë 🎈" and isolated("Eve\u{2069}\u{202e}") == "Eve"
-expect isolated("דנה\u{2029}לוי!") == "\u{2068}דנה לוי!\u{2069}"
+expect stripped_and_isolated("Zoë 🎈") == "Zoë 🎈"
+  and stripped_and_isolated("Eve\u{2069}\u{202e}") == "Eve"
+
+expect stripped_and_isolated("דנה\u{2029}לוי!") == "\u{2068}דנה לוי!\u{2069}"

@@ -5,7 +5,6 @@ import ../share/game { Number }
 import ../share/scoring
 import ./access
 import ./access { Viewer, inside }
-import ./account
 import ./names
 import ./state { Game, State }
 
@@ -66,7 +65,8 @@ spec fn tells_how_it_ended(db: State, past: PastGame, user_id: Str) -> Bool {
   answer = inside(db.answers.row(past.id)) else return false
   has_finished(game, user_id)
     and past.question == game.question
-    and (game.match_id is not none or past.quizmaster == account.name_of(db, game.quizmaster_id))
+    and (game.match_id is not none
+      or past.quizmaster == names.unnumbered_name(db, game.quizmaster_id))
     and past.is_quizmaster == (game.quizmaster_id == user_id)
     and past.ended_at == game.stage_began
     and past.answer == answer

@@ -2,11 +2,10 @@
 import server/backend { User }
 import ../share/codes
 import ./access
-import ./account
 import ./board
 import ./code_tries { TriedCode }
 import ./match_state { Match }
-import ./names { host_of }
+import ./names { ShownNames, quizmaster_of }
 import ./permissions
 import ./state { Game, State }
 
@@ -42,7 +41,7 @@ pub fn show(user: User, db: State, code: TriedCode, shown_in: Text?) -> Invitati
   if access.invited_to_match(db, code) is some((match_id, the_match)) {
     return Invitation {
       occasion: :a_match(the_match.questions_each),
-      host: host_of(db, the_match),
+      host: ShownNames.in_match(db, the_match).name_of(the_match.shown_host_id()),
       head_count: the_match.member_ids.size,
       admission: match_admission(user, match_id, the_match),
     }
@@ -50,9 +49,10 @@ pub fn show(user: User, db: State, code: TriedCode, shown_in: Text?) -> Invitati
 
   (id, game) = access.invited_to(db, code)
   host = match shown_in {
-    none => account.name_of(db, game.quizmaster_id)
+    none => quizmaster_of(db, game)
     some(last_id) => board.names_for(db, access.invited_from(db, user, last_id, game))
-      .name_of_anyone(db, game.quizmaster_id)
+      .including(db, [game.quizmaster_id])
+      .name_of(game.quizmaster_id)
   }
 
   Invitation {

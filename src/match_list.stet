@@ -4,7 +4,6 @@ import server/backend { User }
 import ../share/stage { MatchStage }
 import ./access
 import ./access { Member }
-import ./names
 import ./names { ShownNames }
 import ./permissions
 import ./scoreboard
@@ -30,7 +29,7 @@ fn describe(db: State, member: Member) -> ListedMatch {
   ListedMatch {
     id: member.match_id,
     questions_each: the_match.questions_each,
-    host: names.host_of(db, the_match),
+    host: ShownNames.in_match(db, the_match).name_of(the_match.shown_host_id()),
     opened_at: the_match.opened_at,
     stage: the_match.stage,
     has_left: member.has_left(),
@@ -57,7 +56,7 @@ export query past(user: User, db: State) -> List<PastMatch> {
 
 pub fn look_back(db: State, member: Member) -> PastMatch {
   the_match = member.the_match
-  members = scoreboard.show_members(db, member, ShownNames.in_match(db, the_match, []))
+  members = scoreboard.show_members(db, member, ShownNames.in_match(db, the_match))
   me = members.first_where(it => it.is_me) else panic("a member is in the standings")
   PastMatch {
     id: member.match_id,

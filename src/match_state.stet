@@ -43,6 +43,9 @@ pub fn Match.host_id(self) -> Text? {
   @member_ids.first_where(id => not @dropped_ids.has(id))
 }
 
+// Whom a list or an invitation calls the host. If everyone has dropped out, that's the opener.
+pub fn Match.shown_host_id(self) -> Text { @host_id() else @opener_id }
+
 // After a day, the others needn't wait for the host to skip a turn.
 pub fn Match.has_stalled(self, now: Moment) -> Bool { now >= @turn_began + 24h }
 

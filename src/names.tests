@@ -21,9 +21,9 @@ with scenarios
 
 fn numbered(names: [Str]) -> List<Text> {
   ids = List.filled_by(names.size, i => Text("{i}"))
-  var own_names = OwnNames()
-  for i, name in names { own_names.put(ids[i], name) }
-  shown_names = tell_apart(own_names, ids)
+  var db = State {}
+  for i, name in names { db.names.put(ids[i], name) }
+  shown_names = ShownNames {}.including(db, ids)
   ids.map(id => shown_names.name_of(id))
 }
 
@@ -253,9 +253,9 @@ test "a name keeps its letters, and turns nothing that follows it" (names: [Draw
     player_ids: ids[1..],
   }
 
-  shown = ShownNames.in_game(db, game, [])
+  shown = ShownNames.in_game(db, game)
   for i, id in ids {
-    for name in [shown.name_of(id), account.name_of(db, id)] {
+    for name in [shown.name_of(id), unnumbered_name(db, id)] {
       expect stays_in_order("{name} 1") and letters_of(name) == letters_of(names[i % 2].text())
     }
   }

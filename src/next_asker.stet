@@ -33,8 +33,14 @@ pub fn names_the_next_asker(
   names = board.names_for(db, access.viewer(db, user, id))
   if invited.occasion is :a_game(_) {
     (_, asked) = access.invited_to(db, code)
-    name = names.name_of_anyone(db, asked.quizmaster_id)
+    with_asker = (copy names).including(db, [asked.quizmaster_id])
+    name = with_asker.name_of(asked.quizmaster_id)
     prove invited.host == name
+    prove db.games.row(id) is some(game) and shown.quizmaster == names.name_of(game.quizmaster_id)
+    prove every player in shown.players { player.name == names.name_of(player.id) }
+    prove db.games.row(id) is some(game)
+      and shown.quizmaster == with_asker.name_of(game.quizmaster_id)
+    prove every player in shown.players { player.name == with_asker.name_of(player.id) }
     prove fits_the_board(db, shown, asked.quizmaster_id, name)
   }
 

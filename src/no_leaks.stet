@@ -18,6 +18,7 @@ import ./match_turns
 import ./moves
 import ./points { earned, total_earned }
 import ./scoreboard
+import ./secrecy { show_players_alike }
 import ./state { State }
 import ./turns
 
@@ -82,6 +83,7 @@ pub fn by_another_board(twins: Twins, user: User, now: Now, id: Text) -> Proved 
 
   if id == twins.game_id { return proof_only(true) }
   prove hear_alike(twins.first, twins.second, id)
+  prove show_players_alike(twins.first, twins.second, user, id)
   twins.read_alike(db => board.show(user, now, db, id))
 }
 

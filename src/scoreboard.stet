@@ -64,7 +64,7 @@ export query show(user: User, now: Now, db: State, id: Text) -> Scoreboard {
   member = access.match_viewer(db, user, id)
   the_match = member.the_match
   barred_ids = member.barred_ids()
-  names = ShownNames.in_match(db, the_match, barred_ids)
+  names = ShownNames.in_match(db, the_match).including(db, barred_ids)
   members = show_members(db, member, names)
   Scoreboard {
     id,

@@ -8,6 +8,7 @@ import ../share/game { Number }
 import ../share/stage { Round, Stage }
 import ./access { Viewer, has_rung }
 import ./board { Board }
+import ./names { ShownNames }
 import ./state { Look, State }
 
 type Outcome = shown(Board) | refused(CallError) | failed(Error)
@@ -28,6 +29,24 @@ spec fn sound_alike(first: State, second: State, id: Str, by: Stage) -> Bool {
       every round: Round {
         if viewer.game_id == id and viewer.game.stage == by {
           has_rung(first, viewer, owner_id, round) == has_rung(second, viewer, owner_id, round)
+        }
+      }
+    }
+  }
+}
+
+// Whether both stores show the user each of a game's players in the same way. It's only a step.
+pub spec fn show_players_alike(first: State, second: State, user: User, id: Str) -> Bool {
+  every viewer: Viewer {
+    every names: ShownNames {
+      every player_id: Text {
+        if viewer.id == user.id
+            and viewer.game_id == id
+            and first.games.row(id) is some(game)
+            and identical(game, viewer.game)
+            and board.show_player(first, viewer, names, player_id) returns one
+            and board.show_player(second, viewer, names, player_id) returns other {
+          identical(one, other)
         }
       }
     }
@@ -61,6 +80,7 @@ pub fn a_chime_keeps_its_number(
   spec first = db
   db.chimes.put((id, owner_id, round), Private(owner_id, other_number))
   prove sound_alike(first, db, id, game.stage)
+  prove show_players_alike(first, db, user, id)
   after = outcome(user, now, db, id)
   proof_only(identical(before, after))
 }
@@ -84,6 +104,7 @@ pub fn the_answer_stays_secret(
   before = outcome(user, now, db, id)
   spec first = db
   db.answers.put(id, Private(game.quizmaster_id, other_answer))
+  prove if sound_alike(first, db, id, game.stage) { show_players_alike(first, db, user, id) }
   after = outcome(user, now, db, id)
   spec look_alike = match (before, after) {
     (:shown(one), :shown(other)) if user.id == game.quizmaster_id =>
@@ -111,7 +132,9 @@ pub fn a_guess_stays_secret(
 
   db.guesses.put((id, owner_id), Private(owner_id, guess))
   before = outcome(user, now, db, id)
+  spec first = db
   db.guesses.put((id, owner_id), Private(owner_id, other_guess))
+  prove show_players_alike(first, db, user, id)
   after = outcome(user, now, db, id)
   proof_only(identical(before, after))
 }
