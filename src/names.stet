@@ -68,12 +68,9 @@ fn add_in_order(take earlier: ShownNames, own_names: OwnNames, ids: [Text]) -> S
   claim every id, name in earlier.by_id { result.by_id.get(id) == name }
   claim every id in ids { result.by_id.has(id) }
 
-  spec kept = earlier.by_id
   var by_id = earlier.by_id, taken = earlier.taken
-  for i, id in ids {
+  for id in ids {
     invariant all_differ(by_id) and every _, name in by_id { taken.has(match_key(name)) }
-    invariant every kept_id, name in kept { by_id.get(kept_id) == name }
-    invariant every done_id in ids[..i] { by_id.has(done_id) }
 
     if by_id.has(id) { continue }
     name = first_free(own_names.get(id) else "", taken)
