@@ -5,10 +5,11 @@ import ../../share/stage { Stage }
 import ../../src/board { Board }
 import ../../src/lobby
 import ../../src/turns
+import ./chart { Chart }
 import ./how_to_play { HowToPlay }
 import ./layout { Shell }
 import ./lobby_panel { BarredList, LobbyPanel }
-import ./match_news { NextInMatch }
+import ./match_news { NextInMatch, StandingsSoFar }
 import ./next_game { NextGame }
 import ./porch { Porch }
 import ./results { Results }
@@ -49,6 +50,8 @@ view GameScreen(id: Text) at "/games/{id}" in Shell {
     }
     if @board.stage is :revealed and @board.answer is some(answer) {
       <Results board={@board} answer={answer}/>
+      if @board.match_id is some(match_id) { <StandingsSoFar match_id={match_id}/> }
+      <Chart players={@board.players} wind={answer}/>
     } else if @board.stage is :called_off {
       <p class="empty">"This game was called off. Its numbers stay secret."</p>
     } else {

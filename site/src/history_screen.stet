@@ -4,7 +4,7 @@ import widgets/relative_time { RelativeTime }
 import ../../src/history { PastGame }
 import ../../src/match_list { PastMatch }
 import ./layout { Shell }
-import ./results { Place }
+import ./place { Place }
 import ./words
 
 view HistoryScreen() at "/history" in Shell {

@@ -3,7 +3,7 @@ import fields
 import extra/data_table
 import ../../src/scoreboard { Scoreboard }
 import ./own_mark { OwnMark }
-import ./results { Place }
+import ./place { Place }
 import ./words
 
 data Row { id: Text, place: Int, name: Text, is_me: Bool, has_left: Bool, total: Int }
