@@ -122,3 +122,30 @@ test "no result is cut off, in a match or out of one, for any length of number o
     }
   })
 }
+
+test "a miss is shown once, in its own column only outside a match and where there's room"
+    with test_tabs {
+  set_time_limit(120s)
+  is_in_match = each(false, true)
+  play(() => {
+    tab = if is_in_match {
+      evening = started_match()
+      muted(evening.bo.open_tab("/games/{evening.play_quinns_game()}"))
+    } else {
+      party = finished([80, 90, 84])
+      party.open(party.bo)
+    }
+
+    for width in [390, 1280] {
+      tab.resize(width, 800)
+      (last_heading, last_row) = match (is_in_match, width) {
+        (true, _) => ("Points", "3rd Bo, 90 6 over, 1")
+        (false, 390) => ("Guess", "3rd Bo, 90 6 over")
+        (false, _) => ("Off by", "3rd Bo, 90, 6 over")
+      }
+
+      expect tab.texts(css(".outcome th")).last() == last_heading
+      expect results(tab).ends_with(last_row)
+    }
+  })
+}

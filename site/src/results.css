@@ -9,7 +9,7 @@
 .answer.long { font-size: clamp(2rem, 4vw, 2.75rem) }
 .verdict { font-size: 1.35rem }
 
-.guess small { display: block; font-size: 0.875em; white-space: normal }
+.miss-below { display: block; font-size: 0.875em; white-space: normal }
 .guess.long { font-size: 0.8rem }
 
 @media (width < 24rem) {
@@ -17,15 +17,15 @@
 }
 
 /* It takes about 28rem to fit the longest guess and the longest miss side by side. */
-.has-miss-column { container-type: inline-size }
+.guesses { container-type: inline-size }
 
 @container (width < 30rem) {
-  .has-miss-column :global(tr > :last-child) { display: none }
+  .guesses :global(.miss-column) { display: none }
 }
 
 @container (width >= 30rem) {
-  .has-miss-column .guess { font-size: inherit }
-  .has-miss-column .guess small { display: none }
+  .guesses:has(:global(.miss-column)) .guess { font-size: inherit }
+  .guesses:has(:global(.miss-column)) .miss-below { display: none }
 }
 
 .ranked {

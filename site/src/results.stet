@@ -76,15 +76,15 @@ pub view Results(board: Board, answer: Number) {
       <p class="answer" class.long={answer >= 1_000_000}>{answer.with_commas()}</p>
       <h2 class="verdict">{verdict(@ranking)}</h2>
     </Hero>
-    <div class="card stack" class.has-miss-column={board.match_id is none}>
+    <div class="card stack guesses">
       <GuessTable ranking={@ranking} answer={answer} has_points={board.match_id is not none}/>
       if not @absent.is_empty() { <p class="muted">"{words.list(@absent)} didn't guess."</p> }
     </div>
   </div>
 }
 
-// The miss goes under the guess where points take its column, and where results.css finds no room
-// for that column.
+// A miss goes under its guess, unless it has a column and there's room for that. Only results.css
+// knows the room, so it shows one or the other.
 view GuessTable(ranking: List<RankedGuess>, answer: Number, has_points: Bool) {
   live columns = [
     data_table.column("name", "Player", sortable: false),
@@ -92,18 +92,27 @@ view GuessTable(ranking: List<RankedGuess>, answer: Number, has_points: Bool) {
     if has_points {
       data_table.column("points", "Points", sortable: false, numeric: true)
     } else {
-      data_table.column("miss", "Off by", sortable: false, numeric: true)
+      data_table.column("miss", "Off by", sortable: false, numeric: true, cell_class: "miss-column")
     },
   ]
   live table = data_table.table(ranking, ranked => ranked.id, @columns)
 
   <data_table.Table table={@table} label="Final guesses" cards={false}>
+    // A column's `cell_class` doesn't reach its heading.
+    view header(index, column) {
+      if column.field == "miss" {
+        <th scope="col" class="numeric miss-column">{column.label}</th>
+      } else {
+        <data_table.Header table={@table} index={index} column={column}/>
+      }
+    }
     view cell(ranked, field) {
       match field {
         "name" => <RankedName ranked={ranked}/>
         "guess" => <GuessAndMiss ranked={ranked} answer={answer}/>
         "points" => <strong class="points">"{ranked.points}"</strong>
-        else => "{describe_miss(ranked, answer)}"
+        "miss" => "{describe_miss(ranked, answer)}"
+        else => "{@table.cell_text(ranked, field)}"
       }
     }
   </data_table.Table>
@@ -120,7 +129,7 @@ view RankedName(ranked: RankedGuess) {
 view GuessAndMiss(ranked: RankedGuess, answer: Number) {
   <div class="guess" class.long={max(ranked.guess, ranked.miss) >= 1_000_000_000}>
     "{ranked.guess.with_commas()} "
-    <small class="muted">{describe_miss(ranked, answer)}</small>
+    <small class="muted miss-below">{describe_miss(ranked, answer)}</small>
   </div>
 }
 
