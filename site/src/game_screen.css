@@ -4,7 +4,6 @@ header > div { flex: 1 1 28rem }
 .game { display: grid; grid-template-columns: minmax(0, 1fr); gap: 1rem; align-items: start }
 .turn { --gap: 0.75rem; outline: none }
 .turn > :global(button) { width: 100% }
-.call-off { align-self: end; justify-self: end }
 
 .progress { display: flex; gap: 0.4rem; margin: 0; padding: 0; list-style: none }
 

@@ -1,14 +1,11 @@
 // One game, which follows everyone's moves as they're made.
 import icons { Icon }
-import widgets/dialog
 import ../../share/stage { Stage }
 import ../../src/board { Board }
-import ../../src/lobby
-import ../../src/turns
 import ./chart { Chart }
+import ./gathering { BarredList, CallOffButton, Group, StartPanel }
 import ./how_to_play { HowToPlay }
 import ./layout { Shell }
-import ./lobby_panel { BarredList, LobbyPanel }
 import ./match_news { NextInMatch, StandingsSoFar }
 import ./next_game { NextGame }
 import ./porch { Porch }
@@ -62,39 +59,37 @@ view GameScreen(id: Text) at "/games/{id}" in Shell {
 }
 
 view Playing(board: Board) {
+  live group = Group.a_game(board.id)
+
   <div class="game">
     <div class="stack">
       <div class="card stack turn" tabindex="-1">
         if board.stage is :gathering {
-          <LobbyPanel board={board}/>
+          player_ids = board.players.map(player => player.id)
+          <StartPanel
+            group={@group}
+            code={board.code}
+            person_ids={player_ids}
+            may_start={board.may_start}
+          >
+            if board.is_quizmaster {
+              "You can start once two have joined."
+            } else {
+              "{board.quizmaster} will start the game when everyone's here."
+            }
+          </StartPanel>
         } else {
           <TurnPanel board={board}/>
         }
       </div>
-      if not board.barred.is_empty() {
-        <BarredList barred={board.barred} on.lift={await Server.lobby.lift_bar(board.id, value)}/>
-      }
+      if not board.barred.is_empty() { <BarredList group={@group} barred={board.barred}/> }
       if board.answer is some(answer) { <SealedAnswer answer={answer}/> }
     </div>
     <div class="stack">
       <Porch board={board}/>
-      if board.may_call_off {
-        <button class="small ghost danger call-off" on.click={await call_off(board.id)}>
-          "Call off the game"
-        </button>
-      }
+      if board.may_call_off { <CallOffButton group={@group}/> }
     </div>
   </div>
-}
-
-fn call_off(game_id: Text) {
-  is_sure = await dialog.confirm(
-    "Call off this game?",
-    detail: "It will end for everyone, with no winner and nothing revealed.",
-    accept: "Call it off",
-    is_destructive: true,
-  )
-  if is_sure { await Server.turns.call_off(game_id) }
 }
 
 const all_turns: List<Stage> = [:round(1), :round(2), :round(3), :guessing]

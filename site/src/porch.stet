@@ -1,12 +1,11 @@
 // The porch, where each player's wind chime hangs from a beam.
 import icons { Icon }
-import router
 import widgets/dialog
 import ../../share/stage { Round, Stage }
 import ../../src/board { Board, Player }
-import ../../src/lobby
 import ../../src/moves
 import ./chime_tag { ChimeTag }
+import ./gathering { RemoveButton }
 import ./gusts { GustReport, latest_gust }
 import ./own_mark { OwnMark }
 import ./sounds
@@ -62,7 +61,15 @@ pub view Porch(board: Board) {
               }
             </ol>
           }
-          if player.may_remove { <RemoveButton game_id={board.id} player={player}/> }
+          if player.may_remove {
+            <RemoveButton
+              class="ghost"
+              group={:a_game(board.id)}
+              person_id={player.id}
+              name={player.name}
+              is_me={player.is_me}
+            />
+          }
         </li>
       }
     </ul>
@@ -85,26 +92,4 @@ pub view Looks(players: [Player]) {
       <li><Icon name={icons.eye}/>"{player.name} looked at {look.owner}'s chime {look.round}."</li>
     }
   </ul>
-}
-
-view RemoveButton(game_id: Str, player: Player) {
-  if player.is_me {
-    <button class="small ghost" on.click={leave(game_id, player.id)}>"Leave"</button>
-  } else {
-    <button
-      class="small ghost"
-      aria-label="Remove {player.name}"
-      on.click={await Server.lobby.remove(game_id, player.id)}
-    >
-      "Remove"
-    </button>
-  }
-}
-
-// This is outside the view, which goes as soon as the game is closed to its reader.
-action leave(game_id: Text, player_id: Text) {
-  skip if running
-
-  await Server.lobby.remove(game_id, player_id)
-  router.replace("/")
 }
