@@ -25,7 +25,7 @@ There are none.
 - A game goes through three rounds, the final guesses and the reveal, in that order. Only its quizmaster starts it or calls it off, and nothing that's done in it changes another game.
 - A player hangs at most one chime in each round, makes at most one final guess, and looks at most once, at one chime that a rival has hung. None of those can be changed.
 - A number is saved only as it was typed, at most once, and only for the turn in which it was typed.
-- A turn, which is a round or the final guessing, ends by itself when the last player has taken it. Once someone has taken it, the quizmaster may end it early. So may a player who has taken it, but only after 24 hours, or when everyone it still waits for has left the game's match. Until it ends, they may still move.
+- A turn, which is a round or the final guessing, ends by itself when the last player has taken it. Once someone has taken it, the quizmaster may end it early. So may a player who has taken it, but only after 24 hours, or when everyone it still waits for has left the game's match. Someone who has left may still move until it ends.
 
 ### Names
 - No two people in a game or a match are shown under the same name, and everyone sees the same names, wherever a person is named. A member keeps their name in all of a match's games. Whoever asks a game's next question has their name in that game, or is numbered after its people.
@@ -33,7 +33,7 @@ There are none.
 
 ### Warnings
 - A warning goes only by that game's chimes that have been heard and whose numbers its player can see. It never uses any other, since even a warning with no number would let them find one.
-- A new chime is wasted if one of those rang at that number or higher, and a final guess is hopeless if one rang at a higher number. So is either if one stayed silent at that number or lower. Just those moves wait for "Send it anyway".
+- A new chime is wasted if one of those rang at that number or higher, and a final guess is hopeless if one rang at a higher number. If one stayed silent at that number or lower, a chime there is wasted and a guess is hopeless. Just those moves wait for "Send it anyway".
 - A warning truly names the highest of those chimes that rang, or the lowest that stayed silent, and never calls the answer hopeless. Nobody else learns of it.
 
 ### Matches
@@ -60,4 +60,4 @@ There are none.
 - The first screen lists every game that's under way and the last three to end, and every match that isn't over, even for someone who has left it. History keeps each revealed game and each match that had a winner, and counts a shared win as a win.
 - The host can't leave a match that's still gathering, but can call it off. Nobody drops out of one that has ended.
 - Calling off a match's game doesn't restart its asker's 24 hours.
-- A match's game has its match's standings as they are now, with equal totals in joining order. Its results have each guess's points beside it, and its miss under it. In any other game the miss has its own column, where there's room.
+- A match's finished game shows the standings as they are now, with equal totals in joining order. Its results have each guess's points beside it, and its miss under it. In any other game the miss has its own column, where there's room.
