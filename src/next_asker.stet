@@ -36,6 +36,8 @@ pub fn names_the_next_asker(
     with_asker = (copy names).including(db, [asked.quizmaster_id])
     name = with_asker.name_of(asked.quizmaster_id)
     prove invited.host == name
+
+    // The board shows those names, and including the asker changes none of them.
     prove db.games.row(id) is some(game) and shown.quizmaster == names.name_of(game.quizmaster_id)
     prove every player in shown.players { player.name == names.name_of(player.id) }
     prove db.games.row(id) is some(game)
